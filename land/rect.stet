@@ -25,6 +25,10 @@ pub fn Rect.overlaps(self, other: Rect) -> Bool {
   @west < other.east and other.west < @east and @south < other.north and other.south < @north
 }
 
+pub fn Rect.is_inside(self, other: Rect) -> Bool {
+  other.west <= @west and @east <= other.east and other.south <= @south and @north <= other.north
+}
+
 // What a part keeps of one axis. The low half is the west or the south one.
 pub type Share = low | high | both
 
