@@ -1,0 +1,28 @@
+// Nominal acreage, as an exact fraction.
+
+import ./rect { cells_per_mile }
+
+pub const per_section = 640
+pub const cells_per_section = cells_per_mile * cells_per_mile
+
+// A number of acres, in lowest terms.
+pub data Acres { numerator: Int, denominator: Int } where numerator >= 0 and denominator >= 1
+
+// A cell is 640 / 2^32 of an acre, which is this in lowest terms.
+const one_cell = Acres { numerator: 5, denominator: cells_per_section / 128 }
+
+pub fn of_cells(cells: Int) -> Acres {
+  require cells >= 0
+  claim result.numerator * cells_per_section == cells * per_section * result.denominator
+
+  numerator = cells * one_cell.numerator
+  common = numerator.gcd(one_cell.denominator)
+  Acres { numerator: numerator / common, denominator: one_cell.denominator / common }
+}
+
+// Writes the acreage as a deed would, such as "80", "2 1/2" or "5/8".
+export fn Acres.text(self) -> Text {
+  (whole, rest) = (@numerator / @denominator, @numerator % @denominator)
+  if rest == 0 { return "{whole}" }
+  if whole == 0 { "{rest}/{@denominator}" } else { "{whole} {rest}/{@denominator}" }
+}
