@@ -1,0 +1,19 @@
+// Why a description was refused, and where.
+
+pub table Problem     | advice: Str {
+  incomplete          | "the description stops short"
+  unknown_word        | "this isn't a word for halves, quarters, sections or townships"
+  misplaced_word      | "this doesn't belong here"
+  unclear_punctuation | "unclear punctuation: use a comma to add a part, or 'of' to take one inside another"
+}
+
+// The bytes of a description from `start` up to `end`.
+pub data Span { start: Size, end: Size }
+
+pub fn Span.through(self, last: Span) -> Span { Span { start: @start, end: last.end } }
+
+// The first thing in a description that's wrong or unclear.
+pub data Flag { problem: Problem, span: Span }
+
+// Returns a message for whoever typed the description. It lasts as long as the program does.
+export fn Flag.message(self) -> Str { @problem.advice }

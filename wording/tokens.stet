@@ -1,0 +1,169 @@
+// Splits a description into words, numbers and marks, whatever their case and spacing.
+
+import /land/rect { Part }
+import ./flag { Span }
+
+pub type Kind =
+  | north
+  | south
+  | east
+  | west
+  | corner(Part)  // A quarter's two letters, such as NE
+  | half
+  | quarter
+  | section
+  | township
+  | range
+  | of
+  | located_in
+  | the
+  | plus
+  | all
+  | less
+  | thereof
+  | digits(Int)
+  | spelled(Int)
+  | word(Text)  // Any other word, in lower case
+  | comma
+  | semicolon
+  | colon
+  | period
+  | dash
+  | slash
+  | open
+  | close
+  | other_mark
+  | end
+
+pub fn Kind.is_punctuation(self) -> Bool {
+  self is :comma | :semicolon | :colon | :period | :dash | :slash | :open | :close | :other_mark
+}
+
+pub data Token { kind: Kind, span: Span, starts_line: Bool }
+
+const letters = ascii_set_where(c => c is 'a'..='z' | 'A'..='Z')
+const digits = ascii_set("0123456789")
+
+// Returns the tokens, the last of which is always `end`. Bytes that aren't UTF-8 become marks.
+pub fn split(text: [u8]) -> List<Token> {
+  claim result.size > 0
+
+  var tokens = List<Token>(), at: Size = 0, starts_line = false
+  while at < text.size {
+    (kinds, end) = scan(text, at)
+    if text[at] is '\n' | '\r' { starts_line = true }
+    for kind in kinds {
+      tokens.push(Token { kind, span: Span { start: at, end }, starts_line })
+      starts_line = false
+    }
+
+    at = end
+  }
+
+  tokens.push(Token { kind: :end, span: Span { start: text.size, end: text.size }, starts_line })
+  tokens
+}
+
+// Returns the tokens of the word, number or character at `at`, and where it ends.
+fn scan(text: [u8], at: Size) -> (List<Kind>, Size) {
+  require at < text.size
+  claim at < result.1 <= text.size
+
+  if letters.has(text[at]) {
+    end = text.skip(at + 1, letters)
+    return (kinds_of_word(text[at..end].utf8_lossy().lower_ascii()), end)
+  }
+
+  if digits.has(text[at]) {
+    end = text.skip(at + 1, digits)
+    number = text[at..end].to_int() else return ([:word(text[at..end].utf8_lossy())], end)
+    return ([:digits(number)], end)
+  }
+
+  (char, size) = text.decode_char(at) else return ([:other_mark], at + 1)
+  if char.is_space() or char == '\u{a0}' { return ([], at + size) }
+  ([kind_of_mark(char)], at + size)
+}
+
+table kind_of_mark(mark: Char) -> Kind {
+  '½'               => :half
+  '¼'               => :quarter
+  '§'               => :section
+  '&'               => :plus
+  ','               => :comma
+  ';'               => :semicolon
+  ':'               => :colon
+  '.'               => :period
+  '-' or '–'        => :dash
+  '/' or '\u{2044}' => :slash
+  '('               => :open
+  ')'               => :close
+  else              => :other_mark
+}
+
+fn kinds_of_word(word: Str) -> List<Kind> {
+  if kind_of_keyword(word) is some(kind) { return [kind] }
+  if spelled_number(word) is some(number) { return [:spelled(number)] }
+  if corners(word) is some(kinds) { return kinds }
+
+  match word {
+    "northeast" => [:north, :east]
+    "northwest" => [:north, :west]
+    "southeast" => [:south, :east]
+    "southwest" => [:south, :west]
+    // These two come from townships that are run together, as in T15SR20W.
+    "nr" => [:north, :range]
+    "sr" => [:south, :range]
+    else => [:word(word)]
+  }
+}
+
+table kind_of_keyword(word: Str) -> Kind? {
+  "n" or "north"                           => :north
+  "s" or "south"                           => :south
+  "e" or "east"                            => :east
+  "w" or "west"                            => :west
+  "half"                                   => :half
+  "quarter" or "qtr" or "fourth"           => :quarter
+  "sec" or "secs" or "sect" or "section" or "sections" => :section
+  "t" or "twp" or "township"               => :township
+  "r" or "rg" or "rge" or "rng" or "range" => :range
+  "of"                                     => :of
+  "in"                                     => :located_in
+  "the" or "said"                          => :the
+  "and" or "plus"                          => :plus
+  "all"                                    => :all
+  "less" or "except" or "excepting" or "excluding" or "save" => :less
+  "thereof"                                => :thereof
+  else                                     => none
+}
+
+const ones: List<Text> = [
+  "one", "two", "three", "four", "five", "six", "seven", "eight", "nine", "ten", "eleven", "twelve",
+  "thirteen", "fourteen", "fifteen", "sixteen", "seventeen", "eighteen", "nineteen",
+]
+
+const tens: List<Text> = [
+  "twenty", "thirty", "forty", "fifty", "sixty", "seventy", "eighty", "ninety",
+]
+
+fn spelled_number(word: Str) -> Int? {
+  if ones.find_where(name => name == word) is some(index) { return index + 1 }
+  tens.find_where(name => name == word).map(index => (index + 2) * 10)
+}
+
+// Reads one quarter, or several that are run together, as in NENESW.
+fn corners(word: Str) -> List<Kind>? {
+  var kinds = List<Kind>()
+  for pair in word.bytes.chunks(2) {
+    kinds.push(match pair {
+      ['n', 'e'] => :corner(:northeast)
+      ['n', 'w'] => :corner(:northwest)
+      ['s', 'e'] => :corner(:southeast)
+      ['s', 'w'] => :corner(:southwest)
+      else => return none
+    })
+  }
+
+  kinds
+}
