@@ -1,10 +1,13 @@
 // Why a description was refused, and where.
 
-pub table Problem     | advice: Str {
-  incomplete          | "the description stops short"
-  unknown_word        | "this isn't a word for halves, quarters, sections or townships"
-  misplaced_word      | "this doesn't belong here"
-  unclear_punctuation | "unclear punctuation: use a comma to add a part, or 'of' to take one inside another"
+pub table Problem      | advice: Str {
+  incomplete           | "the description stops short"
+  unknown_word         | "this isn't a word for halves, quarters, sections or townships"
+  misplaced_word       | "this doesn't belong here"
+  unclear_punctuation  | "unclear punctuation: use a comma to add a part, or 'of' to take one inside another"
+  unclear_line_break   | "only a line break is between these parts: add a comma or 'of'"
+  wrong_fraction       | "N, S, E and W take a half, and NE, NW, SE and SW take a quarter"
+  restated_differently | "what's in parentheses doesn't match the words before it"
 }
 
 // The bytes of a description from `start` up to `end`.

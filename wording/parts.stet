@@ -1,0 +1,117 @@
+// Reads halves and quarters, such as "N/2 SW/4" or "the North Half of the Southwest Quarter".
+
+import /land/rect { Part }
+import ./reader { Reader }
+
+// Parts that are each inside the next. `spells_of` is whether an "of" is written between any two.
+pub data Chain { parts: List<Part>, spells_of: Bool = false }
+
+pub fn is_next(reader: Reader) -> Bool {
+  reader.next().kind is :north | :south | :east | :west | :corner(_)
+}
+
+pub fn read_chain(edit reader: Reader) -> Chain {
+  var chain = Chain { parts: [] }
+  loop {
+    chain.parts.push(read_part(edit reader))
+    check_restatement(edit reader, chain.parts)
+    link = read_link(edit reader) else return chain
+    if link == :of { chain.spells_of = true }
+  }
+}
+
+type Link = of | space
+
+// Moves past what joins one part to the part that it's inside, if there's such a part.
+fn read_link(edit reader: Reader) -> Link? {
+  start = reader.mark()
+  if is_next(reader) {
+    // Parts on separate lines may be a list, or one long chain that was wrapped.
+    if reader.next().starts_line { fail reader.flag(:unclear_line_break, start) }
+    return :space
+  }
+
+  if reader.eat(:of) {
+    reader.skip([:the])
+    if is_next(reader) { return :of }
+  }
+
+  reader.rewind(start)
+  none
+}
+
+// Deeds say things twice, as in "the North Half of the Southwest Quarter (N/2 SW/4)".
+fn check_restatement(edit reader: Reader, parts: [Part]) {
+  start = reader.mark()
+  if not reader.eat(:open) { return }
+
+  var restated: List<Part> = [read_part(edit reader)]
+  while read_link(edit reader) is not none { restated.push(read_part(edit reader)) }
+  if not reader.eat(:close) { fail reader.stuck() }
+  if restated != parts.last_items(restated.size) { fail reader.flag(:restated_differently, start) }
+}
+
+fn read_part(edit reader: Reader) -> Part {
+  start = reader.mark()
+
+  // Only a quarter's two letters can stand alone, since "northeast of" may be just a direction.
+  can_stand_alone = reader.next().kind is :corner(_)
+  part = read_direction(edit reader) else fail reader.stuck()
+  is_right = match read_denominator(edit reader) {
+    some(denominator) => denominator == if part.is_quarter() { 4 } else { 2 }
+    none => can_stand_alone
+  }
+
+  if not is_right { fail reader.flag(:wrong_fraction, start) }
+  part
+}
+
+// Reads "N", "NE", "N.E" or "north-east".
+fn read_direction(edit reader: Reader) -> Part? {
+  if reader.next().kind is :corner(part) {
+    reader.advance()
+    return part
+  }
+
+  if reader.eat(:east) { return :east }
+  if reader.eat(:west) { return :west }
+
+  is_north = reader.eat(:north)
+  if not is_north and not reader.eat(:south) { return none }
+
+  after_first = reader.mark()
+  reader.skip([:period, :dash])
+  if reader.eat(:east) {
+    return if is_north { :northeast } else { :southeast }
+  }
+
+  if reader.eat(:west) {
+    return if is_north { :northwest } else { :southwest }
+  }
+
+  reader.rewind(after_first)
+  if is_north { :north } else { :south }
+}
+
+// Reads "4", "/4", "1/4", "¼", "quarter" or "one-fourth" as 4, and likewise other fractions.
+fn read_denominator(edit reader: Reader) -> Int? {
+  start = reader.mark()
+  is_joined = reader.is_joined()
+  has_period = reader.eat(:period)
+  has_slash = reader.eat(:slash) or reader.eat_all([:digits(1), :slash])
+
+  // A number that stands apart isn't a fraction. In "NE 4-15S-20W" it's the section.
+  if reader.next().kind is :digits(denominator) and (has_slash or (is_joined and not has_period)) {
+    reader.advance()
+    return denominator
+  }
+
+  if not has_slash {
+    if reader.eat(:spelled(1)) { reader.skip([:dash]) }
+    if reader.eat(:half) { return 2 }
+    if reader.eat(:quarter) { return 4 }
+  }
+
+  reader.rewind(start)
+  none
+}

@@ -1,0 +1,90 @@
+// A position in a description's tokens, which the parsers move forward and back.
+
+import ./flag { Flag, Problem, Span }
+import ./tokens { Kind, Token }
+
+// `at` never passes the last token, which is the description's end.
+pub type Reader { tokens: List<Token>, at: Size } where at < tokens.size
+
+// A position to come back to.
+pub type Mark { at: Size }
+
+pub fn Reader.new(text: [u8]) -> Reader { Reader { tokens: tokens.split(text), at: 0 } }
+
+pub fn Reader.next(self) -> read Token { @tokens[@at] }
+pub fn Reader.sees(self, kind: Kind) -> Bool { @next().kind == kind }
+
+// Says whether the token that was just read is of this kind.
+pub fn Reader.follows(self, kind: Kind) -> Bool { @at > 0 and @tokens[@at - 1].kind == kind }
+
+// Says whether there's no space before the next token.
+pub fn Reader.is_joined(self) -> Bool {
+  @at > 0 and @tokens[@at - 1].span.end == @next().span.start
+}
+
+pub fn Reader.advance(edit self) {
+  if @at + 1 < @tokens.size { @at += 1 }
+}
+
+// Moves past the next token if it's of this kind, and says whether it was.
+pub fn Reader.eat(edit self, kind: Kind) -> Bool {
+  if not @sees(kind) { return false }
+  @advance()
+  true
+}
+
+// Moves past whichever of these optional tokens come next, in this order.
+pub fn Reader.skip(edit self, kinds: [Kind]) {
+  for kind in kinds { _ = @eat(kind) }
+}
+
+// Moves past all of these tokens, or else none of them.
+pub fn Reader.eat_all(edit self, kinds: [Kind]) -> Bool {
+  start = @mark()
+  for kind in kinds {
+    if not @eat(kind) {
+      @rewind(start)
+      return false
+    }
+  }
+
+  true
+}
+
+pub fn Reader.mark(self) -> Mark { Mark { at: @at } }
+
+pub fn Reader.rewind(edit self, mark: Mark) {
+  if mark.at >= @tokens.size { panic("the mark is from another reader") }
+  @at = mark.at
+}
+
+// Returns the bytes of the tokens read since the mark, or of the next one if there are none.
+pub fn Reader.span_since(self, mark: Mark) -> Span {
+  if mark.at >= @at { return @next().span }
+  @tokens[mark.at].span.through(@tokens[@at - 1].span)
+}
+
+pub fn Reader.flag(self, problem: Problem, since: Mark) -> Flag {
+  Flag { problem, span: @span_since(since) }
+}
+
+// Says what's wrong when nothing in the grammar fits the next token.
+pub fn Reader.stuck(edit self) -> Flag {
+  start = @mark()
+
+  // In "NE/4, of SW/4" the comma adds and the "of" nests, and in "NE/4," something is missing.
+  if @follows(:comma) and (@sees(:of) or @sees(:end)) {
+    return Flag { problem: :unclear_punctuation, span: @tokens[@at - 1].span }
+  }
+
+  // In "NE/4 of the river", it's the river that's at fault.
+  @skip([:of, :the])
+  match @next().kind {
+    :word(_) => @flag(:unknown_word, @mark())
+    :end => @flag(:incomplete, start)
+    else => @flag(
+      if @next().kind.is_punctuation() { :unclear_punctuation } else { :misplaced_word },
+      @mark(),
+    )
+  }
+}
