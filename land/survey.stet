@@ -39,3 +39,7 @@ pub fn Section.sort_key(self) -> (Int, Int, Int, Int, Int) {
   township = @township else return (0, 0, 0, 0, @number)
   (Int(township.north_south), township.number, Int(township.east_west), township.range, @number)
 }
+
+pub fn Township.abbreviation(self) -> Text {
+  "T{@number}{@north_south.letter} R{@range}{@east_west.letter}"
+}

@@ -8,6 +8,8 @@ pub table Problem      | advice: Str {
   unclear_line_break   | "only a line break is between these parts: add a comma or 'of'"
   wrong_fraction       | "N, S, E and W take a half, and NE, NW, SE and SW take a quarter"
   restated_differently | "what's in parentheses doesn't match the words before it"
+  no_such_section      | "sections are numbered from 1 to 36"
+  incomplete_township  | "a township needs two numbers from 1 up, each with its direction, as in T15S R20W"
 }
 
 // The bytes of a description from `start` up to `end`.

@@ -1,0 +1,156 @@
+// Reads sections and townships, such as "Secs 11 and 12" or "T15S R20W". Each reader returns none,
+// and doesn't move, if its phrase isn't next.
+
+import /land/survey { Latitude, Longitude, Ordinal, SectionNumber, Township }
+import ./reader { Reader }
+
+// Reads "Sec 12", "Sections 1, 2 and 3", or the 12 of "12-15S-20W".
+pub fn read_sections(edit reader: Reader) -> List<SectionNumber>? {
+  if not reader.eat(:section) {
+    if not is_dashed_section_next(edit reader) { return none }
+    return [read_section_number(edit reader)]
+  }
+
+  reader.skip([:period])
+  var numbers: List<SectionNumber> = [read_section_number(edit reader)]
+  loop {
+    start = reader.mark()
+    is_listed = reader.eat_all([:comma, :plus]) or reader.eat(:comma) or reader.eat(:plus)
+
+    // In "Sec 12, 15S, 20W", the 15 isn't a section.
+    if not is_listed or not is_number_next(reader) or is_township_next(edit reader) {
+      reader.rewind(start)
+      return numbers
+    }
+
+    numbers.push(read_section_number(edit reader))
+  }
+}
+
+pub fn is_section_next(edit reader: Reader) -> Bool {
+  reader.sees(:section) or is_dashed_section_next(edit reader)
+}
+
+fn is_dashed_section_next(edit reader: Reader) -> Bool {
+  if reader.next().kind is not :digits(_) { return false }
+
+  start = reader.mark()
+  reader.advance()
+  is_dashed = reader.eat(:dash) and is_number_next(reader)
+  reader.rewind(start)
+  is_dashed
+}
+
+fn read_section_number(edit reader: Reader) -> SectionNumber {
+  start = reader.mark()
+  number = read_number(edit reader) else fail reader.stuck()
+  SectionNumber.of(number) else fail reader.flag(:no_such_section, start)
+}
+
+// Says whether "T" or a number such as "15S" is next.
+pub fn is_township_next(edit reader: Reader) -> Bool {
+  start = reader.mark()
+  is_next = reader.sees(:township)
+    or (read_number(edit reader) is not none
+      and read_latitude(edit reader) is not none
+      and not reader.sees(:slash))
+  reader.rewind(start)
+  is_next
+}
+
+// Reads "15S-20W", "T15S R20W" or "Township 15 South, Range 20 West of the 6th P.M.".
+pub fn read_township(edit reader: Reader) -> Township? {
+  if not is_township_next(edit reader) { return none }
+
+  start = reader.mark()
+  township = read_township_and_range(edit reader) else fail reader.flag(:incomplete_township, start)
+  skip_meridian(edit reader)
+  skip_county(edit reader)
+  township
+}
+
+fn read_township_and_range(edit reader: Reader) -> Township? {
+  reader.skip([:township, :period, :dash])
+  number = try Ordinal.of(try read_number(edit reader))
+  north_south = try read_latitude(edit reader)
+
+  reader.skip([:period, :comma, :dash, :range, :period, :dash])
+  range = try Ordinal.of(try read_number(edit reader))
+  east_west = try read_longitude(edit reader)
+
+  reader.skip([:period])
+  Township { number, north_south, range, east_west }
+}
+
+fn read_latitude(edit reader: Reader) -> Latitude? {
+  reader.skip([:dash])
+  if reader.eat(:north) { :north } else if reader.eat(:south) { :south } else { none }
+}
+
+fn read_longitude(edit reader: Reader) -> Longitude? {
+  reader.skip([:dash])
+  if reader.eat(:east) { :east } else if reader.eat(:west) { :west } else { none }
+}
+
+// Any other meridian is left to be flagged, since its townships have the same numbers as Kansas's.
+fn skip_meridian(edit reader: Reader) {
+  start = reader.mark()
+  reader.skip([:comma, :of, :the])
+  is_sixth = reader.eat_all([:digits(6), :word("th")]) or reader.eat(:word("sixth"))
+  is_meridian = reader.eat_all([:word("p"), :period, :word("m")])
+    or reader.eat(:word("pm"))
+    or reader.eat_all([:word("principal"), :word("meridian")])
+
+  if is_sixth and is_meridian { reader.skip([:period]) } else { reader.rewind(start) }
+}
+
+// A county adds nothing to a township and range. Each of Kansas's has a name of one word.
+fn skip_county(edit reader: Reader) {
+  start = reader.mark()
+  reader.skip([:comma, :located_in])
+  if reader.next().kind is :word(_) {
+    reader.advance()
+    if reader.eat(:word("county")) {
+      _ = reader.eat_all([:comma, :word("kansas")])
+        or reader.eat_all([:comma, :word("ks")])
+        or reader.eat(:word("kansas"))
+        or reader.eat(:word("ks"))
+      return
+    }
+  }
+
+  reader.rewind(start)
+}
+
+fn is_number_next(reader: Reader) -> Bool { reader.next().kind is :digits(_) | :spelled(_) }
+
+// Reads "21", "Twenty-One" or "Twenty-One (21)".
+fn read_number(edit reader: Reader) -> Int? {
+  start = reader.mark()
+  number = try read_plain_number(edit reader)
+  after_number = reader.mark()
+  if reader.eat(:open) and read_plain_number(edit reader) is some(restated) and reader.eat(:close) {
+    if restated != number { fail reader.flag(:restated_differently, start) }
+  } else {
+    reader.rewind(after_number)
+  }
+
+  number
+}
+
+fn read_plain_number(edit reader: Reader) -> Int? {
+  :digits(number) | :spelled(number) = reader.next().kind else return none
+  can_take_units = reader.next().kind is :spelled(20..=90)
+  reader.advance()
+  if not can_take_units { return number }
+
+  after_tens = reader.mark()
+  reader.skip([:dash])
+  if reader.next().kind is :spelled(units) and units < 10 {
+    reader.advance()
+    return number + units
+  }
+
+  reader.rewind(after_tens)
+  number
+}
