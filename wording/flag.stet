@@ -1,15 +1,19 @@
 // Why a description was refused, and where.
 
-pub table Problem      | advice: Str {
-  incomplete           | "the description stops short"
-  unknown_word         | "this isn't a word for halves, quarters, sections or townships"
-  misplaced_word       | "this doesn't belong here"
-  unclear_punctuation  | "unclear punctuation: use a comma to add a part, or 'of' to take one inside another"
-  unclear_line_break   | "only a line break is between these parts: add a comma or 'of'"
-  wrong_fraction       | "N, S, E and W take a half, and NE, NW, SE and SW take a quarter"
-  restated_differently | "what's in parentheses doesn't match the words before it"
-  no_such_section      | "sections are numbered from 1 to 36"
-  incomplete_township  | "a township needs two numbers from 1 up, each with its direction, as in T15S R20W"
+pub table Problem         | advice: Str {
+  incomplete              | "the description stops short"
+  unknown_word            | "this isn't a word for halves, quarters, sections or townships"
+  misplaced_word          | "this doesn't belong here"
+  unclear_punctuation     | "unclear punctuation: use a comma to add a part, or 'of' to take one inside another"
+  unclear_line_break      | "only a line break is between these parts: add a comma or 'of'"
+  wrong_fraction          | "N, S, E and W take a half, and NE, NW, SE and SW take a quarter"
+  restated_differently    | "what's in parentheses doesn't match the words before it"
+  no_such_section         | "sections are numbered from 1 to 36"
+  incomplete_township     | "a township needs two numbers from 1 up, each with its direction, as in T15S R20W"
+  exception_outside       | "this exception isn't wholly inside the land that's left: name it in full, or end the exceptions with a semicolon"
+  nothing_left            | "this exception takes all of a tract: if it's a part of another tract, name it in full"
+  unclear_after_exception | "this adds no land, so it may be another exception: say 'less' before it, or leave it out"
+  unclear_reach           | "an earlier clause also grants this: to except it from both, put a semicolon before 'less'"
 }
 
 // The bytes of a description from `start` up to `end`.

@@ -1,0 +1,42 @@
+import /land/rect { Part }
+import /land/survey { Section }
+
+const nowhere = Span { start: 0, end: 0 }
+
+fn tract(parts: [Part]) -> Tract {
+  Tract {
+    section: Section { township: none, number: 12 },
+    rect: rect.of_parts(parts) else panic("too small"),
+  }
+}
+
+fn clause(grants: [Part], exceptions: [Part] = []) -> Clause {
+  Clause {
+    grants: grants.map(part => tract([part])),
+    exceptions: exceptions.map(part => Exception { tract: tract([part]), span: nowhere }),
+    span: nowhere,
+  }
+}
+
+fn acreage(clauses: [Clause]) -> Text {
+  ground_of(clauses).acres().text() catch flag { flag.problem.name }
+}
+
+test "an exception that stands alone comes out of every clause before it" {
+  expect acreage([clause([:north]), clause([:east], [:northeast])]) == "unclear_reach"
+  expect acreage([clause([:north]), clause([:east]), clause([], [:northeast])]) == "320"
+}
+
+test "a later clause may grant what an earlier one excepted" {
+  expect acreage([clause([:north], [:northeast]), clause([:east])]) == "480"
+}
+
+test "exceptions that may mean something else are flagged" {
+  expect acreage([clause([:east], [:north])]) == "exception_outside"
+  expect acreage([clause([:northeast, :southwest], [:northeast])]) == "nothing_left"
+  expect acreage([clause([:north], [:northeast, :southwest])]) == "exception_outside"
+  expect acreage([clause([:north], [:northeast, :northeast])]) == "exception_outside"
+  expect acreage([clause([:north], [:northeast, :northwest])]) == "nothing_left"
+  expect acreage([clause([:north], [:northeast]), clause([:northwest])])
+    == "unclear_after_exception"
+}
