@@ -14,6 +14,12 @@ pub table Problem         | advice: Str {
   nothing_left            | "this exception takes all of a tract: if it's a part of another tract, name it in full"
   unclear_after_exception | "this adds no land, so it may be another exception: say 'less' before it, or leave it out"
   unclear_reach           | "an earlier clause also grants this: to except it from both, put a semicolon before 'less'"
+  too_small               | "a side of this tract would be halved more than 16 times, to less than half an inch"
+  missing_section         | "it isn't clear which section this is in"
+  missing_township        | "it isn't clear which township this is in"
+  mixed_order             | "a section or township is given twice for the same tracts: name it before them or after them"
+  unclear_whole           | "this may add all of that land, or say where the parts before it are: give each its own section"
+  unclear_and             | "the 'of' may reach across this 'and': use a comma to add, or name each part in full"
 }
 
 // The bytes of a description from `start` up to `end`.

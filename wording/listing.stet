@@ -1,0 +1,79 @@
+// The tracts that a description lists. Their section and township are often given only later, as
+// in "NE/4, SW/4 of Sec 12; NW/4 of Sec 13, all in T15S R20W".
+
+import /land/rect { Part, Rect }
+import /land/survey { Section, SectionNumber, Township, Tract }
+import ./flag { Flag, Span }
+
+// `parts` is empty for a whole section, and `sections` is empty until they're given.
+pub data Entry {
+  parts: List<Part>,
+  span: Span,
+  sections: List<SectionNumber> = [],
+  township: Township? = none,
+}
+
+pub fn Entry.rect(self) -> Rect {
+  rect.of_parts(@parts) else fail Flag { problem: :too_small, span: @span }
+}
+
+// The counts say how many of the first entries have their sections, and their township.
+pub type Listing {
+  pub readonly entries: List<Entry> = [],
+  with_sections: Size = 0,
+  with_township: Size = 0,
+} where with_sections <= entries.size and with_township <= entries.size
+
+pub fn Listing.new() -> Listing { Listing {} }
+
+pub fn Listing.push(edit self, take parts: List<Part>, span: Span) {
+  @entries.push(Entry { parts, span })
+}
+
+pub fn Listing.awaits_sections(self) -> Bool { @with_sections < @entries.size }
+pub fn Listing.awaits_township(self) -> Bool { @with_township < @entries.size }
+
+pub fn Listing.give_sections(edit self, numbers: [SectionNumber]) {
+  for at in @with_sections..@entries.size { @entries[at].sections = copy numbers }
+  @with_sections = @entries.size
+}
+
+pub fn Listing.give_township(edit self, township: Township) {
+  for at in @with_township..@entries.size { @entries[at].township = township }
+  @with_township = @entries.size
+}
+
+pub fn Listing.check_sections(self) {
+  if @entries.get(@with_sections) is some(entry) {
+    fail Flag { problem: :missing_section, span: entry.span }
+  }
+}
+
+pub fn Listing.check_townships(self) {
+  if @entries.get(@with_township) is some(entry) {
+    fail Flag { problem: :missing_township, span: entry.span }
+  }
+}
+
+// Checks that the entries are all placed. If none names a township, they go in the home one.
+pub fn Listing.finish(edit self, home: Township?) {
+  @check_sections()
+  if @with_township > 0 {
+    @check_townships()
+  } else if home is some(township) {
+    @give_township(township)
+  }
+}
+
+// Returns a tract for each section of each entry.
+pub fn tracts_of(entries: [Entry]) -> List<Tract> {
+  var tracts = List<Tract>()
+  for entry in entries {
+    rect = entry.rect()
+    for number in entry.sections {
+      tracts.push(Tract { section: Section { township: entry.township, number }, rect })
+    }
+  }
+
+  tracts
+}

@@ -1,0 +1,100 @@
+import /land/rect { Part }
+import /land/survey { Tract }
+
+// Names a tract of up to two parts, which is all that these tests need.
+fn name(tract: Tract) -> Text {
+  var chains: List<List<Part>> = [[]]
+  for outer in reverse Part.all { chains.push([outer]) }
+  for outer in reverse Part.all {
+    for inner in Part.all { chains.push([inner, outer]) }
+  }
+
+  chain = chains.first_where(chain => rect.of_parts(chain) == tract.rect) else panic("too deep")
+  words = if chain.is_empty() { "All" } else { chain.map(part => part.abbreviation).join(" ") }
+  township = tract.section.township else return "{words} {tract.section.number}"
+  "{words} {tract.section.number} {township.abbreviation()}"
+}
+
+fn shown(clause: Clause) -> Text { clause.grants.map(name).join(" + ") }
+
+// Returns each tract with its section, or else the problem and the text that's flagged.
+fn parsed(text: Str) -> Text {
+  parse(text, none).map(shown).join("; ") catch flag {
+    "{flag.problem.name} [{text[flag.span.start..flag.span.end]}]"
+  }
+}
+
+// Commas and "of".
+test parsed {
+  "the north half of the southwest quarter of section 12" => "N/2 SW/4 12"
+  "NE/4, SW/4 Sec 12"                                     => "NE/4 12 + SW/4 12"
+  "NE/4 of SW/4 Sec 12"                                   => "NE/4 SW/4 12"
+  "NE/4, NW/4 of SW/4, of Sec 12."                        => "NE/4 12 + NW/4 SW/4 12"
+  "NE/4, NW/4, and S/2 SW/4 in Sec 12;"                   => "NE/4 12 + NW/4 12 + S/2 SW/4 12"
+  "the NE/4 and the N/2 of the SE/4, Sec 12"              => "NE/4 12 + N/2 SE/4 12"
+  "N/2 SE/4 and all of the NE/4 of Sec 12"                => "N/2 SE/4 12 + NE/4 12"
+}
+
+// Sections and townships, after their tracts or before them.
+test parsed {
+  "Section 12"                                 => "All 12"
+  "All of Secs 11 and 12"                      => "All 11 + All 12"
+  "Sec 11, Sec 12, NE/4 Sec 13"                => "All 11 + All 12 + NE/4 13"
+  "N/2 of Sections 11, 12"                     => "N/2 11 + N/2 12"
+  "NE/4 Sec 11 and all of Sec 12"              => "NE/4 11 + All 12"
+  "NE/4; and SW/4; all in Sec 12"              => "NE/4 12; SW/4 12"
+  "NE/4 Sec 11\nSW/4 Sec 12"                   => "NE/4 11; SW/4 12"
+  "Sec 11: NE/4; SW/4, Sec 12: All"            => "NE/4 11; SW/4 11; All 12"
+  "Sec 11 NE/4\nSec 12: S/2"                   => "NE/4 11; S/2 12"
+  "NE 4-15S-20W"                               => "NE/4 4 T15S R20W"
+  "N/2 Sec 1; S/2 Sec 2, all in T15S R20W"     => "N/2 1 T15S R20W; S/2 2 T15S R20W"
+  "N/2 1-15S-20W, S/2 1-16S-20W"               => "N/2 1 T15S R20W + S/2 1 T16S R20W"
+  "Sec 1, T15S, R20W: N/2"                     => "N/2 1 T15S R20W"
+  "Sec 1: N/2; Sec 2: S/2, T15S R20W"          => "N/2 1 T15S R20W; S/2 2 T15S R20W"
+  "T15S R20W: N/2 Sec 1; T1S R2E Sec 2: S/2"   => "N/2 1 T15S R20W; S/2 2 T1S R2E"
+  "T15S R20W\nSec 1: N/2\nT1S R2E\nSec 2: S/2" => "N/2 1 T15S R20W; S/2 2 T1S R2E"
+}
+
+// What's flagged.
+test parsed {
+  ""                                     => "incomplete []"
+  "Sec 12:"                              => "incomplete []"
+  "NE/4, of SW/4 Sec 12"                 => "unclear_punctuation [,]"
+  "NE/4,, SW/4 Sec 12"                   => "unclear_punctuation [,]"
+  "NE/4 Sec 12,"                         => "unclear_punctuation [,]"
+  "NE/4. SW/4 Sec 12"                    => "unclear_punctuation [.]"
+  "NE/4: SW/4 Sec 12"                    => "unclear_punctuation [:]"
+  "Sec 12 - NE/4"                        => "unclear_punctuation [-]"
+  "Secs 1-3"                             => "unclear_punctuation [-]"
+  "NE/4 and NW/4 of SW/4 Sec 12"         => "unclear_and [NW/4 of SW/4]"
+  "N/2 of NE/4 and SE/4 Sec 12"          => "unclear_and [SE/4]"
+  "NE/4, SW/4, all of Sec 12"            => "unclear_whole [all]"
+  "NE/4, NW/4, all of the SW/4 Sec 12"   => "unclear_whole [all of the SW/4]"
+  "NE/4 of Sec 11 and Sec 12"            => "unclear_whole [Sec]"
+  "NE/4; Sec 12"                         => "unclear_whole [Sec]"
+  "NE/4 Sec 11 SW/4 Sec 12"              => "misplaced_word [SW]"
+  "N/2 SW/4"                             => "missing_section [N/2 SW/4]"
+  "Sec 12, NE/4"                         => "missing_section [NE/4]"
+  "NE/4, Sec 12: SW/4"                   => "missing_section [NE/4]"
+  "T15S R20W Sec 1: N/2; T16S R20W: S/2" => "missing_section [S/2]"
+  "N/2 1-15S-20W; S/2 Sec 2"             => "missing_township [S/2]"
+  "Sec 1: N/2; T15S R20W Sec 2: S/2"     => "missing_township [N/2]"
+  "Sec 1: N/2; Sec 2-15S-20W: S/2"       => "missing_township [N/2]"
+  "Sec 11: NE/4, SW/4 of Sec 12"         => "mixed_order [Sec 12]"
+  "T15S R20W: N/2 Sec 1, T16S R20W"      => "mixed_order [, T16S R20W]"
+  "T15S R20W Sec 1-16S-20W: N/2"         => "mixed_order [T15S R20W Sec 1-16S-20W:]"
+  "Lot 3, Sec 6"                         => "unknown_word [Lot]"
+  "NE/4 Sec 12 lying along the river"    => "unknown_word [lying]"
+}
+
+test "the home township is only for descriptions that name none" {
+  home = Township { number: 15, north_south: :south, range: 20, east_west: :west }
+  expect parse("N/2 Sec 1", home).map(shown) == ["N/2 1 T15S R20W"]
+  expect parse("N/2 1-16S-20W", home).map(shown) == ["N/2 1 T16S R20W"]
+  expect parse("N/2 1-16S-20W; S/2 Sec 2", home) fails Flag { problem: :missing_township, .. }
+}
+
+test "a tract may be as small as a cell, and no smaller" {
+  expect parse("NE".repeat(16) + " Sec 1", none) succeeds
+  expect parse("NE".repeat(17) + " Sec 1", none) fails Flag { problem: :too_small, .. }
+}
