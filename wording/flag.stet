@@ -18,8 +18,9 @@ pub table Problem         | advice: Str {
   missing_section         | "it isn't clear which section this is in"
   missing_township        | "it isn't clear which township this is in"
   mixed_order             | "a section or township is given twice for the same tracts: name it before them or after them"
-  unclear_whole           | "this may add all of that land, or say where the parts before it are: give each its own section"
+  unclear_whole           | "this may mean all of that land, or only say where other parts are: give each tract its own section"
   unclear_and             | "the 'of' may reach across this 'and': use a comma to add, or name each part in full"
+  unclear_thereof         | "it isn't clear what 'thereof' refers to: name each exception in full"
 }
 
 // The bytes of a description from `start` up to `end`.

@@ -3,6 +3,7 @@
 
 import /land/rect { Part, Rect }
 import /land/survey { Section, SectionNumber, Township, Tract }
+import ./clauses { Exception }
 import ./flag { Flag, Span }
 
 // `parts` is empty for a whole section, and `sections` is empty until they're given.
@@ -76,4 +77,48 @@ pub fn tracts_of(entries: [Entry]) -> List<Tract> {
   }
 
   tracts
+}
+
+// Returns the tracts that some entries except from the grants. An entry may leave out its section
+// or its township, if only one of the grants' would fit.
+pub fn exceptions_of(entries: [Entry], grants: [Entry]) -> List<Exception> {
+  var exceptions = List<Exception>()
+  for entry in entries {
+    (rect, span) = (entry.rect(), entry.span)
+    numbers: List<SectionNumber?> = if entry.sections.is_empty() {
+      [none]
+    } else {
+      entry.sections.map(number => some(number))
+    }
+
+    for number in numbers {
+      exceptions.push(Exception {
+        tract: Tract { section: only_section(grants, entry, number), rect },
+        span,
+      })
+    }
+  }
+
+  exceptions
+}
+
+fn only_section(grants: [Entry], exception: Entry, wanted: SectionNumber?) -> Section {
+  var found: Section? = none
+  for grant in grants {
+    if exception.township is not none and exception.township != grant.township { continue }
+    for number in grant.sections {
+      if wanted is not none and wanted != number { continue }
+      section = Section { township: grant.township, number }
+      if found is some(other) and other != section {
+        fail Flag {
+          problem: if wanted is none { :missing_section } else { :missing_township },
+          span: exception.span,
+        }
+      }
+
+      found = section
+    }
+  }
+
+  found else fail Flag { problem: :exception_outside, span: exception.span }
 }

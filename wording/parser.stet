@@ -1,19 +1,23 @@
 // Parses a whole description into clauses.
 //
 // A section or a township either follows the tracts that are in it, as in "NE/4, SW/4 of Sec 12",
-// or heads them, as in "Sec 12: NE/4, SW/4". A heading lasts until the next one.
+// or heads them, as in "Sec 12: NE/4, SW/4". A heading lasts until the next one. After "less",
+// the tracts up to the end of the clause are exceptions.
 
+import /land/rect { Part }
 import /land/survey { SectionNumber, Township }
 import ./clauses { Clause }
 import ./flag { Flag, Span }
-import ./listing { Listing }
+import ./listing { Entry, Listing }
 import ./parts { Chain }
 import ./places
-import ./reader { Reader }
+import ./reader { Mark, Reader }
 
 type Parser {
   reader: Reader,
   grants: Listing = Listing(),
+  exceptions: Listing = Listing(),      // Only those of the clause that's being read
+  has_exception_in_full: Bool = false,  // Whether one of those has no "thereof"
   section_heading: SectionHeading? = none,
   township_heading: Township? = none,
 }
@@ -21,8 +25,11 @@ type Parser {
 // "Sec 12:", or with a township of its own, "Sec 12-15S-20W:".
 data SectionHeading { numbers: List<SectionNumber>, township: Township? }
 
+// What a list of tracts does. Exceptions from just one tract have its parts, for "thereof".
+type Role = grant | exception(List<Part>?)
+
 // A clause whose grants, given as a range of the parser's, may not be placed yet.
-data Draft { first_grant: Size, end_grant: Size, span: Span }
+data Draft { first_grant: Size, end_grant: Size, exceptions: List<Entry>, span: Span }
 
 // `home` is the township of a description that names none.
 pub fn parse(text: [u8], home: Township?) -> List<Clause> fails Flag {
@@ -37,19 +44,50 @@ pub fn parse(text: [u8], home: Township?) -> List<Clause> fails Flag {
 
   var clauses = List<Clause>()
   for draft in drafts {
-    grants = listing.tracts_of(parser.grants.entries[draft.first_grant..draft.end_grant])
-    clauses.push(Clause { grants, exceptions: [], span: draft.span })
+    so_far = parser.grants.entries[..draft.end_grant]
+    own = so_far[draft.first_grant..]
+    exceptions = listing.exceptions_of(draft.exceptions, if own.is_empty() { so_far } else { own })
+    clauses.push(Clause { grants: listing.tracts_of(own), exceptions, span: draft.span })
   }
 
   clauses
 }
 
 fn Parser.read_clause(edit self) -> Draft {
-  @read_headings()
+  // A clause that begins with "less" excepts from those before it.
+  only_excepts = @reader.sees(:less) and not @grants.entries.is_empty()
+  if not only_excepts { @read_headings() }
 
   (start, first_grant) = (@reader.mark(), @grants.entries.size)
-  @read_list()
-  Draft { first_grant, end_grant: @grants.entries.size, span: @reader.span_since(start) }
+  if not only_excepts { @read_list(:grant) }
+
+  end_grant = @grants.entries.size
+  sole_grant = if end_grant == first_grant + 1 {
+    copy @grants.entries[first_grant].parts
+  } else {
+    none
+  }
+
+  role = Role.exception(sole_grant)
+  while @eat_less() { @read_list(role) }
+
+  @has_exception_in_full = false
+  exceptions = replace(edit @exceptions, Listing()).entries
+  Draft { first_grant, end_grant, exceptions, span: @reader.span_since(start) }
+}
+
+// Moves past "less", ", except" or "and less and except:".
+fn Parser.eat_less(edit self) -> Bool {
+  start = @reader.mark()
+  _ = @eat_separator()
+  if not @reader.eat(:less) {
+    @reader.rewind(start)
+    return false
+  }
+
+  _ = @reader.eat_all([:plus, :less])
+  @reader.skip([:colon])
+  true
 }
 
 // Moves past whatever ends a clause.
@@ -123,18 +161,28 @@ fn Parser.close_headings(edit self) {
 }
 
 // Reads tracts that are added together by commas or "and".
-fn Parser.read_list(edit self) {
+fn Parser.read_list(edit self, role: Role) {
   var previous: Chain? = none
   loop {
-    previous = @read_tract(previous)
-    @place_by_trailing_sections()
-    @place_by_trailing_township()
+    start = @reader.mark()
+    chain = @read_tract(role, previous)
+    @place_by_trailing_sections(role)
+    @place_by_trailing_township(role)
 
     end = @reader.mark()
-    if not @eat_separator() or @is_heading_next() {
+    if not @eat_separator() { return }
+    if @reader.sees(:less) { return @reader.rewind(end) }
+    if @is_heading_next() {
+      // "Sec 11, Sec 12: NE/4" may be one heading for both sections.
       @reader.rewind(end)
+      if chain.parts.is_empty() and @section_heading is none {
+        fail @reader.flag(:unclear_whole, start)
+      }
+
       return
     }
+
+    previous = chain
   }
 }
 
@@ -144,10 +192,14 @@ fn Parser.eat_separator(edit self) -> Bool {
 
 // Reads a chain of parts, or a whole section, whose chain is empty. `previous` is the one before it
 // in the same list.
-fn Parser.read_tract(edit self, previous: Chain?) -> Chain {
+fn Parser.read_tract(edit self, role: Role, previous: Chain?) -> Chain {
   start = @reader.mark()
   follows_and = @reader.follows(:plus)
-  is_waiting = @grants.awaits_sections()
+  is_waiting = if role is :grant {
+    @grants.awaits_sections()
+  } else {
+    previous is not none and @exceptions.awaits_sections()
+  }
 
   has_all = @reader.eat(:all)
   before_filler = @reader.mark()
@@ -168,6 +220,9 @@ fn Parser.read_tract(edit self, previous: Chain?) -> Chain {
   } else if has_all or places.is_section_next(edit @reader) {
     @reader.rewind(before_filler)
 
+    // A heading starts a clause of grants, which would turn "less Sec 12: NE/4" inside out.
+    if @is_heading_next() { fail @reader.flag(:misplaced_word, @reader.mark()) }
+
     // "NE/4, all of Sec 12" and "NE/4 of Sec 11 and Sec 12" may mean just the NE/4 of Sec 12.
     follows_part = previous is some(before) and not before.parts.is_empty()
     if is_waiting or (follows_part and not has_all) { fail @reader.flag(:unclear_whole, start) }
@@ -175,8 +230,25 @@ fn Parser.read_tract(edit self, previous: Chain?) -> Chain {
     fail @reader.stuck()
   }
 
-  @grants.push(chain.parts, @reader.span_since(start))
+  match role {
+    :grant => @grants.push(chain.parts, @reader.span_since(start))
+    :exception(sole_grant) => @push_exception(chain.parts, sole_grant, start)
+  }
+
   chain
+}
+
+// In "NE/4 less the N/2 thereof", the exception is the N/2 of the NE/4.
+fn Parser.push_exception(edit self, chain: [Part], sole_grant: List<Part>?, start: Mark) {
+  if not @reader.eat(:thereof) {
+    @has_exception_in_full = true
+    return @exceptions.push(copy chain, @reader.span_since(start))
+  }
+
+  // In "less the N/2 and the SE/4 thereof", the "thereof" may be for both.
+  if @has_exception_in_full { fail @reader.flag(:unclear_thereof, start) }
+  outer = sole_grant else fail @reader.flag(:unclear_thereof, start)
+  @exceptions.push(chain + outer, @reader.span_since(start))
 }
 
 // In "NE/4 and NW/4 of SW/4" or "N/2 of NE/4 and SE/4", the "of" may reach across the "and".
@@ -184,27 +256,32 @@ fn may_share_an_of(first: Chain, second: Chain) -> Bool {
   (first.parts.size == 1 and second.spells_of) or (first.spells_of and second.parts.size == 1)
 }
 
-fn Parser.place_by_trailing_sections(edit self) {
+fn Parser.place_by_trailing_sections(edit self, role: Role) {
   before = @reader.mark()
   @skip_lead_in()
   start = @reader.mark()
   if @is_heading_next() { return @reader.rewind(before) }
   numbers = places.read_sections(edit @reader) else return @reader.rewind(before)
 
-  if @section_heading is not none { fail @reader.flag(:mixed_order, start) }
-  @grants.give_sections(numbers)
+  @exceptions.give_sections(numbers)
+  if @section_heading is none {
+    @grants.give_sections(numbers)
+  } else if role is :grant {
+    fail @reader.flag(:mixed_order, start)
+  }
 }
 
-fn Parser.place_by_trailing_township(edit self) {
+fn Parser.place_by_trailing_township(edit self, role: Role) {
   start = @reader.mark()
   township = @read_trailing_township() else return
 
   @close_section_heading()
-  if @township_heading is not none or not @grants.awaits_township() {
+  @exceptions.give_township(township)
+  if @township_heading is none and @grants.awaits_township() {
+    @grants.give_township(township)
+  } else if role is :grant {
     fail @reader.flag(:mixed_order, start)
   }
-
-  @grants.give_township(township)
 }
 
 fn Parser.read_trailing_township(edit self) -> Township? {

@@ -15,7 +15,10 @@ fn name(tract: Tract) -> Text {
   "{words} {tract.section.number} {township.abbreviation()}"
 }
 
-fn shown(clause: Clause) -> Text { clause.grants.map(name).join(" + ") }
+fn shown(clause: Clause) -> Text {
+  clause.grants.map(name).join(" + ")
+    + clause.exceptions.map(exception => " - {name(exception.tract)}").join("")
+}
 
 // Returns each tract with its section, or else the problem and the text that's flagged.
 fn parsed(text: Str) -> Text {
@@ -46,6 +49,7 @@ test parsed {
   "NE/4 Sec 11\nSW/4 Sec 12"                   => "NE/4 11; SW/4 12"
   "Sec 11: NE/4; SW/4, Sec 12: All"            => "NE/4 11; SW/4 11; All 12"
   "Sec 11 NE/4\nSec 12: S/2"                   => "NE/4 11; S/2 12"
+  "Sec 11: All, Sec 12: NE/4"                  => "All 11; NE/4 12"
   "NE 4-15S-20W"                               => "NE/4 4 T15S R20W"
   "N/2 Sec 1; S/2 Sec 2, all in T15S R20W"     => "N/2 1 T15S R20W; S/2 2 T15S R20W"
   "N/2 1-15S-20W, S/2 1-16S-20W"               => "N/2 1 T15S R20W + S/2 1 T16S R20W"
@@ -71,6 +75,7 @@ test parsed {
   "NE/4, SW/4, all of Sec 12"            => "unclear_whole [all]"
   "NE/4, NW/4, all of the SW/4 Sec 12"   => "unclear_whole [all of the SW/4]"
   "NE/4 of Sec 11 and Sec 12"            => "unclear_whole [Sec]"
+  "Sec 11, Sec 12: NE/4"                 => "unclear_whole [Sec 11]"
   "NE/4; Sec 12"                         => "unclear_whole [Sec]"
   "NE/4 Sec 11 SW/4 Sec 12"              => "misplaced_word [SW]"
   "N/2 SW/4"                             => "missing_section [N/2 SW/4]"
@@ -85,6 +90,30 @@ test parsed {
   "T15S R20W Sec 1-16S-20W: N/2"         => "mixed_order [T15S R20W Sec 1-16S-20W:]"
   "Lot 3, Sec 6"                         => "unknown_word [Lot]"
   "NE/4 Sec 12 lying along the river"    => "unknown_word [lying]"
+}
+
+// Exceptions.
+test parsed {
+  "All less NE/4 of Sec 12"                            => "All 12 - NE/4 12"
+  "Sec 12, except the NE/4 and the SW/4"               => "All 12 - NE/4 12 - SW/4 12"
+  "N/2 Sec 12 less and except: NE/4, and save and except W/2 NW/4" => "N/2 12 - NE/4 12 - W/2 NW/4 12"
+  "NE/4 Sec 12 less the N/2 thereof and the SE/4 thereof" => "NE/4 12 - N/2 NE/4 12 - SE/4 NE/4 12"
+  "N/2 Sec 11 less NE/4; S/2 Sec 12"                   => "N/2 11 - NE/4 11; S/2 12"
+  "Sec 11: N/2 less NE/4, Sec 12: S/2"                 => "N/2 11 - NE/4 11; S/2 12"
+  "Sec 11: N/2; Sec 12: S/2; less NE/4 of said Sec 11" => "N/2 11; S/2 12;  - NE/4 11"
+  "Secs 11, 12 less NE/4 of Secs 11, 12"               => "All 11 + All 12 - NE/4 11 - NE/4 12"
+  "N/2 Sec 1 less NE/4, T15S R20W"                     => "N/2 1 T15S R20W - NE/4 1 T15S R20W"
+  "N/2 1-1S-2W less NE/4 Sec 1; 1-3S-4W"               => "N/2 1 T1S R2W - NE/4 1 T1S R2W; All 1 T3S R4W"
+  "1-1S-2W, 1-3S-4W less NE/4 1-3S-4W"                 => "All 1 T1S R2W + All 1 T3S R4W - NE/4 1 T3S R4W"
+  "less NE/4 Sec 12"                                   => "misplaced_word [less]"
+  "Sec 12 less"                                        => "incomplete []"
+  "Sec 12 less Sec 12: NE/4"                           => "misplaced_word [Sec]"
+  "Secs 11, 12 less NE/4"                              => "missing_section [NE/4]"
+  "1-1S-2W, 1-3S-4W less NE/4 Sec 1"                   => "missing_township [NE/4]"
+  "N/2 Sec 11 less NE/4 Sec 12"                        => "exception_outside [NE/4]"
+  "N/2 1-1S-2W less NE/4, T3S R4W"                     => "exception_outside [NE/4]"
+  "NE/4, SW/4 Sec 12 less the N/2 thereof"             => "unclear_thereof [the N/2 thereof]"
+  "N/2 Sec 12 less the NE/4 and the SW/4 thereof"      => "unclear_thereof [the SW/4 thereof]"
 }
 
 test "the home township is only for descriptions that name none" {
