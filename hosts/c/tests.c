@@ -1,0 +1,66 @@
+// Tests what a C program sees of the library.
+#include <stdio.h>
+#include <stdlib.h>
+#include <string.h>
+#include "aliquot.h"
+
+#define EXPECT(condition) expect(condition, #condition, __LINE__)
+
+enum { MILE = aliquot_cells_per_mile };
+
+static const aliquot_TownshipOrNone no_home = {.is_some = false};
+
+static void expect(bool is_true, const char *what, int line) {
+  if (is_true) return;
+  fprintf(stderr, "tests.c:%d: failed: %s\n", line, what);
+  exit(1);
+}
+
+static aliquot_Bytes bytes(const char *text) {
+  return (aliquot_Bytes){(const uint8_t *)text, strlen(text)};
+}
+
+static bool is_acres(aliquot_Acres acres, int64_t numerator, int64_t denominator) {
+  return acres.numerator == numerator && acres.denominator == denominator;
+}
+
+static void test_rectangle(void) {
+  aliquot_TownshipOrNone home = {
+    .is_some = true,
+    .value = {.number = 15, .north_south = aliquot_Latitude_south, .range = 20, .east_west = aliquot_Longitude_west},
+  };
+  aliquot_LandOrFlag read = aliquot_read_land(bytes("the north half of the southwest quarter of section 12"), home);
+  EXPECT(read.kind == aliquot_LandOrFlag_ok && read.ok.tracts.size == 1);
+
+  aliquot_Tract tract = read.ok.tracts.data[0];
+  EXPECT(tract.section.number == 12 && tract.section.township.is_some && tract.section.township.value.range == 20);
+  EXPECT(tract.rect.west == 0 && tract.rect.east == MILE / 2);
+  EXPECT(tract.rect.south == MILE / 4 && tract.rect.north == MILE / 2);
+  EXPECT(is_acres(read.ok.acres, 80, 1));
+  aliquot_drop_Land(&read.ok);
+}
+
+static void test_fraction(void) {
+  aliquot_LandOrFlag read = aliquot_read_land(bytes("NE/4 Sec 1 less NE NE NE NE"), no_home);
+  EXPECT(read.kind == aliquot_LandOrFlag_ok && is_acres(read.ok.acres, 315, 2));
+  aliquot_drop_Land(&read.ok);
+}
+
+static void test_flags(void) {
+  aliquot_LandOrFlag read = aliquot_read_land(bytes("NE/4, of SW/4 Sec 12"), no_home);
+  EXPECT(read.kind == aliquot_LandOrFlag_failed && read.failed.problem == aliquot_Problem_unclear_punctuation);
+  EXPECT(read.failed.span.start == 4 && read.failed.span.end == 5);
+  EXPECT(aliquot_Flag_message(&read.failed).size > 0);
+
+  // Neither Latin-1 nor a null pointer to no bytes stops the program.
+  read = aliquot_read_land(bytes("NE\xBC Sec 12"), no_home);
+  EXPECT(read.kind == aliquot_LandOrFlag_failed && read.failed.span.start == 2);
+  read = aliquot_read_land((aliquot_Bytes){NULL, 0}, no_home);
+  EXPECT(read.kind == aliquot_LandOrFlag_failed && read.failed.problem == aliquot_Problem_incomplete);
+}
+
+int main(void) {
+  test_rectangle();
+  test_fraction();
+  test_flags();
+}
