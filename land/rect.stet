@@ -29,6 +29,13 @@ pub fn Rect.is_inside(self, other: Rect) -> Bool {
   other.west <= @west and @east <= other.east and other.south <= @south and @north <= other.north
 }
 
+// Returns how many of the rectangle's cells are also in the other one.
+pub fn Rect.area_inside(self, other: Rect) -> Int {
+  if not @overlaps(other) { return 0 }
+  (min(@east, other.east) - max(@west, other.west))
+    * (min(@north, other.north) - max(@south, other.south))
+}
+
 // What a part keeps of one axis. The low half is the west or the south one.
 pub type Share = low | high | both
 
