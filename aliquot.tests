@@ -1,4 +1,4 @@
-import ./model { Call, Calls, Square }
+import ./model { Call, Calls, Square, Word }
 
 fn acreage(description: Str) -> Text {
   read_land(description, none).acres.text() catch flag { flag.problem.name }
@@ -19,9 +19,26 @@ test acreage {
   "N/2 12-15S-20W; N/2 12-15S-20E"                        => "640"
 }
 
+fn rewritten(description: Str) -> Text { read_land(description, none).wording }
+
+test rewritten {
+  "the north half of the southwest quarter of section 12" => "Sec 12: N/2 SW/4"
+  "NE/4, NW/4 Sec 12"                                     => "Sec 12: N/2"
+  "W/2 N/2 S/2 Sec 12"                                    => "Sec 12: N/2 SW/4"
+  "S/2 NE/4, S/2 NW/4 Sec 12"                             => "Sec 12: S/2 N/2"
+  "E/2 W/2, W/2 E/2 Sec 12"                               => "Sec 12: W/2 E/2, E/2 W/2"
+  "Sec 12 less NE/4"                                      => "Sec 12: S/2, NW/4"
+  "Sec 12: S/2, NW/4, S/2 NE/4, NW NE"                    => "Sec 12: All less NE/4 NE/4"
+  "Sec 12: NE/4, SW/4 less SW SW SW"                      => "Sec 12: NE/4; SW/4 less SW/4 SW/4 SW/4"
+  "Sec 14; N/2 Sec 2; E/2, W/2 Sec 13"                    => "Sec 2: N/2; Secs 13, 14: All"
+  "Secs 1, 2 less NE NE Secs 1, 2"                        => "Sec 1: All less NE/4 NE/4; Sec 2: All less NE/4 NE/4"
+  "N/2 1-16S-20W; 2-15S-20W; S/2 1-15S-20W"               => "T15S R20W Sec 1: S/2; Sec 2: All; T16S R20W Sec 1: N/2"
+}
+
 fn expect_land(land: Land, squares: Set<Square>) {
   model.expect_tiling(land.tracts, squares)
   expect land.acres == Acres { numerator: 10 * squares.size, denominator: 1 }
+  model.expect_tiling(read_land(land.wording, none).tracts, squares)
 }
 
 test "a list is the land of all its tracts" (calls: Calls) {
@@ -38,4 +55,30 @@ test "an exception is taken out, or flagged if it doesn't fit" (calls: Calls, ex
   } else {
     expect_land(read_land(text, none), granted.difference(excepted))
   }
+}
+
+test "the same ground gets the same wording, however it was described" (calls: Calls) {
+  var squares = List<Text>()
+  for square in model.squares_of(calls) { squares.push(model.call_of(square).text()) }
+  expect rewritten(squares.join(", ")) == rewritten(model.text_of(calls))
+}
+
+type Chain = List<Word> where 1 <= it.size <= 16
+
+test "tracts of any size are rewritten as the same ground" (
+  grants: List<Chain>,
+  holes: List<Chain>,
+) {
+  var text = "Sec 1: N/2"
+  for chain in grants { text += ", {chain.map(word => word.short).join(" ")}" }
+  for chain in holes {
+    longer = "{text}; less {chain.map(word => word.short).join(" ")}"
+    _ = read_land(longer, none) catch _ { continue }  // It's not inside what's left.
+    text = longer
+  }
+
+  land = read_land(text, none)
+  again = read_land(land.wording, none)
+  expect again.acres == land.acres and again.wording == land.wording
+  expect Ground.of(again.tracts).is_inside(Ground.of(land.tracts))
 }

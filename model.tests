@@ -56,6 +56,13 @@ pub fn squares_of(calls: [Call]) -> Set<Square> {
   Set.of(every_square().filter(square => calls.any(call => call.has(square))))
 }
 
+// Names just one square, by three quarters.
+pub fn call_of(square: Square) -> Call {
+  quarters = [Word.sw, :se, :nw, :ne]
+  words = [1, 2, 4].map(size => quarters[square.x / size % 2 + square.y / size % 2 * 2])
+  Call { words, section: square.section, style: :short }
+}
+
 // Expects the tracts to cover each of the squares once, and nothing else.
 pub fn expect_tiling(tracts: [Tract], squares: Set<Square>) {
   side = 65_536 / 8

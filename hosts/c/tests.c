@@ -24,6 +24,10 @@ static bool is_acres(aliquot_Acres acres, int64_t numerator, int64_t denominator
   return acres.numerator == numerator && acres.denominator == denominator;
 }
 
+static bool is_text(aliquot_Text text, const char *expected) {
+  return text.size == strlen(expected) && memcmp(text.data, expected, text.size) == 0;
+}
+
 static void test_rectangle(void) {
   aliquot_TownshipOrNone home = {
     .is_some = true,
@@ -37,6 +41,7 @@ static void test_rectangle(void) {
   EXPECT(tract.rect.west == 0 && tract.rect.east == MILE / 2);
   EXPECT(tract.rect.south == MILE / 4 && tract.rect.north == MILE / 2);
   EXPECT(is_acres(read.ok.acres, 80, 1));
+  EXPECT(is_text(read.ok.wording, "T15S R20W Sec 12: N/2 SW/4"));
   aliquot_drop_Land(&read.ok);
 }
 
