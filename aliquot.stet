@@ -7,7 +7,7 @@ import ./land/acres { Acres }
 import ./land/ground { Ground, are_apart, named_in }
 import ./land/survey { Spot, Township, Tract }
 import ./wording/clauses
-import ./wording/flag { Flag }
+import ./wording/flag { Flag, Span }
 import ./wording/parser
 import ./wording/writer
 
@@ -29,7 +29,69 @@ fn Land.of(ground: Ground) -> Land {
   Land { tracts: ground.tracts(), acres: ground.acres(), wording: writer.write(ground) }
 }
 
+fn read_ground(description: [u8], home: Township?) -> Ground fails Flag {
+  clauses.ground_of(parser.parse(description, home))
+}
+
 // Returns the land that one description names. `home` is its township, if it names none.
 export fn read_land(description: [u8], home: Township?) -> Land fails Flag {
-  Land.of(clauses.ground_of(parser.parse(description, home)))
+  claim if succeeds { result.shows(read_ground(description, home)) }
+
+  Land.of(read_ground(description, home))
+}
+
+// The parcels that a family holds. They're numbered from 0, in the order that they were added.
+pub type Holdings { home: Township?, parcels: List<Ground> = [], combined: Ground = Ground() }
+  claim every spot: Spot {
+    @combined.holds(spot) == any parcel in @parcels { parcel.holds(spot) }
+  }
+
+// `home` is the township of any description that names none. Without one, either every description
+// has to name its township, or none may.
+export fn Holdings.new(home: Township?) -> Holdings {
+  claim result.parcels.size == 0 and result.home == home
+
+  Holdings { home }
+}
+
+// Adds a parcel, and returns its number. A description that's flagged changes nothing.
+export fn Holdings.add(edit self, description: [u8]) -> Size fails Flag {
+  claim if fails { identical(self, old self) }
+  claim if succeeds {
+    result == old @parcels.size
+      and identical(@parcels, old @parcels + [read_ground(description, @home)])
+  }
+
+  parcel = @read(description)
+  @combined.add_all(parcel)
+  @parcels.push(parcel)
+  @parcels.size - 1
+}
+
+fn Holdings.read(self, description: [u8]) -> Ground fails Flag {
+  ground = read_ground(description, @home)
+
+  // "Sec 12" may or may not be the same square mile as "Sec 12-15S-20W".
+  if not @combined.is_empty() and ground.names_townships() != @combined.names_townships() {
+    fail Flag { problem: :mixed_townships, span: Span { start: 0, end: description.size } }
+  }
+
+  ground
+}
+
+export fn Holdings.parcel_count(self) -> Size { @parcels.size }
+
+// Returns one parcel's land, or none if no parcel has that number.
+export fn Holdings.parcel(self, number: Int) -> Land? {
+  claim (result is not none) == (0 <= number < @parcels.size)
+  claim if result is some(land) { land.shows(@parcels[number]) }
+
+  Land.of(try @parcels.get(number))
+}
+
+// Returns the land of all the parcels together, in which ground that they share is counted once.
+export fn Holdings.whole(self) -> Land {
+  claim result.shows(@combined)
+
+  Land.of(@combined)
 }

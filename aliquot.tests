@@ -82,3 +82,55 @@ test "tracts of any size are rewritten as the same ground" (
   expect again.acres == land.acres and again.wording == land.wording
   expect Ground.of(again.tracts).is_inside(Ground.of(land.tracts))
 }
+
+fn holdings_of(descriptions: [Str], home: Township? = none) -> Holdings {
+  var holdings = Holdings(home)
+  for description in descriptions { _ = holdings.add(description) }
+  holdings
+}
+
+test "holdings with no parcels have no land" {
+  holdings = Holdings(none)
+  expect holdings.whole()
+    == Land { tracts: [], acres: Acres { numerator: 0, denominator: 1 }, wording: "" }
+  expect holdings.parcel(each(-1, 0)) is none
+}
+
+test "one parcel's exception doesn't take land from another" {
+  whole = holdings_of(["NE/4 Sec 12", "N/2 Sec 12 less NE NE"]).whole()
+  expect whole.wording == "Sec 12: N/2" and whole.acres.text() == "320"
+}
+
+test "a flagged description adds no parcel" {
+  var holdings = holdings_of(["NE/4 Sec 12"])
+  expect holdings.add("NW/4 Sec 12; SW/4. SE/4 Sec 12") fails Flag { .. }
+  expect holdings.parcel_count() == 1 and holdings.whole().wording == "Sec 12: NE/4"
+  expect holdings.add("NW/4 Sec 12") == 1
+}
+
+test "sections with and without townships only mix if there's a home township" {
+  (first, second) = each(("N/2 Sec 12", "E/2 12-15S-20W"), ("E/2 12-15S-20W", "N/2 Sec 12"))
+  expect holdings_of([first, second]) fails Flag { problem: :mixed_townships, .. }
+
+  home = Township { number: 15, north_south: :south, range: 20, east_west: :west }
+  expect holdings_of([first, second], home).whole().acres.text() == "480"
+}
+
+type Papers = List<Calls> where it.size <= 5
+
+fn holdings_from(papers: Papers) -> Holdings {
+  var holdings = Holdings(none)
+  for calls in papers { _ = holdings.add(model.text_of(calls)) }
+  holdings
+}
+
+test "the whole is every parcel's land, counted once" (papers: Papers) {
+  holdings = holdings_from(papers)
+  var squares = Set<Square>()
+  for number, calls in papers {
+    expect_land(holdings.parcel(number) else panic("it was added"), model.squares_of(calls))
+    squares.add_all(model.squares_of(calls))
+  }
+
+  if not papers.is_empty() { expect_land(holdings.whole(), squares) }
+}

@@ -52,6 +52,10 @@ pub fn Ground.is_empty(self) -> Bool {
   @regions.is_empty()
 }
 
+pub fn Ground.names_townships(self) -> Bool {
+  @regions.any((section, _) => section.township is not none)
+}
+
 pub fn Ground.add_all(edit self, other: Ground) {
   claim every spot: Spot {
     @holds(spot) == ((old self).holds(spot) or other.holds(spot))

@@ -21,6 +21,7 @@ pub table Problem         | advice: Str {
   unclear_whole           | "this may mean all of that land, or only say where other parts are: give each tract its own section"
   unclear_and             | "the 'of' may reach across this 'and': use a comma to add, or name each part in full"
   unclear_thereof         | "it isn't clear what 'thereof' refers to: name each exception in full"
+  mixed_townships         | "some descriptions name a township and others don't: name it in each, or give a home township"
 }
 
 // The bytes of a description from `start` up to `end`.
