@@ -95,3 +95,59 @@ export fn Holdings.whole(self) -> Land {
 
   Land.of(@combined)
 }
+
+// The land that two parcels share. `first` is the lower of their numbers.
+pub data Overlap { first: Size, second: Size, land: Land }
+
+// Returns each pair of parcels that share ground, once, in order of their numbers.
+export fn Holdings.overlaps(self) -> List<Overlap> {
+  claim every overlap in result { @has_overlap(overlap) }
+  claim every first in 0..@parcels.size { @lists_overlaps(result, first, @parcels.size) }
+
+  var found = List<Overlap>()
+  for first in 0..@parcels.size {
+    invariant every overlap in found { @has_overlap(overlap) }
+    invariant every done in 0..first { @lists_overlaps(found, done, @parcels.size) }
+
+    found.append(@overlaps_after(first))
+  }
+
+  found
+}
+
+fn Holdings.overlaps_after(self, first: Size) -> List<Overlap> {
+  require first < @parcels.size
+  claim every overlap in result { @has_overlap(overlap) }
+  claim @lists_overlaps(result, first, @parcels.size)
+
+  var found = List<Overlap>()
+  for second in first + 1..@parcels.size {
+    invariant every overlap in found { @has_overlap(overlap) }
+    invariant @lists_overlaps(found, first, second)
+
+    common = @parcels[first].shared_with(@parcels[second])
+    if not common.is_empty() { found.push(Overlap { first, second, land: Land.of(common) }) }
+  }
+
+  found
+}
+
+// Says whether the two parcels do share ground, and the overlap's land is all of that.
+spec fn Holdings.has_overlap(self, overlap: Overlap) -> Bool {
+  overlap.first < overlap.second < @parcels.size
+    and meet(@parcels[overlap.first], @parcels[overlap.second])
+    and overlap.land.shows(@parcels[overlap.first].shared_with(@parcels[overlap.second]))
+}
+
+// Says whether the list has a parcel's overlaps with all the later ones up to `end`.
+spec fn Holdings.lists_overlaps(self, overlaps: [Overlap], first: Int, end: Int) -> Bool {
+  every second in first + 1..end {
+    if 0 <= first and second < @parcels.size and meet(@parcels[first], @parcels[second]) {
+      any overlap in overlaps { overlap.first == first and overlap.second == second }
+    }
+  }
+}
+
+spec fn meet(a: Ground, b: Ground) -> Bool {
+  any spot: Spot { a.holds(spot) and b.holds(spot) }
+}

@@ -134,3 +134,27 @@ test "the whole is every parcel's land, counted once" (papers: Papers) {
 
   if not papers.is_empty() { expect_land(holdings.whole(), squares) }
 }
+
+test "parcels that only share a fence line or a corner don't overlap" {
+  expect holdings_of(["NE/4 Sec 12", "NW/4 Sec 12", "SW/4 Sec 12", "NE/4 Sec 13"]).overlaps() == []
+}
+
+test "land in a parcel's exception doesn't overlap it" {
+  expect holdings_of(["NE/4 Sec 12 less NE NE", "NE NE Sec 12"]).overlaps() == []
+}
+
+test "each pair that shares ground is listed once, with that ground" (papers: Papers) {
+  var overlaps = holdings_from(papers).overlaps().reversed()
+  for first in 0..papers.size {
+    for second in first + 1..papers.size {
+      common = model.squares_of(papers[first]).intersection(model.squares_of(papers[second]))
+      if common.is_empty() { continue }
+
+      overlap = overlaps.pop() else panic("an overlap is missing")
+      expect (overlap.first, overlap.second) == (first, second)
+      expect_land(overlap.land, common)
+    }
+  }
+
+  expect overlaps.is_empty()
+}
