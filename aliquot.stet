@@ -151,3 +151,61 @@ spec fn Holdings.lists_overlaps(self, overlaps: [Overlap], first: Int, end: Int)
 spec fn meet(a: Ground, b: Ground) -> Bool {
   any spot: Spot { a.holds(spot) and b.holds(spot) }
 }
+
+// Where a well's tract lies. Both lists are of parcel numbers, in order.
+pub data WellSite {
+  // The parcels that have all of the tract. There can be several, if they overlap.
+  containing: List<Size>,
+  // The parcels that have only some of it, so that the well may or may not be on them.
+  partly: List<Size>,
+  // How much of the tract is in no parcel.
+  acres_outside: Acres,
+}
+
+// Says which parcels have the tract that a well is described as being in.
+export fn Holdings.locate_well(self, description: [u8]) -> WellSite fails Flag {
+  claim if succeeds { @is_site(result, read_ground(description, @home)) }
+
+  @site_of(@read(description))
+}
+
+fn Holdings.site_of(self, tract: Ground) -> WellSite {
+  claim @is_site(result, tract)
+
+  var containing = List<Size>(), partly = List<Size>()
+  for number, parcel in @parcels {
+    invariant every n: Size {
+      containing.has(n) == (n < number and contains(@parcels[n], tract))
+    }
+
+    invariant every n: Size {
+      partly.has(n)
+        == (n < number and meet(tract, @parcels[n]) and not contains(@parcels[n], tract))
+    }
+
+    if tract.is_inside(parcel) {
+      containing.push(number)
+    } else if tract.overlaps(parcel) {
+      partly.push(number)
+    }
+  }
+
+  WellSite { containing, partly, acres_outside: tract.without(@combined).acres() }
+}
+
+spec fn Holdings.is_site(self, site: WellSite, tract: Ground) -> Bool {
+  (every n: Size {
+    site.containing.has(n) == (n < @parcels.size and contains(@parcels[n], tract))
+  })
+    and (every n: Size {
+      site.partly.has(n)
+        == (n < @parcels.size and meet(tract, @parcels[n]) and not contains(@parcels[n], tract))
+    })
+    and tract.without(@combined).measures(site.acres_outside)
+}
+
+spec fn contains(parcel: Ground, tract: Ground) -> Bool {
+  every spot: Spot {
+    if tract.holds(spot) { parcel.holds(spot) }
+  }
+}

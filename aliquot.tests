@@ -158,3 +158,39 @@ test "each pair that shares ground is listed once, with that ground" (papers: Pa
 
   expect overlaps.is_empty()
 }
+
+fn site(well: Str) -> Text {
+  holdings = holdings_of(["NE/4 Sec 12 less NE NE NE", "NW/4 Sec 12", "W/2 W/2 Sec 12"])
+  found = holdings.locate_well(well) catch flag { return flag.problem.name }
+  "in {found.containing}, partly {found.partly}, {found.acres_outside.text()} outside"
+}
+
+test site {
+  "SW SW NE Sec 12"     => "in [0], partly [], 0 outside"
+  "NW NW Sec 12"        => "in [1, 2], partly [], 0 outside"
+  "S/2 N/2 Sec 12"      => "in [], partly [0, 1, 2], 0 outside"
+  "NE NE Sec 12"        => "in [], partly [0], 10 outside"
+  "NE NE NE Sec 12"     => "in [], partly [], 10 outside"
+  "SW SW NE Sec 13"     => "in [], partly [], 10 outside"
+  "SW-SW-NE Sec 12"     => "unclear_punctuation"
+  "SW SW NE 12-15S-20W" => "mixed_townships"
+}
+
+test "a well is in just the parcels that have all its squares" (papers: Papers, well: Call) {
+  found = holdings_from(papers).locate_well(well.text())
+  tract = model.squares_of([well])
+  var containing = List<Size>(), partly = List<Size>(), outside = copy tract
+  for number, calls in papers {
+    parcel = model.squares_of(calls)
+    if parcel.has_all(tract) {
+      containing.push(number)
+    } else if parcel.has_any(tract) {
+      partly.push(number)
+    }
+
+    outside = outside.difference(parcel)
+  }
+
+  acres_outside = Acres { numerator: 10 * outside.size, denominator: 1 }
+  expect found == WellSite { containing, partly, acres_outside }
+}
