@@ -1,5 +1,5 @@
 #!/bin/sh
-# Builds the library for C, and runs the C tests against it. It runs in the package's folder.
+# Builds the library for C, and runs the C tests and the small caller. It runs in the package's folder.
 set -eu
 
 stet build --lib c aliquot.stet -o dist/c
@@ -9,3 +9,10 @@ compile() {
 
 compile tests
 dist/tests
+
+# One of the sample papers is unclear, so the caller exits with 1.
+compile leases
+status=0
+dist/leases < hosts/c/papers.txt > dist/report.txt || status=$?
+test "$status" -eq 1
+diff hosts/c/report.txt dist/report.txt

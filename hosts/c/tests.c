@@ -64,8 +64,38 @@ static void test_flags(void) {
   EXPECT(read.kind == aliquot_LandOrFlag_failed && read.failed.problem == aliquot_Problem_incomplete);
 }
 
+static void test_holdings(void) {
+  aliquot_Holdings holdings;
+  aliquot_Holdings_new(no_home, &holdings);
+
+  // The library keeps nothing of the caller's, so one buffer can be used again.
+  char buffer[32] = "N/2 Sec 12";
+  EXPECT(aliquot_Holdings_add(&holdings, bytes(buffer)).ok == 0);
+  buffer[0] = 'E';
+  EXPECT(aliquot_Holdings_add(&holdings, bytes(buffer)).ok == 1);
+  EXPECT(aliquot_Holdings_add(&holdings, bytes("S/2")).kind == aliquot_IntOrFlag_failed);
+  EXPECT(aliquot_Holdings_parcel_count(&holdings) == 2);
+  EXPECT(!aliquot_Holdings_parcel(&holdings, 2).is_some && !aliquot_Holdings_parcel(&holdings, -1).is_some);
+
+  aliquot_Land whole = aliquot_Holdings_whole(&holdings);
+  aliquot_OverlapList overlaps = aliquot_Holdings_overlaps(&holdings);
+  aliquot_WellSiteOrFlag well = aliquot_Holdings_locate_well(&holdings, bytes("NW NW Sec 12"));
+
+  // Results outlive the holdings.
+  aliquot_drop_Holdings(&holdings);
+  EXPECT(is_acres(whole.acres, 480, 1) && is_text(whole.wording, "Sec 12: N/2, SE/4"));
+  EXPECT(overlaps.size == 1 && overlaps.data[0].first == 0 && overlaps.data[0].second == 1);
+  EXPECT(is_text(overlaps.data[0].land.wording, "Sec 12: NE/4"));
+  EXPECT(well.kind == aliquot_WellSiteOrFlag_ok && well.ok.containing.size == 1 && well.ok.containing.data[0] == 0);
+
+  aliquot_drop_Land(&whole);
+  aliquot_drop_OverlapList(&overlaps);
+  aliquot_drop_WellSite(&well.ok);
+}
+
 int main(void) {
   test_rectangle();
   test_fraction();
   test_flags();
+  test_holdings();
 }
