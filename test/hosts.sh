@@ -16,3 +16,6 @@ status=0
 dist/leases < hosts/c/papers.txt > dist/report.txt || status=$?
 test "$status" -eq 1
 diff hosts/c/report.txt dist/report.txt
+
+compile large
+dist/large
