@@ -3,6 +3,9 @@
 // Descriptions are taken as bytes and not as text, so that one which isn't UTF-8 is flagged like
 // any other mistake, and doesn't stop the caller.
 
+// A panic would end the caller's process.
+must only panic explicitly
+
 import ./land/acres { Acres }
 import ./land/ground { Ground, are_apart, named_in }
 import ./land/survey { Spot, Township, Tract }

@@ -194,3 +194,45 @@ test "a well is in just the parcels that have all its squares" (papers: Papers, 
   acres_outside = Acres { numerator: 10 * outside.size, denominator: 1 }
   expect found == WellSite { containing, partly, acres_outside }
 }
+
+table Scrap      | text: Str {
+  quarter        | "NE/4"
+  other_quarter  | "SW"
+  half           | "N/2"
+  letter         | "S"
+  all            | "all"
+  section        | "Sec 1"
+  other_section  | "Sec 2"
+  number         | "3"
+  township       | "T15S R20W"
+  other_township | "4-16S-20W"
+  of             | "of"
+  inside         | "in"
+  the            | "the"
+  plus           | "and"
+  less           | "less"
+  thereof        | "thereof"
+  comma          | ","
+  semicolon      | ";"
+  colon          | ":"
+  period         | "."
+  open           | "("
+  close          | ")"
+  line_break     | "\n"
+}
+
+test "any jumble is either some land, or flagged at a place in it" (
+  scraps: List<Scrap>,
+  has_heading: Bool,
+) {
+  text = (if has_heading { "Sec 1: N/2 " } else { "" }) + scraps.map(scrap => scrap.text).join(" ")
+  land = read_land(text, none) catch flag {
+    expect flag.span.start <= flag.span.end <= text.size
+    return
+  }
+
+  expect land.acres.numerator > 0
+  expect land.tracts.all(
+    tract => (tract.section.township is none) == (land.tracts[0].section.township is none)
+  )
+}

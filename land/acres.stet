@@ -15,10 +15,13 @@ pub fn of_cells(cells: Int) -> Acres {
   require cells >= 0
   claim result.numerator * cells_per_section == cells * per_section * result.denominator
 
-  numerator = cells * one_cell.numerator
+  numerator = cells.checked_mul(one_cell.numerator) else too_much_land()
   common = numerator.gcd(one_cell.denominator)
   Acres { numerator: numerator / common, denominator: one_cell.denominator / common }
 }
+
+// The Earth's whole surface is under 200 million square miles.
+pub fn too_much_land() -> never { panic("more than 400 million sections") }
 
 // Writes the acreage as a deed would, such as "80", "2 1/2" or "5/8".
 export fn Acres.text(self) -> Text {

@@ -134,7 +134,8 @@ pub spec fn Ground.measures(self, size: Acres) -> Bool {
 pub fn Ground.acres(self) -> Acres {
   claim @measures(result)
 
-  acres.of_cells(@regions.values().sum(region => region.area()))
+  cells = @regions.values().sum(region => i128(region.area()))
+  acres.of_cells(Int.of(cells) else acres.too_much_land())
 }
 
 // Returns the ground as rectangles that don't overlap.

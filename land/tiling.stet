@@ -56,7 +56,15 @@ data Cost { boxes: Int = 0, holes: Int = 0, parts: Int = 0 }
 Cost is Ordered
 
 fn Cost.plus(self, other: Cost) -> Cost {
-  Cost { boxes: @boxes + other.boxes, holes: @holes + other.holes, parts: @parts + other.parts }
+  Cost {
+    boxes: add(@boxes, other.boxes),
+    holes: add(@holes, other.holes),
+    parts: add(@parts, other.parts),
+  }
+}
+
+fn add(a: Int, b: Int) -> Int {
+  a.checked_add(b) else panic("a section has only 2^32 cells to name")
 }
 
 fn cost_of_naming(box: Rect, holes: Int) -> Cost {
@@ -82,7 +90,7 @@ fn plan(edit plans: Plans, box: Rect, candidates: [Rect]) -> Plan {
   nothing = Choice { cost: Cost {}, move: :skip }
   best = if pieces.is_empty() {
     Plan { ground: nothing, gaps: Choice { cost: cost_of_naming(box, holes: 1), move: :name } }
-  } else if pieces.sum(piece => piece.area_inside(box)) == box.area() {
+  } else if pieces.sum(piece => i128(piece.area_inside(box))) == box.area() {
     Plan { ground: Choice { cost: cost_of_naming(box, holes: 0), move: :name }, gaps: nothing }
   } else {
     plan_mixed(edit plans, box, pieces)

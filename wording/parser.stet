@@ -30,6 +30,7 @@ type Role = grant | exception(List<Part>?)
 
 // A clause whose grants, given as a range of the parser's, may not be placed yet.
 data Draft { first_grant: Size, end_grant: Size, exceptions: List<Entry>, span: Span }
+  where first_grant <= end_grant
 
 // `home` is the township of a description that names none.
 pub fn parse(text: [u8], home: Township?) -> List<Clause> fails Flag {
@@ -44,6 +45,7 @@ pub fn parse(text: [u8], home: Township?) -> List<Clause> fails Flag {
 
   var clauses = List<Clause>()
   for draft in drafts {
+    if draft.end_grant > parser.grants.entries.size { panic("grants are never removed") }
     so_far = parser.grants.entries[..draft.end_grant]
     own = so_far[draft.first_grant..]
     exceptions = listing.exceptions_of(draft.exceptions, if own.is_empty() { so_far } else { own })
