@@ -25,15 +25,15 @@ type Link = of | space
 // Moves past what joins one part to the part that it's inside, if there's such a part.
 fn read_link(edit reader: Reader) -> Link? {
   start = reader.mark()
+  starts_line = reader.next().starts_line
+  has_of = reader.eat(:of)
+  has_the = reader.eat(:the)
   if is_next(reader) {
-    // Parts on separate lines may be a list, or one long chain that was wrapped.
-    if reader.next().starts_line { fail reader.flag(:unclear_line_break, start) }
-    return :space
-  }
+    if has_of { return :of }
 
-  if reader.eat(:of) {
-    reader.skip([:the])
-    if is_next(reader) { return :of }
+    // Parts on separate lines may be a list, or one long chain that was wrapped.
+    if starts_line { fail reader.flag(:unclear_line_break, start) }
+    if not has_the { return :space }
   }
 
   reader.rewind(start)

@@ -41,6 +41,8 @@ test chain {
   "NE/412"                => "wrong_fraction [NE/412]"
   "northeast of the SW/4" => "wrong_fraction [northeast]"
   "NE/4\nSW/4"            => "unclear_line_break [SW]"
+  "NE/4\nthe SW/4"        => "unclear_line_break [the]"
+  "NE/4 the SW/4"         => "misplaced_word [SW]"
   "NE/4. SW/4"            => "unclear_punctuation [.]"
   "NE-NE-SW"              => "unclear_punctuation [-]"
   "NE/SW"                 => "unclear_punctuation [/]"
