@@ -262,6 +262,14 @@ fn Parser.place_by_trailing_sections(edit self, role: Role) {
   before = @reader.mark()
   @skip_lead_in()
   start = @reader.mark()
+
+  // "Of said section" leaves the exceptions to take their section from the grants.
+  if role is :exception(_)
+      and @reader.follows(:the)
+      and places.eat_unnumbered_section(edit @reader) {
+    return @exceptions.give_sections([])
+  }
+
   if @is_heading_next() { return @reader.rewind(before) }
   numbers = places.read_sections(edit @reader) else return @reader.rewind(before)
 

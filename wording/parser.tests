@@ -105,6 +105,9 @@ test parsed {
   "N/2 Sec 1 less NE/4, T15S R20W"                     => "N/2 1 T15S R20W - NE/4 1 T15S R20W"
   "N/2 1-1S-2W less NE/4 Sec 1; 1-3S-4W"               => "N/2 1 T1S R2W - NE/4 1 T1S R2W; All 1 T3S R4W"
   "1-1S-2W, 1-3S-4W less NE/4 1-3S-4W"                 => "All 1 T1S R2W + All 1 T3S R4W - NE/4 1 T3S R4W"
+  "N/2 Sec 12 less the NE/4 of said section."          => "N/2 12 - NE/4 12"
+  "Secs 11, 12 less the NE/4 of said section"          => "missing_section [the NE/4]"
+  "Secs 1, 2 less NE/4 of said section, NW/4 Sec 2"    => "missing_section [NE/4]"
   "less NE/4 Sec 12"                                   => "misplaced_word [less]"
   "Sec 12 less"                                        => "incomplete []"
   "Sec 12 less Sec 12: NE/4"                           => "misplaced_word [Sec]"

@@ -27,6 +27,18 @@ pub fn read_sections(edit reader: Reader) -> List<SectionNumber>? {
   }
 }
 
+// Moves past the word "section", if no number follows it.
+pub fn eat_unnumbered_section(edit reader: Reader) -> Bool {
+  start = reader.mark()
+  if reader.eat(:section) {
+    reader.skip([:period])
+    if not is_number_next(reader) { return true }
+  }
+
+  reader.rewind(start)
+  false
+}
+
 pub fn is_section_next(edit reader: Reader) -> Bool {
   reader.sees(:section) or is_dashed_section_next(edit reader)
 }
