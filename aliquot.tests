@@ -63,6 +63,33 @@ test "the same ground gets the same wording, however it was described" (calls: C
   expect rewritten(squares.join(", ")) == rewritten(model.text_of(calls))
 }
 
+// With only two numbers, townships often differ in just one thing.
+data Place {
+  call: Call,
+  township: model.Number,
+  range: model.Number,
+  is_north: Bool,
+  is_east: Bool,
+}
+
+type Places = List<Place> where 1 <= it.size <= 8
+
+test "land in several townships is rewritten with each tract in its own" (places: Places) {
+  var texts = List<Text>(), squares = Map<Text, Set<Square>>()
+  for place in places {
+    township = "T{place.township}{if place.is_north { "N" } else { "S" }} R{place.range}{if place.is_east { "E" } else { "W" }}"
+    texts.push("{place.call.text()}, {township}")
+    squares.get_or_insert(township, Set()).add_all(model.squares_of([place.call]))
+  }
+
+  land = read_land(rewritten(texts.join("; ")), none)
+  expect land.acres.numerator == 10 * squares.values().sum(held => held.size)
+  for township, expected in squares {
+    tracts = land.tracts.filter(tract => tract.section.township?.abbreviation() == township)
+    model.expect_tiling(tracts, expected)
+  }
+}
+
 type Chain = List<Word> where 1 <= it.size <= 16
 
 test "tracts of any size are rewritten as the same ground" (
