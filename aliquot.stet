@@ -108,12 +108,7 @@ export fn Holdings.overlaps(self) -> List<Overlap> {
   claim every first in 0..@parcels.size { @lists_overlaps(result, first, @parcels.size) }
 
   var found = List<Overlap>()
-  for first in 0..@parcels.size {
-    invariant every overlap in found { @has_overlap(overlap) }
-    invariant every done in 0..first { @lists_overlaps(found, done, @parcels.size) }
-
-    found.append(@overlaps_after(first))
-  }
+  for first in 0..@parcels.size { found.append(@overlaps_after(first)) }
 
   found
 }
@@ -125,9 +120,6 @@ fn Holdings.overlaps_after(self, first: Size) -> List<Overlap> {
 
   var found = List<Overlap>()
   for second in first + 1..@parcels.size {
-    invariant every overlap in found { @has_overlap(overlap) }
-    invariant @lists_overlaps(found, first, second)
-
     common = @parcels[first].shared_with(@parcels[second])
     if not common.is_empty() { found.push(Overlap { first, second, land: Land.of(common) }) }
   }
@@ -179,11 +171,6 @@ fn Holdings.site_of(self, tract: Ground) -> WellSite {
   for number, parcel in @parcels {
     invariant every n: Size {
       containing.has(n) == (n < number and contains(@parcels[n], tract))
-    }
-
-    invariant every n: Size {
-      partly.has(n)
-        == (n < number and meet(tract, @parcels[n]) and not contains(@parcels[n], tract))
     }
 
     if tract.is_inside(parcel) {

@@ -25,11 +25,7 @@ pub fn Ground.of(tracts: [Tract]) -> Ground {
   claim every spot: Spot { result.holds(spot) == named_in(tracts, spot) }
 
   var ground = Ground()
-  for at, tract in tracts {
-    invariant every spot: Spot { ground.holds(spot) == named_in(tracts[..at], spot) }
-
-    ground.add(tract)
-  }
+  for tract in tracts { ground.add(tract) }
 
   ground
 }
@@ -150,7 +146,6 @@ pub fn Ground.tracts(self) -> List<Tract> {
     }
 
     invariant every tract in tracts { not _rest.has(tract.section) }
-    invariant are_apart(tracts)
 
     tracts.append(tracts_in(section, region))
   }

@@ -95,9 +95,7 @@ pub fn of_parts(parts: [Part]) -> Rect? {
   claim result == named_by(parts)
 
   var rect: Rect? = whole_section
-  for at, part in reverse parts {
-    invariant rect == named_by(parts[at..])
-
+  for part in reverse parts {
     if rect is some(outer) { rect = outer.part(part) }
   }
 

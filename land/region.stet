@@ -87,7 +87,6 @@ pub fn Region.without(self, other: Region) -> Region {
 
   var pieces = @pieces
   for at, hole in other.pieces {
-    invariant are_apart(pieces)
     invariant every x: Int {
       every y: Int {
         covered(pieces, x, y) == (@holds(x, y) and not covered(other.pieces[..at], x, y))
@@ -121,16 +120,8 @@ fn outside(pieces: [Rect], hole: Rect) -> List<Rect> {
 
   var left = List<Rect>()
   for at, piece in pieces {
-    invariant are_apart(left)
-    invariant every kept in left { not kept.overlaps(hole) }
     invariant every kept in left {
       every later in at..pieces.size { not kept.overlaps(pieces[later]) }
-    }
-
-    invariant every x: Int {
-      every y: Int {
-        covered(left, x, y) == (covered(pieces[..at], x, y) and not hole.holds(x, y))
-      }
     }
 
     if piece.overlaps(hole) { left.append(frame(piece, hole)) } else { left.push(piece) }

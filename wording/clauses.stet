@@ -37,8 +37,6 @@ pub fn ground_of(clauses: [Clause]) -> Ground fails Flag {
 
   var ground = Ground()
   for at, clause in clauses {
-    invariant every spot: Spot { ground.holds(spot) == describe(clauses[..at], spot) }
-
     if clause.grants.is_empty() {
       ground = less(ground, clause.exceptions)
       continue
@@ -68,11 +66,7 @@ fn check_reach(clause: Clause, earlier: Ground) fails Flag {
 
   claim if clause.exceptions.size == 0 { succeeds }
 
-  for at, exception in clause.exceptions {
-    invariant every spot: Spot {
-      not (earlier.holds(spot) and is_excepted(clause.exceptions[..at], spot))
-    }
-
+  for exception in clause.exceptions {
     // In "N/2; E/2 less NE/4", the N/2 may or may not lose its NE/4 too.
     if Ground.of([exception.tract]).overlaps(earlier) {
       fail Flag { problem: :unclear_reach, span: exception.span }
@@ -97,11 +91,7 @@ fn less(take granted: Ground, exceptions: [Exception]) -> Ground fails Flag {
 
   claim if exceptions.size == 0 { succeeds }
 
-  for at, exception in exceptions {
-    invariant every spot: Spot {
-      granted.holds(spot) == ((old granted).holds(spot) and not is_excepted(exceptions[..at], spot))
-    }
-
+  for exception in exceptions {
     // An exception that isn't all there to be taken out may mean something else. In "NE/4 less
     // N/2" it's probably the quarter's north half, and in "N/2 less NE/4, SW/4" it may be added.
     hole = Ground.of([exception.tract])

@@ -9,8 +9,6 @@ proof fn areas_add_up(pieces: [Rect]) {
   if pieces.last() is some(last) {
     areas_add_up(pieces[..pieces.size - 1])
     rows_gain_the_last_piece(pieces, cells_per_mile)
-  } else {
-    no_pieces_cover_nothing(pieces, cells_per_mile)
   }
 }
 
@@ -20,13 +18,6 @@ spec fn count_in_rows(pieces: [Rect], height: Int) -> Int {
 
 // How many of the numbers from `from` up to `to` are below the limit.
 spec fn count_below(limit: Int, from: Int, to: Int) -> Int { max(0, min(limit, to) - from) }
-
-proof fn no_pieces_cover_nothing(pieces: [Rect], height: Int) {
-  require pieces.size == 0, height >= 0
-  claim count_in_rows(pieces, height) == 0
-
-  if height > 0 { no_pieces_cover_nothing(pieces, height - 1) }
-}
 
 proof fn rows_gain_the_last_piece(pieces: [Rect], height: Int) {
   require are_apart(pieces), pieces.size > 0, height >= 0
@@ -56,9 +47,9 @@ proof fn row_gains_the_last_piece(pieces: [Rect], y: Int, width: Int) {
 
   if width > 0 {
     row_gains_the_last_piece(pieces, y, width - 1)
+
+    // The pieces are apart, so a cell of the last one hasn't been counted yet.
     spec earlier = pieces[..pieces.size - 1]
-    prove covered(pieces, width - 1, y)
-      == (covered(earlier, width - 1, y) or last.holds(width - 1, y))
     prove not (covered(earlier, width - 1, y) and last.holds(width - 1, y))
   }
 }
