@@ -22,6 +22,16 @@ pub fn Rect.area(self) -> Int { @width() * @height() }
 
 // Rectangles that only share an edge or a corner don't overlap.
 pub fn Rect.overlaps(self, other: Rect) -> Bool {
+  claim result == any x: Int {
+    any y: Int { @holds(x, y) and other.holds(x, y) }
+  }
+
+  // If they share any cell, they share this one.
+  spec x_shared = max(@west, other.west)
+  spec y_shared = max(@south, other.south)
+  prove (@holds(x_shared, y_shared) and other.holds(x_shared, y_shared))
+    == (x_shared < min(@east, other.east) and y_shared < min(@north, other.north))
+
   @west < other.east and other.west < @east and @south < other.north and other.south < @north
 }
 
