@@ -4,6 +4,7 @@
 - **Does "flagged" mean refused?** Here it does. An unclear description gives no land, only the reason and the bytes at fault, since a guess would end up in the totals.
 - **Which section 12?** The spec names no township, but sections are numbered again in each one. A description may name its township and range, and the caller may give a home township for those that don't.
 - **Do the well records put commas between nested quarters?** Some Kansas forms write `NE, NE, SW` for one ten-acre spot. The spec says that a comma adds, so that's read as two whole quarters.
+- **How small can a tract be?** The spec gives no limit, but C gets 64-bit numbers. A side may be halved 16 times, to about an inch, and a smaller tract is flagged.
 
 ## Rules that must always hold
 1. A comma between two quarters adds them, and "of" takes one inside the other.
@@ -13,3 +14,32 @@
 5. Two parcels are said to overlap exactly when they share ground. Sharing a fence line isn't enough.
 6. A parcel is said to contain a well exactly when it has all of the well's tract.
 7. A rewritten description covers exactly the same ground.
+
+## Other rules
+
+### Lists
+- "Of" binds tighter than a comma, so `NE/4, NW/4 of SW/4` is 200 acres. Ground that's listed twice counts once, with no flag.
+- A period, dash, slash, colon or line break between two parts is flagged. So are a doubled or final comma, and a comma before an "of" that nests. A final period or semicolon is fine.
+- `NE/4 and NW/4 of SW/4` and `N/2 of NE/4 and SE/4` are flagged, since the "of" may reach across. With "and the", they add.
+- `NE/4, all of Sec 12` and `NE/4 of Sec 11 and Sec 12` are flagged, since they may or may not add a whole section.
+- Words and the parentheses that restate them have to agree.
+
+### Sections and townships
+- One that follows tracts is for all the earlier ones that lack one, even across semicolons. One that heads them lasts until the next heading. Giving a tract both is flagged.
+- If a description names a township for one granted tract, it has to for all. The home township is only for descriptions that name none.
+- With no home township, sections that name none are all taken to be in the same one. Such a description is flagged in holdings whose parcels name townships, and the other way around.
+- Townships need both directions. Only the Sixth Principal Meridian is known. A county may follow a township, and is ignored.
+
+### Exceptions
+- They run from "less" or "except" to the end of the clause, which is a semicolon, a heading, or a line break after a finished tract. They never touch another parcel.
+- They come out of their own clause's tracts, or after `; less`, out of everything before. One that an earlier clause also grants is flagged, unless it comes after `; less`.
+- An exception is a part of the section, unless it says "thereof", which makes it a part of the clause's only tract. It may leave out its section or township if only one would fit.
+- It's flagged if it isn't wholly inside what's left, takes all of a tract in its own clause, or leaves nothing.
+- A clause that follows an exception and adds no land is flagged, since it may be another exception.
+
+### Wording that's written
+- It names as few tracts as it can without overlapping them, counting exceptions, and uses "less" only where that saves a tract. The same ground always gets the same wording.
+- Sections are in order of township and number, and those that hold the same parts with no exception share a heading. No land is written as an empty text.
+
+### Wells
+- A well's description is read like any other. If its tract is split between parcels, none contains it, and each has it partly.

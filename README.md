@@ -1,3 +1,99 @@
 # aliquot
 
-A library for C programs that reads land descriptions such as `N/2 SW/4 Sec 12`. SPEC.md says what it's for.
+A library for C programs that reads land descriptions such as `N/2 SW/4 Sec 12`. It gives their rectangles and exact nominal acreage, finds overlaps, says which parcels contain a well's tract, and writes the whole back in compact wording. Unclear wording is flagged, and gives no land.
+
+## Build it, and try the small caller
+
+    stet release aliquot.stet --lib c -o out
+    cc -O2 -iquote out hosts/c/leases.c out/libaliquot.a -pthread -o out/leases
+    out/leases < hosts/c/papers.txt
+
+That prints [hosts/c/report.txt](hosts/c/report.txt), and exits with 1 because one sample deed is unclear.
+
+## Call it
+
+```c
+#include <stdio.h>
+#include <string.h>
+#include "aliquot.h"
+
+int main(void) {
+  const char *papers[] = {"N/2 Sec 12", "E/2 Sec 12", "NE/4, of SW/4 Sec 12"};
+  aliquot_Holdings holdings;
+  aliquot_Holdings_new((aliquot_TownshipOrNone){.is_some = false}, &holdings);
+
+  for (int i = 0; i < 3; i++) {
+    aliquot_Bytes description = {(const uint8_t *)papers[i], strlen(papers[i])};
+    aliquot_IntOrFlag added = aliquot_Holdings_add(&holdings, description);
+    if (added.kind == aliquot_IntOrFlag_failed) {
+      aliquot_Str why = aliquot_Flag_message(&added.failed);
+      printf("paper %d, byte %d: %.*s\n", i, (int)added.failed.span.start, (int)why.size, why.data);
+    }
+  }
+
+  // 480/1 acres, Sec 12: N/2, SE/4
+  aliquot_Land whole = aliquot_Holdings_whole(&holdings);
+  printf("%lld/%lld acres, %.*s\n", (long long)whole.acres.numerator, (long long)whole.acres.denominator,
+         (int)whole.wording.size, whole.wording.data);
+  aliquot_drop_Land(&whole);
+  aliquot_drop_Holdings(&holdings);
+}
+```
+
+Each name begins with `aliquot_`, and the built header has the details.
+
+| Call | Gives | Free it with |
+|-|-|-|
+| `read_land` | One description's `Land`, or a `Flag` | `drop_Land` |
+| `Holdings_new` | Empty holdings, with an optional home township | `drop_Holdings` |
+| `Holdings_add` | The new parcel's number, from 0, or a `Flag` | |
+| `Holdings_parcel_count` | How many parcels there are | |
+| `Holdings_parcel` | One parcel's `Land`, if there's such a parcel | `drop_LandOrNone` |
+| `Holdings_whole` | The `Land` of them all | `drop_Land` |
+| `Holdings_overlaps` | Each pair of parcels that share ground, with its `Land` | `drop_OverlapList` |
+| `Holdings_locate_well` | The parcels that have all of a tract, those that have some, and its acres outside them, or a `Flag` | `drop_WellSite` |
+| `Flag_message` | Advice for the typist | |
+| `Acres_text` | A mixed number, such as `2 1/2` | `drop_Text` |
+
+A `Land` has rectangles, acres and wording. Rectangles don't overlap, come in no set order, and are measured from their section's southwest corner in 65,536ths of a mile. Text has a size, and no zero byte at its end.
+
+A description may be any bytes. A struct that breaks a rule in the header, such as a home township of 0, aborts the program, and so does running out of memory. Leave a call 1 MB of stack, and don't use holdings on one thread while another adds to them.
+
+## What it reads
+
+| For | Write |
+|-|-|
+| A half or a quarter | `N/2`, `N2`, `N½`, `N 1/2`, `north half`, `NE`, `N.E. 1/4`, `Northeast Quarter (NE/4)` |
+| One inside another | `N/2 of the SW/4`, `N/2 SW/4`, `N2SW4`, `NENESW` |
+| Added together | `NE/4, SW/4`, `NE/4 and SW/4`, `NE/4; SW/4` |
+| Sections | `NE/4 of Sec 12`, `Sec 12: NE/4`, `All of Secs 11 and 12`, `NE/4 of Section Twelve (12)` |
+| Townships | `NE/4 12-15S-20W`, `NE/4 Sec 12, T15S R20W`, `T15S R20W Sec 12: NE/4` |
+| Exceptions | `N/2 Sec 12 less NE/4 NE/4`, `NE/4 Sec 12 less and except the N/2 thereof` |
+
+Every tract needs a section. Lots, distances in feet, center spots such as `C NE`, stated acreage and mineral fractions are flagged, since they aren't halves and quarters. [NOTES.md](NOTES.md) says what else is.
+
+## What's proved
+
+These start from the tracts that the parser finds. **Turning words into those tracts is only tested,** which includes telling a comma from an "of", placing tracts in sections, and deciding what to flag.
+
+- Each half and quarter is exactly that part of what it's taken from, however they're nested.
+- A description's land is what it grants, less what it excepts. Excepted land only comes back if a later clause grants it.
+- The rectangles cover exactly that land, and don't overlap. The whole is exactly the parcels together.
+- Acreage is exact, at 640 to the section, and counts each bit of ground once.
+- Two parcels are listed as overlapping exactly when they share ground, and with just that ground.
+- A parcel is listed as containing a well exactly when it has all of the well's tract, and as partly containing it exactly when it has only some.
+- A flagged description leaves the holdings as they were.
+- No number overflows and no index is out of range, apart from counters and the few assumptions that the code states with `panic`.
+
+**Checked on every call:** each description that the library writes is read back, and has to cover exactly the same ground. If it didn't, the program would abort. That it always does is tested.
+
+**Also only tested:** that the wording is compact, that fractions are in lowest terms, the order of lists, that every call ends, and the C interface. The tests compare generated descriptions with a plain model of ten-acre squares, and the wording's length with a search of all tilings by forties. One runs 85,680 sections, which takes about a second and 400 MB.
+
+## Where things are
+
+| Path | What it has |
+|-|-|
+| aliquot.stet | What C calls |
+| land/ | Rectangles, sets of ground, acreage, and the search for the fewest parts |
+| wording/ | Reading and writing descriptions |
+| hosts/c/ | The small caller, and the tests in C, which test/hosts.sh runs |
