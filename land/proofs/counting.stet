@@ -48,8 +48,9 @@ proof fn row_gains_the_last_piece(pieces: [Rect], y: Int, width: Int) {
   if width > 0 {
     row_gains_the_last_piece(pieces, y, width - 1)
 
-    // The pieces are apart, so a cell of the last one hasn't been counted yet.
     spec earlier = pieces[..pieces.size - 1]
+
+    // The pieces are apart, so a cell of the last one hasn't been counted yet.
     prove not (covered(earlier, width - 1, y) and last.holds(width - 1, y))
   }
 }
