@@ -106,6 +106,7 @@ pub data Overlap { first: Size, second: Size, land: Land }
 export fn Holdings.overlaps(self) -> List<Overlap> {
   claim every overlap in result { @has_overlap(overlap) }
   claim every first in 0..@parcels.size { @lists_overlaps(result, first, @parcels.size) }
+  claim pairs_rise(result)
 
   var found = List<Overlap>()
   for first in 0..@parcels.size { found.append(@overlaps_after(first)) }
@@ -117,6 +118,8 @@ fn Holdings.overlaps_after(self, first: Size) -> List<Overlap> {
   require first < @parcels.size
   claim every overlap in result { @has_overlap(overlap) }
   claim @lists_overlaps(result, first, @parcels.size)
+  claim every overlap in result { overlap.first == first }
+  claim pairs_rise(result)
 
   var found = List<Overlap>()
   for second in first + 1..@parcels.size {
@@ -139,6 +142,16 @@ spec fn Holdings.lists_overlaps(self, overlaps: [Overlap], first: Int, end: Int)
   every second in first + 1..end {
     if 0 <= first and second < @parcels.size and meet(@parcels[first], @parcels[second]) {
       any overlap in overlaps { overlap.first == first and overlap.second == second }
+    }
+  }
+}
+
+// Says whether the pairs are in order, with none listed twice.
+spec fn pairs_rise(overlaps: [Overlap]) -> Bool {
+  every j, later in overlaps {
+    every i in 0..j {
+      overlaps[i].first < later.first
+        or (overlaps[i].first == later.first and overlaps[i].second < later.second)
     }
   }
 }
@@ -191,7 +204,16 @@ spec fn Holdings.is_site(self, site: WellSite, tract: Ground) -> Bool {
       site.partly.has(n)
         == (n < @parcels.size and meet(tract, @parcels[n]) and not contains(@parcels[n], tract))
     })
+    and numbers_rise(site.containing)
+    and numbers_rise(site.partly)
     and tract.without(@combined).measures(site.acres_outside)
+}
+
+// Says whether the numbers are in order, with none listed twice.
+spec fn numbers_rise(numbers: [Size]) -> Bool {
+  every j in 0..numbers.size {
+    every i in 0..j { numbers[i] < numbers[j] }
+  }
 }
 
 spec fn contains(parcel: Ground, tract: Ground) -> Bool {

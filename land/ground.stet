@@ -122,9 +122,10 @@ pub spec fn Ground.cell_count(self) -> Int {
   @regions.values().sum(region => count_covered(region.pieces))
 }
 
-// Says whether the ground has just that many acres, at 640 to the section.
+// Says whether the ground has just that many acres, at 640 to the section and in lowest terms.
 pub spec fn Ground.measures(self, size: Acres) -> Bool {
   size.numerator * acres.cells_per_section == @cell_count() * 640 * size.denominator
+    and size.is_in_lowest_terms()
 }
 
 pub fn Ground.acres(self) -> Acres {
