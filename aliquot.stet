@@ -27,12 +27,16 @@ spec fn Land.shows(self, ground: Ground) -> Bool {
 }
 
 fn Land.of(ground: Ground) -> Land {
+  proved require ground.is_unmixed()
   claim result.shows(ground)
 
   Land { tracts: ground.tracts(), acres: ground.acres(), wording: writer.write(ground) }
 }
 
 fn read_ground(description: [u8], home: Township?) -> Ground fails Flag {
+  claim if succeeds { result.is_unmixed() }
+  claim if succeeds and home is not none { result.has_all_townships() }
+
   clauses.ground_of(parser.parse(description, home))
 }
 
@@ -48,6 +52,8 @@ pub type Holdings { home: Township?, parcels: List<Ground> = [], combined: Groun
   claim every spot: Spot {
     @combined.holds(spot) == any parcel in @parcels { parcel.holds(spot) }
   }
+  claim @combined.is_unmixed()
+  claim if @home is not none { @combined.has_all_townships() }
 
 // `home` is the township of any description that names none. Without one, either every description
 // has to name its township, or none may.

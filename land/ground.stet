@@ -48,7 +48,29 @@ pub fn Ground.is_empty(self) -> Bool {
   @regions.is_empty()
 }
 
+pub spec fn Ground.has_all_townships(self) -> Bool {
+  every spot: Spot {
+    if @holds(spot) { spot.section.township is not none }
+  }
+}
+
+pub spec fn Ground.has_no_townships(self) -> Bool {
+  every spot: Spot {
+    if @holds(spot) { spot.section.township is none }
+  }
+}
+
+// A section with no township may be the same square mile as one that has a township, so ground
+// with both kinds could be counted twice, and has no wording.
+pub spec fn Ground.is_unmixed(self) -> Bool { @has_all_townships() or @has_no_townships() }
+
 pub fn Ground.names_townships(self) -> Bool {
+  claim result == not @has_no_townships()
+
+  prove every section, region in @regions {
+    @holds(Spot { section, x: region.pieces[0].west, y: region.pieces[0].south })
+  }
+
   @regions.any((section, _) => section.township is not none)
 }
 

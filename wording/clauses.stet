@@ -16,6 +16,10 @@ spec fn is_excepted(exceptions: [Exception], spot: Spot) -> Bool {
 
 // Each clause adds its grants to what came before, and then takes out its exceptions.
 pub spec fn describe(clauses: [Clause], spot: Spot) -> Bool {
+  claim if result {
+    any clause in clauses { named_in(clause.grants, spot) }
+  }
+
   last = clauses.last() else return false
   is_granted = describe(clauses[..clauses.size - 1], spot) or named_in(last.grants, spot)
   is_granted and not is_excepted(last.exceptions, spot)
@@ -26,6 +30,13 @@ pub proof fn excepted_land_stays_out(clauses: [Clause], at: Int, spot: Spot) {
   require 0 <= at < clauses.size, is_excepted(clauses[at].exceptions, spot)
   require every later in at + 1..clauses.size { not named_in(clauses[later].grants, spot) }
   claim not describe(clauses, spot)
+}
+
+// Says whether every granted tract has a township, or if `are_named` is false, whether none has.
+pub spec fn townships_agree(clauses: [Clause], are_named: Bool) -> Bool {
+  every clause in clauses {
+    every tract in clause.grants { (tract.section.township is not none) == are_named }
+  }
 }
 
 pub fn ground_of(clauses: [Clause]) -> Ground fails Flag {

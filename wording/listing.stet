@@ -24,6 +24,7 @@ pub type Listing {
   with_sections: Size = 0,
   with_township: Size = 0,
 } where with_sections <= entries.size and with_township <= entries.size
+  claim every at, entry in @entries { (entry.township is not none) == (at < @with_township) }
 
 pub fn Listing.new() -> Listing { Listing {} }
 
@@ -58,6 +59,11 @@ pub fn Listing.check_townships(self) {
 
 // Checks that the entries are all placed. If none names a township, they go in the home one.
 pub fn Listing.finish(edit self, home: Township?) {
+  claim if succeeds {
+    (every entry in @entries { entry.township is not none })
+      or (home is none and every entry in @entries { entry.township is none })
+  }
+
   @check_sections()
   if @with_township > 0 {
     @check_townships()
@@ -68,6 +74,12 @@ pub fn Listing.finish(edit self, home: Township?) {
 
 // Returns a tract for each section of each entry.
 pub fn tracts_of(entries: [Entry]) -> List<Tract> {
+  claim if succeeds {
+    every tract in result {
+      any entry in entries { tract.section.township == entry.township }
+    }
+  }
+
   var tracts = List<Tract>()
   for entry in entries {
     rect = entry.rect()

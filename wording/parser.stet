@@ -6,7 +6,7 @@
 
 import /land/rect { Part }
 import /land/survey { SectionNumber, Township }
-import ./clauses { Clause }
+import ./clauses { Clause, townships_agree }
 import ./flag { Flag, Span }
 import ./listing { Entry, Listing }
 import ./parts { Chain }
@@ -34,6 +34,12 @@ data Draft { first_grant: Size, end_grant: Size, exceptions: List<Entry>, span: 
 
 // `home` is the township of a description that names none.
 pub fn parse(text: [u8], home: Township?) -> List<Clause> fails Flag {
+  // Either every tract gets a township or none does, and with a home township they all do.
+  claim if succeeds {
+    townships_agree(result, are_named: true)
+      or (home is none and townships_agree(result, are_named: false))
+  }
+
   var parser = Parser { reader: Reader(text) }, drafts = List<Draft>()
   loop {
     drafts.push(parser.read_clause())

@@ -8,8 +8,9 @@ import /land/tiling { Tile }
 import ./clauses
 import ./parser
 
-// The ground's sections must all have a township, or all have none. No ground is written as "".
+// No ground is written as "".
 pub fn write(ground: Ground) -> Text {
+  proved require ground.is_unmixed()
   claim names_exactly(result, ground)
 
   text = compose(ground)
