@@ -34,6 +34,16 @@ fn Land.of(ground: Ground) -> Land {
 }
 
 fn read_ground(description: [u8], home: Township?) -> Ground fails Flag {
+  claim succeeds == (parser.parse(description, home) returns parsed and clauses.are_clear(parsed))
+  claim if succeeds and parser.parse(description, home) returns parsed {
+    every spot: Spot { result.holds(spot) == clauses.describe(parsed, spot) }
+  }
+
+  // A well whose tract had no ground would be inside every parcel.
+  claim if succeeds {
+    any spot: Spot { result.holds(spot) }
+  }
+
   claim if succeeds { result.is_unmixed() }
   claim if succeeds and home is not none { result.has_all_townships() }
 
@@ -42,6 +52,7 @@ fn read_ground(description: [u8], home: Township?) -> Ground fails Flag {
 
 // Returns the land that one description names. `home` is its township, if it names none.
 export fn read_land(description: [u8], home: Township?) -> Land fails Flag {
+  claim succeeds == (read_ground(description, home) succeeds)
   claim if succeeds { result.shows(read_ground(description, home)) }
 
   Land.of(read_ground(description, home))
@@ -65,7 +76,10 @@ export fn Holdings.new(home: Township?) -> Holdings {
 
 // Adds a parcel, and returns its number. A description that's flagged changes nothing.
 export fn Holdings.add(edit self, description: [u8]) -> Size fails Flag {
+  claim succeeds == (read_ground(description, @home) returns ground and (old self).accepts(ground))
+  claim if read_ground(description, @home) fails flag { fails flag }
   claim if fails { identical(self, old self) }
+  claim @home == old @home
   claim if succeeds {
     result == old @parcels.size
       and identical(@parcels, old @parcels + [read_ground(description, @home)])
@@ -86,6 +100,13 @@ fn Holdings.read(self, description: [u8]) -> Ground fails Flag {
   }
 
   ground
+}
+
+// Holdings only refuse land if they have no home township, and just one of the two names townships.
+spec fn Holdings.accepts(self, ground: Ground) -> Bool {
+  @home is not none
+    or (@combined.has_all_townships() and ground.has_all_townships())
+    or (@combined.has_no_townships() and ground.has_no_townships())
 }
 
 export fn Holdings.parcel_count(self) -> Size { @parcels.size }
@@ -178,6 +199,8 @@ pub data WellSite {
 
 // Says which parcels have the tract that a well is described as being in.
 export fn Holdings.locate_well(self, description: [u8]) -> WellSite fails Flag {
+  claim succeeds == (read_ground(description, @home) returns ground and @accepts(ground))
+  claim if read_ground(description, @home) fails flag { fails flag }
   claim if succeeds { @is_site(result, read_ground(description, @home)) }
 
   @site_of(@read(description))

@@ -23,6 +23,9 @@ pub spec fn named_in(tracts: [Tract], spot: Spot) -> Bool {
 
 pub fn Ground.of(tracts: [Tract]) -> Ground {
   claim every spot: Spot { result.holds(spot) == named_in(tracts, spot) }
+  claim if tracts.first() is some(first) {
+    result.holds(Spot { section: first.section, x: first.rect.west, y: first.rect.south })
+  }
 
   var ground = Ground()
   for tract in tracts { ground.add(tract) }

@@ -39,12 +39,68 @@ pub spec fn townships_agree(clauses: [Clause], are_named: Bool) -> Bool {
   }
 }
 
+// Says whether each exception can only mean one thing.
+pub spec fn are_clear(clauses: [Clause]) -> Bool {
+  every at, clause in clauses { is_clear_after(clauses[..at], clause) }
+}
+
+spec fn is_clear_after(earlier: [Clause], clause: Clause) -> Bool {
+  follows_exception = earlier.last() is some(last) and last.exceptions.size > 0
+  adds_land = any spot: Spot {
+    named_in(clause.grants, spot) and not describe(earlier, spot)
+  }
+
+  reaches_earlier = any spot: Spot {
+    is_excepted(clause.exceptions, spot) and describe(earlier, spot)
+  }
+
+  is_inside = every spot: Spot {
+    if is_excepted(clause.exceptions, spot) { is_source(earlier, clause, spot) }
+  }
+
+  leaves_land = any spot: Spot {
+    is_source(earlier, clause, spot) and not is_excepted(clause.exceptions, spot)
+  }
+
+  fits = clause.exceptions.size == 0 or (is_inside and leaves_land and are_apart(clause.exceptions))
+  if clause.grants.size == 0 { return fits }
+  fits
+    and not reaches_earlier
+    and not takes_a_whole_tract(clause)
+    and (adds_land or not follows_exception)
+}
+
+// Says whether the spot is in the land that the clause's exceptions come out of.
+spec fn is_source(earlier: [Clause], clause: Clause, spot: Spot) -> Bool {
+  if clause.grants.size == 0 { describe(earlier, spot) } else { named_in(clause.grants, spot) }
+}
+
+spec fn are_apart(exceptions: [Exception]) -> Bool {
+  every at, exception in exceptions {
+    every spot: Spot {
+      not (exception.tract.holds(spot) and is_excepted(exceptions[..at], spot))
+    }
+  }
+}
+
+spec fn takes_a_whole_tract(clause: Clause) -> Bool {
+  any exception in clause.exceptions {
+    any grant in clause.grants {
+      grant.section == exception.tract.section and grant.rect.is_inside(exception.tract.rect)
+    }
+  }
+}
+
 pub fn ground_of(clauses: [Clause]) -> Ground fails Flag {
   claim if succeeds {
     every spot: Spot { result.holds(spot) == describe(clauses, spot) }
   }
 
+  claim succeeds == are_clear(clauses)
   claim if every clause in clauses { clause.exceptions.size == 0 } { succeeds }
+  claim if succeeds and any clause in clauses { clause.grants.size > 0 } {
+    any spot: Spot { result.holds(spot) }
+  }
 
   var ground = Ground()
   for at, clause in clauses {
@@ -69,13 +125,9 @@ pub fn ground_of(clauses: [Clause]) -> Ground fails Flag {
 
 // Flags the exceptions that might be meant for just one of the tracts before them.
 fn check_reach(clause: Clause, earlier: Ground) fails Flag {
-  claim if succeeds {
-    every spot: Spot {
-      not (earlier.holds(spot) and is_excepted(clause.exceptions, spot))
-    }
-  }
-
-  claim if clause.exceptions.size == 0 { succeeds }
+  claim fails
+    == (takes_a_whole_tract(clause)
+      or any spot: Spot { earlier.holds(spot) and is_excepted(clause.exceptions, spot) })
 
   for exception in clause.exceptions {
     // In "N/2; E/2 less NE/4", the N/2 may or may not lose its NE/4 too.
@@ -100,7 +152,15 @@ fn less(take granted: Ground, exceptions: [Exception]) -> Ground fails Flag {
     }
   }
 
-  claim if exceptions.size == 0 { succeeds }
+  spec is_inside = every spot: Spot {
+    if is_excepted(exceptions, spot) { (old granted).holds(spot) }
+  }
+
+  spec leaves_land = any spot: Spot {
+    (old granted).holds(spot) and not is_excepted(exceptions, spot)
+  }
+
+  claim succeeds == (exceptions.size == 0 or (is_inside and leaves_land and are_apart(exceptions)))
 
   for exception in exceptions {
     // An exception that isn't all there to be taken out may mean something else. In "NE/4 less

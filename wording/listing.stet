@@ -35,6 +35,11 @@ pub fn Listing.push(edit self, take parts: List<Part>, span: Span) {
 pub fn Listing.awaits_sections(self) -> Bool { @with_sections < @entries.size }
 pub fn Listing.awaits_township(self) -> Bool { @with_township < @entries.size }
 
+// Says whether each entry that has been given its sections got at least one.
+pub spec fn Listing.loses_no_entry(self) -> Bool {
+  every at in 0..@with_sections { @entries[at].sections.size > 0 }
+}
+
 pub fn Listing.give_sections(edit self, numbers: [SectionNumber]) {
   for at in @with_sections..@entries.size { @entries[at].sections = copy numbers }
   @with_sections = @entries.size
@@ -59,6 +64,10 @@ pub fn Listing.check_townships(self) {
 
 // Checks that the entries are all placed. If none names a township, they go in the home one.
 pub fn Listing.finish(edit self, home: Township?) {
+  claim if succeeds and (old self).loses_no_entry() {
+    every entry in @entries { entry.sections.size > 0 }
+  }
+
   claim if succeeds {
     (every entry in @entries { entry.township is not none })
       or (home is none and every entry in @entries { entry.township is none })
@@ -79,6 +88,8 @@ pub fn tracts_of(entries: [Entry]) -> List<Tract> {
       any entry in entries { tract.section.township == entry.township }
     }
   }
+
+  claim if succeeds and any entry in entries { entry.sections.size > 0 } { result.size > 0 }
 
   var tracts = List<Tract>()
   for entry in entries {

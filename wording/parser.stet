@@ -21,6 +21,8 @@ type Parser {
   section_heading: SectionHeading? = none,
   township_heading: Township? = none,
 }
+  claim @grants.loses_no_entry()
+  claim if @section_heading is some(heading) { heading.numbers.size > 0 }
 
 // "Sec 12:", or with a township of its own, "Sec 12-15S-20W:".
 data SectionHeading { numbers: List<SectionNumber>, township: Township? }
@@ -34,6 +36,8 @@ data Draft { first_grant: Size, end_grant: Size, exceptions: List<Entry>, span: 
 
 // `home` is the township of a description that names none.
 pub fn parse(text: [u8], home: Township?) -> List<Clause> fails Flag {
+  claim if succeeds { result.size > 0 and result[0].grants.size > 0 }
+
   // Either every tract gets a township or none does, and with a home township they all do.
   claim if succeeds {
     townships_agree(result, are_named: true)
@@ -42,26 +46,45 @@ pub fn parse(text: [u8], home: Township?) -> List<Clause> fails Flag {
 
   var parser = Parser { reader: Reader(text) }, drafts = List<Draft>()
   loop {
+    invariant if drafts.first() is some(first) {
+      first.first_grant < first.end_grant
+    } else {
+      parser.grants.entries.size == 0
+    }
+
     drafts.push(parser.read_clause())
     if not parser.has_another_clause() { break }
   }
 
   parser.close_headings()
   parser.grants.finish(home)
+  drafts.map(draft => draft.clause(parser.grants.entries))
+}
 
-  var clauses = List<Clause>()
-  for draft in drafts {
-    if draft.end_grant > parser.grants.entries.size { panic("grants are never removed") }
-    so_far = parser.grants.entries[..draft.end_grant]
-    own = so_far[draft.first_grant..]
-    exceptions = listing.exceptions_of(draft.exceptions, if own.is_empty() { so_far } else { own })
-    clauses.push(Clause { grants: listing.tracts_of(own), exceptions, span: draft.span })
+// `grants` are those of the whole description, once they're all placed.
+fn Draft.clause(self, grants: [Entry]) -> Clause {
+  claim if succeeds {
+    every tract in result.grants {
+      any entry in grants { tract.section.township == entry.township }
+    }
   }
 
-  clauses
+  claim if succeeds
+      and @first_grant < @end_grant
+      and every entry in grants { entry.sections.size > 0 } {
+    result.grants.size > 0
+  }
+
+  if @end_grant > grants.size { panic("grants are never removed") }
+  so_far = grants[..@end_grant]
+  own = so_far[@first_grant..]
+  exceptions = listing.exceptions_of(@exceptions, if own.is_empty() { so_far } else { own })
+  Clause { grants: listing.tracts_of(own), exceptions, span: @span }
 }
 
 fn Parser.read_clause(edit self) -> Draft {
+  claim if succeeds and old @grants.entries.size == 0 { result.first_grant < result.end_grant }
+
   // A clause that begins with "less" excepts from those before it.
   only_excepts = @reader.sees(:less) and not @grants.entries.is_empty()
   if not only_excepts { @read_headings() }
@@ -170,6 +193,8 @@ fn Parser.close_headings(edit self) {
 
 // Reads tracts that are added together by commas or "and".
 fn Parser.read_list(edit self, role: Role) {
+  claim if succeeds and role is :grant { @grants.entries.size > old @grants.entries.size }
+
   var previous: Chain? = none
   loop {
     start = @reader.mark()

@@ -6,6 +6,8 @@ import ./reader { Reader }
 
 // Reads "Sec 12", "Sections 1, 2 and 3", or the 12 of "12-15S-20W".
 pub fn read_sections(edit reader: Reader) -> List<SectionNumber>? {
+  claim if succeeds and result is some(numbers) { numbers.size > 0 }
+
   if not reader.eat(:section) {
     if not is_dashed_section_next(edit reader) { return none }
     return [read_section_number(edit reader)]
