@@ -12,6 +12,8 @@ import ./land/survey { Spot, Township, Tract }
 import ./wording/clauses
 import ./wording/flag { Flag, Span }
 import ./wording/parser
+import ./wording/plain
+import ./wording/tokens
 import ./wording/writer
 
 // Some ground, as rectangles that don't overlap, with its nominal acreage and a compact
@@ -37,6 +39,11 @@ fn read_ground(description: [u8], home: Township?) -> Ground fails Flag {
   claim succeeds == (parser.parse(description, home) returns parsed and clauses.are_clear(parsed))
   claim if succeeds and parser.parse(description, home) returns parsed {
     every spot: Spot { result.holds(spot) == clauses.describe(parsed, spot) }
+  }
+
+  // A comma adds, and "of" takes one part inside another.
+  claim if plain.list_at(tokens.split(description), 0) is some(list) and list.fits() {
+    succeeds and every spot: Spot { result.holds(spot) == list.holds(spot, home) }
   }
 
   // A well whose tract had no ground would be inside every parcel.

@@ -113,8 +113,22 @@ pub fn of_parts(parts: [Part]) -> Rect? {
 }
 
 // "A of B" is part A of whatever B names, and no parts at all is the whole section.
-spec fn named_by(parts: [Part]) -> Rect? {
+pub spec fn named_by(parts: [Part]) -> Rect? {
   inner = parts.first() else return whole_section
   outer = named_by(parts[1..]) else return none
   outer.part(inner)
+}
+
+// Any chain of up to 16 parts names a rectangle.
+pub proof fn sixteen_parts_fit(parts: [Part]) {
+  require parts.size <= 16
+
+  spec side = 1 << (16 - parts.size)
+  claim named_by(parts) is some(rect)
+      and rect.width() % side == 0
+      and rect.height() % side == 0 by {
+    cases parts.size
+  }
+
+  if parts.size > 0 { sixteen_parts_fit(parts[1..]) }
 }

@@ -1,7 +1,7 @@
 // The tracts that a description lists. Their section and township are often given only later, as
 // in "NE/4, SW/4 of Sec 12; NW/4 of Sec 13, all in T15S R20W".
 
-import /land/rect { Part, Rect }
+import /land/rect { Part, Rect, named_by }
 import /land/survey { Section, SectionNumber, Township, Tract }
 import ./clauses { Exception }
 import ./flag { Flag, Span }
@@ -21,8 +21,8 @@ pub fn Entry.rect(self) -> Rect {
 // The counts say how many of the first entries have their sections, and their township.
 pub type Listing {
   pub readonly entries: List<Entry> = [],
-  with_sections: Size = 0,
-  with_township: Size = 0,
+  pub readonly with_sections: Size = 0,
+  pub readonly with_township: Size = 0,
 } where with_sections <= entries.size and with_township <= entries.size
   claim every at, entry in @entries { (entry.township is not none) == (at < @with_township) }
 
@@ -41,6 +41,12 @@ pub spec fn Listing.loses_no_entry(self) -> Bool {
 }
 
 pub fn Listing.give_sections(edit self, numbers: [SectionNumber]) {
+  claim @entries.size == old @entries.size
+  claim every at, entry in old @entries {
+    @entries[at]
+      == if at < old @with_sections { entry } else { Entry { ..entry, sections: numbers } }
+  }
+
   for at in @with_sections..@entries.size { @entries[at].sections = copy numbers }
   @with_sections = @entries.size
 }
@@ -64,6 +70,12 @@ pub fn Listing.check_townships(self) {
 
 // Checks that the entries are all placed. If none names a township, they go in the home one.
 pub fn Listing.finish(edit self, home: Township?) {
+  claim if old @with_township == 0 and not (old self).awaits_sections() {
+    succeeds
+      and @entries.size == old @entries.size
+      and every at, entry in old @entries { @entries[at] == Entry { ..entry, township: home } }
+  }
+
   claim if succeeds and (old self).loses_no_entry() {
     every entry in @entries { entry.sections.size > 0 }
   }
@@ -91,6 +103,8 @@ pub fn tracts_of(entries: [Entry]) -> List<Tract> {
 
   claim if succeeds and any entry in entries { entry.sections.size > 0 } { result.size > 0 }
 
+  claim if are_single(entries) { succeeds and match_up(entries, result) }
+
   var tracts = List<Tract>()
   for entry in entries {
     rect = entry.rect()
@@ -102,9 +116,26 @@ pub fn tracts_of(entries: [Entry]) -> List<Tract> {
   tracts
 }
 
+// Says whether each entry is in just one section, and isn't too small.
+pub spec fn are_single(entries: [Entry]) -> Bool {
+  every entry in entries {
+    entry.sections.size == 1 and named_by(entry.parts) is not none
+  }
+}
+
+pub spec fn match_up(entries: [Entry], tracts: [Tract]) -> Bool {
+  tracts.size == entries.size and every at, tract in tracts {
+    tract.rect == named_by(entries[at].parts)
+      and tract.section.township == entries[at].township
+      and tract.section.number == entries[at].sections.first()
+  }
+}
+
 // Returns the tracts that some entries except from the grants. An entry may leave out its section
 // or its township, if only one of the grants' would fit.
 pub fn exceptions_of(entries: [Entry], grants: [Entry]) -> List<Exception> {
+  claim if entries.size == 0 { succeeds and result.size == 0 }
+
   var exceptions = List<Exception>()
   for entry in entries {
     (rect, span) = (entry.rect(), entry.span)

@@ -4,6 +4,8 @@
 // or heads them, as in "Sec 12: NE/4, SW/4". A heading lasts until the next one. After "less",
 // the tracts up to the end of the clause are exceptions.
 
+part proofs/parser
+
 import /land/rect { Part }
 import /land/survey { SectionNumber, Township }
 import ./clauses { Clause, townships_agree }
@@ -11,7 +13,9 @@ import ./flag { Flag, Span }
 import ./listing { Entry, Listing }
 import ./parts { Chain }
 import ./places
+import ./plain { PlainList }
 import ./reader { Mark, Reader }
+import ./tokens
 
 type Parser {
   reader: Reader,
@@ -36,6 +40,15 @@ data Draft { first_grant: Size, end_grant: Size, exceptions: List<Entry>, span: 
 
 // `home` is the township of a description that names none.
 pub fn parse(text: [u8], home: Township?) -> List<Clause> fails Flag {
+  // A plain list is never flagged, and grants one tract for each chain between its commas.
+  spec meant = plain.list_at(tokens.split(text), 0)
+  claim if meant is some(list) and list.fits() {
+    succeeds
+      and result.size == 1
+      and list.names(result[0].grants, home)
+      and result[0].exceptions.size == 0
+  }
+
   claim if succeeds { result.size > 0 and result[0].grants.size > 0 }
 
   // Either every tract gets a township or none does, and with a home township they all do.
@@ -52,6 +65,8 @@ pub fn parse(text: [u8], home: Township?) -> List<Clause> fails Flag {
       parser.grants.entries.size == 0
     }
 
+    invariant if meant is some(list) { drafts.size == 0 and parser.plain_list_ahead() == list }
+
     drafts.push(parser.read_clause())
     if not parser.has_another_clause() { break }
   }
@@ -63,6 +78,13 @@ pub fn parse(text: [u8], home: Township?) -> List<Clause> fails Flag {
 
 // `grants` are those of the whole description, once they're all placed.
 fn Draft.clause(self, grants: [Entry]) -> Clause {
+  claim if @first_grant == 0
+      and @end_grant == grants.size
+      and @exceptions.size == 0
+      and listing.are_single(grants) {
+    succeeds and listing.match_up(grants, result.grants) and result.exceptions.size == 0
+  }
+
   claim if succeeds {
     every tract in result.grants {
       any entry in grants { tract.section.township == entry.township }
@@ -83,6 +105,14 @@ fn Draft.clause(self, grants: [Entry]) -> Clause {
 }
 
 fn Parser.read_clause(edit self) -> Draft {
+  claim if old @grants.entries.size == 0 and (old self).plain_list_ahead() is some(list) {
+    succeeds
+      and @has_read(list)
+      and result.first_grant == 0
+      and result.end_grant == list.chains.size
+      and result.exceptions.size == 0
+  }
+
   claim if succeeds and old @grants.entries.size == 0 { result.first_grant < result.end_grant }
 
   // A clause that begins with "less" excepts from those before it.
@@ -100,7 +130,12 @@ fn Parser.read_clause(edit self) -> Draft {
   }
 
   role = Role.exception(sole_grant)
-  while @eat_less() { @read_list(role) }
+  spec after_grants = self
+  while @eat_less() {
+    invariant if after_grants.reader.peek(0) is :end { identical(self, after_grants) }
+
+    @read_list(role)
+  }
 
   @has_exception_in_full = false
   exceptions = replace(edit @exceptions, Listing()).entries
@@ -109,6 +144,9 @@ fn Parser.read_clause(edit self) -> Draft {
 
 // Moves past "less", ", except" or "and less and except:".
 fn Parser.eat_less(edit self) -> Bool {
+  claim if not result { identical(self, old self) }
+  claim if (old @reader).peek(0) is :end { not result }
+
   start = @reader.mark()
   _ = @eat_separator()
   if not @reader.eat(:less) {
@@ -123,6 +161,8 @@ fn Parser.eat_less(edit self) -> Bool {
 
 // Moves past whatever ends a clause.
 fn Parser.has_another_clause(edit self) -> Bool {
+  claim if (old @reader).peek(0) is :end { succeeds and not result and identical(self, old self) }
+
   if @reader.sees(:end) or @reader.eat_all([:period, :end]) or @reader.eat_all([:semicolon, :end]) {
     return false
   }
@@ -158,6 +198,9 @@ fn Parser.read_headings(edit self) {
 }
 
 fn Parser.read_section_heading(edit self, needs_colon: Bool) -> SectionHeading? {
+  claim if succeeds and result is none { identical(self, old self) }
+  claim if (old self).sees_no_heading() { succeeds and result is none }
+
   start = @reader.mark()
   numbers = try places.read_sections(edit @reader)
   township = @read_trailing_township()
@@ -171,6 +214,9 @@ fn Parser.read_section_heading(edit self, needs_colon: Bool) -> SectionHeading? 
 }
 
 fn Parser.is_heading_next(edit self) -> Bool {
+  claim if succeeds { identical(self, old self) }
+  claim if (old self).sees_no_heading() { succeeds and not result }
+
   start = @reader.mark()
   is_next = @read_section_heading(needs_colon: true) is not none
   @reader.rewind(start)
@@ -187,16 +233,34 @@ fn Parser.close_section_heading(edit self) {
 }
 
 fn Parser.close_headings(edit self) {
+  claim if (old self).has_only_grants() and not (old @grants).awaits_sections() {
+    succeeds and identical(self, old self)
+  }
+
   @close_section_heading()
   if @township_heading.take() is some(township) { @grants.give_township(township) }
 }
 
 // Reads tracts that are added together by commas or "and".
 fn Parser.read_list(edit self, role: Role) {
+  spec meant = if role is :grant and old @grants.entries.size == 0 {
+    (old self).plain_list_ahead()
+  } else {
+    none
+  }
+
+  claim if meant is some(list) { succeeds and @has_read(list) }
+
   claim if succeeds and role is :grant { @grants.entries.size > old @grants.entries.size }
 
   var previous: Chain? = none
   loop {
+    invariant if meant is some(whole) {
+      @plain_list_ahead() is some(rest)
+        and whole.chains == @chains() + rest.chains
+        and whole.section == rest.section
+    }
+
     start = @reader.mark()
     chain = @read_tract(role, previous)
     @place_by_trailing_sections(role)
@@ -226,6 +290,16 @@ fn Parser.eat_separator(edit self) -> Bool {
 // Reads a chain of parts, or a whole section, whose chain is empty. `previous` is the one before it
 // in the same list.
 fn Parser.read_tract(edit self, role: Role, previous: Chain?) -> Chain {
+  claim if role is :grant
+      and (old self).is_in_plain_list()
+      and (old @reader).peek(-1) is not :plus
+      and plain.tract_at(old @reader.tokens, old @reader.at) is some(meant) {
+    succeeds
+      and @reader.at == meant.end
+      and @is_in_plain_list()
+      and @chains() == (old self).chains() + [meant.parts]
+  }
+
   start = @reader.mark()
   follows_and = @reader.follows(:plus)
   is_waiting = if role is :grant {
@@ -290,6 +364,13 @@ fn may_share_an_of(first: Chain, second: Chain) -> Bool {
 }
 
 fn Parser.place_by_trailing_sections(edit self, role: Role) {
+  claim if (old self).sees_comma_and_part() { succeeds and identical(self, old self) }
+  claim if role is :grant
+      and (old self).is_in_plain_list()
+      and plain.last_section_at(old @reader.tokens, old @reader.at) is some(section) {
+    succeeds and @has_read(PlainList { chains: (old self).chains(), section })
+  }
+
   before = @reader.mark()
   @skip_lead_in()
   start = @reader.mark()
@@ -313,6 +394,10 @@ fn Parser.place_by_trailing_sections(edit self, role: Role) {
 }
 
 fn Parser.place_by_trailing_township(edit self, role: Role) {
+  claim if (old @reader).peek(0) is :end or (old self).sees_comma_and_part() {
+    succeeds and identical(self, old self)
+  }
+
   start = @reader.mark()
   township = @read_trailing_township() else return
 

@@ -1,6 +1,7 @@
 // Reads halves and quarters, such as "N/2 SW/4" or "the North Half of the Southwest Quarter".
 
 import /land/rect { Part }
+import ./plain
 import ./reader { Reader }
 
 // Parts that are each inside the next. `spells_of` is whether an "of" is written between any two.
@@ -11,8 +12,19 @@ pub fn is_next(reader: Reader) -> Bool {
 }
 
 pub fn read_chain(edit reader: Reader) -> Chain {
+  spec meant = plain.chain_at(old reader.tokens, old reader.at)
+  claim if meant is some(whole) {
+    succeeds and result.parts == whole.parts and reader.at == whole.end
+  }
+
   var chain = Chain { parts: [] }
   loop {
+    invariant if meant is some(whole) {
+      plain.chain_at(reader.tokens, reader.at) is some(rest)
+        and whole.parts == chain.parts + rest.parts
+        and whole.end == rest.end
+    }
+
     chain.parts.push(read_part(edit reader))
     check_restatement(edit reader, chain.parts)
     link = read_link(edit reader) else return chain
@@ -52,6 +64,10 @@ fn check_restatement(edit reader: Reader, parts: [Part]) {
 }
 
 fn read_part(edit reader: Reader) -> Part {
+  claim if plain.part_at(old reader.tokens, old reader.at) is some((meant, end)) {
+    succeeds and result == meant and reader.at == end
+  }
+
   start = reader.mark()
 
   // Only a quarter's two letters can stand alone, since "northeast of" may be just a direction.

@@ -2,11 +2,23 @@
 // and doesn't move, if its phrase isn't next.
 
 import /land/survey { Latitude, Longitude, Ordinal, SectionNumber, Township }
+import ./plain
 import ./reader { Reader }
 
 // Reads "Sec 12", "Sections 1, 2 and 3", or the 12 of "12-15S-20W".
 pub fn read_sections(edit reader: Reader) -> List<SectionNumber>? {
+  claim if (old reader).peek(0) is not :section | :digits(_) { succeeds and result is none }
   claim if succeeds and result is some(numbers) { numbers.size > 0 }
+
+  spec meant = if (old reader).peek(0) is :section {
+    plain.last_section_at(old reader.tokens, old reader.at)
+  } else {
+    none
+  }
+
+  claim if meant is some(number) {
+    succeeds and result is some([only]) and only == number and reader.peek(0) is :end
+  }
 
   if not reader.eat(:section) {
     if not is_dashed_section_next(edit reader) { return none }
@@ -16,6 +28,10 @@ pub fn read_sections(edit reader: Reader) -> List<SectionNumber>? {
   reader.skip([:period])
   var numbers: List<SectionNumber> = [read_section_number(edit reader)]
   loop {
+    invariant if meant is some(number) {
+      numbers is [only] and only == number and reader.peek(0) is :end
+    }
+
     start = reader.mark()
     is_listed = reader.eat_all([:comma, :plus]) or reader.eat(:comma) or reader.eat(:plus)
 

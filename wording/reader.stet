@@ -4,7 +4,8 @@ import ./flag { Flag, Problem, Span }
 import ./tokens { Kind, Token }
 
 // `at` never passes the last token, which is the description's end.
-pub type Reader { tokens: List<Token>, at: Size } where at < tokens.size
+pub type Reader { pub readonly tokens: List<Token>, pub readonly at: Size } where at < tokens.size
+  claim @tokens[@tokens.size - 1].kind is :end
 
 // A position to come back to.
 pub type Mark { at: Size }
@@ -13,6 +14,9 @@ pub fn Reader.new(text: [u8]) -> Reader { Reader { tokens: tokens.split(text), a
 
 pub fn Reader.next(self) -> read Token { @tokens[@at] }
 pub fn Reader.sees(self, kind: Kind) -> Bool { @next().kind == kind }
+
+// The kind of the token that's so far after the next one, or before it.
+pub spec fn Reader.peek(self, offset: Int) -> Kind { tokens.kind_at(@tokens, @at + offset) }
 
 // Says whether the token that was just read is of this kind.
 pub fn Reader.follows(self, kind: Kind) -> Bool { @at > 0 and @tokens[@at - 1].kind == kind }
@@ -35,7 +39,15 @@ pub fn Reader.eat(edit self, kind: Kind) -> Bool {
 
 // Moves past whichever of these optional tokens come next, in this order.
 pub fn Reader.skip(edit self, kinds: [Kind]) {
+  claim @at == after_skipping(@tokens, old @at, kinds)
+
   for kind in kinds { _ = @eat(kind) }
+}
+
+spec fn after_skipping(given: [Token], from: Int, kinds: [Kind]) -> Int {
+  last = kinds.last() else return from
+  at = after_skipping(given, from, kinds[..kinds.size - 1])
+  if tokens.kind_at(given, at) == last and at + 1 < given.size { at + 1 } else { at }
 }
 
 // Moves past all of these tokens, or else none of them.

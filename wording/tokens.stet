@@ -41,12 +41,26 @@ pub fn Kind.is_punctuation(self) -> Bool {
 
 pub data Token { kind: Kind, span: Span, starts_line: Bool }
 
+// For claims, a position outside the description counts as its end.
+pub spec fn kind_at(tokens: [Token], at: Int) -> Kind {
+  if 0 <= at < tokens.size { tokens[at].kind } else { :end }
+}
+
+pub spec fn starts_part(tokens: [Token], at: Int) -> Bool {
+  kind_at(tokens, at) is :north | :south | :east | :west | :corner(_)
+}
+
+// Says whether a part starts there, with or without "the".
+pub spec fn leads_to_part(tokens: [Token], at: Int) -> Bool {
+  starts_part(tokens, at) or (kind_at(tokens, at) is :the and starts_part(tokens, at + 1))
+}
+
 const letters = ascii_set_where(c => c is 'a'..='z' | 'A'..='Z')
 const digits = ascii_set("0123456789")
 
 // Returns the tokens, the last of which is always `end`. Bytes that aren't UTF-8 become marks.
 pub fn split(text: [u8]) -> List<Token> {
-  claim result.size > 0
+  claim result.size > 0 and result[result.size - 1].kind is :end
 
   var tokens = List<Token>(), at: Size = 0, starts_line = false
   while at < text.size {

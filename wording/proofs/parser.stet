@@ -1,0 +1,41 @@
+// The states that the parser's proofs speak of.
+
+part of parser
+
+spec fn Parser.has_only_grants(self) -> Bool {
+  @section_heading is none
+    and @township_heading is none
+    and @exceptions.entries.size == 0
+    and @grants.with_township == 0
+}
+
+spec fn Parser.is_in_plain_list(self) -> Bool { @has_only_grants() and @grants.with_sections == 0 }
+
+spec fn Parser.chains(self) -> List<List<Part>> { @grants.entries.map(entry => entry.parts) }
+
+spec fn Parser.sees_comma_and_part(self) -> Bool {
+  @reader.peek(0) is :comma and tokens.leads_to_part(@reader.tokens, @reader.at + 1)
+}
+
+spec fn Parser.sees_no_heading(self) -> Bool {
+  @reader.peek(0) is not :section | :digits(_)
+    or plain.last_section_at(@reader.tokens, @reader.at) is not none
+}
+
+// The rest of the description, if it's a plain list and nothing so far alters its meaning.
+spec fn Parser.plain_list_ahead(self) -> PlainList? {
+  if not @is_in_plain_list() or @reader.peek(-1) is :plus { return none }
+  plain.list_at(@reader.tokens, @reader.at)
+}
+
+spec fn Parser.has_read(self, list: PlainList) -> Bool {
+  @has_only_grants()
+    and @reader.peek(0) is :end
+    and @grants.entries.size == list.chains.size
+    and @grants.with_sections == list.chains.size
+    and every at, entry in @grants.entries {
+      entry.parts == list.chains[at]
+        and entry.sections.size == 1
+        and entry.sections[0] == list.section
+    }
+}
