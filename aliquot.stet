@@ -14,6 +14,7 @@ import ./wording/flag { Flag, Span }
 import ./wording/parser
 import ./wording/plain
 import ./wording/tokens
+import ./wording/unclear
 import ./wording/writer
 
 // Some ground, as rectangles that don't overlap, with its nominal acreage and a compact
@@ -45,6 +46,8 @@ fn read_ground(description: [u8], home: Township?) -> Ground fails Flag {
   claim if plain.list_at(tokens.split(description), 0) is some(list) and list.fits() {
     succeeds and every spot: Spot { result.holds(spot) == list.holds(spot, home) }
   }
+
+  claim if unclear.is_anywhere_in(tokens.split(description)) { fails }
 
   // A well whose tract had no ground would be inside every parcel.
   claim if succeeds {

@@ -16,6 +16,7 @@ import ./places
 import ./plain { PlainList }
 import ./reader { Mark, Reader }
 import ./tokens
+import ./unclear
 
 type Parser {
   reader: Reader,
@@ -40,6 +41,8 @@ data Draft { first_grant: Size, end_grant: Size, exceptions: List<Entry>, span: 
 
 // `home` is the township of a description that names none.
 pub fn parse(text: [u8], home: Township?) -> List<Clause> fails Flag {
+  claim if unclear.is_anywhere_in(tokens.split(text)) { fails }
+
   // A plain list is never flagged, and grants one tract for each chain between its commas.
   spec meant = plain.list_at(tokens.split(text), 0)
   claim if meant is some(list) and list.fits() {
@@ -59,6 +62,7 @@ pub fn parse(text: [u8], home: Township?) -> List<Clause> fails Flag {
 
   var parser = Parser { reader: Reader(text) }, drafts = List<Draft>()
   loop {
+    invariant parser.reader.is_clear_or_stuck()
     invariant if drafts.first() is some(first) {
       first.first_grant < first.end_grant
     } else {
@@ -105,6 +109,8 @@ fn Draft.clause(self, grants: [Entry]) -> Clause {
 }
 
 fn Parser.read_clause(edit self) -> Draft {
+  claim if succeeds and (old @reader).is_clear_or_stuck() { @reader.is_clear() }
+
   claim if old @grants.entries.size == 0 and (old self).plain_list_ahead() is some(list) {
     succeeds
       and @has_read(list)
@@ -132,6 +138,7 @@ fn Parser.read_clause(edit self) -> Draft {
   role = Role.exception(sole_grant)
   spec after_grants = self
   while @eat_less() {
+    invariant if (old @reader).is_clear_or_stuck() { @reader.is_clear() }
     invariant if after_grants.reader.peek(0) is :end { identical(self, after_grants) }
 
     @read_list(role)
@@ -144,6 +151,8 @@ fn Parser.read_clause(edit self) -> Draft {
 
 // Moves past "less", ", except" or "and less and except:".
 fn Parser.eat_less(edit self) -> Bool {
+  claim if (old @reader).is_clear() { @reader.is_clear() }
+
   claim if not result { identical(self, old self) }
   claim if (old @reader).peek(0) is :end { not result }
 
@@ -161,6 +170,14 @@ fn Parser.eat_less(edit self) -> Bool {
 
 // Moves past whatever ends a clause.
 fn Parser.has_another_clause(edit self) -> Bool {
+  claim if succeeds and (old @reader).is_clear() {
+    if result {
+      @reader.is_clear_or_stuck()
+    } else {
+      @reader.is_clear() and @reader.peek(0) is :end
+    }
+  }
+
   claim if (old @reader).peek(0) is :end { succeeds and not result and identical(self, old self) }
 
   if @reader.sees(:end) or @reader.eat_all([:period, :end]) or @reader.eat_all([:semicolon, :end]) {
@@ -178,6 +195,8 @@ fn Parser.has_another_clause(edit self) -> Bool {
 }
 
 fn Parser.read_headings(edit self) {
+  claim if succeeds and (old @reader).is_clear_or_stuck() { @reader.is_clear_or_stuck() }
+
   start = @reader.mark()
   if places.read_township(edit @reader) is some(township) {
     @close_headings()
@@ -198,6 +217,8 @@ fn Parser.read_headings(edit self) {
 }
 
 fn Parser.read_section_heading(edit self, needs_colon: Bool) -> SectionHeading? {
+  claim if succeeds and (old @reader).is_clear() { @reader.is_clear() }
+
   claim if succeeds and result is none { identical(self, old self) }
   claim if (old self).sees_no_heading() { succeeds and result is none }
 
@@ -243,6 +264,8 @@ fn Parser.close_headings(edit self) {
 
 // Reads tracts that are added together by commas or "and".
 fn Parser.read_list(edit self, role: Role) {
+  claim if succeeds and (old @reader).is_clear_or_stuck() { @reader.is_clear() }
+
   spec meant = if role is :grant and old @grants.entries.size == 0 {
     (old self).plain_list_ahead()
   } else {
@@ -255,6 +278,7 @@ fn Parser.read_list(edit self, role: Role) {
 
   var previous: Chain? = none
   loop {
+    invariant if (old @reader).is_clear_or_stuck() { @reader.is_clear_or_stuck() }
     invariant if meant is some(whole) {
       @plain_list_ahead() is some(rest)
         and whole.chains == @chains() + rest.chains
@@ -263,6 +287,11 @@ fn Parser.read_list(edit self, role: Role) {
 
     start = @reader.mark()
     chain = @read_tract(role, previous)
+    prove if meant is some(whole) and @reader.peek(0) is not :comma {
+      whole.chains == @chains()
+        and plain.last_section_at(@reader.tokens, @reader.at) == whole.section
+    }
+
     @place_by_trailing_sections(role)
     @place_by_trailing_township(role)
 
@@ -284,12 +313,16 @@ fn Parser.read_list(edit self, role: Role) {
 }
 
 fn Parser.eat_separator(edit self) -> Bool {
+  claim if (old @reader).is_clear() { @reader.is_clear_or_stuck() }
+
   @reader.eat_all([:comma, :plus]) or @reader.eat(:comma) or @reader.eat(:plus)
 }
 
 // Reads a chain of parts, or a whole section, whose chain is empty. `previous` is the one before it
 // in the same list.
 fn Parser.read_tract(edit self, role: Role, previous: Chain?) -> Chain {
+  claim if succeeds and (old @reader).is_clear_or_stuck() { @reader.is_clear() }
+
   claim if role is :grant
       and (old self).is_in_plain_list()
       and (old @reader).peek(-1) is not :plus
@@ -364,6 +397,8 @@ fn may_share_an_of(first: Chain, second: Chain) -> Bool {
 }
 
 fn Parser.place_by_trailing_sections(edit self, role: Role) {
+  claim if succeeds and (old @reader).is_clear() { @reader.is_clear() }
+
   claim if (old self).sees_comma_and_part() { succeeds and identical(self, old self) }
   claim if role is :grant
       and (old self).is_in_plain_list()
@@ -394,6 +429,8 @@ fn Parser.place_by_trailing_sections(edit self, role: Role) {
 }
 
 fn Parser.place_by_trailing_township(edit self, role: Role) {
+  claim if succeeds and (old @reader).is_clear() { @reader.is_clear() }
+
   claim if (old @reader).peek(0) is :end or (old self).sees_comma_and_part() {
     succeeds and identical(self, old self)
   }
@@ -411,6 +448,8 @@ fn Parser.place_by_trailing_township(edit self, role: Role) {
 }
 
 fn Parser.read_trailing_township(edit self) -> Township? {
+  claim if succeeds and result is not none and (old @reader).is_clear() { @reader.is_after_place() }
+
   // Where townships are headings, one that starts a line is the next heading.
   if @township_heading is not none and @reader.next().starts_line { return none }
 
@@ -423,6 +462,11 @@ fn Parser.read_trailing_township(edit self) -> Township? {
 
 // Moves past what may come before a trailing section or township, such as "of" or "; all in".
 fn Parser.skip_lead_in(edit self) {
+  claim if @reader.peek(0) is :section | :township | :digits(_) | :spelled(_)
+      and (old @reader).is_clear() {
+    @reader.is_clear()
+  }
+
   if not @reader.eat_all([:semicolon, :all, :located_in]) and not @reader.eat(:dash) {
     @reader.skip([:comma])
     _ = @reader.eat(:of) or @reader.eat(:located_in) or @reader.eat_all([:all, :located_in])

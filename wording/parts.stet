@@ -12,6 +12,8 @@ pub fn is_next(reader: Reader) -> Bool {
 }
 
 pub fn read_chain(edit reader: Reader) -> Chain {
+  claim if succeeds and (old reader).is_clear() { reader.is_clear() }
+
   spec meant = plain.chain_at(old reader.tokens, old reader.at)
   claim if meant is some(whole) {
     succeeds and result.parts == whole.parts and reader.at == whole.end
@@ -19,6 +21,7 @@ pub fn read_chain(edit reader: Reader) -> Chain {
 
   var chain = Chain { parts: [] }
   loop {
+    invariant if (old reader).is_clear() { reader.is_clear() }
     invariant if meant is some(whole) {
       plain.chain_at(reader.tokens, reader.at) is some(rest)
         and whole.parts == chain.parts + rest.parts
@@ -36,6 +39,8 @@ type Link = of | space
 
 // Moves past what joins one part to the part that it's inside, if there's such a part.
 fn read_link(edit reader: Reader) -> Link? {
+  claim if succeeds and (old reader).is_after_part() { reader.is_clear() }
+
   start = reader.mark()
   starts_line = reader.next().starts_line
   has_of = reader.eat(:of)
@@ -54,16 +59,25 @@ fn read_link(edit reader: Reader) -> Link? {
 
 // Deeds say things twice, as in "the North Half of the Southwest Quarter (N/2 SW/4)".
 fn check_restatement(edit reader: Reader, parts: [Part]) {
+  claim if succeeds and (old reader).is_after_part() { reader.is_after_part() }
+
   start = reader.mark()
   if not reader.eat(:open) { return }
 
   var restated: List<Part> = [read_part(edit reader)]
-  while read_link(edit reader) is not none { restated.push(read_part(edit reader)) }
+  while read_link(edit reader) is not none {
+    invariant if (old reader).is_after_part() { reader.is_after_part() }
+
+    restated.push(read_part(edit reader))
+  }
+
   if not reader.eat(:close) { fail reader.stuck() }
   if restated != parts.last_items(restated.size) { fail reader.flag(:restated_differently, start) }
 }
 
 fn read_part(edit reader: Reader) -> Part {
+  claim if succeeds and (old reader).is_clear() { reader.is_after_part() }
+
   claim if plain.part_at(old reader.tokens, old reader.at) is some((meant, end)) {
     succeeds and result == meant and reader.at == end
   }

@@ -7,6 +7,8 @@ import ./reader { Reader }
 
 // Reads "Sec 12", "Sections 1, 2 and 3", or the 12 of "12-15S-20W".
 pub fn read_sections(edit reader: Reader) -> List<SectionNumber>? {
+  claim if succeeds and result is not none and (old reader).is_clear() { reader.is_after_place() }
+
   claim if (old reader).peek(0) is not :section | :digits(_) { succeeds and result is none }
   claim if succeeds and result is some(numbers) { numbers.size > 0 }
 
@@ -28,6 +30,7 @@ pub fn read_sections(edit reader: Reader) -> List<SectionNumber>? {
   reader.skip([:period])
   var numbers: List<SectionNumber> = [read_section_number(edit reader)]
   loop {
+    invariant if (old reader).is_clear() { reader.is_after_place() }
     invariant if meant is some(number) {
       numbers is [only] and only == number and reader.peek(0) is :end
     }
@@ -90,6 +93,8 @@ pub fn is_township_next(edit reader: Reader) -> Bool {
 
 // Reads "15S-20W", "T15S R20W" or "Township 15 South, Range 20 West of the 6th P.M.".
 pub fn read_township(edit reader: Reader) -> Township? {
+  claim if succeeds and result is not none and (old reader).is_clear() { reader.is_after_place() }
+
   if not is_township_next(edit reader) { return none }
 
   start = reader.mark()
@@ -100,6 +105,8 @@ pub fn read_township(edit reader: Reader) -> Township? {
 }
 
 fn read_township_and_range(edit reader: Reader) -> Township? {
+  claim if succeeds and result is not none and (old reader).is_clear() { reader.is_after_place() }
+
   reader.skip([:township, :period, :dash])
   number = try Ordinal.of(try read_number(edit reader))
   north_south = try read_latitude(edit reader)
@@ -124,6 +131,8 @@ fn read_longitude(edit reader: Reader) -> Longitude? {
 
 // Any other meridian is left to be flagged, since its townships have the same numbers as Kansas's.
 fn skip_meridian(edit reader: Reader) {
+  claim if (old reader).is_after_place() { reader.is_after_place() }
+
   start = reader.mark()
   reader.skip([:comma, :of, :the])
   is_sixth = reader.eat_all([:digits(6), :word("th")]) or reader.eat(:word("sixth"))
@@ -136,6 +145,8 @@ fn skip_meridian(edit reader: Reader) {
 
 // A county adds nothing to a township and range. Each of Kansas's has a name of one word.
 fn skip_county(edit reader: Reader) {
+  claim if (old reader).is_after_place() { reader.is_after_place() }
+
   start = reader.mark()
   reader.skip([:comma, :located_in])
   if reader.next().kind is :word(_) {
@@ -156,6 +167,8 @@ fn is_number_next(reader: Reader) -> Bool { reader.next().kind is :digits(_) | :
 
 // Reads "21", "Twenty-One" or "Twenty-One (21)".
 fn read_number(edit reader: Reader) -> Int? {
+  claim if succeeds and result is not none and (old reader).is_clear() { reader.is_after_place() }
+
   start = reader.mark()
   number = try read_plain_number(edit reader)
   after_number = reader.mark()

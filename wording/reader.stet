@@ -1,11 +1,14 @@
 // A position in a description's tokens, which the parsers move forward and back.
 
+part proofs/reader
+
 import ./flag { Flag, Problem, Span }
 import ./tokens { Kind, Token }
+import ./unclear
 
 // `at` never passes the last token, which is the description's end.
 pub type Reader { pub readonly tokens: List<Token>, pub readonly at: Size } where at < tokens.size
-  claim @tokens[@tokens.size - 1].kind is :end
+  claim tokens.end_once(@tokens)
 
 // A position to come back to.
 pub type Mark { at: Size }

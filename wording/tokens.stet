@@ -46,6 +46,10 @@ pub spec fn kind_at(tokens: [Token], at: Int) -> Kind {
   if 0 <= at < tokens.size { tokens[at].kind } else { :end }
 }
 
+pub spec fn end_once(tokens: [Token]) -> Bool {
+  every at, token in tokens { (token.kind is :end) == (at == tokens.size - 1) }
+}
+
 pub spec fn starts_part(tokens: [Token], at: Int) -> Bool {
   kind_at(tokens, at) is :north | :south | :east | :west | :corner(_)
 }
@@ -60,7 +64,7 @@ const digits = ascii_set("0123456789")
 
 // Returns the tokens, the last of which is always `end`. Bytes that aren't UTF-8 become marks.
 pub fn split(text: [u8]) -> List<Token> {
-  claim result.size > 0 and result[result.size - 1].kind is :end
+  claim result.size > 0 and end_once(result)
 
   var tokens = List<Token>(), at: Size = 0, starts_line = false
   while at < text.size {
@@ -82,6 +86,7 @@ pub fn split(text: [u8]) -> List<Token> {
 fn scan(text: [u8], at: Size) -> (List<Kind>, Size) {
   require at < text.size
   claim at < result.1 <= text.size
+  claim every kind in result.0 { kind is not :end }
 
   if letters.has(text[at]) {
     end = text.skip(at + 1, letters)
