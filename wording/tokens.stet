@@ -59,6 +59,27 @@ pub spec fn leads_to_part(tokens: [Token], at: Int) -> Bool {
   starts_part(tokens, at) or (kind_at(tokens, at) is :the and starts_part(tokens, at + 1))
 }
 
+spec fn mark_of(byte: u8) -> Kind? {
+  match byte {
+    ',' => :comma
+    ';' => :semicolon
+    ':' => :colon
+    '.' => :period
+    '-' => :dash
+    '/' => :slash
+    else => none
+  }
+}
+
+// Says whether each mark in the text before `end` has its token.
+spec fn has_marks(tokens: [Token], text: [u8], end: Int) -> Bool {
+  every at, byte in text {
+    if at < end and mark_of(byte) is some(mark) {
+      any token in tokens { token.span.start == at and token.kind == mark }
+    }
+  }
+}
+
 const letters = ascii_set_where(c => c is 'a'..='z' | 'A'..='Z')
 const digits = ascii_set("0123456789")
 
@@ -66,11 +87,21 @@ const digits = ascii_set("0123456789")
 pub fn split(text: [u8]) -> List<Token> {
   claim result.size > 0 and end_once(result)
 
+  // No mark is dropped or taken for another, and no comma is made up.
+  claim has_marks(result, text, text.size)
+  claim every token in result {
+    if token.kind is :comma { text.get(token.span.start) == ',' }
+  }
+
   var tokens = List<Token>(), at: Size = 0, starts_line = false
   while at < text.size {
+    invariant has_marks(tokens, text, at)
+
     (kinds, end) = scan(text, at)
     if text[at] is '\n' | '\r' { starts_line = true }
-    for kind in kinds {
+    for done, kind in kinds {
+      invariant has_marks(tokens, text, if done == 0 { at } else { end })
+
       tokens.push(Token { kind, span: Span { start: at, end }, starts_line })
       starts_line = false
     }
@@ -86,7 +117,9 @@ pub fn split(text: [u8]) -> List<Token> {
 fn scan(text: [u8], at: Size) -> (List<Kind>, Size) {
   require at < text.size
   claim at < result.1 <= text.size
-  claim every kind in result.0 { kind is not :end }
+  claim every kind in result.0 { kind is not :end and (kind is not :comma or text[at] == ',') }
+  claim every inner in at + 1..result.1 { mark_of(text[inner]) is none }
+  claim if mark_of(text[at]) is some(mark) { result.0.size == 1 and result.0[0] == mark }
 
   if letters.has(text[at]) {
     end = text.skip(at + 1, letters)
