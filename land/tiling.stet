@@ -4,15 +4,25 @@
 // larger one without overlapping always leave one of its two middle lines uncrossed, so it's enough
 // to try both ways of halving each box, and to remember the best for boxes that come up again.
 
-import ./rect { Part, Rect, whole_section }
-import ./region { Region }
+part proofs/tiling
+
+import ./rect { Part, Rect, named_by, whole_section }
+import ./region { Region, are_apart, covered, equal_areas_fill }
 
 // A box, less some smaller boxes inside it.
 pub data Tile { box: Rect, holes: List<Rect> }
 
+pub spec fn tiled(found: [Tile], x: Int, y: Int) -> Bool {
+  any tile in found { tile.box.holds(x, y) and not covered(tile.holes, x, y) }
+}
+
 // Returns tiles that don't overlap and together are the region. They have as few boxes and holes as
 // can be, then as few holes, and then the shortest names.
 pub fn tiles(region: Region) -> List<Tile> {
+  claim every x: Int {
+    every y: Int { tiled(result, x, y) == region.holds(x, y) }
+  }
+
   var plans = Plans(), found = List<Tile>()
   _ = plan(edit plans, whole_section, region.pieces)
   collect_tiles(plans, whole_section, edit found)
@@ -22,8 +32,12 @@ pub fn tiles(region: Region) -> List<Tile> {
 // Returns the parts that name a box, in the order that they're written. Quarters go on the
 // outside, as in "N/2 SW/4" and not "W/2 N/2 S/2".
 pub fn parts_of(box: Rect) -> List<Part> {
+  claim named_by(result) == box
+
   var parts = List<Part>(), outer = whole_section
   while outer != box {
+    invariant named_by(parts.reversed()) == outer
+
     (part, inner) = next_part(outer, box)
     parts.push(part)
     outer = inner
@@ -84,6 +98,12 @@ type Plans = Map<Rect, Plan>
 
 // `candidates` includes every piece of the region that overlaps the box.
 fn plan(edit plans: Plans, box: Rect, candidates: [Rect]) -> Plan {
+  claim every region: Region {
+    if are_right(old plans, region) and match_in(box, candidates, region) {
+      are_right(plans, region)
+    }
+  }
+
   if plans.get(box) is some(known) { return known }
 
   pieces = candidates.filter(piece => piece.overlaps(box))
@@ -91,6 +111,7 @@ fn plan(edit plans: Plans, box: Rect, candidates: [Rect]) -> Plan {
   best = if pieces.is_empty() {
     Plan { ground: nothing, gaps: Choice { cost: cost_of_naming(box, holes: 1), move: :name } }
   } else if pieces.sum(piece => i128(piece.area_inside(box))) == box.area() {
+    proof equal_areas_fill(pieces, box)
     Plan { ground: Choice { cost: cost_of_naming(box, holes: 0), move: :name }, gaps: nothing }
   } else {
     plan_mixed(edit plans, box, pieces)
@@ -102,6 +123,13 @@ fn plan(edit plans: Plans, box: Rect, candidates: [Rect]) -> Plan {
 
 // Plans a box that's partly in the region.
 fn plan_mixed(edit plans: Plans, box: Rect, pieces: [Rect]) -> Plan {
+  claim every region: Region {
+    if are_right(old plans, region) and match_in(box, pieces, region) { are_right(plans, region) }
+  }
+
+  claim result.gaps.move.splits(box)
+  claim result.ground.move is :name or result.ground.move.splits(box)
+
   var options = List<Plan>()
   for (first, second) in useful_halves(box, pieces) {
     // allow(may-not-terminate): each level halves the box, so there are at most 32.
@@ -124,6 +152,8 @@ fn cheapest(choices: [Choice]) -> Choice {
 
 // If no piece has an edge across the box, halving it that way would only say everything twice.
 fn useful_halves(box: Rect, pieces: [Rect]) -> List<(Rect, Rect)> {
+  claim every pair in result { make_up(pair.0, pair.1, box) }
+
   var halves = List<(Rect, Rect)>()
   if pieces.any(piece => box.south < piece.south or piece.north < box.north) {
     halves.push((half(box, :north), half(box, :south)))
@@ -145,6 +175,10 @@ fn planned(plans: Plans, box: Rect) -> Plan {
 }
 
 fn collect_tiles(plans: Plans, box: Rect, edit found: List<Tile>) {
+  claim every region: Region {
+    if are_right(plans, region) { gain_the_ground(old found, found, box, region) }
+  }
+
   match planned(plans, box).ground.move {
     :skip => {}
     :name => {
@@ -161,6 +195,10 @@ fn collect_tiles(plans: Plans, box: Rect, edit found: List<Tile>) {
 }
 
 fn collect_holes(plans: Plans, box: Rect, edit holes: List<Rect>) {
+  claim every region: Region {
+    if are_right(plans, region) { gain_the_gaps(old holes, holes, box, region) }
+  }
+
   match planned(plans, box).gaps.move {
     :skip => {}
     :name => holes.push(box)

@@ -58,3 +58,45 @@ proof fn row_gains_the_last_piece(pieces: [Rect], y: Int, width: Int) {
 proof fn count_is_bounded(pieces: [Rect]) {
   claim 0 <= count_covered(pieces) <= cells_per_mile * cells_per_mile
 }
+
+// Pieces that are apart cover a box if their areas inside it add up to its own.
+pub proof fn equal_areas_fill(pieces: [Rect], box: Rect) {
+  require every piece in pieces { piece.overlaps(box) }
+  require pieces.sum(piece => piece.area_inside(box)) == box.area()
+  claim every x: Int {
+    every y: Int {
+      if are_apart(pieces) and box.holds(x, y) { covered(pieces, x, y) }
+    }
+  } by {
+    // A cell that they left out would be one more piece, with no room for it.
+    if not covered(pieces, x, y) {
+      spec inside = pieces.map(piece => clipped(piece, box))
+      spec cell = Rect { west: x, south: y, east: x + 1, north: y + 1 }
+      prove every piece in pieces { clipped(piece, box).area() == piece.area_inside(box) }
+      prove inside.sum(piece => piece.area()) == box.area()
+      prove are_apart(inside)
+      areas_fit(inside + [cell], box)
+    }
+  }
+}
+
+spec fn clipped(piece: Rect, box: Rect) -> Rect {
+  if not piece.overlaps(box) { return piece }
+  Rect {
+    west: max(piece.west, box.west),
+    south: max(piece.south, box.south),
+    east: min(piece.east, box.east),
+    north: min(piece.north, box.north),
+  }
+}
+
+proof fn areas_fit(pieces: [Rect], box: Rect) {
+  require are_apart(pieces), every piece in pieces { piece.is_inside(box) }
+  claim pieces.sum(piece => piece.area()) <= box.area()
+
+  areas_add_up(pieces)
+  areas_add_up([box])
+  prove every y in 0..cells_per_mile {
+    count_in_row(pieces, y, cells_per_mile) <= count_in_row([box], y, cells_per_mile)
+  }
+}
