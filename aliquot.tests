@@ -1,3 +1,5 @@
+import ./examiner
+import ./land/survey { SectionNumber }
 import ./model { Call, Calls, Square, Word }
 
 fn acreage(description: Str) -> Text {
@@ -39,6 +41,7 @@ fn expect_land(land: Land, squares: Set<Square>) {
   model.expect_tiling(land.tracts, squares)
   expect land.acres == Acres { numerator: 10 * squares.size, denominator: 1 }
   model.expect_tiling(read_land(land.wording, none).tracts, squares)
+  examiner.expect_same_ground(land.wording, land.tracts)
 }
 
 test "a list is the land of all its tracts" (calls: Calls) {
@@ -83,11 +86,38 @@ test "land in several townships is rewritten with each tract in its own" (places
   }
 
   land = read_land(rewritten(texts.join("; ")), none)
+  examiner.expect_same_ground(land.wording, land.tracts)
   expect land.acres.numerator == 10 * squares.values().sum(held => held.size)
   for township, expected in squares {
-    tracts = land.tracts.filter(tract => tract.section.township?.abbreviation() == township)
+    tracts = land.tracts.filter(tract => examiner.township_of(tract) == township)
     model.expect_tiling(tracts, expected)
   }
+}
+
+test "any section of any township is written as itself" (home: Township, number: SectionNumber) {
+  land = read_land("N/2 Sec {number}", home)
+  expect land.tracts.map(tract => (tract.section.township, tract.section.number))
+    == [(some(home), number)]
+  examiner.expect_same_ground(land.wording, land.tracts)
+}
+
+// A row of ten-acre squares, with a bit for each. Rows that are mostly full need exceptions.
+type Row = empty | full | all_but(u8) | only(u8)
+
+fn Row.has(self, x: Int) -> Bool {
+  match self {
+    :empty => false
+    :full => true
+    :all_but(gap) => gap % 8 != x
+    :only(bits) => (bits >> x) % 2 == 1
+  }
+}
+
+test "any scatter of squares is rewritten as the same ground" (rows: [Row; 16]) {
+  squares =
+    model.every_square().filter(square => rows[8 * (square.section - 1) + square.y].has(square.x))
+  if squares.is_empty() { return }
+  expect_land(read_land(model.text_of(squares.map(model.call_of)), none), Set.of(squares))
 }
 
 type Chain = List<Word> where 1 <= it.size <= 16
@@ -108,6 +138,7 @@ test "tracts of any size are rewritten as the same ground" (
   again = read_land(land.wording, none)
   expect again.acres == land.acres and again.wording == land.wording
   expect Ground.of(again.tracts).is_inside(Ground.of(land.tracts))
+  examiner.expect_same_ground(land.wording, land.tracts)
 }
 
 fn holdings_of(descriptions: [Str], home: Township? = none) -> Holdings {

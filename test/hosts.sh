@@ -17,5 +17,8 @@ dist/leases < hosts/c/papers.txt > dist/report.txt || status=$?
 test "$status" -eq 1
 diff hosts/c/report.txt dist/report.txt
 
+compile forties
+dist/forties
+
 compile large
 dist/large

@@ -93,9 +93,20 @@ static void test_holdings(void) {
   aliquot_drop_WellSite(&well.ok);
 }
 
+// Inside aliquot_TRY, a call that would abort the program gives a status.
+static void test_surviving_a_stop(void) {
+  aliquot_TownshipOrNone bad_home = {.is_some = true, .value = {.number = 0, .range = 20}};
+  aliquot_LandOrFlag read;
+  EXPECT(aliquot_TRY(NULL, read = aliquot_read_land(bytes("NE/4 Sec 1"), bad_home)) != aliquot_RETURNED);
+  EXPECT(aliquot_TRY(NULL, read = aliquot_read_land(bytes("NE/4 Sec 1"), no_home)) == aliquot_RETURNED);
+  EXPECT(read.kind == aliquot_LandOrFlag_ok && is_acres(read.ok.acres, 160, 1));
+  aliquot_drop_Land(&read.ok);
+}
+
 int main(void) {
   test_rectangle();
   test_fraction();
   test_flags();
   test_holdings();
+  test_surviving_a_stop();
 }
