@@ -24,12 +24,20 @@ pub type Calls = List<Call> where 1 <= it.size <= 6
 
 pub data Square { section: Int, x: Int, y: Int }
 
+pub fn spell(words: [Word], style: Style) -> Text {
+  match style {
+    :short => words.map(word => word.short).join(" ")
+    :terse => words.map(word => word.terse).join("")
+    :long => words.map(word => word.long).join(" of the ")
+  }
+}
+
 pub fn Call.text(self) -> Text {
   if @words.is_empty() { return "all of Section {@section}" }
   match @style {
-    :short => "{@words.map(word => word.short).join(" ")} Sec {@section}"
-    :terse => "{@words.map(word => word.terse).join("")} §{@section}"
-    :long => "the {@words.map(word => word.long).join(" of the ")} of section {@section}"
+    :short => "{spell(@words, @style)} Sec {@section}"
+    :terse => "{spell(@words, @style)} §{@section}"
+    :long => "the {spell(@words, @style)} of section {@section}"
   }
 }
 

@@ -360,8 +360,10 @@ fn Parser.read_tract(edit self, role: Role, previous: Chain?) -> Chain {
   } else if has_all or places.is_section_next(edit @reader) {
     @reader.rewind(before_filler)
 
-    // A heading starts a clause of grants, which would turn "less Sec 12: NE/4" inside out.
-    if @is_heading_next() { fail @reader.flag(:misplaced_word, @reader.mark()) }
+    // A heading starts a clause of grants, which would turn "less Sec 12: NE/4" inside out. But
+    // "Sec 11: All" is finished, so the next heading may follow it.
+    is_finished = has_all and role is :grant and @section_heading is not none
+    if not is_finished and @is_heading_next() { fail @reader.flag(:misplaced_word, @reader.mark()) }
 
     // "NE/4, all of Sec 12" and "NE/4 of Sec 11 and Sec 12" may mean just the NE/4 of Sec 12.
     follows_part = previous is some(before) and not before.parts.is_empty()

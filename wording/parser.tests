@@ -50,6 +50,7 @@ test parsed {
   "Sec 11: NE/4; SW/4, Sec 12: All"            => "NE/4 11; SW/4 11; All 12"
   "Sec 11 NE/4\nSec 12: S/2"                   => "NE/4 11; S/2 12"
   "Sec 11: All, Sec 12: NE/4"                  => "All 11; NE/4 12"
+  "Sec 11: All\nSec 12: NE/4"                  => "All 11; NE/4 12"
   "NE 4-15S-20W"                               => "NE/4 4 T15S R20W"
   "N/2 Sec 1; S/2 Sec 2, all in T15S R20W"     => "N/2 1 T15S R20W; S/2 2 T15S R20W"
   "N/2 1-15S-20W, S/2 1-16S-20W"               => "N/2 1 T15S R20W + S/2 1 T16S R20W"
@@ -78,6 +79,8 @@ test parsed {
   "Sec 11, Sec 12: NE/4"                 => "unclear_whole [Sec 11]"
   "NE/4; Sec 12"                         => "unclear_whole [Sec]"
   "NE/4 Sec 11 SW/4 Sec 12"              => "misplaced_word [SW]"
+  "All\nSec 12: NE/4"                    => "misplaced_word [Sec]"
+  "Sec 11: N/2; All\nSec 12: NE/4"       => "unclear_whole [All]"
   "N/2 SW/4"                             => "missing_section [N/2 SW/4]"
   "Sec 12, NE/4"                         => "missing_section [NE/4]"
   "NE/4, Sec 12: SW/4"                   => "missing_section [NE/4]"
@@ -111,6 +114,7 @@ test parsed {
   "less NE/4 Sec 12"                                   => "misplaced_word [less]"
   "Sec 12 less"                                        => "incomplete []"
   "Sec 12 less Sec 12: NE/4"                           => "misplaced_word [Sec]"
+  "Sec 11: N/2 less all Sec 12: NE/4"                  => "misplaced_word [Sec]"
   "Secs 11, 12 less NE/4"                              => "missing_section [NE/4]"
   "1-1S-2W, 1-3S-4W less NE/4 Sec 1"                   => "missing_township [NE/4]"
   "N/2 Sec 11 less NE/4 Sec 12"                        => "exception_outside [NE/4]"

@@ -1,0 +1,317 @@
+// Draws whole deeds, writes each in one of the usual layouts, and compares the library's reading
+// with what NOTES.md says it means. The meaning is worked out from the drawing, and not the text.
+
+import ./aliquot { Land, read_land }
+import ./examiner
+import ./land/survey { Township }
+import ./model { Number, Square, Style, Word }
+import ./wording/flag { Problem }
+
+// Passages are what semicolons divide, and the last exceptions come after "; less".
+data Deed { passages: Passages, last_exceptions: Holes, layout: Layout, has_home: Bool }
+type Passages = List<Passage> where 1 <= it.size <= 3
+
+// With no grants, it's all of its sections.
+data Passage { grants: Grants, exceptions: Holes, sections: Sections, town: Town }
+data Grant { words: Chain, style: Style, joiner: Joiner }
+type Grants = List<Grant> where it.size <= 3
+type Chain = List<Word> where 1 <= it.size <= 2
+
+// An exception is drawn inside the grant that `pick` chooses, so that it often fits.
+data Hole { words: Chain, pick: u8, style: Style, form: Form, lead: Lead }
+type Holes = List<Hole> where it.size <= 3
+type Form = in_full | thereof | of_said_section | with_section | anywhere
+
+data Layout { sections: SectionsAt, townships: TownshipsAt }
+type SectionsAt = after_each | after_list | heading | heading_on_each_line
+type TownshipsAt = nowhere | after_section | heading | at_the_end
+
+table Sections | text: Str         | numbers: List<Number> {
+  first        | "Sec 1"           | [1]
+  second       | "Section Two (2)" | [2]
+  both         | "Secs. 1 and 2"   | [1, 2]
+}
+
+table Town | text: Str                          | short: Str {
+  near     | "T15S R20W"                        | "T15S R20W"
+  far      | "Township 15 South, Range 20 East" | "T15S R20E"
+}
+
+table Joiner    | text: Str {
+  comma         | ", "
+  bare_and      | " and "
+  and_the       | " and the "
+  comma_and_the | ", and the "
+}
+
+// What comes before the first exception of a list, and before a later one.
+table Lead        | first: Str          | later: Str {
+  less            | "less "             | ", "
+  except          | "except the "       | " and the "
+  less_and_except | "less and except: " | ", and save and except "
+}
+
+const home = Township { number: 3, north_south: :north, range: 4, east_west: :west }
+
+// Writing
+
+fn Deed.text(self) -> Text {
+  separator = if @layout.sections is :heading_on_each_line { "\n" } else { "; " }
+  var text = ""
+  for at, passage in @passages {
+    if at > 0 { text += separator }
+    if not @keeps_heading(at) { text += passage.heading(@layout) }
+    text += passage.grants_text(@layout)
+    for n, hole in passage.exceptions {
+      text += if n == 0 { " {hole.lead.first}" } else { hole.lead.later }
+      text += hole.text(passage)
+    }
+  }
+
+  for n, hole in @last_holes() {
+    text += if n == 0 { "; {hole.lead.first}" } else { hole.lead.later }
+    text += hole.text(@passage_of(hole))
+  }
+
+  if @layout.townships is :at_the_end { text += ", all in {@passages[0].town.text}" }
+  text
+}
+
+// A heading lasts until the next one, so on one line it isn't repeated.
+fn Deed.keeps_heading(self, at: Size) -> Bool {
+  at > 0
+    and @layout.sections is not :heading_on_each_line
+    and @passages[at].heading(@layout) == @passages[at - 1].heading(@layout)
+}
+
+fn Deed.last_holes(self) -> List<Hole> {
+  @last_exceptions.map(hole => Hole { ..hole, form: :with_section })
+}
+
+fn Deed.passage_of(self, hole: Hole) -> Passage { @passages[Int(hole.pick) % @passages.size] }
+
+fn Passage.place(self, layout: Layout) -> Text {
+  if layout.townships is :after_section { "{@sections.text}, {@town.text}" } else { @sections.text }
+}
+
+fn Passage.heading(self, layout: Layout) -> Text {
+  var text = ""
+  if layout.townships is :heading { text += "{@town.text}: " }
+  if layout.sections is :heading | :heading_on_each_line { text += "{@place(layout)}: " }
+  text
+}
+
+fn Passage.grants_text(self, layout: Layout) -> Text {
+  var text: Text = if @grants.is_empty() { "All" } else { "" }
+  for at, grant in @grants {
+    if at > 0 and layout.sections is :after_each { text += " {@place(layout)}" }
+    if at > 0 { text += grant.joiner.text }
+    text += model.spell(grant.words, grant.style)
+  }
+
+  if layout.sections is :after_each | :after_list { text += " of {@place(layout)}" }
+  text
+}
+
+fn Hole.text(self, passage: Passage) -> Text {
+  in_full = model.spell(@chain(passage), @style)
+  match @form {
+    :in_full | :anywhere => in_full
+    :thereof => "{model.spell(@inner(passage), @style)} thereof"
+    :of_said_section => "{in_full} of said section"
+    :with_section => "{in_full} of Sec {@section(passage)}"
+  }
+}
+
+fn Hole.outer(self, passage: Passage) -> List<Word> {
+  if passage.grants.is_empty() or @form is :anywhere { return [] }
+  passage.grants[Int(@pick) % passage.grants.size].words
+}
+
+// The model's squares are three parts deep.
+fn Hole.inner(self, passage: Passage) -> List<Word> { @words.first_items(3 - @outer(passage).size) }
+fn Hole.chain(self, passage: Passage) -> List<Word> { @inner(passage) + @outer(passage) }
+
+fn Hole.section(self, passage: Passage) -> Number {
+  passage.sections.numbers[Int(@pick) % passage.sections.numbers.size]
+}
+
+// Meaning
+
+type Plots = Set<(Text, Square)>
+
+// The squares that a deed grants, each with its township, and every reason there is to flag it.
+data Meaning { held: Plots = Set(), doubts: Set<Problem> = Set() }
+
+fn plots_of(words: [Word], sections: [Number], township: Text) -> Plots {
+  calls = sections.map(section => model.Call { words, section, style: :short })
+  Set.of(model.squares_of(calls).map(square => (township, square)))
+}
+
+fn Deed.township_of(self, passage: Passage) -> Text {
+  match @layout.townships {
+    :nowhere => if @has_home { "T3N R4W" } else { "" }
+    :at_the_end => @passages[0].town.short
+    :after_section | :heading => passage.town.short
+  }
+}
+
+fn Deed.meaning(self) -> Meaning {
+  var meaning = Meaning {}
+  for at, passage in @passages {
+    if @layout.sections is not :after_each and passage.has_unclear_and() {
+      meaning.doubts.add(:unclear_and)
+    }
+
+    if passage.has_unclear_thereof() { meaning.doubts.add(:unclear_thereof) }
+
+    // In "Sec 1: NE/4; All", the "All" may only be about the NE/4.
+    if passage.grants.is_empty() and @layout.sections is :heading and @keeps_heading(at) {
+      meaning.doubts.add(:unclear_whole)
+    }
+
+    follows_exception = at > 0 and not @passages[at - 1].exceptions.is_empty()
+    meaning.add(passage, @township_of(passage), follows_exception)
+  }
+
+  for hole in @last_holes() {
+    passage = @passage_of(hole)
+    (section, township) = (hole.section(passage), @township_of(passage))
+    if @passages.any(
+      other => other.sections.numbers.has(section) and @township_of(other) != township
+    ) {
+      meaning.doubts.add(:missing_township)
+    }
+
+    take_out(
+      edit meaning.held,
+      plots_of(hole.chain(passage), [section], township),
+      edit meaning.doubts,
+    )
+  }
+
+  meaning
+}
+
+fn Meaning.add(edit self, passage: Passage, township: Text, follows_exception: Bool) {
+  chains: List<List<Word>> = if passage.grants.is_empty() {
+    [[]]
+  } else {
+    passage.grants.map(grant => copy grant.words[..])
+  }
+
+  var granted = Plots(), tracts = List<Plots>()
+  for chain in chains {
+    granted.add_all(plots_of(chain, passage.sections.numbers, township))
+    for section in passage.sections.numbers { tracts.push(plots_of(chain, [section], township)) }
+  }
+
+  if follows_exception and @held.has_all(granted) { @doubts.add(:unclear_after_exception) }
+  for at, hole in passage.exceptions {
+    section = passage.section_of_exception(at) else {
+      @doubts.add(:missing_section)
+      continue
+    }
+
+    excepted = plots_of(hole.chain(passage), [section], township)
+    if @held.has_any(excepted) { @doubts.add(:unclear_reach) }
+    if tracts.any(tract => excepted.has_all(tract)) { @doubts.add(:nothing_left) }
+    take_out(edit granted, excepted, edit @doubts)
+  }
+
+  @held.add_all(granted)
+}
+
+fn take_out(edit land: Plots, excepted: Plots, edit doubts: Set<Problem>) {
+  if not land.has_all(excepted) { return doubts.add(:exception_outside) }
+  land = land.difference(excepted)
+  if land.is_empty() { doubts.add(:nothing_left) }
+}
+
+// A section that follows is for the earlier exceptions too. With none, only one may fit.
+fn Passage.section_of_exception(self, at: Size) -> Number? {
+  if @exceptions[at..].first_where(hole => hole.form is :with_section | :of_said_section)
+        is some(placed)
+      and placed.form is :with_section {
+    return placed.section(self)
+  }
+
+  if @sections is :both { none } else { @sections.numbers[0] }
+}
+
+// A bare "and" is unclear with an "of" on one side of it, and a lone part on the other.
+fn Passage.has_unclear_and(self) -> Bool {
+  for at in 1..@grants.size {
+    sides = @grants[at - 1..=at]
+    has_of = sides.any(grant => grant.style is :long and grant.words.size > 1)
+    if @grants[at].joiner is :bare_and and has_of and sides.any(grant => grant.words.size == 1) {
+      return true
+    }
+  }
+
+  false
+}
+
+// "Thereof" needs one tract to refer to, and no earlier exception that it might also be for.
+fn Passage.has_unclear_thereof(self) -> Bool {
+  last = @exceptions.find_last_where(hole => hole.form is :thereof) else return false
+  @grants.size > 1 or @exceptions[..last].any(hole => hole.form is not :thereof)
+}
+
+// Tests
+
+fn expect_plots(land: Land, held: Plots) {
+  expect (land.acres.numerator, land.acres.denominator) == (10 * held.size, 1)
+  examiner.expect_same_ground(land.wording, land.tracts)
+  for township in Set.of(held.map(plot => plot.0) + land.tracts.map(examiner.township_of)) {
+    tracts = land.tracts.filter(tract => examiner.township_of(tract) == township)
+    model.expect_tiling(tracts, Set.of(held.filter(plot => plot.0 == township).map(plot => plot.1)))
+  }
+}
+
+// Returns whether the deed was clear.
+fn expect_read_as_meant(deed: Deed) -> Bool {
+  (text, meaning) = (deed.text(), deed.meaning())
+  land = read_land(text, if deed.has_home { home } else { none }) catch flag {
+    if not meaning.doubts.has(flag.problem) { panic("flagged as {flag.problem}: {text}") }
+    return false
+  }
+
+  if not meaning.doubts.is_empty() { panic("not flagged as {meaning.doubts.keys()}: {text}") }
+  expect_plots(land, meaning.held)
+  true
+}
+
+// Most long deeds have some flaw, which would hide how the rest is read. So each is built up a
+// phrase at a time, and a phrase that gets it flagged is checked and then left out.
+fn Deed.try_adding(edit self, add: fn(edit Deed)) {
+  var longer = copy self
+  add(edit longer)
+  if expect_read_as_meant(longer) { self = longer }
+}
+
+test "a deed is the land that it means, or is flagged for a doubt that it has" (drawn: Deed) {
+  _ = expect_read_as_meant(drawn)
+
+  bare = drawn.passages.map(passage => Passage { ..passage, exceptions: [] })
+  var deed = Deed { ..drawn, passages: [bare[0]], last_exceptions: [] }
+  for at, passage in drawn.passages {
+    if at > 0 {
+      deed.try_adding((edit next) => next.passages = next.passages + [bare[at]])
+    }
+
+    for hole in passage.exceptions {
+      last = deed.passages.size - 1
+      holes = (deed.passages[last].exceptions + [hole])
+      if holes.size <= 3 {
+        deed.try_adding((edit next) => next.passages[last].exceptions = holes)
+      }
+    }
+  }
+
+  for hole in drawn.last_exceptions {
+    deed.try_adding((edit next) => next.last_exceptions = next.last_exceptions + [hole])
+  }
+
+  _ = expect_read_as_meant(deed)
+}
