@@ -228,12 +228,12 @@ fn take_out(edit land: Plots, excepted: Plots, edit doubts: Set<Problem>) {
   if land.is_empty() { doubts.add(:nothing_left) }
 }
 
-// A section that follows is for the earlier exceptions too. With none, only one may fit.
+// A section that follows is for the earlier exceptions too, unless they refer back to the grant.
+// With none, only one may fit.
 fn Passage.section_of_exception(self, at: Size) -> Number? {
-  if @exceptions[at..].first_where(hole => hole.form is :with_section | :of_said_section)
-        is some(placed)
-      and placed.form is :with_section {
-    return placed.section(self)
+  for hole in @exceptions[at..] {
+    if hole.form is :with_section { return hole.section(self) }
+    if hole.form is :thereof | :of_said_section { break }
   }
 
   if @sections is :both { none } else { @sections.numbers[0] }

@@ -382,6 +382,10 @@ fn Parser.read_tract(edit self, role: Role, previous: Chain?) -> Chain {
 
 // In "NE/4 less the N/2 thereof", the exception is the N/2 of the NE/4.
 fn Parser.push_exception(edit self, chain: [Part], sole_grant: List<Part>?, start: Mark) {
+  // In "NE/4 of Secs 1 and 2 less the N/2 thereof and the SE/4 NE/4 of Sec 1", the "thereof" may be
+  // for both sections, so it mustn't take the one that follows this exception.
+  if not @has_exception_in_full { @exceptions.give_sections([]) }
+
   if not @reader.eat(:thereof) {
     @has_exception_in_full = true
     return @exceptions.push(copy chain, @reader.span_since(start))

@@ -111,6 +111,9 @@ test parsed {
   "N/2 Sec 12 less the NE/4 of said section."          => "N/2 12 - NE/4 12"
   "Secs 11, 12 less the NE/4 of said section"          => "missing_section [the NE/4]"
   "Secs 1, 2 less NE/4 of said section, NW/4 Sec 2"    => "missing_section [NE/4]"
+  "NE/4 Secs 1, 2 less the N/2 thereof in Sec 1"       => "NE/4 1 + NE/4 2 - N/2 NE/4 1"
+  "NE/4 Secs 1, 2 less N/2 thereof and SE NE Sec 1"    => "missing_section [N/2 thereof]"
+  "NE/4 less N/2 thereof and SE NE Sec 1"              => "NE/4 1 - N/2 NE/4 1 - SE/4 NE/4 1"
   "less NE/4 Sec 12"                                   => "misplaced_word [less]"
   "Sec 12 less"                                        => "incomplete []"
   "Sec 12 less Sec 12: NE/4"                           => "misplaced_word [Sec]"
