@@ -1,6 +1,6 @@
 import ./examiner
 import ./land/survey { SectionNumber }
-import ./model { Call, Calls, Square, Word }
+import ./model { Call, Calls, Square, Style, Word }
 
 fn acreage(description: Str) -> Text {
   read_land(description, none).acres.text() catch flag { flag.problem.name }
@@ -46,6 +46,37 @@ fn expect_land(land: Land, squares: Set<Square>) {
 
 test "a list is the land of all its tracts" (calls: Calls) {
   expect_land(read_land(model.text_of(calls), none), model.squares_of(calls))
+}
+
+test "a comma adds any two parts, and 'of' nests them, however they're spelled" {
+  (a, b, style) = (each(Word.all), each(Word.all), each(Style.all))
+  (first, second) = (model.spell([a], style), model.spell([b], style))
+
+  apart = [Call { words: [a], section: 1, style }, Call { words: [b], section: 1, style }]
+  expect_land(read_land("{first}, {second} Sec 1", none), model.squares_of(apart))
+
+  nested = [Call { words: [a, b], section: 1, style }]
+  expect_land(read_land("{first} of {second} Sec 1", none), model.squares_of(nested))
+}
+
+test "an unclear mark between any two parts is flagged, however they're spelled" {
+  style = each(Style.all)
+  (first, second) = (model.spell([each(Word.all)], style), model.spell([each(Word.all)], style))
+  for before in ["Sec 1: ", "Sec 1: N/2; ", "Sec 1 less "] {
+    for mark in [". ", "-", " – ", " / ", ": ", ",, ", ", of ", ", of the ", " of, ", " + "] {
+      expect read_land("{before}{first}{mark}{second}", none) fails Flag {
+        problem: :unclear_punctuation,
+        ..,
+      }
+    }
+
+    for line_break in ["\n", "\r", " \r\n the "] {
+      expect read_land("{before}{first}{line_break}{second}", none) fails Flag {
+        problem: :unclear_line_break,
+        ..,
+      }
+    }
+  }
 }
 
 test "an exception is taken out, or flagged if it doesn't fit" (calls: Calls, exception: Call) {
@@ -172,6 +203,13 @@ test "sections with and without townships only mix if there's a home township" {
 
   home = Township { number: 15, north_south: :south, range: 20, east_west: :west }
   expect holdings_of([first, second], home).whole().acres.text() == "480"
+}
+
+test "a well that names no township is in the home one" {
+  home = Township { number: 15, north_south: :south, range: 20, east_west: :west }
+  holdings = holdings_of(["N/2 12-16S-20W", "N/2 12-15S-20W", "E/2 Sec 12"], home)
+  expect holdings.locate_well(each("NE NE Sec 12", "NE NE 12-15S-20W")).containing == [1, 2]
+  expect holdings.locate_well("NE NE 12-16S-20W").containing == [0]
 }
 
 type Papers = List<Calls> where it.size <= 5
