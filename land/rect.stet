@@ -36,6 +36,13 @@ pub fn Rect.overlaps(self, other: Rect) -> Bool {
 }
 
 pub fn Rect.is_inside(self, other: Rect) -> Bool {
+  claim result == every x: Int {
+    every y: Int { not @holds(x, y) or other.holds(x, y) }
+  }
+
+  // If any cell is outside, one of these corners is.
+  prove @holds(@west, @south) and @holds(@east - 1, @north - 1)
+
   other.west <= @west and @east <= other.east and other.south <= @south and @north <= other.north
 }
 

@@ -287,6 +287,15 @@ fn Parser.read_list(edit self, role: Role) {
 
     start = @reader.mark()
     chain = @read_tract(role, previous)
+
+    // In a plain list, a comma leads to more of it, and otherwise only its section is left.
+    prove if meant is some(whole) and @reader.peek(0) is :comma {
+      @sees_comma_and_part()
+        and plain.list_at(@reader.tokens, @reader.at + 1) is some(rest)
+        and whole.chains == @chains() + rest.chains
+        and whole.section == rest.section
+    }
+
     prove if meant is some(whole) and @reader.peek(0) is not :comma {
       whole.chains == @chains()
         and plain.last_section_at(@reader.tokens, @reader.at) == whole.section
