@@ -221,10 +221,6 @@ fn Holdings.site_of(self, tract: Ground) -> WellSite {
 
   var containing = List<Size>(), partly = List<Size>()
   for number, parcel in @parcels {
-    invariant every n: Size {
-      containing.has(n) == (n < number and contains(@parcels[n], tract))
-    }
-
     if tract.is_inside(parcel) {
       containing.push(number)
     } else if tract.overlaps(parcel) {

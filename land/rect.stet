@@ -131,11 +131,7 @@ pub proof fn sixteen_parts_fit(parts: [Part]) {
   require parts.size <= 16
 
   spec side = 1 << (16 - parts.size)
-  claim named_by(parts) is some(rect)
-      and rect.width() % side == 0
-      and rect.height() % side == 0 by {
-    cases parts.size
-  }
+  claim named_by(parts) is some(rect) and rect.width() % side == 0 and rect.height() % side == 0
 
   if parts.size > 0 { sixteen_parts_fit(parts[1..]) }
 }

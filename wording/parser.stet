@@ -463,6 +463,10 @@ fn Parser.place_by_trailing_township(edit self, role: Role) {
 }
 
 fn Parser.read_trailing_township(edit self) -> Township? {
+  claim if (old @reader).peek(0) is :end or (old self).sees_comma_and_part() {
+    succeeds and result is none and identical(self, old self)
+  }
+
   claim if succeeds and result is not none and (old @reader).is_clear() { @reader.is_after_place() }
 
   // Where townships are headings, one that starts a line is the next heading.

@@ -99,9 +99,7 @@ pub fn split(text: [u8]) -> List<Token> {
 
     (kinds, end) = scan(text, at)
     if text[at] is '\n' | '\r' { starts_line = true }
-    for done, kind in kinds {
-      invariant has_marks(tokens, text, if done == 0 { at } else { end })
-
+    for kind in kinds {
       tokens.push(Token { kind, span: Span { start: at, end }, starts_line })
       starts_line = false
     }

@@ -94,6 +94,7 @@ proof fn areas_fit(pieces: [Rect], box: Rect) {
   require are_apart(pieces), every piece in pieces { piece.is_inside(box) }
   claim pieces.sum(piece => piece.area()) <= box.area()
 
+  // Both sides are counts of cells, and the box has each cell that the pieces have.
   areas_add_up(pieces)
   areas_add_up([box])
   prove every y in 0..cells_per_mile {

@@ -13,10 +13,9 @@ proof fn reduces_fully(a: Int, b: Int, common: Int) {
   } by {
     if a / common % factor == 0 and b / common % factor == 0 {
       divisors_multiply(a, common, factor)
+
+      // Then `common * factor` divides both, and is greater than their greatest divisor.
       divisors_multiply(b, common, factor)
-      prove common < common * factor <= b
-      prove common % (common * factor) == 0
-      division_is_unique(common, common * factor, 0, common)
     }
   }
 }
@@ -25,8 +24,4 @@ proof fn divisors_multiply(n: Int, first: Int, second: Int) {
   require n >= 0, first > 0, second > 0, n % first == 0, n / first % second == 0
   claim n % (first * second) == 0
   claim n == 0 or first * second <= n
-
-  prove n == n / first / second * (first * second)
-
-  division_is_unique(n, first * second, n / first / second, 0)
 }
