@@ -14,6 +14,7 @@
 5. Two parcels are said to overlap exactly when they share ground. Sharing a fence line isn't enough.
 6. A parcel is said to contain a well exactly when it has all of the well's tract.
 7. A rewritten description covers exactly the same ground.
+8. Sections that have a township are never held together with ones that have none, since they may be the same ground.
 
 ## Other rules
 

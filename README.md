@@ -57,7 +57,7 @@ Each name begins with `aliquot_`, and the built header has the details.
 
 A `Land` has rectangles, acres and wording. Rectangles don't overlap, come in no set order, and are measured from their section's southwest corner in 65,536ths of a mile. Text has a size, and no zero byte at its end.
 
-A description may be any bytes. A struct that breaks a rule in the header, such as a home township of 0, aborts the program, and so does running out of memory. Leave a call 1 MB of stack, and don't use holdings on one thread while another adds to them.
+A description may be any bytes. A struct that breaks a rule in the header, such as a home township of 0, aborts the program, and so does running out of memory. To get a status instead, make the call inside `aliquot_TRY` (`stet doc C-API.Panics`). Leave a call 1 MB of stack, and don't use holdings on one thread while another adds to them.
 
 ## What it reads
 
@@ -74,20 +74,29 @@ Every tract needs a section. Lots, distances in feet, center spots such as `C NE
 
 ## What's proved
 
-These start from the tracts that the parser finds. **Turning words into those tracts is only tested,** which includes telling a comma from an "of", placing tracts in sections, and deciding what to flag.
+**Reading.** These start from the words and numbers that a description is split into. No comma, semicolon, colon, period, hyphen or slash is lost in that split, and no comma is made up. Recognizing words, numbers, line breaks and other marks is only tested.
 
-- Each half and quarter is exactly that part of what it's taken from, however they're nested.
+- In a plain list, a comma adds and "of" takes one part inside another. Such a list has any number of tracts and then one section, as in `NE/4, the north half of the SW/4 of Sec 12` ([plain.stet](wording/plain.stet) defines it). It's always read, unless a tract is too small, and it goes in the home township.
+- Unclear punctuation is flagged anywhere in any description: a doubled or final comma, a comma before an "of" that nests, an unknown mark, and a period, dash, slash, colon or line break between two parts ([unclear.stet](wording/unclear.stet)). The last of those is only tested after a part like `S2`, or one that ends in parentheses.
+- A description that's accepted has some land. Either all of it has a township or none does, and with a home township it all does.
+
+**Land.** These start from the tracts that the parser finds. **Outside plain lists, finding those tracts is only tested,** which includes "and", "thereof", headings, townships, and which tracts are exceptions.
+
+- Each half and quarter is exactly that part of what it's taken from, however they're nested. A chain of up to 16 is never too small.
 - A description's land is what it grants, less what it excepts. Excepted land only comes back if a later clause grants it.
+- Once its tracts are placed, a description is flagged exactly when an exception isn't inside what's left, takes a whole tract of its clause, leaves nothing, may reach an earlier clause, or is followed by a grant that adds no land.
 - The rectangles cover exactly that land, and don't overlap. The whole is exactly the parcels together.
-- Acreage is exact, at 640 to the section, and counts each bit of ground once.
-- Two parcels are listed as overlapping exactly when they share ground, and with just that ground.
-- A parcel is listed as containing a well exactly when it has all of the well's tract, and as partly containing it exactly when it has only some.
-- A flagged description leaves the holdings as they were.
+- Acreage is exact, at 640 to the section and in lowest terms, and counts each bit of ground once.
+- Two parcels are listed as overlapping exactly when they share ground, and with just that ground. Each pair comes once, in order.
+- A parcel is listed as containing a well exactly when it has all of the well's tract, and as partly containing it exactly when it has only some. Each comes once, in order.
+- A parcel or a well is refused exactly when `read_land` would flag it, or it would mix sections that have townships with ones that don't. A flagged description leaves the holdings as they were.
 - No number overflows and no index is out of range, apart from counters and the few assumptions that the code states with `panic`.
 
-**Checked on every call:** each description that the library writes is read back, and has to cover exactly the same ground. If it didn't, the program would abort. That it always does is tested.
+**Writing.** The halves, quarters and exceptions that are picked for a section are exactly its ground, and the writer never gets sections both with and without townships. Putting them into words isn't proved.
 
-**Also only tested:** that the wording is compact, that fractions are in lowest terms, the order of lists, that every call ends, and the C interface. The tests compare generated descriptions with a plain model of ten-acre squares, and the wording's length with a search of all tilings by forties. One runs 85,680 sections, which takes about a second and 400 MB.
+**Checked on every call:** each description that the library writes is read back, and has to cover exactly the same ground. If it didn't, the call would abort. That it always does is tested, by two readers that share no code with the library's. One of them reads the wording of all 65,535 sets of a section's forties.
+
+**Also only tested:** which reason and bytes a flag gives, that the wording is compact, the text of `Acres_text`, that every call ends, and the C interface. The tests compare generated deeds, in each usual layout, with a plain model of ten-acre squares that also says which to flag. They compare the wording's length with a search of all tilings by forties. One runs 85,680 sections, which takes about a second and 400 MB.
 
 ## Where things are
 
@@ -96,4 +105,6 @@ These start from the tracts that the parser finds. **Turning words into those tr
 | aliquot.stet | What C calls |
 | land/ | Rectangles, sets of ground, acreage, and the search for the fewest parts |
 | wording/ | Reading and writing descriptions |
+| land/proofs/, wording/proofs/ | Lemmas, and the terms that only proofs use |
+| model.tests, deeds.tests, examiner.tests | The plain model, the generated deeds, and a second reader of written wording |
 | hosts/c/ | The small caller, and the tests in C, which test/hosts.sh runs |
