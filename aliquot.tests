@@ -79,6 +79,12 @@ test "an unclear mark between any two parts is flagged, however they're spelled"
   }
 }
 
+test "a word processor's line break, or a new page, doesn't put one part inside another" {
+  line_break = each("\u{b}", "\u{c}", "\u{85}", "\u{2028}", "\u{2029}")
+  expect acreage("Sec 12: NE/4{line_break}SW/4") == "unclear_line_break"
+  expect acreage("NE/4 Sec 11{line_break}SW/4 Sec 12") == "320"
+}
+
 test "an exception is taken out, or flagged if it doesn't fit" (calls: Calls, exception: Call) {
   text = "{model.text_of(calls)}; less and except {exception.text()}"
   (granted, excepted) = (model.squares_of(calls), model.squares_of([exception]))
