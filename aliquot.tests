@@ -85,6 +85,29 @@ test "a word processor's line break, or a new page, doesn't put one part inside 
   expect acreage("NE/4 Sec 11{line_break}SW/4 Sec 12") == "320"
 }
 
+// The tab, and Unicode's spaces within a line.
+fn is_blank(char: Char) -> Bool {
+  char is '\t' | ' ' | '\u{a0}' | '\u{1680}' | '\u{2000}'..='\u{200a}' | '\u{202f}' | '\u{205f}'
+    | '\u{3000}'
+}
+
+test "of all characters, only a blank between two parts puts one inside the other" {
+  set_time_limit(120s)
+  for code in 0..=0x10FFFF {
+    char = Char.of(u32(code)) else continue
+    expected = if is_blank(char) {
+      "40"
+    } else if char is ',' | ';' | '&' {
+      "320"
+    } else {
+      "flagged"
+    }
+
+    found = read_land("Sec 1: NE/4{char}SW/4", none).acres.text() catch _ { "flagged" }
+    expect (code, found) == (code, expected)
+  }
+}
+
 test "an exception is taken out, or flagged if it doesn't fit" (calls: Calls, exception: Call) {
   text = "{model.text_of(calls)}; less and except {exception.text()}"
   (granted, excepted) = (model.squares_of(calls), model.squares_of([exception]))
