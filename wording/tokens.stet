@@ -98,7 +98,7 @@ pub fn split(text: [u8]) -> List<Token> {
     invariant has_marks(tokens, text, at)
 
     (kinds, end) = scan(text, at)
-    if text[at] is '\n' | '\r' { starts_line = true }
+    if text.decode_char(at) is some((char, _)) and breaks_line(char) { starts_line = true }
     for kind in kinds {
       tokens.push(Token { kind, span: Span { start: at, end }, starts_line })
       starts_line = false
@@ -109,6 +109,12 @@ pub fn split(text: [u8]) -> List<Token> {
 
   tokens.push(Token { kind: :end, span: Span { start: text.size, end: text.size }, starts_line })
   tokens
+}
+
+// These are all of Unicode's line breaks. A word processor writes the vertical tab, and a scan has
+// a form feed between its pages.
+fn breaks_line(char: Char) -> Bool {
+  char is '\n' | '\r' | '\u{b}' | '\u{c}' | '\u{85}' | '\u{2028}' | '\u{2029}'
 }
 
 // Returns the tokens of the word, number or character at `at`, and where it ends.
