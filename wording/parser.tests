@@ -36,6 +36,8 @@ test parsed {
   "NE/4, NW/4, and S/2 SW/4 in Sec 12;"                   => "NE/4 12 + NW/4 12 + S/2 SW/4 12"
   "the NE/4 and the N/2 of the SE/4, Sec 12"              => "NE/4 12 + N/2 SE/4 12"
   "N/2 SE/4 and all of the NE/4 of Sec 12"                => "N/2 SE/4 12 + NE/4 12"
+  "all\nof the NE/4 Sec 12"                               => "NE/4 12"
+  "all the\nNE/4 Sec 12"                                  => "NE/4 12"
 }
 
 // Sections and townships, after their tracts or before them.
@@ -81,6 +83,8 @@ test parsed {
   "NE/4 Sec 11 SW/4 Sec 12"              => "misplaced_word [SW]"
   "All\nSec 12: NE/4"                    => "misplaced_word [Sec]"
   "Sec 11: N/2; All\nSec 12: NE/4"       => "unclear_whole [All]"
+  "Sec 12: All\nNE/4"                    => "unclear_line_break [NE]"
+  "All\nthe NE/4 Sec 12"                 => "unclear_line_break [the]"
   "N/2 SW/4"                             => "missing_section [N/2 SW/4]"
   "Sec 12, NE/4"                         => "missing_section [NE/4]"
   "NE/4, Sec 12: SW/4"                   => "missing_section [NE/4]"
