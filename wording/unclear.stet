@@ -18,7 +18,8 @@ pub spec fn is_just_before(tokens: [Token], at: Int) -> Bool {
     :of => is_part_next and kind_at(tokens, at - 2) is :comma
     // "NE/4. SW/4" and "NE-NE-SW"
     :period | :dash | :slash | :colon => is_part_next and ends_part(tokens, at - 2)
-    // Two parts with only a line break between them
+    // "All" and a part, or two parts, with only a line break between them
+    :all => is_part_next and tokens[at].starts_line
     else => is_part_next and ends_part(tokens, at - 1) and tokens[at].starts_line
   }
 }
