@@ -20,7 +20,7 @@
 
 ### Lists
 - "Of" binds tighter than a comma, so `NE/4, NW/4 of SW/4` is 200 acres. Ground that's listed twice counts once, with no flag.
-- A period, dash, slash, colon or line break between two parts is flagged. So are a doubled or final comma, and a comma before an "of" that nests. A final period or semicolon is fine.
+- A period, dash, slash, colon or line break between two parts is flagged. So are a line break between "All" and a part, a doubled or final comma, and a comma before an "of" that nests. A final period or semicolon is fine.
 - A page break, a vertical tab and Unicode's other line breaks all count as line breaks. A tab counts as a space.
 - `NE/4 and NW/4 of SW/4` and `N/2 of NE/4 and SE/4` are flagged, since the "of" may reach across. With "and the", they add.
 - `NE/4, all of Sec 12` and `NE/4 of Sec 11 and Sec 12` are flagged, since they may or may not add a whole section. So is `Sec 12: NE/4; All`.

@@ -352,11 +352,17 @@ fn Parser.read_tract(edit self, role: Role, previous: Chain?) -> Chain {
 
   has_all = @reader.eat(:all)
   before_filler = @reader.mark()
-  if has_all { @reader.skip([:of]) }
+  starts_line = @reader.next().starts_line
+  has_of = has_all and @reader.eat(:of)
   has_the = @reader.eat(:the)
 
   var chain = Chain { parts: [] }
   if parts.is_next(@reader) {
+    // "All" and "NE/4" on separate lines may be a list, or "all the NE/4" that was wrapped.
+    if has_all and starts_line and not has_of {
+      fail @reader.flag(:unclear_line_break, before_filler)
+    }
+
     chain = parts.read_chain(edit @reader)
 
     // "NE/4, NW/4, all of the SW/4" may add the SW/4, or say where the others are.
