@@ -130,6 +130,14 @@ test parsed {
   "N/2 Sec 12 less the NE/4 and the SW/4 thereof"      => "unclear_thereof [the SW/4 thereof]"
 }
 
+test "a section heading lasts past a township that follows one of its tracts" {
+  start = "T15S R20W Sec 12: N/2 less NE/4 of Sec 12, T15S R20W"
+  expect parsed("{start}; SW/4; NE/4 Sec 13") == "mixed_order [Sec 13]"
+  expect parsed("{start}; SW/4") == "N/2 12 T15S R20W - NE/4 12 T15S R20W; SW/4 12 T15S R20W"
+  expect parsed("Sec 12: N/2, T15S R20W; SW/4; NE/4 Sec 13, T15S R20W") == "mixed_order [Sec 13]"
+  expect parsed("Sec 12-15S-20W: N/2, T16S R20W") == "mixed_order [, T16S R20W]"
+}
+
 test "the home township is only for descriptions that name none" {
   home = Township { number: 15, north_south: :south, range: 20, east_west: :west }
   expect parse("N/2 Sec 1", home).map(shown) == ["N/2 1 T15S R20W"]
