@@ -20,7 +20,7 @@ type Chain = List<Word> where 1 <= it.size <= 2
 // An exception is drawn inside the grant that `pick` chooses, so that it often fits.
 data Hole { words: Chain, pick: u8, style: Style, form: Form, lead: Lead }
 type Holes = List<Hole> where it.size <= 3
-type Form = in_full | thereof | of_said_section | with_section | anywhere
+type Form = in_full | thereof | of_said_section | with_section | with_township | anywhere
 
 data Layout { sections: SectionsAt, townships: TownshipsAt }
 type SectionsAt = after_each | after_list | heading | heading_on_each_line
@@ -64,13 +64,13 @@ fn Deed.text(self) -> Text {
     text += passage.grants_text(@layout)
     for n, hole in passage.exceptions {
       text += if n == 0 { " {hole.lead.first}" } else { hole.lead.later }
-      text += hole.text(passage)
+      text += hole.text(passage, @layout)
     }
   }
 
   for n, hole in @last_holes() {
     text += if n == 0 { "; {hole.lead.first}" } else { hole.lead.later }
-    text += hole.text(@passage_of(hole))
+    text += hole.text(@passage_of(hole), @layout)
   }
 
   if @layout.townships is :at_the_end { text += ", all in {@passages[0].town.text}" }
@@ -113,13 +113,15 @@ fn Passage.grants_text(self, layout: Layout) -> Text {
   text
 }
 
-fn Hole.text(self, passage: Passage) -> Text {
+fn Hole.text(self, passage: Passage, layout: Layout) -> Text {
   in_full = model.spell(@chain(passage), @style)
   match @form {
     :in_full | :anywhere => in_full
     :thereof => "{model.spell(@inner(passage), @style)} thereof"
     :of_said_section => "{in_full} of said section"
-    :with_section => "{in_full} of Sec {@section(passage)}"
+    :with_township if layout.townships is :after_section | :heading =>
+      "{in_full} of Sec {@section(passage)}, {passage.town.text}"
+    :with_section | :with_township => "{in_full} of Sec {@section(passage)}"
   }
 }
 
@@ -232,7 +234,7 @@ fn take_out(edit land: Plots, excepted: Plots, edit doubts: Set<Problem>) {
 // With none, only one may fit.
 fn Passage.section_of_exception(self, at: Size) -> Number? {
   for hole in @exceptions[at..] {
-    if hole.form is :with_section { return hole.section(self) }
+    if hole.form is :with_section | :with_township { return hole.section(self) }
     if hole.form is :thereof | :of_said_section { break }
   }
 

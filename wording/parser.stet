@@ -276,6 +276,10 @@ fn Parser.read_list(edit self, role: Role) {
 
   claim if succeeds and role is :grant { @grants.entries.size > old @grants.entries.size }
 
+  // A heading lasts until the next one, whatever the tracts under it say.
+  claim @section_heading?.numbers == (old @section_heading)?.numbers
+  claim @township_heading == old @township_heading
+
   var previous: Chain? = none
   loop {
     invariant if (old @reader).is_clear_or_stuck() { @reader.is_clear_or_stuck() }
