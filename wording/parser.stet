@@ -463,10 +463,15 @@ fn Parser.place_by_trailing_township(edit self, role: Role) {
   start = @reader.mark()
   township = @read_trailing_township() else return
 
-  @close_section_heading()
+  if @section_heading is none { @grants.check_sections() }
   @exceptions.give_township(township)
-  if @township_heading is none and @grants.awaits_township() {
+
+  is_headed = @township_heading is not none or @section_heading?.township is not none
+  if not is_headed and @grants.awaits_township() {
     @grants.give_township(township)
+
+    // In "Sec 12: N/2, T15S R20W; SW/4", both tracts are in the same Sec 12.
+    if edit @section_heading is some(heading) { heading.township = township }
   } else if role is :grant {
     fail @reader.flag(:mixed_order, start)
   }

@@ -136,6 +136,8 @@ test "a section heading lasts past a township that follows one of its tracts" {
   expect parsed("{start}; SW/4") == "N/2 12 T15S R20W - NE/4 12 T15S R20W; SW/4 12 T15S R20W"
   expect parsed("Sec 12: N/2, T15S R20W; SW/4; NE/4 Sec 13, T15S R20W") == "mixed_order [Sec 13]"
   expect parsed("Sec 12-15S-20W: N/2, T16S R20W") == "mixed_order [, T16S R20W]"
+  expect parsed("Sec 12: N/2, T15S R20W; SW/4; Sec 13: NE/4, T16S R20W")
+    == "N/2 12 T15S R20W; SW/4 12 T15S R20W; NE/4 13 T16S R20W"
 }
 
 test "the home township is only for descriptions that name none" {
