@@ -33,6 +33,9 @@
 - With no home township, sections that name none are all taken to be in the same one. Such a description is flagged in holdings whose parcels name townships, and the other way around.
 - Townships need both directions. Only the Sixth Principal Meridian is known. A county may follow a township, and is ignored.
 
+### "Said"
+- `said NE/4` points at the last tract that names a NE/4, and `said Sec 12` at the last that's in a Sec 12. It's flagged unless it would be just that land if it were read as "the". So `NE/4 of the SW/4 and the N/2 of said NE/4` is flagged. With nothing to point at, it's read as "the".
+
 ### Exceptions
 - They run from "less" or "except" to the end of the clause, which is a semicolon, a heading, or a line break after a finished tract. They never touch another parcel.
 - They come out of their own clause's tracts, or after `; less`, out of everything before. One that an earlier clause also grants is flagged, unless it comes after `; less`.

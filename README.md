@@ -76,11 +76,11 @@ Every tract needs a section. Lots, distances in feet, center spots such as `C NE
 
 **Reading.** These start from the words and numbers that a description is split into. No comma, semicolon, colon, period, hyphen or slash is lost in that split, and no comma is made up. Recognizing words, numbers, line breaks and other marks is only tested.
 
-- In a plain list, a comma adds and "of" takes one part inside another. Such a list has any number of tracts and then one section, as in `NE/4, the north half of the SW/4 of Sec 12` ([plain.stet](wording/plain.stet) defines it). It's always read, unless a tract is too small, and it goes in the home township.
+- In a plain list, a comma adds and "of" takes one part inside another. Such a list has any number of tracts and then one section, as in `NE/4, the north half of the SW/4 of Sec 12` ([plain.stet](wording/plain.stet) defines it), and doesn't say "said". It's always read, unless a tract is too small, and it goes in the home township.
 - Unclear punctuation is flagged anywhere in any description: a doubled or final comma, a comma before an "of" that nests, an unknown mark, a line break between "All" and a part, and a period, dash, slash, colon or line break between two parts ([unclear.stet](wording/unclear.stet)). The last of those is only tested after a part like `S2`, or one that ends in parentheses.
 - A description that's accepted has some land. Either all of it has a township or none does, and with a home township it all does.
 
-**Land.** These start from the tracts that the parser finds. **Outside plain lists, finding those tracts is only tested,** which includes "and", "thereof", headings, townships, and which tracts are exceptions.
+**Land.** These start from the tracts that the parser finds. **Outside plain lists, finding those tracts is only tested,** which includes "and", "thereof", "said", headings, townships, and which tracts are exceptions.
 
 - Each half and quarter is exactly that part of what it's taken from, however they're nested. A chain of up to 16 is never too small.
 - A description's land is what it grants, less what it excepts. Excepted land only comes back if a later clause grants it.
@@ -107,4 +107,5 @@ Every tract needs a section. Lots, distances in feet, center spots such as `C NE
 | wording/ | Reading and writing descriptions |
 | land/proofs/, wording/proofs/ | Lemmas, and the terms that only proofs use |
 | model.tests, deeds.tests, examiner.tests | The plain model, the generated deeds, and a second reader of written wording |
+| said.tests | Deeds that say "said", compared with the same ones in full |
 | hosts/c/ | The small caller, and the tests in C, which test/hosts.sh runs |

@@ -43,7 +43,7 @@ fn read_ground(description: [u8], home: Township?) -> Ground fails Flag {
   }
 
   // A comma adds, and "of" takes one part inside another.
-  claim if plain.list_at(tokens.split(description), 0) is some(list) and list.fits() {
+  claim if plain.list_in(tokens.split(description)) is some(list) and list.fits() {
     succeeds and every spot: Spot { result.holds(spot) == list.holds(spot, home) }
   }
 

@@ -22,6 +22,7 @@ pub table Problem         | advice: Str {
   unclear_and             | "the 'of' may reach across this 'and': use a comma to add, or name each part in full"
   unclear_thereof         | "it isn't clear what 'thereof' refers to: name each exception in full"
   mixed_townships         | "some descriptions name a township and others don't: name it in each, or give a home township"
+  unclear_said            | "'said' may point at other land than this would be read as: say 'the', and name the tract in full"
 }
 
 // The bytes of a description from `start` up to `end`.

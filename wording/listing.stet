@@ -6,9 +6,11 @@ import /land/survey { Section, SectionNumber, Township, Tract }
 import ./clauses { Exception }
 import ./flag { Flag, Span }
 
-// `parts` is empty for a whole section, and `sections` is empty until they're given.
+// `parts` is empty for a whole section, and `sections` is empty until they're given. `said` has the
+// positions of the parts that follow "said", in which the section counts as one past the last.
 pub data Entry {
   parts: List<Part>,
+  said: List<Size>,
   span: Span,
   sections: List<SectionNumber> = [],
   township: Township? = none,
@@ -28,8 +30,8 @@ pub type Listing {
 
 pub fn Listing.new() -> Listing { Listing {} }
 
-pub fn Listing.push(edit self, take parts: List<Part>, span: Span) {
-  @entries.push(Entry { parts, span })
+pub fn Listing.push(edit self, take parts: List<Part>, take said: List<Size>, span: Span) {
+  @entries.push(Entry { parts, said, span })
 }
 
 pub fn Listing.awaits_sections(self) -> Bool { @with_sections < @entries.size }
@@ -49,6 +51,11 @@ pub fn Listing.give_sections(edit self, numbers: [SectionNumber]) {
 
   for at in @with_sections..@entries.size { @entries[at].sections = copy numbers }
   @with_sections = @entries.size
+}
+
+// Notes that the sections which are about to be given follow "said".
+pub fn Listing.point_back(edit self) {
+  for at in @with_sections..@entries.size { @entries[at].said.push(@entries[at].parts.size) }
 }
 
 pub fn Listing.give_township(edit self, township: Township) {
@@ -138,22 +145,19 @@ pub fn exceptions_of(entries: [Entry], grants: [Entry]) -> List<Exception> {
 
   var exceptions = List<Exception>()
   for entry in entries {
-    (rect, span) = (entry.rect(), entry.span)
-    numbers: List<SectionNumber?> = if entry.sections.is_empty() {
-      [none]
-    } else {
-      entry.sections.map(number => some(number))
-    }
-
-    for number in numbers {
-      exceptions.push(Exception {
-        tract: Tract { section: only_section(grants, entry, number), rect },
-        span,
-      })
+    rect = entry.rect()
+    for section in entry.sections_among(grants) {
+      exceptions.push(Exception { tract: Tract { section, rect }, span: entry.span })
     }
   }
 
   exceptions
+}
+
+// Returns the sections of the grants that an exception comes out of.
+pub fn Entry.sections_among(self, grants: [Entry]) -> List<Section> {
+  if @sections.is_empty() { return [only_section(grants, self, none)] }
+  @sections.map(number => only_section(grants, self, number))
 }
 
 fn only_section(grants: [Entry], exception: Entry, wanted: SectionNumber?) -> Section {

@@ -7,7 +7,7 @@
 part proofs/parser
 
 import /land/rect { Part }
-import /land/survey { SectionNumber, Township }
+import /land/survey { Section, SectionNumber, Township }
 import ./clauses { Clause, townships_agree }
 import ./flag { Flag, Span }
 import ./listing { Entry, Listing }
@@ -15,6 +15,7 @@ import ./parts { Chain }
 import ./places
 import ./plain { PlainList }
 import ./reader { Mark, Reader }
+import ./said { Mention }
 import ./tokens
 import ./unclear
 
@@ -44,7 +45,7 @@ pub fn parse(text: [u8], home: Township?) -> List<Clause> fails Flag {
   claim if unclear.is_anywhere_in(tokens.split(text)) { fails }
 
   // A plain list is never flagged, and grants one tract for each chain between its commas.
-  spec meant = plain.list_at(tokens.split(text), 0)
+  spec meant = plain.list_in(tokens.split(text))
   claim if meant is some(list) and list.fits() {
     succeeds
       and result.size == 1
@@ -77,7 +78,12 @@ pub fn parse(text: [u8], home: Township?) -> List<Clause> fails Flag {
 
   parser.close_headings()
   parser.grants.finish(home)
-  drafts.map(draft => draft.clause(parser.grants.entries))
+  parsed = drafts.map(draft => draft.clause(parser.grants.entries))
+  if parser.reader.tokens.any(token => token.is_said) {
+    said.check(drafts.flat_map(draft => draft.mentions(parser.grants.entries)))
+  }
+
+  parsed
 }
 
 // `grants` are those of the whole description, once they're all placed.
@@ -101,11 +107,30 @@ fn Draft.clause(self, grants: [Entry]) -> Clause {
     result.grants.size > 0
   }
 
+  exceptions = listing.exceptions_of(@exceptions, @sources(grants))
+  Clause { grants: listing.tracts_of(@own(grants)), exceptions, span: @span }
+}
+
+fn Draft.own(self, grants: [Entry]) -> [Entry] { @so_far(grants)[@first_grant..] }
+
+// Returns the grants that the clause's exceptions come out of.
+fn Draft.sources(self, grants: [Entry]) -> [Entry] {
+  if @first_grant == @end_grant { @so_far(grants) } else { @own(grants) }
+}
+
+fn Draft.so_far(self, grants: [Entry]) -> [Entry] {
   if @end_grant > grants.size { panic("grants are never removed") }
-  so_far = grants[..@end_grant]
-  own = so_far[@first_grant..]
-  exceptions = listing.exceptions_of(@exceptions, if own.is_empty() { so_far } else { own })
-  Clause { grants: listing.tracts_of(own), exceptions, span: @span }
+  grants[..@end_grant]
+}
+
+fn Draft.mentions(self, grants: [Entry]) -> List<Mention> {
+  granted = @own(grants).map(entry => Mention {
+    entry,
+    sections: entry.sections.map(number => Section { township: entry.township, number }),
+  })
+
+  granted
+    + @exceptions.map(entry => Mention { entry, sections: entry.sections_among(@sources(grants)) })
 }
 
 fn Parser.read_clause(edit self) -> Draft {
@@ -392,28 +417,28 @@ fn Parser.read_tract(edit self, role: Role, previous: Chain?) -> Chain {
   }
 
   match role {
-    :grant => @grants.push(chain.parts, @reader.span_since(start))
-    :exception(sole_grant) => @push_exception(chain.parts, sole_grant, start)
+    :grant => @grants.push(chain.parts, chain.said, @reader.span_since(start))
+    :exception(sole_grant) => @push_exception(chain, sole_grant, start)
   }
 
   chain
 }
 
 // In "NE/4 less the N/2 thereof", the exception is the N/2 of the NE/4.
-fn Parser.push_exception(edit self, chain: [Part], sole_grant: List<Part>?, start: Mark) {
+fn Parser.push_exception(edit self, chain: Chain, sole_grant: List<Part>?, start: Mark) {
   // In "NE/4 of Secs 1 and 2 less the N/2 thereof and the SE/4 NE/4 of Sec 1", the "thereof" may be
   // for both sections, so it mustn't take the one that follows this exception.
   if not @has_exception_in_full { @exceptions.give_sections([]) }
 
   if not @reader.eat(:thereof) {
     @has_exception_in_full = true
-    return @exceptions.push(copy chain, @reader.span_since(start))
+    return @exceptions.push(chain.parts, chain.said, @reader.span_since(start))
   }
 
   // In "less the N/2 and the SE/4 thereof", the "thereof" may be for both.
   if @has_exception_in_full { fail @reader.flag(:unclear_thereof, start) }
   outer = sole_grant else fail @reader.flag(:unclear_thereof, start)
-  @exceptions.push(chain + outer, @reader.span_since(start))
+  @exceptions.push(chain.parts + outer, chain.said, @reader.span_since(start))
 }
 
 // In "NE/4 and NW/4 of SW/4" or "N/2 of NE/4 and SE/4", the "of" may reach across the "and".
@@ -433,7 +458,7 @@ fn Parser.place_by_trailing_sections(edit self, role: Role) {
 
   before = @reader.mark()
   @skip_lead_in()
-  start = @reader.mark()
+  (start, is_said) = (@reader.mark(), @reader.follows_said())
 
   // "Of said section" leaves the exceptions to take their section from the grants.
   if role is :exception(_)
@@ -444,6 +469,11 @@ fn Parser.place_by_trailing_sections(edit self, role: Role) {
 
   if @is_heading_next() { return @reader.rewind(before) }
   numbers = places.read_sections(edit @reader) else return @reader.rewind(before)
+
+  if is_said {
+    @exceptions.point_back()
+    if @section_heading is none { @grants.point_back() }
+  }
 
   @exceptions.give_sections(numbers)
   if @section_heading is none {

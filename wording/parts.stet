@@ -4,8 +4,9 @@ import /land/rect { Part }
 import ./plain
 import ./reader { Reader }
 
-// Parts that are each inside the next. `spells_of` is whether an "of" is written between any two.
-pub data Chain { parts: List<Part>, spells_of: Bool = false }
+// Parts that are each inside the next. `spells_of` is whether an "of" is written between any two,
+// and `said` has the positions of those that follow "said".
+pub data Chain { parts: List<Part>, spells_of: Bool = false, said: List<Size> = [] }
 
 pub fn is_next(reader: Reader) -> Bool {
   reader.next().kind is :north | :south | :east | :west | :corner(_)
@@ -28,6 +29,7 @@ pub fn read_chain(edit reader: Reader) -> Chain {
         and whole.end == rest.end
     }
 
+    if reader.follows_said() { chain.said.push(chain.parts.size) }
     chain.parts.push(read_part(edit reader))
     check_restatement(edit reader, chain.parts)
     link = read_link(edit reader) else return chain

@@ -34,6 +34,11 @@ pub spec fn PlainList.names(self, tracts: [Tract], home: Township?) -> Bool {
   }
 }
 
+// A whole description isn't plain if it has "said", which points back.
+pub spec fn list_in(tokens: [Token]) -> PlainList? {
+  if tokens.any(token => token.is_said) { none } else { list_at(tokens, 0) }
+}
+
 // "NE/4, the N/2 of the SW/4 of Sec 12", up to the end of the description.
 pub spec fn list_at(tokens: [Token], at: Int) -> PlainList? {
   decreases max(0, tokens.size - at)
@@ -120,6 +125,5 @@ const sample: List<Token> = split("NE/4, the north half of the southwest quarter
 
 // The spec's own wording is plain, so the claims about plain lists do apply to real text.
 pub proof fn the_sample_is_plain() {
-  claim list_at(sample, 0)
-    == PlainList { chains: [[:northeast], [:north, :southwest]], section: 12 }
+  claim list_in(sample) == PlainList { chains: [[:northeast], [:north, :southwest]], section: 12 }
 }

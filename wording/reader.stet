@@ -23,6 +23,7 @@ pub spec fn Reader.peek(self, offset: Int) -> Kind { tokens.kind_at(@tokens, @at
 
 // Says whether the token that was just read is of this kind.
 pub fn Reader.follows(self, kind: Kind) -> Bool { @at > 0 and @tokens[@at - 1].kind == kind }
+pub fn Reader.follows_said(self) -> Bool { @at > 0 and @tokens[@at - 1].is_said }
 
 // Says whether there's no space before the next token.
 pub fn Reader.is_joined(self) -> Bool {

@@ -39,7 +39,8 @@ pub fn Kind.is_punctuation(self) -> Bool {
   self is :comma | :semicolon | :colon | :period | :dash | :slash | :open | :close | :other_mark
 }
 
-pub data Token { kind: Kind, span: Span, starts_line: Bool }
+// "Said" is a `the` that also points back.
+pub data Token { kind: Kind, span: Span, starts_line: Bool, is_said: Bool = false }
 
 // For claims, a position outside the description counts as its end.
 pub spec fn kind_at(tokens: [Token], at: Int) -> Kind {
@@ -99,8 +100,9 @@ pub fn split(text: [u8]) -> List<Token> {
 
     (kinds, end) = scan(text, at)
     if text.decode_char(at) is some((char, _)) and breaks_line(char) { starts_line = true }
+    is_said = text[at..end].equals_no_case_ascii("said")
     for kind in kinds {
-      tokens.push(Token { kind, span: Span { start: at, end }, starts_line })
+      tokens.push(Token { kind, span: Span { start: at, end }, starts_line, is_said })
       starts_line = false
     }
 
