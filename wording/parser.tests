@@ -115,6 +115,10 @@ test parsed {
   "N/2 Sec 12 less the NE/4 of said section."          => "N/2 12 - NE/4 12"
   "Secs 11, 12 less the NE/4 of said section"          => "missing_section [the NE/4]"
   "Secs 1, 2 less NE/4 of said section, NW/4 Sec 2"    => "missing_section [NE/4]"
+  "1-1S-2W, 6-1S-1W less NE/4 of said section, NW/4 1-1S-2W" => "missing_section [NE/4]"
+  "1-1S-2W less NE/4 of said section, NW/4 1-1S-2W"    => "All 1 T1S R2W - NE/4 1 T1S R2W - NW/4 1 T1S R2W"
+  "1-1S-2W less NE/4 of said section, T3S R4W"         => "exception_outside [NE/4]"
+  "1-1S-2W, 6-1S-1W less NE/4, T1S R2W"                => "All 1 T1S R2W + All 6 T1S R1W - NE/4 1 T1S R2W"
   "NE/4 Secs 1, 2 less the N/2 thereof in Sec 1"       => "NE/4 1 + NE/4 2 - N/2 NE/4 1"
   "NE/4 Secs 1, 2 less N/2 thereof and SE NE Sec 1"    => "missing_section [N/2 thereof]"
   "NE/4 less N/2 thereof and SE NE Sec 1"              => "NE/4 1 - N/2 NE/4 1 - SE/4 NE/4 1"
