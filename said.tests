@@ -71,3 +71,9 @@ test "a said section is the one that was last named, or is flagged" {
   )
   deed.expect_meant("{start} {deed.meant.text()}", 0, is_plain: true)
 }
+
+test "a said section with no number is the one that was last named, or is flagged" {
+  deed = each_deed()
+  is_plain = deed.joiner == ", less" and deed.earlier == deed.meant
+  deed.expect_meant("the {deed.chain()} of {each("said", "the")} section", 0, is_plain)
+}
