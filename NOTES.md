@@ -39,7 +39,7 @@
 ### Exceptions
 - They run from "less" or "except" to the end of the clause, which is a semicolon, a heading, or a line break after a finished tract. They never touch another parcel.
 - They come out of their own clause's tracts, or after `; less`, out of everything before. One that an earlier clause also grants is flagged, unless it comes after `; less`.
-- An exception is a part of the section, unless it says "thereof", which makes it a part of the clause's only tract. It may leave out its section or township if only one would fit. One that says "thereof" or "of said section" never takes its section from a later exception.
+- An exception is a part of the section, unless it says "thereof", which makes it a part of the clause's only tract. It may leave out its section or township if only one would fit. One that says "thereof" or "of said section" never takes its section from a later exception, and "said section" is flagged if the land that it comes out of is in more than one.
 - It's flagged if it isn't wholly inside what's left, takes all of a tract in its own clause, or leaves nothing.
 - A clause that follows an exception and adds no land is flagged, since it may be another exception.
 

@@ -156,8 +156,17 @@ pub fn exceptions_of(entries: [Entry], grants: [Entry]) -> List<Exception> {
 
 // Returns the sections of the grants that an exception comes out of.
 pub fn Entry.sections_among(self, grants: [Entry]) -> List<Section> {
-  if @sections.is_empty() { return [only_section(grants, self, none)] }
-  @sections.map(number => only_section(grants, self, number))
+  if not @sections.is_empty() {
+    return @sections.map(number => only_section(grants, self, number))
+  }
+
+  // "Said section" has to be the only one in any township, since the township that this was given
+  // may be a later exception's.
+  if @said.has(@parts.size) {
+    _ = only_section(grants, Entry { ..self, township: none }, none)
+  }
+
+  [only_section(grants, self, none)]
 }
 
 fn only_section(grants: [Entry], exception: Entry, wanted: SectionNumber?) -> Section {

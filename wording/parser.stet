@@ -464,6 +464,7 @@ fn Parser.place_by_trailing_sections(edit self, role: Role) {
   if role is :exception(_)
       and @reader.follows(:the)
       and places.eat_unnumbered_section(edit @reader) {
+    @exceptions.point_back()
     return @exceptions.give_sections([])
   }
 
