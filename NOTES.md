@@ -5,6 +5,10 @@
 - **Which section 12?** The spec names no township, but sections are numbered again in each one. A description may name its township and range, and the caller may give a home township for those that don't.
 - **Do the well records put commas between nested quarters?** Some Kansas forms write `NE, NE, SW` for one ten-acre spot. The spec says that a comma adds, so that's read as two whole quarters.
 - **How small can a tract be?** The spec gives no limit, but C gets 64-bit numbers. A side may be halved 16 times, to about an inch, and a smaller tract is flagged.
+- **Should more lists with "and" be flagged?** `N/2 and the SE/4 of the NE/4` is read as the section's whole north half, 320 acres, though a deed may well mean 120 acres of the NE/4. Likewise `N/2 NE/4 and S/2 NW/4 of SW/4` is taken to add. Flagging all such lists would also refuse the usual `NE/4 and the N/2 of the SE/4`. A middle way is to flag one only if a tract in it adds no land.
+- **Can an exception have its own exception?** `Sec 12 less the NE/4 except the SW/4` takes out both quarters, and leaves 320 acres. If it means that the NE/4's own SW/4 is kept, that's 520. "Except" after "less" could be flagged instead.
+- **Should a section or township reach back across a semicolon?** It does, so that `NE/4; SW/4 Sec 12` can be read. But then `NE/4 Sec 1; SW/4 2-16S-20W` is all in T16S, whatever the home township, and `Sec 11, NE/4; SW/4 Sec 12` is all of Sec 11 and two quarters of Sec 12. It could be made to need "all in".
+- **Is all the land in Kansas?** A county isn't checked, so one in Oklahoma, whose townships are counted from another meridian, is taken as Kansas's. And in `Harlan County, NE; NW/4 13-1S-20W`, the NE for Nebraska is read as a quarter of Sec 13. Counties that aren't in Kansas could be flagged.
 
 ## Rules that must always hold
 1. A comma between two quarters adds them, and "of" takes one inside the other.
@@ -34,7 +38,7 @@
 - Townships need both directions. Only the Sixth Principal Meridian is known. A county may follow a township, and is ignored.
 
 ### "Said"
-- `said NE/4` points at the last tract that names a NE/4, and `said Sec 12` at the last that's in a Sec 12. It's flagged unless it would be just that land if it were read as "the". So `NE/4 of the SW/4 and the N/2 of said NE/4` is flagged. With nothing to point at, it's read as "the".
+- `said NE/4` points at the last tract that names a NE/4, and `said Sec 12` at the last that's in a Sec 12. It's read as "the", and flagged if that would make it other land, as in `NE/4 of the SW/4 and the N/2 of said NE/4`. With nothing to point at, it isn't flagged.
 
 ### Exceptions
 - They run from "less" or "except" to the end of the clause, which is a semicolon, a heading, or a line break after a finished tract. They never touch another parcel.

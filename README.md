@@ -57,7 +57,7 @@ Each name begins with `aliquot_`, and the built header has the details.
 
 A `Land` has rectangles, acres and wording. Rectangles don't overlap, come in no set order, and are measured from their section's southwest corner in 65,536ths of a mile. Text has a size, and no zero byte at its end.
 
-A description may be any bytes. A struct that breaks a rule in the header, such as a home township of 0, aborts the program, and so does running out of memory. To get a status instead, make the call inside `aliquot_TRY` (`stet doc C-API.Panics`). Leave a call 1 MB of stack, and don't use holdings on one thread while another adds to them.
+A description may be any bytes. A struct that breaks a rule in the header, such as a home township of 0, aborts the program, and so does running out of memory. To get a status instead, make the call inside `aliquot_TRY` (`stet doc C-API.Panics`). Leave a call just over 1 MB of stack, and don't use holdings on one thread while another adds to them.
 
 ## What it reads
 
