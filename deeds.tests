@@ -42,6 +42,8 @@ table Joiner    | text: Str {
   bare_and      | " and "
   and_the       | " and the "
   comma_and_the | ", and the "
+  ampersand_the | " & the "
+  plus_the      | " plus the "
 }
 
 // What comes before the first exception of a list, and before a later one.
@@ -165,6 +167,10 @@ fn Deed.meaning(self) -> Meaning {
       meaning.doubts.add(:unclear_and)
     }
 
+    if @layout.sections is not :after_each and passage.has_unclear_overlap() {
+      meaning.doubts.add(:unclear_overlap)
+    }
+
     if passage.has_unclear_thereof() { meaning.doubts.add(:unclear_thereof) }
 
     // In "Sec 1: NE/4; All", the "All" may only be about the NE/4.
@@ -254,6 +260,20 @@ fn Passage.has_unclear_and(self) -> Bool {
   false
 }
 
+// So is an "and" with no comma, before a tract of more parts that has some of the same ground.
+fn Passage.has_unclear_overlap(self) -> Bool {
+  for at in 1..@grants.size {
+    (first, second) = (@grants[at - 1], @grants[at])
+    if second.joiner is :bare_and | :and_the | :ampersand_the
+        and second.words.size > first.words.size
+        and plots_of(first.words, [1], "").has_any(plots_of(second.words, [1], "")) {
+      return true
+    }
+  }
+
+  false
+}
+
 // "Thereof" needs one tract to refer to, and no earlier exception that it might also be for.
 fn Passage.has_unclear_thereof(self) -> Bool {
   last = @exceptions.find_last_where(hole => hole.form is :thereof) else return false
@@ -316,4 +336,18 @@ test "a deed is the land that it means, or is flagged for a doubt that it has" (
   }
 
   _ = expect_read_as_meant(deed)
+}
+
+test "two neighboring tracts add, or are flagged, whatever joins them" {
+  lone = Grant { words: [each(Word.n, :ne)], style: each(Style.all), joiner: each(Joiner.all) }
+  nested = Grant { ..lone, words: [:se, each(Word.all)] }
+  grants: Grants = if each(true, false) { [lone, nested] } else { [nested, lone] }
+  passage = Passage { grants, exceptions: [], sections: :both, town: :near }
+  layout = Layout { sections: each(SectionsAt.all), townships: :nowhere }
+  _ = expect_read_as_meant(Deed {
+    passages: [passage],
+    last_exceptions: [],
+    layout,
+    has_home: false,
+  })
 }

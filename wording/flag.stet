@@ -23,6 +23,7 @@ pub table Problem         | advice: Str {
   unclear_thereof         | "it isn't clear what 'thereof' refers to: name each exception in full"
   mixed_townships         | "some descriptions name a township and others don't: name it in each, or give a home township"
   unclear_said            | "'said' may point at other land than this would be read as: say 'the', and name the tract in full"
+  unclear_overlap         | "these tracts share ground, so the first may be cut short: name each in full, with a comma between them"
 }
 
 // The bytes of a description from `start` up to `end`.
