@@ -5,7 +5,6 @@
 - **Which section 12?** The spec names no township, but sections are numbered again in each one. A description may name its township and range, and the caller may give a home township for those that don't.
 - **Do the well records put commas between nested quarters?** Some Kansas forms write `NE, NE, SW` for one ten-acre spot. The spec says that a comma adds, so that's read as two whole quarters.
 - **How small can a tract be?** The spec gives no limit, but C gets 64-bit numbers. A side may be halved 16 times, to about an inch, and a smaller tract is flagged.
-- **Should more lists with "and" be flagged?** `N/2 and the SE/4 of the NE/4` is read as the section's whole north half, 320 acres, though a deed may well mean 120 acres of the NE/4. Likewise `N/2 NE/4 and S/2 NW/4 of SW/4` is taken to add. Flagging all such lists would also refuse the usual `NE/4 and the N/2 of the SE/4`. A middle way is to flag one only if a tract in it adds no land.
 - **Can an exception have its own exception?** `Sec 12 less the NE/4 except the SW/4` takes out both quarters, and leaves 320 acres. If it means that the NE/4's own SW/4 is kept, that's 520. "Except" after "less" could be flagged instead.
 - **Should a section or township reach back across a semicolon?** It does, so that `NE/4; SW/4 Sec 12` can be read. But then `NE/4 Sec 1; SW/4 2-16S-20W` is all in T16S, whatever the home township, and `Sec 11, NE/4; SW/4 Sec 12` is all of Sec 11 and two quarters of Sec 12. It could be made to need "all in".
 - **Is all the land in Kansas?** A county isn't checked, so one in Oklahoma, whose townships are counted from another meridian, is taken as Kansas's. And in `Harlan County, NE; NW/4 13-1S-20W`, the NE for Nebraska is read as a quarter of Sec 13. Counties that aren't in Kansas could be flagged.
@@ -27,6 +26,8 @@
 - A period, dash, slash, colon or line break between two parts is flagged. So are a line break between "All" and a part, a doubled or final comma, and a comma before an "of" that nests. A final period or semicolon is fine.
 - A page break, a vertical tab and Unicode's other line breaks all count as line breaks. A tab counts as a space.
 - `NE/4 and NW/4 of SW/4` and `N/2 of NE/4 and SE/4` are flagged, since the "of" may reach across. With "and the", they add.
+- Two neighboring granted tracts are flagged if only "and" or "&" joins them (with or without "the" or "said"), the second has more parts, and they share ground, as in `N/2 and the SE/4 of the NE/4`. They add if a comma, a semicolon, a section or "all" is between them too, or if "plus" joins them.
+- In any other list, "and" adds, and an "of" doesn't reach across it.
 - `NE/4, all of Sec 12` and `NE/4 of Sec 11 and Sec 12` are flagged, since they may or may not add a whole section. So is `Sec 12: NE/4; All`.
 - Words and the parentheses that restate them have to agree.
 

@@ -22,8 +22,10 @@ fn Deed.chain(self, from: Size = 0) -> Text { @parts[from..].join(" of the ") }
 
 // Returns the deed's land in the library's wording, or none if it's flagged.
 fn Deed.read(self, third: Str) -> Text? {
+  // The last two tracts may share ground, so as grants they need a comma between them.
+  comma = if @joiner == ", and" { "," } else { "" }
   text = "the {@chain()} of {@earlier.text()} and the {@chain()} of {@meant.text()}"
-    + "{@joiner} the N/2 of {third} and the SE/4 of the {@chain()} of {@later.text()}"
+    + "{@joiner} the N/2 of {third}{comma} and the SE/4 of the {@chain()} of {@later.text()}"
   read_land(text, none).wording catch _ { none }
 }
 

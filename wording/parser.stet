@@ -36,6 +36,9 @@ data SectionHeading { numbers: List<SectionNumber>, township: Township? }
 // What a list of tracts does. Exceptions from just one tract have its parts, for "thereof".
 type Role = grant | exception(List<Part>?)
 
+// One tract of a list, without its section or township. A whole section's chain is empty.
+data Item { chain: Chain, start: Mark, end: Mark }
+
 // A clause whose grants, given as a range of the parser's, may not be placed yet.
 data Draft { first_grant: Size, end_grant: Size, exceptions: List<Entry>, span: Span }
   where first_grant <= end_grant
@@ -79,7 +82,7 @@ pub fn parse(text: [u8], home: Township?) -> List<Clause> fails Flag {
   parser.close_headings()
   parser.grants.finish(home)
   parsed = drafts.map(draft => draft.clause(parser.grants.entries))
-  if parser.reader.tokens.any(token => token.is_said) {
+  if parser.reader.tokens.any(token => token.is_said()) {
     said.check(drafts.flat_map(draft => draft.mentions(parser.grants.entries)))
   }
 
@@ -305,7 +308,7 @@ fn Parser.read_list(edit self, role: Role) {
   claim @section_heading?.numbers == (old @section_heading)?.numbers
   claim @township_heading == old @township_heading
 
-  var previous: Chain? = none
+  var previous: Item? = none
   loop {
     invariant if (old @reader).is_clear_or_stuck() { @reader.is_clear_or_stuck() }
     invariant if meant is some(whole) {
@@ -314,8 +317,7 @@ fn Parser.read_list(edit self, role: Role) {
         and whole.section == rest.section
     }
 
-    start = @reader.mark()
-    chain = @read_tract(role, previous)
+    item = @read_tract(role, previous)
 
     // In a plain list, a comma leads to more of it, and otherwise only its section is left.
     prove if meant is some(whole) and @reader.peek(0) is :comma {
@@ -339,14 +341,14 @@ fn Parser.read_list(edit self, role: Role) {
     if @is_heading_next() {
       // "Sec 11, Sec 12: NE/4" may be one heading for both sections.
       @reader.rewind(end)
-      if chain.parts.is_empty() and @section_heading is none {
-        fail @reader.flag(:unclear_whole, start)
+      if item.chain.parts.is_empty() and @section_heading is none {
+        fail @reader.flag(:unclear_whole, item.start)
       }
 
       return
     }
 
-    previous = chain
+    previous = item
   }
 }
 
@@ -356,9 +358,8 @@ fn Parser.eat_separator(edit self) -> Bool {
   @reader.eat_all([:comma, :plus]) or @reader.eat(:comma) or @reader.eat(:plus)
 }
 
-// Reads a chain of parts, or a whole section, whose chain is empty. `previous` is the one before it
-// in the same list.
-fn Parser.read_tract(edit self, role: Role, previous: Chain?) -> Chain {
+// Reads a chain of parts, or a whole section. `previous` is the one before it in the same list.
+fn Parser.read_tract(edit self, role: Role, previous: Item?) -> Item {
   claim if succeeds and (old @reader).is_clear_or_stuck() { @reader.is_clear() }
 
   claim if role is :grant
@@ -372,7 +373,9 @@ fn Parser.read_tract(edit self, role: Role, previous: Chain?) -> Chain {
   }
 
   start = @reader.mark()
-  follows_and = @reader.follows(:plus)
+  follows_plus = @reader.follows(:plus)
+  has_one_joiner = previous is some(before) and @reader.count_since(before.end) == 1
+  follows_only_and = has_one_joiner and @reader.follows_and()
   is_waiting = if role is :grant {
     @grants.awaits_sections()
   } else {
@@ -395,11 +398,16 @@ fn Parser.read_tract(edit self, role: Role, previous: Chain?) -> Chain {
     chain = parts.read_chain(edit @reader)
 
     // "NE/4, NW/4, all of the SW/4" may add the SW/4, or say where the others are.
-    if has_all and is_waiting and not follows_and { fail @reader.flag(:unclear_whole, start) }
+    if has_all and is_waiting and not follows_plus { fail @reader.flag(:unclear_whole, start) }
 
-    is_bare_and = follows_and and not has_the and not has_all
-    if is_bare_and and is_waiting and previous is some(before) and may_share_an_of(before, chain) {
-      fail @reader.flag(:unclear_and, start)
+    if previous is some(before) and not has_all {
+      if follows_plus and not has_the and is_waiting and may_share_an_of(before.chain, chain) {
+        fail @reader.flag(:unclear_and, start)
+      }
+
+      if follows_only_and and role is :grant and may_be_cut_short(before.chain, chain) {
+        fail @reader.flag(:unclear_overlap, before.start)
+      }
     }
   } else if has_all or places.is_section_next(edit @reader) {
     @reader.rewind(before_filler)
@@ -410,18 +418,19 @@ fn Parser.read_tract(edit self, role: Role, previous: Chain?) -> Chain {
     if not is_finished and @is_heading_next() { fail @reader.flag(:misplaced_word, @reader.mark()) }
 
     // "NE/4, all of Sec 12" and "NE/4 of Sec 11 and Sec 12" may mean just the NE/4 of Sec 12.
-    follows_part = previous is some(before) and not before.parts.is_empty()
+    follows_part = previous is some(before) and not before.chain.parts.is_empty()
     if is_waiting or (follows_part and not has_all) { fail @reader.flag(:unclear_whole, start) }
   } else {
     fail @reader.stuck()
   }
 
+  end = @reader.mark()
   match role {
     :grant => @grants.push(chain.parts, chain.said, @reader.span_since(start))
     :exception(sole_grant) => @push_exception(chain, sole_grant, start)
   }
 
-  chain
+  Item { chain, start, end }
 }
 
 // In "NE/4 less the N/2 thereof", the exception is the N/2 of the NE/4.
@@ -444,6 +453,15 @@ fn Parser.push_exception(edit self, chain: Chain, sole_grant: List<Part>?, start
 // In "NE/4 and NW/4 of SW/4" or "N/2 of NE/4 and SE/4", the "of" may reach across the "and".
 fn may_share_an_of(first: Chain, second: Chain) -> Bool {
   (first.parts.size == 1 and second.spells_of) or (first.spells_of and second.parts.size == 1)
+}
+
+// A deed seldom grants ground twice, so in "N/2 and the SE/4 of the NE/4", the N/2 may be the
+// NE/4's. The chains are in the same section. One that's too small is flagged later.
+fn may_be_cut_short(first: Chain, second: Chain) -> Bool {
+  second.parts.size > first.parts.size
+    and rect.of_parts(first.parts) is some(first_rect)
+    and rect.of_parts(second.parts) is some(second_rect)
+    and first_rect.overlaps(second_rect)
 }
 
 fn Parser.place_by_trailing_sections(edit self, role: Role) {

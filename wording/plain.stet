@@ -36,7 +36,7 @@ pub spec fn PlainList.names(self, tracts: [Tract], home: Township?) -> Bool {
 
 // A whole description isn't plain if it has "said", which points back.
 pub spec fn list_in(tokens: [Token]) -> PlainList? {
-  if tokens.any(token => token.is_said) { none } else { list_at(tokens, 0) }
+  if tokens.any(token => token.is_said()) { none } else { list_at(tokens, 0) }
 }
 
 // "NE/4, the N/2 of the SW/4 of Sec 12", up to the end of the description.

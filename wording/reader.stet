@@ -23,7 +23,8 @@ pub spec fn Reader.peek(self, offset: Int) -> Kind { tokens.kind_at(@tokens, @at
 
 // Says whether the token that was just read is of this kind.
 pub fn Reader.follows(self, kind: Kind) -> Bool { @at > 0 and @tokens[@at - 1].kind == kind }
-pub fn Reader.follows_said(self) -> Bool { @at > 0 and @tokens[@at - 1].is_said }
+pub fn Reader.follows_said(self) -> Bool { @at > 0 and @tokens[@at - 1].is_said() }
+pub fn Reader.follows_and(self) -> Bool { @at > 0 and @tokens[@at - 1].is_and() }
 
 // Says whether there's no space before the next token.
 pub fn Reader.is_joined(self) -> Bool {
@@ -73,6 +74,8 @@ pub fn Reader.rewind(edit self, mark: Mark) {
   if mark.at >= @tokens.size { panic("the mark is from another reader") }
   @at = mark.at
 }
+
+pub fn Reader.count_since(self, mark: Mark) -> Int { @at - mark.at }
 
 // Returns the bytes of the tokens read since the mark, or of the next one if there are none.
 pub fn Reader.span_since(self, mark: Mark) -> Span {

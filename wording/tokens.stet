@@ -39,8 +39,16 @@ pub fn Kind.is_punctuation(self) -> Bool {
   self is :comma | :semicolon | :colon | :period | :dash | :slash | :open | :close | :other_mark
 }
 
+// The words that some rule tells apart from others of their kind. Each is named as it's spelled.
+pub type Synonym = said | plus
+
+pub data Token { kind: Kind, span: Span, starts_line: Bool, synonym: Synonym? = none }
+
 // "Said" is a `the` that also points back.
-pub data Token { kind: Kind, span: Span, starts_line: Bool, is_said: Bool = false }
+pub fn Token.is_said(self) -> Bool { @synonym == :said }
+
+// Says whether this is "and" or "&".
+pub fn Token.is_and(self) -> Bool { @kind is :plus and @synonym != :plus }
 
 // For claims, a position outside the description counts as its end.
 pub spec fn kind_at(tokens: [Token], at: Int) -> Kind {
@@ -100,9 +108,9 @@ pub fn split(text: [u8]) -> List<Token> {
 
     (kinds, end) = scan(text, at)
     if text.decode_char(at) is some((char, _)) and breaks_line(char) { starts_line = true }
-    is_said = text[at..end].equals_no_case_ascii("said")
+    synonym = synonym_of(text[at..end])
     for kind in kinds {
-      tokens.push(Token { kind, span: Span { start: at, end }, starts_line, is_said })
+      tokens.push(Token { kind, span: Span { start: at, end }, starts_line, synonym })
       starts_line = false
     }
 
@@ -111,6 +119,10 @@ pub fn split(text: [u8]) -> List<Token> {
 
   tokens.push(Token { kind: :end, span: Span { start: text.size, end: text.size }, starts_line })
   tokens
+}
+
+fn synonym_of(word: [u8]) -> Synonym? {
+  Synonym.all.first_where(synonym => word.equals_no_case_ascii(synonym.name))
 }
 
 // These are all of Unicode's line breaks. A word processor writes the vertical tab, and a scan has
