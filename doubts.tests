@@ -1,12 +1,15 @@
 // Wordings that fit the grammar but have a second meaning, and their clear neighbors.
 
-import ./aliquot { read_land }
+import ./aliquot { Holdings, read_land }
+import ./wording/flag { Flag }
+
+fn shown(flag: Flag, text: Str) -> Text {
+  "{flag.problem.name} [{text[flag.span.start..flag.span.end]}]"
+}
 
 // Returns the acreage, or else the problem and the text that's flagged.
 fn reading(text: Str) -> Text {
-  read_land(text, none).acres.text() catch flag {
-    "{flag.problem.name} [{text[flag.span.start..flag.span.end]}]"
-  }
+  read_land(text, none).acres.text() catch flag { shown(flag, text) }
 }
 
 // "And" between tracts that share ground.
@@ -26,3 +29,26 @@ test reading {
   "N/2 and E/2 Sec 12"                              => "480"
   "NE/4 and the N/2 of the SE/4 Sec 12"             => "240"
 }
+
+// Returns the parcels that contain a well, or else the problem and the text that's flagged.
+fn well(text: Str) -> Text {
+  var holdings = Holdings(none)
+  for parcel in ["NE/4 Sec 12", "SW/4 Sec 12"] { _ = holdings.add(parcel) }
+  site = holdings.locate_well(text) catch flag { return shown(flag, text) }
+  "in {site.containing}"
+}
+
+// Commas in a well's description.
+test well {
+  "NE, NE, SW Sec 12"                        => "unclear_well_comma [NE, NE]"
+  "N/2, NE, SW Sec 12"                       => "unclear_well_comma [N/2, NE]"
+  "NE NE SW Sec 12"                          => "in [1]"
+  "NE SW, Sec 12"                            => "in [1]"
+  "NE SW and NW SW Sec 12"                   => "in [1]"
+  "NE SW; NW SW Sec 12"                      => "in [1]"
+  "NE SW Section Twelve (12), NW SW Sec 12"  => "in [1]"
+  "SW Sec 12 less N/2 thereof, SE/4 thereof" => "in [1]"
+  "Sec 12: All, NE/4"                        => "in []"
+}
+
+expect reading("NE, NE, SW Sec 12") == "320"
