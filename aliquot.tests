@@ -333,6 +333,31 @@ test "a well is in just the parcels that have all its squares" (papers: Papers, 
   expect found == WellSite { containing, partly, acres_outside }
 }
 
+test "a well is the land that a parcel would be, unless only a comma is between two parts" {
+  holdings = holdings_of(["NE/4 Sec 1", "W/2 Sec 1", "Sec 1"])
+  style = each(Style.all)
+  first = model.spell([each(Word.w, :nw, :sw)], style)
+  second = model.spell([each(Word.ne, :se)], style)
+  before = each("Sec 1: ", "Sec 2: N/2\nSec 1: S/2; ", "Sec 1 less ", "Sec 1; less ")
+  after = each("", "; Sec 3: All")
+
+  for joiner in [",", ", the ", " , said ", ",\n"] {
+    pair = "{first}{joiner}{second}"
+    span = Span { start: before.size, end: before.size + pair.size }
+    _ = holdings.locate_well("{before}{pair}{after}") catch flag {
+      expect flag == Flag { problem: :unclear_well_comma, span }
+      continue
+    }
+
+    panic("not flagged: {before}{pair}{after}")
+  }
+
+  for joiner in [" and ", ", and the ", " & "] {
+    expect holdings.locate_well("{before}{first}{joiner}{second}{after}")
+      == holdings.site_of(read_ground("{before}{first}, {second}{after}", none))
+  }
+}
+
 table Scrap      | text: Str {
   quarter        | "NE/4"
   other_quarter  | "SW"

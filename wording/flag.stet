@@ -24,6 +24,7 @@ pub table Problem         | advice: Str {
   mixed_townships         | "some descriptions name a township and others don't: name it in each, or give a home township"
   unclear_said            | "'said' may point at other land than this would be read as: say 'the', and name the tract in full"
   unclear_overlap         | "these tracts share ground, so the first may be cut short: name each in full, with a comma between them"
+  unclear_well_comma      | "on a well form, a comma may take one part inside another: use 'of' for that, or 'and' to add them"
 }
 
 // The bytes of a description from `start` up to `end`.
