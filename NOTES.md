@@ -3,14 +3,13 @@
 ## Open questions
 - **Does "flagged" mean refused?** Here it does. An unclear description gives no land, only the reason and the bytes at fault, since a guess would end up in the totals.
 - **Which section 12?** The spec names no township, but sections are numbered again in each one. A description may name its township and range, and the caller may give a home township for those that don't.
-- **Do the well records put commas between nested quarters?** Some Kansas forms write `NE, NE, SW` for one ten-acre spot. The spec says that a comma adds, so that's read as two whole quarters.
 - **How small can a tract be?** The spec gives no limit, but C gets 64-bit numbers. A side may be halved 16 times, to about an inch, and a smaller tract is flagged.
 - **Can an exception have its own exception?** `Sec 12 less the NE/4 except the SW/4` takes out both quarters, and leaves 320 acres. If it means that the NE/4's own SW/4 is kept, that's 520. "Except" after "less" could be flagged instead.
 - **Should a section or township reach back across a semicolon?** It does, so that `NE/4; SW/4 Sec 12` can be read. But then `NE/4 Sec 1; SW/4 2-16S-20W` is all in T16S, whatever the home township, and `Sec 11, NE/4; SW/4 Sec 12` is all of Sec 11 and two quarters of Sec 12. It could be made to need "all in".
 - **Is all the land in Kansas?** A county isn't checked, so one in Oklahoma, whose townships are counted from another meridian, is taken as Kansas's. And in `Harlan County, NE; NW/4 13-1S-20W`, the NE for Nebraska is read as a quarter of Sec 13. Counties that aren't in Kansas could be flagged.
 
 ## Rules that must always hold
-1. A comma between two quarters adds them, and "of" takes one inside the other.
+1. A comma between two quarters adds them, and "of" takes one inside the other. In a well's description, such a comma is flagged.
 2. Wording that could mean two different pieces of land is flagged, and never guessed at.
 3. Land that a description excepts isn't counted as part of it.
 4. Acreage is exact, and no ground is counted twice, however many papers name it.
@@ -53,4 +52,5 @@
 - Sections are in order of township and number, and those that hold the same parts with no exception share a heading. No land is written as an empty text.
 
 ### Wells
-- A well's description is read like any other. If its tract is split between parcels, none contains it, and each has it partly.
+- A well's description is flagged if only a comma (with or without "the" or "said") is between two parts, granted or excepted, since a Kansas form's `NE, NE, SW` means ten acres. That includes wording that the library wrote. Otherwise it's read like any other, so "and" and a semicolon add.
+- If a well's tract is split between parcels, none contains it, and each has it partly.

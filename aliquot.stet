@@ -60,6 +60,24 @@ fn read_ground(description: [u8], home: Township?) -> Ground fails Flag {
   clauses.ground_of(parser.parse(description, home))
 }
 
+// A Kansas well form writes "NE, NE, SW" for ten acres, but in a deed the commas would add.
+fn read_well(description: [u8], home: Township?) -> Ground fails Flag {
+  claim succeeds
+    == (read_ground(description, home) succeeds
+      and parser.parse(description, home) returns parsed
+      and every clause in parsed { clause.comma_pair is none })
+  claim if read_ground(description, home) fails flag { fails flag }
+  claim if succeeds { identical(result, read_ground(description, home)) }
+
+  parsed = parser.parse(description, home)
+  ground = clauses.ground_of(parsed)
+  for clause in parsed {
+    if clause.comma_pair is some(span) { fail Flag { problem: :unclear_well_comma, span } }
+  }
+
+  ground
+}
+
 // Returns the land that one description names. `home` is its township, if it names none.
 export fn read_land(description: [u8], home: Township?) -> Land fails Flag {
   claim succeeds == (read_ground(description, home) succeeds)
@@ -95,21 +113,18 @@ export fn Holdings.add(edit self, description: [u8]) -> Size fails Flag {
       and identical(@parcels, old @parcels + [read_ground(description, @home)])
   }
 
-  parcel = @read(description)
+  parcel = read_ground(description, @home)
+  @check_townships(parcel, description)
   @combined.add_all(parcel)
   @parcels.push(parcel)
   @parcels.size - 1
 }
 
-fn Holdings.read(self, description: [u8]) -> Ground fails Flag {
-  ground = read_ground(description, @home)
-
+fn Holdings.check_townships(self, ground: Ground, description: [u8]) fails Flag {
   // "Sec 12" may or may not be the same square mile as "Sec 12-15S-20W".
   if not @combined.is_empty() and ground.names_townships() != @combined.names_townships() {
     fail Flag { problem: :mixed_townships, span: Span { start: 0, end: description.size } }
   }
-
-  ground
 }
 
 // Holdings only refuse land if they have no home township, and just one of the two names townships.
@@ -209,11 +224,13 @@ pub data WellSite {
 
 // Says which parcels have the tract that a well is described as being in.
 export fn Holdings.locate_well(self, description: [u8]) -> WellSite fails Flag {
-  claim succeeds == (read_ground(description, @home) returns ground and @accepts(ground))
+  claim succeeds == (read_well(description, @home) returns ground and @accepts(ground))
   claim if read_ground(description, @home) fails flag { fails flag }
   claim if succeeds { @is_site(result, read_ground(description, @home)) }
 
-  @site_of(@read(description))
+  tract = read_well(description, @home)
+  @check_townships(tract, description)
+  @site_of(tract)
 }
 
 fn Holdings.site_of(self, tract: Ground) -> WellSite {

@@ -6,7 +6,13 @@ import ./flag { Flag, Span }
 
 // What stands between two semicolons. Its exceptions come out of its own grants, or if it has
 // none, out of all the clauses before it.
-pub data Clause { grants: List<Tract>, exceptions: List<Exception>, span: Span }
+pub data Clause {
+  grants: List<Tract>,
+  exceptions: List<Exception>,
+  span: Span,
+  // The first two of its tracts that have only a comma between their parts, as in "NE, SW".
+  comma_pair: Span? = none,
+}
 
 pub data Exception { tract: Tract, span: Span }
 

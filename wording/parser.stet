@@ -24,6 +24,7 @@ type Parser {
   grants: Listing = Listing(),
   exceptions: Listing = Listing(),      // Only those of the clause that's being read
   has_exception_in_full: Bool = false,  // Whether one of those has no "thereof"
+  comma_pair: Span? = none,             // That of the clause that's being read
   section_heading: SectionHeading? = none,
   township_heading: Township? = none,
 }
@@ -40,8 +41,13 @@ type Role = grant | exception(List<Part>?)
 data Item { chain: Chain, start: Mark, end: Mark }
 
 // A clause whose grants, given as a range of the parser's, may not be placed yet.
-data Draft { first_grant: Size, end_grant: Size, exceptions: List<Entry>, span: Span }
-  where first_grant <= end_grant
+data Draft {
+  first_grant: Size,
+  end_grant: Size,
+  exceptions: List<Entry>,
+  span: Span,
+  comma_pair: Span?,
+} where first_grant <= end_grant
 
 // `home` is the township of a description that names none.
 pub fn parse(text: [u8], home: Township?) -> List<Clause> fails Flag {
@@ -111,7 +117,12 @@ fn Draft.clause(self, grants: [Entry]) -> Clause {
   }
 
   exceptions = listing.exceptions_of(@exceptions, @sources(grants))
-  Clause { grants: listing.tracts_of(@own(grants)), exceptions, span: @span }
+  Clause {
+    grants: listing.tracts_of(@own(grants)),
+    exceptions,
+    span: @span,
+    comma_pair: @comma_pair,
+  }
 }
 
 fn Draft.own(self, grants: [Entry]) -> [Entry] { @so_far(grants)[@first_grant..] }
@@ -174,7 +185,8 @@ fn Parser.read_clause(edit self) -> Draft {
 
   @has_exception_in_full = false
   exceptions = replace(edit @exceptions, Listing()).entries
-  Draft { first_grant, end_grant, exceptions, span: @reader.span_since(start) }
+  comma_pair = @comma_pair.take()
+  Draft { first_grant, end_grant, exceptions, span: @reader.span_since(start), comma_pair }
 }
 
 // Moves past "less", ", except" or "and less and except:".
@@ -376,6 +388,7 @@ fn Parser.read_tract(edit self, role: Role, previous: Item?) -> Item {
   follows_plus = @reader.follows(:plus)
   has_one_joiner = previous is some(before) and @reader.count_since(before.end) == 1
   follows_only_and = has_one_joiner and @reader.follows_and()
+  follows_only_comma = has_one_joiner and @reader.follows(:comma)
   is_waiting = if role is :grant {
     @grants.awaits_sections()
   } else {
@@ -407,6 +420,10 @@ fn Parser.read_tract(edit self, role: Role, previous: Item?) -> Item {
 
       if follows_only_and and role is :grant and may_be_cut_short(before.chain, chain) {
         fail @reader.flag(:unclear_overlap, before.start)
+      }
+
+      if follows_only_comma and not before.chain.parts.is_empty() and @comma_pair is none {
+        @comma_pair = @reader.span_since(before.start)
       }
     }
   } else if has_all or places.is_section_next(edit @reader) {
