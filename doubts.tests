@@ -52,3 +52,13 @@ test well {
 }
 
 expect reading("NE, NE, SW Sec 12") == "320"
+
+// A comma after a section that stands alone.
+test reading {
+  "Sec 11, NE/4; SW/4 Sec 12"                   => "unclear_heading [Sec 11, NE/4]"
+  "Sec 11, NE/4, SW/4 Sec 12"                   => "unclear_heading [Sec 11, NE/4]"
+  "Secs 11, 12; less Sec 11, NE/4, SW/4 Sec 12" => "unclear_heading [Sec 11, NE/4]"
+  "All of Sec 11, NE/4; SW/4 Sec 12"            => "960"
+  "Sec 11; NE/4, SW/4 Sec 12"                   => "960"
+  "Sec 11, NE/4 Sec 12"                         => "800"
+}
