@@ -62,3 +62,26 @@ test reading {
   "Sec 11; NE/4, SW/4 Sec 12"                   => "960"
   "Sec 11, NE/4 Sec 12"                         => "800"
 }
+
+test "a section before a tract is whole only if it can't be that tract's heading" {
+  (township, heading) =
+    each(("", ""), ("", "T15S R20W "), ("-15S-20W", ""), (", T15S R20W, Ellis County, Kansas", ""))
+
+  before = heading + each("", "All of Sec 1{township}, ", "N/2 Sec 1{township} less NE/4; ")
+  section = each("Sec 11", "said Section Eleven (11)", "Secs 10 and 11") + township
+  (comma, tract) = (each(", ", ",\n"), each("NE/4", "the north half", "all of the N/2 of the NE/4"))
+  last = "SW/4 Sec 12{township}"
+  added = read_land("{before}all of {section}; {tract} Sec 12{township}; {last}", none)
+
+  for joiner in ["; ", ", ", " and the "] {
+    rest = "{tract}{joiner}{last}"
+    expect reading("{before}{section}{comma}{rest}") == "unclear_heading [{section}{comma}{tract}]"
+    expect read_land("{before}all of {section}{comma}{rest}", none) == added
+    expect read_land("{before}{section}{comma}and {rest}", none) == added
+  }
+
+  for lead_in in [" ", " of ", ", ", ", in said "] {
+    placed = "{tract}{lead_in}Sec 12{township}"
+    expect read_land("{before}{section}{comma}{placed}; {last}", none) == added
+  }
+}
