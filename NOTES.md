@@ -28,6 +28,7 @@
 - Two neighboring granted tracts are flagged if only "and" or "&" joins them (with or without "the" or "said"), the second has more parts, and they share ground, as in `N/2 and the SE/4 of the NE/4`. They add if a comma, a semicolon, a section or "all" is between them too, or if "plus" joins them.
 - In any other list, "and" adds, and an "of" doesn't reach across it.
 - `NE/4, all of Sec 12` and `NE/4 of Sec 11 and Sec 12` are flagged, since they may or may not add a whole section. So is `Sec 12: NE/4; All`.
+- A section that would be whole without saying "All", with or without its township, is flagged if only a comma is between it and a half or quarter tract that has no section straight after it, as in `Sec 11, NE/4; SW/4 Sec 12`. The tract may begin with "the" or "all of the". A section is straight after it however it's led in, as in `NE/4, Sec 12` or `NE/4; all in Sec 12`.
 - Words and the parentheses that restate them have to agree.
 
 ### Sections and townships

@@ -37,8 +37,10 @@ data SectionHeading { numbers: List<SectionNumber>, township: Township? }
 // What a list of tracts does. Exceptions from just one tract have its parts, for "thereof".
 type Role = grant | exception(List<Part>?)
 
-// One tract of a list, without its section or township. A whole section's chain is empty.
-data Item { chain: Chain, start: Mark, end: Mark }
+// One tract of a list, without its section or township.
+data Item { chain: Chain, has_all: Bool, start: Mark, end: Mark }
+
+fn Item.is_whole(self) -> Bool { @chain.parts.is_empty() }
 
 // A clause whose grants, given as a range of the parser's, may not be placed yet.
 data Draft {
@@ -329,6 +331,7 @@ fn Parser.read_list(edit self, role: Role) {
         and whole.section == rest.section
     }
 
+    follows_comma = @reader.follows(:comma)
     item = @read_tract(role, previous)
 
     // In a plain list, a comma leads to more of it, and otherwise only its section is left.
@@ -345,6 +348,11 @@ fn Parser.read_list(edit self, role: Role) {
     }
 
     @place_by_trailing_sections(role)
+    has_section = @reader.count_since(item.end) > 0
+    if follows_comma and not has_section and previous is some(before) and may_head(before, item) {
+      fail @reader.flag(:unclear_heading, before.start)
+    }
+
     @place_by_trailing_township(role)
 
     end = @reader.mark()
@@ -353,7 +361,7 @@ fn Parser.read_list(edit self, role: Role) {
     if @is_heading_next() {
       // "Sec 11, Sec 12: NE/4" may be one heading for both sections.
       @reader.rewind(end)
-      if item.chain.parts.is_empty() and @section_heading is none {
+      if item.is_whole() and @section_heading is none {
         fail @reader.flag(:unclear_whole, item.start)
       }
 
@@ -362,6 +370,11 @@ fn Parser.read_list(edit self, role: Role) {
 
     previous = item
   }
+}
+
+// In "Sec 11, NE/4; SW/4 Sec 12", the Sec 11 may only be a heading for the NE/4.
+fn may_head(first: Item, second: Item) -> Bool {
+  first.is_whole() and not first.has_all and not second.is_whole()
 }
 
 fn Parser.eat_separator(edit self) -> Bool {
@@ -422,7 +435,7 @@ fn Parser.read_tract(edit self, role: Role, previous: Item?) -> Item {
         fail @reader.flag(:unclear_overlap, before.start)
       }
 
-      if follows_only_comma and not before.chain.parts.is_empty() and @comma_pair is none {
+      if follows_only_comma and not before.is_whole() and @comma_pair is none {
         @comma_pair = @reader.span_since(before.start)
       }
     }
@@ -435,7 +448,7 @@ fn Parser.read_tract(edit self, role: Role, previous: Item?) -> Item {
     if not is_finished and @is_heading_next() { fail @reader.flag(:misplaced_word, @reader.mark()) }
 
     // "NE/4, all of Sec 12" and "NE/4 of Sec 11 and Sec 12" may mean just the NE/4 of Sec 12.
-    follows_part = previous is some(before) and not before.chain.parts.is_empty()
+    follows_part = previous is some(before) and not before.is_whole()
     if is_waiting or (follows_part and not has_all) { fail @reader.flag(:unclear_whole, start) }
   } else {
     fail @reader.stuck()
@@ -447,7 +460,7 @@ fn Parser.read_tract(edit self, role: Role, previous: Item?) -> Item {
     :exception(sole_grant) => @push_exception(chain, sole_grant, start)
   }
 
-  Item { chain, start, end }
+  Item { chain, has_all, start, end }
 }
 
 // In "NE/4 less the N/2 thereof", the exception is the N/2 of the NE/4.

@@ -86,7 +86,8 @@ test parsed {
   "Sec 12: All\nNE/4"                    => "unclear_line_break [NE]"
   "All\nthe NE/4 Sec 12"                 => "unclear_line_break [the]"
   "N/2 SW/4"                             => "missing_section [N/2 SW/4]"
-  "Sec 12, NE/4"                         => "missing_section [NE/4]"
+  "Sec 12, NE/4"                         => "unclear_heading [Sec 12, NE/4]"
+  "All of Sec 12, NE/4"                  => "missing_section [NE/4]"
   "NE/4, Sec 12: SW/4"                   => "missing_section [NE/4]"
   "T15S R20W Sec 1: N/2; T16S R20W: S/2" => "missing_section [S/2]"
   "N/2 1-15S-20W; S/2 Sec 2"             => "missing_township [S/2]"
