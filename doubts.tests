@@ -85,3 +85,15 @@ test "a section before a tract is whole only if it can't be that tract's heading
     expect read_land("{before}{section}{comma}{placed}; {last}", none) == added
   }
 }
+
+// A second word for excepting.
+test reading {
+  "Sec 12 less the NE/4 except the SW/4"                      => "unclear_exception [except]"
+  "Sec 12 except NE/4, less SW/4"                             => "unclear_exception [less]"
+  "Sec 12 less NE/4 and except SW/4, save and except NW/4"    => "unclear_exception [save and except]"
+  "Sec 12 less NE/4 and except SW/4, except NW/4"             => "unclear_exception [except]"
+  "Sec 12 less NE/4 and except SW/4, less NW/4"               => "160"
+  "Sec 12 less and except the NE/4, less and except the SW/4" => "320"
+  "Sec 12 less the NE/4 and except the SW/4"                  => "320"
+  "Sec 12 less the NE/4; except the SW/4"                     => "320"
+}
