@@ -97,3 +97,24 @@ test reading {
   "Sec 12 less the NE/4 and except the SW/4"                  => "320"
   "Sec 12 less the NE/4; except the SW/4"                     => "320"
 }
+
+const excepting_phrases: List<Text> = [
+  "less", "except", "excepting", "excluding", "save", "less and except", "save & except",
+]
+
+test "a second exception is taken out only if it can't be an exception from the first" {
+  (first, second) = (each(excepting_phrases), each(excepting_phrases).upper_ascii())
+  grant = each("Sec 12", "Sec 12;", "Sec 1: N/2 save NE/4\nSec 12: All,")
+  start = "{grant} {first} the NE/4"
+  both_out = read_land("{grant} less NE/4, SW/4", none).acres.text()
+
+  for joiner in [" and ", ", and ", " & ", "; "] {
+    expect reading("{start}{joiner}{second} the SW/4 of Sec 12") == both_out
+  }
+
+  begins_alike = first.cut(' ').0.equals_no_case_ascii(second.cut(' ').0)
+  for joiner in [" ", ", ", "\n", " plus "] {
+    expect reading("{start}{joiner}{second} the SW/4 of Sec 12")
+      == if begins_alike { both_out } else { "unclear_exception [{second}]" }
+  }
+}
