@@ -4,7 +4,6 @@
 - **Does "flagged" mean refused?** Here it does. An unclear description gives no land, only the reason and the bytes at fault, since a guess would end up in the totals.
 - **Which section 12?** The spec names no township, but sections are numbered again in each one. A description may name its township and range, and the caller may give a home township for those that don't.
 - **How small can a tract be?** The spec gives no limit, but C gets 64-bit numbers. A side may be halved 16 times, to about an inch, and a smaller tract is flagged.
-- **Can an exception have its own exception?** `Sec 12 less the NE/4 except the SW/4` takes out both quarters, and leaves 320 acres. If it means that the NE/4's own SW/4 is kept, that's 520. "Except" after "less" could be flagged instead.
 - **Should a section or township reach back across a semicolon?** It does, so that `NE/4; SW/4 Sec 12` can be read. But then `NE/4 Sec 1; SW/4 2-16S-20W` is all in T16S, whatever the home township, and `Sec 11, NE/4; SW/4 Sec 12` is all of Sec 11 and two quarters of Sec 12. It could be made to need "all in".
 - **Is all the land in Kansas?** A county isn't checked, so one in Oklahoma, whose townships are counted from another meridian, is taken as Kansas's. And in `Harlan County, NE; NW/4 13-1S-20W`, the NE for Nebraska is read as a quarter of Sec 13. Counties that aren't in Kansas could be flagged.
 
@@ -46,6 +45,7 @@
 - They come out of their own clause's tracts, or after `; less`, out of everything before. One that an earlier clause also grants is flagged, unless it comes after `; less`.
 - An exception is a part of the section, unless it says "thereof", which makes it a part of the clause's only tract. It may leave out its section or township if only one would fit. One that says "thereof" or "of said section" never takes its section from a later exception, and "said section" is flagged if the land that it comes out of is in more than one.
 - It's flagged if it isn't wholly inside what's left, takes all of a tract in its own clause, or leaves nothing.
+- A further excepting phrase in a clause, even on a new line, is flagged if it begins with a different word from the clause's first, unless "and" or "&" is just before it. "Less and except" and "save and except" are each one phrase, and "except" and "excepting" are different words.
 - A clause that follows an exception and adds no land is flagged, since it may be another exception.
 
 ### Wording that's written

@@ -16,7 +16,7 @@ import ./places
 import ./plain { PlainList }
 import ./reader { Mark, Reader }
 import ./said { Mention }
-import ./tokens
+import ./tokens { Synonym }
 import ./unclear
 
 type Parser {
@@ -177,8 +177,9 @@ fn Parser.read_clause(edit self) -> Draft {
   }
 
   role = Role.exception(sole_grant)
+  var first_less: Synonym? = none
   spec after_grants = self
-  while @eat_less() {
+  while @eat_less(edit first_less) {
     invariant if (old @reader).is_clear_or_stuck() { @reader.is_clear() }
     invariant if after_grants.reader.peek(0) is :end { identical(self, after_grants) }
 
@@ -191,21 +192,28 @@ fn Parser.read_clause(edit self) -> Draft {
   Draft { first_grant, end_grant, exceptions, span: @reader.span_since(start), comma_pair }
 }
 
-// Moves past "less", ", except" or "and less and except:".
-fn Parser.eat_less(edit self) -> Bool {
-  claim if (old @reader).is_clear() { @reader.is_clear() }
+// Moves past "less", ", except" or "and less and except:". `first` keeps the word that began the
+// clause's first such phrase.
+fn Parser.eat_less(edit self, edit first: Synonym?) -> Bool {
+  claim if succeeds and (old @reader).is_clear() { @reader.is_clear() }
 
-  claim if not result { identical(self, old self) }
-  claim if (old @reader).peek(0) is :end { not result }
+  claim if succeeds and not result { identical(self, old self) }
+  claim if (old @reader).peek(0) is :end { succeeds and not result }
 
-  start = @reader.mark()
+  before = @reader.mark()
   _ = @eat_separator()
+  (start, word, follows_and) = (@reader.mark(), @reader.next().synonym, @reader.follows_and())
   if not @reader.eat(:less) {
-    @reader.rewind(start)
+    @reader.rewind(before)
     return false
   }
 
   _ = @reader.eat_all([:plus, :less])
+
+  // "Less the NE/4 except the SW/4" may keep the NE/4's own SW/4.
+  if first is none { first = word }
+  if word != first and not follows_and { fail @reader.flag(:unclear_exception, start) }
+
   @reader.skip([:colon])
   true
 }

@@ -40,7 +40,8 @@ pub fn Kind.is_punctuation(self) -> Bool {
 }
 
 // The words that some rule tells apart from others of their kind. Each is named as it's spelled.
-pub type Synonym = said | plus
+// Every word for `less` has to be here.
+pub type Synonym = said | plus | less | except | excepting | excluding | save
 
 pub data Token { kind: Kind, span: Span, starts_line: Bool, synonym: Synonym? = none }
 
