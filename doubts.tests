@@ -118,3 +118,14 @@ test "a second exception is taken out only if it can't be an exception from the 
       == if begins_alike { both_out } else { "unclear_exception [{second}]" }
   }
 }
+
+const two_townships: Text = "T15S R20W Sec 1: N/2; T16S R20W Sec 2: S/2"
+
+test "a township between an exception and a section heading is flagged" {
+  expect reading("{two_townships}; less NE NE, T15S R20W Sec 3: N/2")
+    == "unclear_township [T15S R20W]"
+
+  land = read_land("{two_townships}; less NE NE 1-15S-20W; T15S R20W Sec 3: N/2", none)
+  expect land.acres.text() == "920"
+  expect land.wording == "T15S R20W Sec 1: N/2 less NE/4 NE/4; Sec 3: N/2; T16S R20W Sec 2: S/2"
+}
