@@ -129,3 +129,27 @@ test "a township between an exception and a section heading is flagged" {
   expect land.acres.text() == "920"
   expect land.wording == "T15S R20W Sec 1: N/2 less NE/4 NE/4; Sec 3: N/2; T16S R20W Sec 2: S/2"
 }
+
+test "an exception's township is read only if it can't move the next section heading" {
+  lead_in = each(", ", " ", " in ", ", all in ", " of Sec 1, ", " 1-")
+  start = "{two_townships}; less NE NE{lead_in}"
+  township = each("T15S R20W", "15S-20W", "Township 15 South,\nRange 20 West, Ellis County")
+  heading = each("Sec 3: N/2", "Sections 3 and 4: All; Sec 5: N/2")
+  apart = read_land("{two_townships}; {heading}; less NE NE 1-15S-20W", none)
+
+  for joiner in [" ", ", ", " and ", ", and "] {
+    expect reading("{start}{township}{joiner}{heading}") == "unclear_township [{township}]"
+  }
+
+  for joiner in ["; ", "\n", ",\n"] {
+    expect read_land("{start}{township}{joiner}{heading}", none) == apart
+  }
+
+  for set_off in ["; all in ", ",\n"] {
+    expect read_land("{two_townships}; less NE NE{set_off}{township} {heading}", none) == apart
+  }
+
+  // The heading's own township means the same whichever it's for.
+  expect read_land("{two_townships}; less SE SE, T16S R20W {heading}", none)
+    == read_land("{two_townships} less SE SE; {heading}", none)
+}
