@@ -33,6 +33,7 @@
 ### Sections and townships
 - One that follows tracts is for all the earlier ones that lack one, even across semicolons. One that heads them lasts until the next heading. Giving a tract both is flagged.
 - A township that follows a tract under a section heading is for the rest of that heading too, as in `Sec 12: N/2, T15S R20W; SW/4`.
+- Under a township heading, a different township between an exception and a section heading is flagged, as in `less NE NE, T15S R20W Sec 3: N/2`, unless a semicolon or a line break is on one side of it.
 - If a description names a township for one granted tract, it has to for all. The home township is only for descriptions that name none.
 - With no home township, sections that name none are all taken to be in the same one. Such a description is flagged in holdings whose parcels name townships, and the other way around.
 - Townships need both directions. Only the Sixth Principal Meridian is known. A county may follow a township, and is ignored.

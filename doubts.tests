@@ -131,7 +131,7 @@ test "a township between an exception and a section heading is flagged" {
 }
 
 test "an exception's township is read only if it can't move the next section heading" {
-  lead_in = each(", ", " ", " in ", ", all in ", " of Sec 1, ", " 1-")
+  lead_in = each(", ", " ", " in ", ", all in ", " of Sec 1, ", " Sec 1-")
   start = "{two_townships}; less NE NE{lead_in}"
   township = each("T15S R20W", "15S-20W", "Township 15 South,\nRange 20 West, Ellis County")
   heading = each("Sec 3: N/2", "Sections 3 and 4: All; Sec 5: N/2")

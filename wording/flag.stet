@@ -27,6 +27,7 @@ pub table Problem         | advice: Str {
   unclear_well_comma      | "on a well form, a comma may take one part inside another: use 'of' for that, or 'and' to add them"
   unclear_heading         | "this may be all of the section, or only say where the next tract is: put 'all of' before the section, or a colon after it"
   unclear_exception       | "this may except from the exception before it: put 'and' before it to take out both, or list only the land that's taken out"
+  unclear_township        | "this township may be for the exception or for the next section: end the exception with a semicolon, and name the township of each"
 }
 
 // The bytes of a description from `start` up to `end`.

@@ -361,6 +361,7 @@ fn Parser.read_list(edit self, role: Role) {
       fail @reader.flag(:unclear_heading, before.start)
     }
 
+    if role is :exception(_) { @check_township_after_exception() }
     @place_by_trailing_township(role)
 
     end = @reader.mark()
@@ -538,6 +539,26 @@ fn Parser.place_by_trailing_sections(edit self, role: Role) {
   } else if role is :grant {
     fail @reader.flag(:mixed_order, start)
   }
+}
+
+// Under another township's heading, "less NE NE, T15S R20W Sec 3: N/2" may give the exception's
+// township, or begin the next heading.
+fn Parser.check_township_after_exception(edit self) {
+  claim if succeeds { identical(self, old self) }
+
+  heading = @township_heading else return
+  before = @reader.mark()
+  @skip_lead_in()
+  start = @reader.mark()
+  if not @reader.has_break_since(before)
+      and places.read_township(edit @reader) is some(township)
+      and township != heading {
+    (end, flag) = (@reader.mark(), @reader.flag(:unclear_township, start))
+    _ = @eat_separator()
+    if not @reader.has_break_since(end) and @is_heading_next() { fail flag }
+  }
+
+  @reader.rewind(before)
 }
 
 fn Parser.place_by_trailing_township(edit self, role: Role) {

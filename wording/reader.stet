@@ -77,6 +77,12 @@ pub fn Reader.rewind(edit self, mark: Mark) {
 
 pub fn Reader.count_since(self, mark: Mark) -> Int { @at - mark.at }
 
+// Says whether there's a semicolon or a line break from the mark through the next token.
+pub fn Reader.has_break_since(self, mark: Mark) -> Bool {
+  if mark.at > @at { panic("the mark is ahead of the reader") }
+  @tokens[mark.at..=@at].any(token => token.starts_line or token.kind is :semicolon)
+}
+
 // Returns the bytes of the tokens read since the mark, or of the next one if there are none.
 pub fn Reader.span_since(self, mark: Mark) -> Span {
   if mark.at >= @at { return @next().span }
