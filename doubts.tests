@@ -153,3 +153,10 @@ test "an exception's township is read only if it can't move the next section hea
   expect read_land("{two_townships}; less SE SE, T16S R20W {heading}", none)
     == read_land("{two_townships} less SE SE; {heading}", none)
 }
+
+// Nebraska's abbreviation.
+test reading {
+  "NE/4 12-1N-20W, Harlan County, NE; NW/4 13-1N-20W" => "unclear_state [NE]"
+  "NE/4 12-15S-20W, Ellis County, NE/4 13-15S-20W"    => "320"
+  "NE/4 12-15S-20W, Ellis County; NE 13-15S-20W"      => "320"
+}
