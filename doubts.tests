@@ -160,3 +160,26 @@ test reading {
   "NE/4 12-15S-20W, Ellis County, NE/4 13-15S-20W"    => "320"
   "NE/4 12-15S-20W, Ellis County; NE 13-15S-20W"      => "320"
 }
+
+test "a county changes no land, and is flagged only if its state may follow as NE" {
+  (start, rest) = each(
+    ("S/2 12-1N-20W", " 13-1N-20W"),
+    ("S/2 12-1N-20W", "; NW/4 13-1N-20W"),
+    ("Sec 1; S/2 Sec 12, all in T1N R20W of the 6th P.M.", " NW/4 13-1N-20W"),
+    ("12-1N-20W less S/2, T1N R20W", ""),
+    ("Sec 12: S/2, T1N R20W", "."),
+    ("T1N R20W", ", NW/4 Sec 13"),
+  )
+
+  county = each(", Harlan County", " in HARLAN COUNTY")
+  comma = each(",", ", ", ",\n")
+  for state in ["NE", "Ne"] {
+    expect reading("{start}{county}{comma}{state}{rest}") == "unclear_state [{state}]"
+  }
+
+  for tract in ["NE/4", "NE4", "NE¼", "NE 1/4", "NE quarter", "NENE", "the NE", "and NE", "NW"] {
+    expect reading("{start}{county}{comma}{tract}{rest}") == reading("{start}, {tract}{rest}")
+  }
+
+  expect reading("{start}{county}, Kansas, NE{rest}") == reading("{start}, NE{rest}")
+}
