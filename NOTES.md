@@ -5,7 +5,6 @@
 - **Which section 12?** The spec names no township, but sections are numbered again in each one. A description may name its township and range, and the caller may give a home township for those that don't.
 - **How small can a tract be?** The spec gives no limit, but C gets 64-bit numbers. A side may be halved 16 times, to about an inch, and a smaller tract is flagged.
 - **Should a section or township reach back across a semicolon?** It does, so that `NE/4; SW/4 Sec 12` can be read. But then `NE/4 Sec 1; SW/4 2-16S-20W` is all in T16S, whatever the home township, and `Sec 11, NE/4; SW/4 Sec 12` is all of Sec 11 and two quarters of Sec 12. It could be made to need "all in".
-- **Is all the land in Kansas?** A county isn't checked, so one in Oklahoma, whose townships are counted from another meridian, is taken as Kansas's. And in `Harlan County, NE; NW/4 13-1S-20W`, the NE for Nebraska is read as a quarter of Sec 13. Counties that aren't in Kansas could be flagged.
 
 ## Rules that must always hold
 1. A comma between two quarters adds them, and "of" takes one inside the other. In a well's description, such a comma is flagged.
@@ -36,7 +35,8 @@
 - Under a township heading, a different township between an exception and a section heading is flagged, as in `less NE NE, T15S R20W Sec 3: N/2`, unless a semicolon or a line break is on one side of it.
 - If a description names a township for one granted tract, it has to for all. The home township is only for descriptions that name none.
 - With no home township, sections that name none are all taken to be in the same one. Such a description is flagged in holdings whose parcels name townships, and the other way around.
-- Townships need both directions. Only the Sixth Principal Meridian is known. A county may follow a township, and is ignored.
+- Townships need both directions. All land is counted from the Sixth Principal Meridian, and naming another is flagged.
+- A county may follow a township, and isn't checked. The word NE straight after a county and its comma is flagged unless it has a fraction or "quarter", since it may be Nebraska. That includes `Harlan County, NE NW`, but not `NENW`.
 
 ### "Said"
 - `said NE/4` points at the last tract that names a NE/4, and `said Sec 12` at the last that's in a Sec 12. It's read as "the", and flagged if that would make it other land, as in `NE/4 of the SW/4 and the N/2 of said NE/4`. With nothing to point at, it isn't flagged.

@@ -28,6 +28,7 @@ pub table Problem         | advice: Str {
   unclear_heading         | "this may be all of the section, or only say where the next tract is: put 'all of' before the section, or a colon after it"
   unclear_exception       | "this may except from the exception before it: put 'and' before it to take out both, or list only the land that's taken out"
   unclear_township        | "this township may be for the exception or for the next section: end the exception with a semicolon, and name the township of each"
+  unclear_state           | "after a county, NE may be Nebraska: write NE/4 for the quarter, or leave out the state"
 }
 
 // The bytes of a description from `start` up to `end`.

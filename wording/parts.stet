@@ -12,6 +12,16 @@ pub fn is_next(reader: Reader) -> Bool {
   reader.next().kind is :north | :south | :east | :west | :corner(_)
 }
 
+// Says whether the word NE is next, with no fraction. In NENW, it's only the start of a word.
+pub fn is_lone_ne_next(edit reader: Reader) -> Bool {
+  (start, word) = (reader.mark(), reader.next().span)
+  is_lone = word.end - word.start == "NE".size
+    and reader.eat(:corner(:northeast))
+    and read_denominator(edit reader) is none
+  reader.rewind(start)
+  is_lone
+}
+
 pub fn read_chain(edit reader: Reader) -> Chain {
   claim if succeeds and (old reader).is_clear() { reader.is_clear() }
 

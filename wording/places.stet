@@ -2,6 +2,7 @@
 // and doesn't move, if its phrase isn't next.
 
 import /land/survey { Latitude, Longitude, Ordinal, SectionNumber, Township }
+import ./parts
 import ./plain
 import ./reader { Reader }
 
@@ -145,19 +146,30 @@ fn skip_meridian(edit reader: Reader) {
 
 // A county adds nothing to a township and range. Each of Kansas's has a name of one word.
 fn skip_county(edit reader: Reader) {
-  claim if (old reader).is_after_place() { reader.is_after_place() }
+  claim if succeeds and (old reader).is_after_place() { reader.is_after_place() }
 
   start = reader.mark()
   reader.skip([:comma, :located_in])
   if reader.next().kind is :word(_) {
     reader.advance()
     if reader.eat(:word("county")) {
+      check_for_nebraska(edit reader)
       _ = reader.eat_all([:comma, :word("kansas")])
         or reader.eat_all([:comma, :word("ks")])
         or reader.eat(:word("kansas"))
         or reader.eat(:word("ks"))
       return
     }
+  }
+
+  reader.rewind(start)
+}
+
+// In "Harlan County, NE; NW/4 13-1N-20W", the NE may be the state, or a quarter of Sec 13.
+fn check_for_nebraska(edit reader: Reader) {
+  start = reader.mark()
+  if reader.eat(:comma) and parts.is_lone_ne_next(edit reader) {
+    fail reader.flag(:unclear_state, reader.mark())
   }
 
   reader.rewind(start)
