@@ -42,9 +42,15 @@ fn read_ground(description: [u8], home: Township?) -> Ground fails Flag {
     every spot: Spot { result.holds(spot) == clauses.describe(parsed, spot) }
   }
 
-  // A comma adds, and "of" takes one part inside another.
-  claim if plain.list_in(tokens.split(description)) is some(list) and list.fits() {
-    succeeds and every spot: Spot { result.holds(spot) == list.holds(spot, home) }
+  // A comma adds, and "of" takes one part inside another. "Said" may get a list flagged, but never
+  // makes it other land than "the" would.
+  spec meant = plain.list_in(tokens.split(description))
+  claim if meant is some(list) and succeeds {
+    every spot: Spot { result.holds(spot) == list.holds(spot, home) }
+  }
+
+  claim if meant is some(list) and list.fits() and not plain.has_said(tokens.split(description)) {
+    succeeds
   }
 
   claim if unclear.is_anywhere_in(tokens.split(description)) { fails }

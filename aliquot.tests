@@ -23,15 +23,17 @@ test acreage {
 
 // "Said" points back at an earlier tract.
 test acreage {
-  "the N/2 of the NE/4 of the SW/4 and the SE/4 of said NE/4, Sec 12"      => "unclear_said"
-  "the NE/4 SW/4 of Sec 11, the W/2 of said SW/4, and the NW/4 of Sec 12"  => "unclear_said"
-  "NE/4 11-15S-20W; SW/4 of said Sec 11; NW/4 2-16S-20W"                   => "unclear_said"
-  "NE/4, NE/4 SW/4 Sec 12 less the N/2 of said NE/4"                       => "unclear_said"
-  "Sec 12 less N/2 NE/4 SW/4 and the SE/4 of said NE/4"                    => "unclear_said"
-  "the N/2 of the NE/4 and the SE/4 of said NE/4, Sec 12"                  => "120"
-  "NE/4 Sec 11 and the SW/4 of said Sec 11, T15S R20W"                     => "320"
+  "the N/2 of the NE/4 of the SW/4 and the SE/4 of said NE/4, Sec 12" => "unclear_said"
+  "the NE/4 SW/4 of Sec 11, the W/2 of said SW/4, and the NW/4 of Sec 12" => "unclear_said"
+  "NE/4 11-15S-20W; SW/4 of said Sec 11; NW/4 2-16S-20W"              => "unclear_said"
+  "NE/4, NE/4 SW/4 Sec 12 less the N/2 of said NE/4"                  => "unclear_said"
+  "Sec 12 less N/2 NE/4 SW/4 and the SE/4 of said NE/4"               => "unclear_said"
+  "the N/2 of the NE/4 and the SE/4 of said NE/4, Sec 12"             => "120"
+  "NE/4 Sec 11 and the SW/4 of said Sec 11, T15S R20W"                => "320"
   "Sec 11: NE/4 less N/2 of said NE/4; Sec 12: NE/4 less N/2 of SAID NE/4" => "160"
-  "the N/2 of said NE/4 of said Sec 12"                                    => "80"
+  "NE/4, said SW/4 of Sec 12"                                         => "320"
+  "NE/4 of the SW/4, N/2 of said NE/4 of Sec 12"                      => "unclear_said"
+  "the N/2 of said NE/4 of said Sec 12"                               => "80"
 }
 
 fn rewritten(description: Str) -> Text { read_land(description, none).wording }

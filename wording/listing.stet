@@ -110,6 +110,10 @@ pub fn tracts_of(entries: [Entry]) -> List<Tract> {
 
   claim if succeeds and any entry in entries { entry.sections.size > 0 } { result.size > 0 }
 
+  claim if succeeds {
+    every entry in entries { named_by(entry.parts) is not none }
+  }
+
   claim if are_single(entries) { succeeds and match_up(entries, result) }
 
   var tracts = List<Tract>()

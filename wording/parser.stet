@@ -55,13 +55,15 @@ data Draft {
 pub fn parse(text: [u8], home: Township?) -> List<Clause> fails Flag {
   claim if unclear.is_anywhere_in(tokens.split(text)) { fails }
 
-  // A plain list is never flagged, and grants one tract for each chain between its commas.
+  // A plain list grants one tract for each chain between its commas. It's only flagged if one is
+  // too small, or it has "said".
   spec meant = plain.list_in(tokens.split(text))
-  claim if meant is some(list) and list.fits() {
+  claim if meant is some(list) and list.fits() and not plain.has_said(tokens.split(text)) {
     succeeds
-      and result.size == 1
-      and list.names(result[0].grants, home)
-      and result[0].exceptions.size == 0
+  }
+
+  claim if meant is some(list) and succeeds {
+    result.size == 1 and list.names(result[0].grants, home) and result[0].exceptions.size == 0
   }
 
   claim if succeeds { result.size > 0 and result[0].grants.size > 0 }
@@ -104,6 +106,10 @@ fn Draft.clause(self, grants: [Entry]) -> Clause {
       and @exceptions.size == 0
       and listing.are_single(grants) {
     succeeds and listing.match_up(grants, result.grants) and result.exceptions.size == 0
+  }
+
+  claim if succeeds and @first_grant == 0 and @end_grant == grants.size {
+    every entry in grants { rect.named_by(entry.parts) is not none }
   }
 
   claim if succeeds {

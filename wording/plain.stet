@@ -34,10 +34,11 @@ pub spec fn PlainList.names(self, tracts: [Tract], home: Township?) -> Bool {
   }
 }
 
-// A whole description isn't plain if it has "said", which points back.
-pub spec fn list_in(tokens: [Token]) -> PlainList? {
-  if tokens.any(token => token.is_said()) { none } else { list_at(tokens, 0) }
-}
+// A whole description, in which "said" is taken as "the".
+pub spec fn list_in(tokens: [Token]) -> PlainList? { list_at(tokens, 0) }
+
+// "Said" also points back, so a list that has it may be flagged.
+pub spec fn has_said(tokens: [Token]) -> Bool { tokens.any(token => token.is_said()) }
 
 // "NE/4, the N/2 of the SW/4 of Sec 12", up to the end of the description.
 pub spec fn list_at(tokens: [Token], at: Int) -> PlainList? {
@@ -126,4 +127,11 @@ const sample: List<Token> = split("NE/4, the north half of the southwest quarter
 // The spec's own wording is plain, so the claims about plain lists do apply to real text.
 pub proof fn the_sample_is_plain() {
   claim list_in(sample) == PlainList { chains: [[:northeast], [:north, :southwest]], section: 12 }
+  claim not has_said(sample)
+}
+
+const said_sample: List<Token> = split("NE/4, said SW/4 of Sec 12")
+
+pub proof fn a_comma_adds_before_said() {
+  claim list_in(said_sample) == PlainList { chains: [[:northeast], [:southwest]], section: 12 }
 }
