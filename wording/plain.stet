@@ -113,9 +113,10 @@ spec fn fraction_end(tokens: [Token], at: Int, denominator: Int) -> Int? {
   }
 }
 
-// "Sec 12" or "of section 12", with nothing after it.
+// "Sec 12", "of section 12" or "of said Sec 12", with nothing after it.
 pub spec fn last_section_at(tokens: [Token], at: Int) -> Int? {
-  word = if kind_at(tokens, at) is :of { at + 1 } else { at }
+  after_of = if kind_at(tokens, at) is :of { at + 1 } else { at }
+  word = if kind_at(tokens, after_of) is :the { after_of + 1 } else { after_of }
   match (kind_at(tokens, word), kind_at(tokens, word + 1), kind_at(tokens, word + 2)) {
     (:section, :digits(number), :end) if 1 <= number <= 36 => number
     else => none
@@ -130,7 +131,7 @@ pub proof fn the_sample_is_plain() {
   claim not has_said(sample)
 }
 
-const said_sample: List<Token> = split("NE/4, said SW/4 of Sec 12")
+const said_sample: List<Token> = split("NE/4, said SW/4 of said Sec 12")
 
 pub proof fn a_comma_adds_before_said() {
   claim list_in(said_sample) == PlainList { chains: [[:northeast], [:southwest]], section: 12 }
