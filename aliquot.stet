@@ -75,6 +75,11 @@ fn read_well(description: [u8], home: Township?) -> Ground fails Flag {
   claim if read_ground(description, home) fails flag { fails flag }
   claim if succeeds { identical(result, read_ground(description, home)) }
 
+  // A well is never spread over the tracts of a plain list, and one of a single tract is read.
+  claim if plain.list_in(tokens.split(description)) is some(list) {
+    succeeds == (list.chains.size == 1 and read_ground(description, home) succeeds)
+  }
+
   parsed = parser.parse(description, home)
   ground = clauses.ground_of(parsed)
   for clause in parsed {

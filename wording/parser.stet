@@ -63,7 +63,10 @@ pub fn parse(text: [u8], home: Township?) -> List<Clause> fails Flag {
   }
 
   claim if meant is some(list) and succeeds {
-    result.size == 1 and list.names(result[0].grants, home) and result[0].exceptions.size == 0
+    result.size == 1
+      and list.names(result[0].grants, home)
+      and result[0].exceptions.size == 0
+      and (result[0].comma_pair is none) == (list.chains.size == 1)
   }
 
   claim if succeeds { result.size > 0 and result[0].grants.size > 0 }
@@ -91,7 +94,7 @@ pub fn parse(text: [u8], home: Township?) -> List<Clause> fails Flag {
 
   parser.close_headings()
   parser.grants.finish(home)
-  parsed = drafts.map(draft => draft.clause(parser.grants.entries))
+  parsed = clauses_of(drafts, parser.grants.entries)
   if parser.reader.tokens.any(token => token.is_said()) {
     said.check(drafts.flat_map(draft => draft.mentions(parser.grants.entries)))
   }
@@ -100,15 +103,20 @@ pub fn parse(text: [u8], home: Township?) -> List<Clause> fails Flag {
 }
 
 // `grants` are those of the whole description, once they're all placed.
+fn clauses_of(drafts: [Draft], grants: [Entry]) -> List<Clause> {
+  claim if drafts is [only] and only.is_whole_list(grants) and listing.are_single(grants) {
+    succeeds
+  }
+
+  drafts.map(draft => draft.clause(grants))
+}
+
 fn Draft.clause(self, grants: [Entry]) -> Clause {
-  claim if @first_grant == 0
-      and @end_grant == grants.size
-      and @exceptions.size == 0
-      and listing.are_single(grants) {
+  claim if @is_whole_list(grants) and listing.are_single(grants) {
     succeeds and listing.match_up(grants, result.grants) and result.exceptions.size == 0
   }
 
-  claim if succeeds and @first_grant == 0 and @end_grant == grants.size {
+  claim if succeeds and @is_whole_list(grants) {
     every entry in grants { rect.named_by(entry.parts) is not none }
   }
 
@@ -123,6 +131,8 @@ fn Draft.clause(self, grants: [Entry]) -> Clause {
       and every entry in grants { entry.sections.size > 0 } {
     result.grants.size > 0
   }
+
+  claim if succeeds { result.comma_pair == @comma_pair }
 
   exceptions = listing.exceptions_of(@exceptions, @sources(grants))
   Clause {
@@ -164,6 +174,7 @@ fn Parser.read_clause(edit self) -> Draft {
       and result.first_grant == 0
       and result.end_grant == list.chains.size
       and result.exceptions.size == 0
+      and (result.comma_pair is none) == (list.chains.size == 1)
   }
 
   claim if succeeds and old @grants.entries.size == 0 { result.first_grant < result.end_grant }
@@ -329,6 +340,7 @@ fn Parser.read_list(edit self, role: Role) {
   }
 
   claim if meant is some(list) { succeeds and @has_read(list) }
+  claim if meant is some(list) { (@comma_pair is none) == (list.chains.size == 1) }
 
   claim if succeeds and role is :grant { @grants.entries.size > old @grants.entries.size }
 
@@ -339,6 +351,7 @@ fn Parser.read_list(edit self, role: Role) {
   var previous: Item? = none
   loop {
     invariant if (old @reader).is_clear_or_stuck() { @reader.is_clear_or_stuck() }
+    invariant if meant is not none { @continues_plainly(previous) }
     invariant if meant is some(whole) {
       @plain_list_ahead() is some(rest)
         and whole.chains == @chains() + rest.chains
@@ -404,12 +417,15 @@ fn Parser.read_tract(edit self, role: Role, previous: Item?) -> Item {
 
   claim if role is :grant
       and (old self).is_in_plain_list()
+      and (old self).continues_plainly(previous)
       and (old @reader).peek(-1) is not :plus
       and plain.tract_at(old @reader.tokens, old @reader.at) is some(meant) {
     succeeds
       and @reader.at == meant.end
       and @is_in_plain_list()
       and @chains() == (old self).chains() + [meant.parts]
+      and not result.is_whole()
+      and @reader.count_since(result.end) == 0
   }
 
   start = @reader.mark()

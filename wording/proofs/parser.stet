@@ -9,9 +9,22 @@ spec fn Parser.has_only_grants(self) -> Bool {
     and @grants.with_township == 0
 }
 
-spec fn Parser.is_in_plain_list(self) -> Bool { @has_only_grants() and @grants.with_sections == 0 }
+spec fn Parser.is_in_plain_list(self) -> Bool {
+  @has_only_grants()
+    and @grants.with_sections == 0
+    and (@comma_pair is none) == (@grants.entries.size <= 1)
+}
 
 spec fn Parser.chains(self) -> List<List<Part>> { @grants.entries.map(entry => entry.parts) }
+
+// Says whether the next tract is the first, or follows a part and just a comma.
+spec fn Parser.continues_plainly(self, previous: Item?) -> Bool {
+  before = previous else return @grants.entries.size == 0
+  @grants.entries.size > 0
+    and not before.is_whole()
+    and @reader.count_since(before.end) == 1
+    and @reader.peek(-1) is :comma
+}
 
 spec fn Parser.sees_comma_and_part(self) -> Bool {
   @reader.peek(0) is :comma and tokens.leads_to_part(@reader.tokens, @reader.at + 1)
@@ -38,4 +51,9 @@ spec fn Parser.has_read(self, list: PlainList) -> Bool {
         and entry.sections.size == 1
         and entry.sections[0] == list.section
     }
+}
+
+// Says whether the clause has all of the description's grants, and no exception.
+spec fn Draft.is_whole_list(self, grants: [Entry]) -> Bool {
+  @first_grant == 0 and @end_grant == grants.size and @exceptions.size == 0
 }
