@@ -93,6 +93,36 @@ static void test_holdings(void) {
   aliquot_drop_WellSite(&well.ok);
 }
 
+// A caller may store a reason by its number, so new ones come last.
+static void test_doubtful_wordings(void) {
+  EXPECT(aliquot_Problem_incomplete == 0 && aliquot_Problem_unclear_said == 21);
+  static const struct { const char *text; int reason; } doubts[] = {
+    {"N/2 and the SE/4 of the NE/4 Sec 12", 22},
+    {"Sec 11, NE/4; SW/4 Sec 12", 24},
+    {"Sec 12 less the NE/4 except the SW/4", 25},
+    {"T15S R20W Sec 1: N/2; T16S R20W Sec 2: S/2; less NE NE, T15S R20W Sec 3: N/2", 26},
+    {"NE/4 12-1N-20W, Harlan County, NE; NW/4 13-1N-20W", 27},
+  };
+
+  aliquot_Holdings holdings;
+  aliquot_Holdings_new(no_home, &holdings);
+  EXPECT(aliquot_Holdings_add(&holdings, bytes("NE, NE, SW Sec 12")).kind == aliquot_IntOrFlag_ok);
+  aliquot_WellSiteOrFlag well = aliquot_Holdings_locate_well(&holdings, bytes("NE, NE, SW Sec 12"));
+  EXPECT(well.kind == aliquot_WellSiteOrFlag_failed && well.failed.problem == 23);
+
+  for (size_t i = 0; i < sizeof doubts / sizeof doubts[0]; i++) {
+    aliquot_IntOrFlag added = aliquot_Holdings_add(&holdings, bytes(doubts[i].text));
+    EXPECT(added.kind == aliquot_IntOrFlag_failed && (int)added.failed.problem == doubts[i].reason);
+    well = aliquot_Holdings_locate_well(&holdings, bytes(doubts[i].text));
+    EXPECT(well.kind == aliquot_WellSiteOrFlag_failed && (int)well.failed.problem == doubts[i].reason);
+  }
+
+  aliquot_Land whole = aliquot_Holdings_whole(&holdings);
+  EXPECT(aliquot_Holdings_parcel_count(&holdings) == 1 && is_text(whole.wording, "Sec 12: NE/4, SW/4"));
+  aliquot_drop_Land(&whole);
+  aliquot_drop_Holdings(&holdings);
+}
+
 // Inside aliquot_TRY, a call that would abort the program gives a status.
 static void test_surviving_a_stop(void) {
   aliquot_TownshipOrNone bad_home = {.is_some = true, .value = {.number = 0, .range = 20}};
@@ -108,5 +138,6 @@ int main(void) {
   test_fraction();
   test_flags();
   test_holdings();
+  test_doubtful_wordings();
   test_surviving_a_stop();
 }
