@@ -25,7 +25,7 @@ pub table Problem         | advice: Str {
   unclear_said            | "'said' may point at other land than this would be read as: say 'the', and name the tract in full"
   unclear_overlap         | "these tracts share ground, so the first may be cut short: name each in full, with a comma between them"
   unclear_well_comma      | "on a well form, a comma may take one part inside another: use 'of' for that, or 'and' to add them"
-  unclear_heading         | "this may be all of the section, or only say where the next tract is: put 'all of' before the section, or a colon after it"
+  unclear_heading         | "this may be all of the section, or only say where the next tract is: put 'all of' before the section, or put each tract's section after it"
   unclear_exception       | "this may except from the exception before it: put 'and' before it to take out both, or list only the land that's taken out"
   unclear_township        | "this township may be for the exception or for the next section: end the exception with a semicolon, and name the township of each"
   unclear_state           | "after a county, NE may be Nebraska: write NE/4 for the quarter, or leave out the state"
