@@ -1,20 +1,18 @@
 # Notes
 
 ## Open questions
-- **Does "flagged" mean refused?** Here it does. An unclear description gives no land, only the reason and the bytes at fault, since a guess would end up in the totals.
-- **Which section 12?** The spec names no township, but sections are numbered again in each one. A description may name its township and range, and the caller may give a home township for those that don't.
-- **How small can a tract be?** The spec gives no limit, but C gets 64-bit numbers. A side may be halved 16 times, to about an inch, and a smaller tract is flagged.
-- **Should a section or township reach back across a semicolon?** It does, so that `NE/4; SW/4 Sec 12` can be read. But then `NE/4 Sec 1; SW/4 2-16S-20W` is all in T16S, whatever the home township, and `Sec 11, NE/4; SW/4 Sec 12` is all of Sec 11 and two quarters of Sec 12. It could be made to need "all in".
+- **Should a township be flagged if a comma and a line break come between it and an exception?** With a line break after the comma of `less NE NE, T15S R20W Sec 3: N/2`, or after the township, it's the exception's, and Sec 3 stays under the earlier heading with no flag. The rule below only flags one with no line break beside it.
 
 ## Rules that must always hold
 1. A comma between two quarters adds them, and "of" takes one inside the other. In a well's description, such a comma is flagged.
-2. Wording that could mean two different pieces of land is flagged, and never guessed at.
+2. Wording that could mean two different pieces of land is flagged, and never guessed at, unless a rule below settles how it's read. Flagged means refused: it gives only the reason and the bytes at fault, and leaves the holdings as they were.
 3. Land that a description excepts isn't counted as part of it.
 4. Acreage is exact, and no ground is counted twice, however many papers name it.
 5. Two parcels are said to overlap exactly when they share ground. Sharing a fence line isn't enough.
 6. A parcel is said to contain a well exactly when it has all of the well's tract.
-7. A rewritten description covers exactly the same ground.
+7. A rewritten description covers exactly the same ground, and is read when it's given back as land or as a parcel.
 8. Sections that have a township are never held together with ones that have none, since they may be the same ground.
+9. Each reason for a flag keeps its number in C, so new ones come last.
 
 ## Other rules
 
@@ -28,9 +26,11 @@
 - `NE/4, all of Sec 12` and `NE/4 of Sec 11 and Sec 12` are flagged, since they may or may not add a whole section. So is `Sec 12: NE/4; All`.
 - A section that would be whole without saying "All", with or without its township, is flagged if only a comma is between it and a half or quarter tract that has no section straight after it, as in `Sec 11, NE/4; SW/4 Sec 12`. The tract may begin with "the" or "all of the". A section is straight after it however it's led in, as in `NE/4, Sec 12` or `NE/4; all in Sec 12`.
 - Words and the parentheses that restate them have to agree.
+- A side may be halved 16 times, to about an inch, and a smaller tract is flagged.
 
 ### Sections and townships
-- One that follows tracts is for all the earlier ones that lack one, even across semicolons. One that heads them lasts until the next heading. Giving a tract both is flagged.
+- A description needn't name its township. The caller may give a home township for those that don't.
+- A section or a township that follows tracts is for all the earlier ones that lack one, even across semicolons, and whatever the home township. One that heads them lasts until the next heading. Giving a tract both is flagged.
 - A township that follows a tract under a section heading is for the rest of that heading too, as in `Sec 12: N/2, T15S R20W; SW/4`.
 - Under a township heading, a different township between an exception and a section heading is flagged, as in `less NE NE, T15S R20W Sec 3: N/2`, unless a semicolon or a line break is on one side of it.
 - If a description names a township for one granted tract, it has to for all. The home township is only for descriptions that name none.

@@ -70,17 +70,36 @@ A description may be any bytes. A struct that breaks a rule in the header, such 
 | Townships | `NE/4 12-15S-20W`, `NE/4 Sec 12, T15S R20W`, `T15S R20W Sec 12: NE/4` |
 | Exceptions | `N/2 Sec 12 less NE/4 NE/4`, `NE/4 Sec 12 less and except the N/2 thereof` |
 
-Every tract needs a section. Lots, distances in feet, center spots such as `C NE`, stated acreage and mineral fractions are flagged, since they aren't halves and quarters. [NOTES.md](NOTES.md) says what else is.
+Every tract needs a section. Lots, distances in feet, center spots such as `C NE`, stated acreage and mineral fractions are flagged, since they aren't halves and quarters. So are these, which have two meanings. [NOTES.md](NOTES.md) has the exact rules, and says what else is flagged.
+
+| Flagged | Write | Or |
+|-|-|-|
+| `N/2 and the SE/4 of the NE/4` | `N/2 NE/4, SE/4 NE/4` | `N/2, SE/4 NE/4` |
+| A well at `NE, NE, SW` | `NE NE SW` | `NE and SW` |
+| `Sec 11, NE/4; SW/4 Sec 12` | `NE/4 Sec 11; SW/4 Sec 12` | `All of Sec 11, NE/4; SW/4 Sec 12` |
+| `less the NE/4 except the SW/4` | `less N/2 NE/4, SE/4 NE/4` | `less the NE/4 and except the SW/4` |
+| `less NE NE, T15S R20W Sec 3: N/2`, under another township's heading | `less NE NE 1-15S-20W; T15S R20W Sec 3: N/2` | `less NE NE 1-15S-20W; Sec 3: N/2` |
+| `Harlan County, NE; NW/4` | `Harlan County; NW/4` | `Harlan County, NE/4; NW/4` |
+
+## Limits
+
+These are read with no flag, though a paper may mean other land.
+
+- **In other lists, "and" adds, and an "of" doesn't reach across it.** `the N/2 and the SE/4 of the SW/4 of Sec 12` is read as 360 acres. For the 120 that are all in the SW/4, write `N/2 SW/4, SE/4 SW/4 of Sec 12`.
+- **Sections and townships reach back across semicolons, whatever the home township.** `NE/4; SW/4 Sec 12` is all in Sec 12, and `NE/4 Sec 1; SW/4 2-16S-20W` is all in T16S, even if home is T15S. To keep tracts apart, give each its own.
+- **Counties aren't checked, and all land is counted from the Sixth Principal Meridian.** `NE/4 12-1N-20E, Beaver County` is counted from it too, though that county is in Oklahoma, which has other meridians.
 
 ## What's proved
 
 **Reading.** These start from the words and numbers that a description is split into. No comma, semicolon, colon, period, hyphen or slash is lost in that split, and no comma is made up. Recognizing words, numbers, line breaks and other marks is only tested.
 
-- In a plain list, a comma adds and "of" takes one part inside another. Such a list has any number of tracts and then one section, as in `NE/4, the north half of the SW/4 of Sec 12` ([plain.stet](wording/plain.stet) defines it), and doesn't say "said". It's always read, unless a tract is too small, and it goes in the home township.
+- In a plain list, a comma adds and "of" takes one part inside another. Such a list has any number of tracts and then one section, as in `NE/4, the north half of the SW/4 of Sec 12` ([plain.stet](wording/plain.stet) defines it). `read_land` always reads it, unless a tract is too small, and it goes in the home township.
+- A list that's plain but for "said" is either flagged, or is exactly the land that it would be with "the". Which of those are flagged is only tested.
+- A well that's a plain list is flagged for a comma exactly when it has more than one tract. Finding such commas in other wells is only tested, and so are the other five wordings in the table above.
 - Unclear punctuation is flagged anywhere in any description: a doubled or final comma, a comma before an "of" that nests, an unknown mark, a line break between "All" and a part, and a period, dash, slash, colon or line break between two parts ([unclear.stet](wording/unclear.stet)). The last of those is only tested after a part like `S2`, or one that ends in parentheses.
 - A description that's accepted has some land. Either all of it has a township or none does, and with a home township it all does.
 
-**Land.** These start from the tracts that the parser finds. **Outside plain lists, finding those tracts is only tested,** which includes "and", "thereof", "said", headings, townships, and which tracts are exceptions.
+**Land.** These start from the tracts that the parser finds. **Outside plain lists, finding those tracts is only tested,** which includes "and", "thereof", what "said" points at, headings, townships, and which tracts are exceptions.
 
 - Each half and quarter is exactly that part of what it's taken from, however they're nested. A chain of up to 16 is never too small.
 - A description's land is what it grants, less what it excepts. Excepted land only comes back if a later clause grants it.
@@ -89,7 +108,7 @@ Every tract needs a section. Lots, distances in feet, center spots such as `C NE
 - Acreage is exact, at 640 to the section and in lowest terms, and counts each bit of ground once.
 - Two parcels are listed as overlapping exactly when they share ground, and with just that ground. Each pair comes once, in order.
 - A parcel is listed as containing a well exactly when it has all of the well's tract, and as partly containing it exactly when it has only some. Each comes once, in order.
-- A parcel or a well is refused exactly when `read_land` would flag it, or it would mix sections that have townships with ones that don't. A flagged description leaves the holdings as they were.
+- A parcel is refused exactly when `read_land` would flag it, or it would mix sections that have townships with ones that don't. A well is refused for those reasons, or for a comma that the parser found between two parts, and otherwise is the same land that a parcel would be. A flagged description leaves the holdings as they were.
 - No number overflows and no index is out of range, apart from counters and the few assumptions that the code states with `panic`.
 
 **Writing.** The halves, quarters and exceptions that are picked for a section are exactly its ground, and the writer never gets sections both with and without townships. Putting them into words isn't proved.
@@ -108,4 +127,5 @@ Every tract needs a section. Lots, distances in feet, center spots such as `C NE
 | land/proofs/, wording/proofs/ | Lemmas, and the terms that only proofs use |
 | model.tests, deeds.tests, examiner.tests | The plain model, the generated deeds, and a second reader of written wording |
 | said.tests | Deeds that say "said", compared with the same ones in full |
+| doubts.tests | Wordings with two meanings, and their clear neighbors |
 | hosts/c/ | The small caller, and the tests in C, which test/hosts.sh runs |

@@ -1,6 +1,7 @@
 // Wordings that fit the grammar but have a second meaning, and their clear neighbors.
 
 import ./aliquot { Holdings, read_land }
+import ./land/survey { Township }
 import ./wording/flag { Flag }
 
 fn shown(flag: Flag, text: Str) -> Text {
@@ -182,4 +183,17 @@ test "a county changes no land, and is flagged only if its state may follow as N
   }
 
   expect reading("{start}{county}, Kansas, NE{rest}") == reading("{start}, NE{rest}")
+}
+
+// README.md's limits.
+test reading {
+  "the N/2 and the SE/4 of the SW/4 of Sec 12" => "360"
+  "N/2 SW/4, SE/4 SW/4 of Sec 12"              => "120"
+  "NE/4 12-1N-20E, Beaver County"              => "160"
+}
+
+test "a township reaches back across a semicolon, whatever the home township" {
+  home = Township { number: 15, north_south: :south, range: 20, east_west: :west }
+  expect read_land("NE/4 Sec 1; SW/4 2-16S-20W", home).wording
+    == "T16S R20W Sec 1: NE/4; Sec 2: SW/4"
 }
