@@ -2,6 +2,7 @@
 
 ## Open questions
 - **Should a township be flagged if a comma and a line break come between it and an exception?** With a line break after the comma of `less NE NE, T15S R20W Sec 3: N/2`, or after the township, it's the exception's, and Sec 3 stays under the earlier heading with no flag. The rule below only flags one with no line break beside it.
+- **Should two near relatives of flagged wordings be flagged too?** `N/2 plus the SE/4 of the NE/4` adds, and in the heading of `Sec 12-1N-20W, Harlan County NE; NW/4`, with no comma after the county, the NE is a quarter.
 
 ## Rules that must always hold
 1. A comma between two quarters adds them, and "of" takes one inside the other. In a well's description, such a comma is flagged.
