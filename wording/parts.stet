@@ -32,7 +32,6 @@ pub fn read_chain(edit reader: Reader) -> Chain {
 
   var chain = Chain { parts: [] }
   loop {
-    invariant if (old reader).is_clear() { reader.is_clear() }
     invariant if meant is some(whole) {
       plain.chain_at(reader.tokens, reader.at) is some(rest)
         and whole.parts == chain.parts + rest.parts

@@ -12,6 +12,7 @@ proof fn reduces_fully(a: Int, b: Int, common: Int) {
     if factor > 1 { a / common % factor != 0 or b / common % factor != 0 }
   } by {
     if a / common % factor == 0 and b / common % factor == 0 {
+      // A factor of `a / common` makes `common * factor` a divisor of `a`.
       divisors_multiply(a, common, factor)
 
       // Then `common * factor` divides both, and is greater than their greatest divisor.
