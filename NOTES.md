@@ -1,8 +1,8 @@
 # Notes
 
 ## Open questions
-- **Should a township be flagged if a comma and a line break come between it and an exception?** With a line break after the comma of `less NE NE, T15S R20W Sec 3: N/2`, or after the township, it's the exception's, and Sec 3 stays under the earlier heading with no flag. The rule below only flags one with no line break beside it.
-- **Should two near relatives of flagged wordings be flagged too?** `N/2 plus the SE/4 of the NE/4` adds, and in the heading of `Sec 12-1N-20W, Harlan County NE; NW/4`, with no comma after the county, the NE is a quarter.
+- **Should a lot be excepted from a list that grants it?** `Lots 1-4 Sec 1 less Lot 2` is flagged, since each lot is a tract, and an exception may not take all of one in its own clause. With `; less`, it's read.
+- **Should `N/2 Lot 1 and Lot 2` be flagged?** It has no "of" to reach across, so it adds, as `N/2 NE/4 and SE/4` does.
 
 ## Rules that must always hold
 1. A comma between two quarters adds them, and "of" takes one inside the other. In a well's description, such a comma is flagged.
@@ -14,6 +14,8 @@
 7. A rewritten description covers exactly the same ground, and is read when it's given back as land or as a parcel.
 8. Sections that have a township are never held together with ones that have none, since they may be the same ground.
 9. Each reason for a flag keeps its number in C, so new ones come last.
+10. A lot is exactly the standard plat's forty for the section that it ends up in, however that section is given, or the description is flagged.
+11. A restatement never changes the land. It agrees exactly, or the description is flagged.
 
 ## Other rules
 
@@ -22,7 +24,7 @@
 - A period, dash, slash, colon or line break between two parts is flagged. So are a line break between "All" and a part, a doubled or final comma, and a comma before an "of" that nests. A final period or semicolon is fine.
 - A page break, a vertical tab and Unicode's other line breaks all count as line breaks. A tab counts as a space.
 - `NE/4 and NW/4 of SW/4` and `N/2 of NE/4 and SE/4` are flagged, since the "of" may reach across. With "and the", they add.
-- Two neighboring granted tracts are flagged if only "and" or "&" joins them (with or without "the" or "said"), the second has more parts, and they share ground, as in `N/2 and the SE/4 of the NE/4`. They add if a comma, a semicolon, a section or "all" is between them too, or if "plus" joins them.
+- Two neighboring granted tracts are flagged if only "and" or "&" joins them (with or without "the" or "said"), the second has more parts, and they share ground, as in `N/2 and the SE/4 of the NE/4`. They add if a comma, a semicolon, a section or "all" is between them too, or if "plus" joins them, as in `N/2 plus the SE/4 of the NE/4`.
 - In any other list, "and" adds, and an "of" doesn't reach across it.
 - `NE/4, all of Sec 12` and `NE/4 of Sec 11 and Sec 12` are flagged, since they may or may not add a whole section. So is `Sec 12: NE/4; All`.
 - A section that would be whole without saying "All", with or without its township, is flagged if only a comma is between it and a half or quarter tract that has no section straight after it, as in `Sec 11, NE/4; SW/4 Sec 12`. The tract may begin with "the" or "all of the". A section is straight after it however it's led in, as in `NE/4, Sec 12` or `NE/4; all in Sec 12`.
@@ -33,14 +35,30 @@
 - A description needn't name its township. The caller may give a home township for those that don't.
 - A section or a township that follows tracts is for all the earlier ones that lack one, even across semicolons, and whatever the home township. One that heads them lasts until the next heading. Giving a tract both is flagged.
 - A township that follows a tract under a section heading is for the rest of that heading too, as in `Sec 12: N/2, T15S R20W; SW/4`.
-- Under a township heading, a different township between an exception and a section heading is flagged, as in `less NE NE, T15S R20W Sec 3: N/2`, unless a semicolon or a line break is on one side of it.
+- Under a township heading, a different township between an exception and a section heading is flagged, as in `less NE NE, T15S R20W Sec 3: N/2`, unless a semicolon or a line break is on one side of it. With a line break after that comma or after the township, it's the exception's, and Sec 3 stays under the earlier heading.
 - If a description names a township for one granted tract, it has to for all. The home township is only for descriptions that name none.
 - With no home township, sections that name none are all taken to be in the same one. Such a description is flagged in holdings whose parcels name townships, and the other way around.
 - Townships need both directions. All land is counted from the Sixth Principal Meridian, and naming another is flagged.
-- A county may follow a township, and isn't checked. The word NE straight after a county and its comma is flagged unless it has a fraction or "quarter", since it may be Nebraska. That includes `Harlan County, NE NW`, but not `NENW`.
+- A county may follow a township, and isn't checked. The word NE straight after a county and its comma is flagged unless it has a fraction or "quarter", since it may be Nebraska. That includes `Harlan County, NE NW`, but not `NENW`. With no comma, as in `Harlan County NE`, it's a quarter.
+
+### Lots
+- From Lot 1 up, Secs 1 to 5 have NE NE, NW NE, NE NW and NW NW. Sec 6 has those, and then SW NW, NW SW and SW SW. Secs 7, 18, 19, 30 and 31 have NW NW, SW NW, NW SW and SW SW.
+- A lot is a tract like any other, and under several sections it's that lot of each. If one of them has no such lot, the flag marks the word "Lot" or "Lots" with its numbers.
+- "Lot" takes one number, and "Lots" takes several, in any mix of lists and rising ranges. A number that begins a place, such as `3-15S-20W` or `15S-20W`, is never a lot's.
+- A part of a lot is that part of its forty, and the lot counts as two of each side's 16 halvings. Any part of several lots is flagged, even by "thereof".
+- A lot never moves. Parts after it and "of" only say where it is, and it's flagged unless the whole lot is inside them. `less Lot 1 thereof` is just Lot 1. A part or another lot straight after a lot is flagged.
+- "And" before or after a whole lot adds, even if the tracts share ground, and even in `Lot 1 of the NW/4 and SE/4`. But `N/2 of Lot 1 and Lot 2` and `E/2 and Lot 1 of the NW/4` are flagged, with one lot or several after the "and". As in other lists, they add with "and the" or "and all of", or with a section between them.
+- Commas between lot numbers always add, even in a well. Otherwise a lot, together with any parts that say where it is, counts as one part in the rules for lists, punctuation, "said" and wells.
+
+### Restating
+- Parts in parentheses straight after `Lot 4` or `Lots 1 and 2` have to be exactly all of those lots, in each of their sections, even after "N/2 of". They may be a list, as in `Lots 1-3 (N/2 NE/4, NE/4 NW/4)`. Between two numbers of a list, they're flagged.
+- `a/k/a`, `aka` or `also described as`, with or without a comma or a line break before it, leads in one tract, which may be a whole section or `Lots 1 and 2`. It has to be exactly the ground of all the tracts granted before it in its clause.
+- A section or township after that tract is also for the earlier ones that lack one. If it names none, it has those of the tract before it.
+- Exceptions or another restatement may follow it in its clause, but further grants may not. Among exceptions it's flagged. "Thereof" refers to the granted tract, so there still has to be just one.
 
 ### "Said"
 - `said NE/4` points at the last tract that names a NE/4, and `said Sec 12` at the last that's in a Sec 12. It's read as "the", and flagged if that would make it other land, as in `NE/4 of the SW/4 and the N/2 of said NE/4`. With nothing to point at, it isn't flagged.
+- `said Lot 2` points at the last tract that names a Lot 2, even in a range. A restatement names its parts too, and so does the `of the NE/4` after a lot.
 
 ### Exceptions
 - They run from "less" or "except" to the end of the clause, which is a semicolon, a heading, or a line break after a finished tract. They never touch another parcel.
@@ -51,7 +69,7 @@
 - A clause that follows an exception and adds no land is flagged, since it may be another exception.
 
 ### Wording that's written
-- It names as few tracts as it can without overlapping them, counting exceptions, and uses "less" only where that saves a tract. The same ground always gets the same wording.
+- It has only halves and quarters, and no lots. It names as few tracts as it can without overlapping them, counting exceptions, and uses "less" only where that saves a tract. The same ground always gets the same wording.
 - Sections are in order of township and number, and those that hold the same parts with no exception share a heading. No land is written as an empty text.
 
 ### Wells
