@@ -29,6 +29,8 @@ pub table Problem         | advice: Str {
   unclear_exception       | "this may except from the exception before it: put 'and' before it to take out both, or list only the land that's taken out"
   unclear_township        | "this township may be for the exception or for the next section: end the exception with a semicolon, and name the township of each"
   unclear_state           | "after a county, NE may be Nebraska: write NE/4 for the quarter, or leave out the state"
+  no_such_lot             | "there's no such lot: Sec 6 has Lots 1 to 7, and Secs 1 to 5, 7, 18, 19, 30 and 31 have Lots 1 to 4"
+  wrong_lot_numbers       | "'Lot' takes one number, 'Lots' takes several, and a range has to rise: the 3 of 3-15S-20W is always the section"
 }
 
 // The bytes of a description from `start` up to `end`.

@@ -218,7 +218,7 @@ fn Parser.eat_less(edit self, edit first: Synonym?) -> Bool {
   claim if (old @reader).peek(0) is :end { succeeds and not result }
 
   before = @reader.mark()
-  _ = @eat_separator()
+  _ = @reader.eat_separator()
   (start, word, follows_and) = (@reader.mark(), @reader.next().synonym, @reader.follows_and())
   if not @reader.eat(:less) {
     @reader.rewind(before)
@@ -257,7 +257,7 @@ fn Parser.has_another_clause(edit self) -> Bool {
   }
 
   // A list only stops at a comma or an "and" if a heading comes next.
-  if @eat_separator() or @reader.next().starts_line or @is_heading_next() { return true }
+  if @reader.eat_separator() or @reader.next().starts_line or @is_heading_next() { return true }
   fail @reader.stuck()
 }
 
@@ -384,7 +384,7 @@ fn Parser.read_list(edit self, role: Role) {
     @place_by_trailing_township(role)
 
     end = @reader.mark()
-    if not @eat_separator() { return }
+    if not @reader.eat_separator() { return }
     if @reader.sees(:less) { return @reader.rewind(end) }
     if @is_heading_next() {
       // "Sec 11, Sec 12: NE/4" may be one heading for both sections.
@@ -403,12 +403,6 @@ fn Parser.read_list(edit self, role: Role) {
 // In "Sec 11, NE/4; SW/4 Sec 12", the Sec 11 may only be a heading for the NE/4.
 fn may_head(first: Item, second: Item) -> Bool {
   first.is_whole() and not first.has_all and not second.is_whole()
-}
-
-fn Parser.eat_separator(edit self) -> Bool {
-  claim if (old @reader).is_clear() { @reader.is_clear_or_stuck() }
-
-  @reader.eat_all([:comma, :plus]) or @reader.eat(:comma) or @reader.eat(:plus)
 }
 
 // Reads a chain of parts, or a whole section. `previous` is the one before it in the same list.
@@ -576,7 +570,7 @@ fn Parser.check_township_after_exception(edit self) {
       and places.read_township(edit @reader) is some(township)
       and township != heading {
     (end, flag) = (@reader.mark(), @reader.flag(:unclear_township, start))
-    _ = @eat_separator()
+    _ = @reader.eat_separator()
     if not @reader.has_break_since(end) and @is_heading_next() { fail flag }
   }
 

@@ -96,7 +96,7 @@ test parsed {
   "Sec 11: NE/4, SW/4 of Sec 12"         => "mixed_order [Sec 12]"
   "T15S R20W: N/2 Sec 1, T16S R20W"      => "mixed_order [, T16S R20W]"
   "T15S R20W Sec 1-16S-20W: N/2"         => "mixed_order [T15S R20W Sec 1-16S-20W:]"
-  "Lot 3, Sec 6"                         => "unknown_word [Lot]"
+  "Lot 3, Sec 6"                         => "misplaced_word [Lot]"
   "NE/4 Sec 12 lying along the river"    => "unknown_word [lying]"
 }
 

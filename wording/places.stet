@@ -37,7 +37,7 @@ pub fn read_sections(edit reader: Reader) -> List<SectionNumber>? {
     }
 
     start = reader.mark()
-    is_listed = reader.eat_all([:comma, :plus]) or reader.eat(:comma) or reader.eat(:plus)
+    is_listed = reader.eat_separator()
 
     // In "Sec 12, 15S, 20W", the 15 isn't a section.
     if not is_listed or not is_number_next(reader) or is_township_next(edit reader) {
@@ -88,6 +88,18 @@ pub fn is_township_next(edit reader: Reader) -> Bool {
     or (read_number(edit reader) is not none
       and read_latitude(edit reader) is not none
       and not reader.sees(:slash))
+  reader.rewind(start)
+  is_next
+}
+
+// Says whether a whole township is next, with or without a section's number and a dash before it.
+pub fn is_place_next(edit reader: Reader) -> Bool {
+  start = reader.mark()
+  has_section =
+    not is_township_next(edit reader) and read_number(edit reader) is not none and reader.eat(:dash)
+  if not has_section { reader.rewind(start) }
+
+  is_next = read_township_and_range(edit reader) is not none
   reader.rewind(start)
   is_next
 }
@@ -150,7 +162,7 @@ fn skip_county(edit reader: Reader) {
 
   start = reader.mark()
   reader.skip([:comma, :located_in])
-  if reader.next().kind is :word(_) {
+  if reader.next().kind is :word(_) | :lot | :lots {
     reader.advance()
     if reader.eat(:word("county")) {
       check_for_nebraska(edit reader)
@@ -178,7 +190,7 @@ fn check_for_nebraska(edit reader: Reader) {
 fn is_number_next(reader: Reader) -> Bool { reader.next().kind is :digits(_) | :spelled(_) }
 
 // Reads "21", "Twenty-One" or "Twenty-One (21)".
-fn read_number(edit reader: Reader) -> Int? {
+pub fn read_number(edit reader: Reader) -> Int? {
   claim if succeeds and result is not none and (old reader).is_clear() { reader.is_after_place() }
 
   start = reader.mark()

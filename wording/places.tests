@@ -32,6 +32,7 @@ test place {
   "Sections 1, 2, and 3"                    => "[1, 2, 3] alone"
   "Secs 11 & 12-1N-2E"                      => "[11, 12] T1N R2E"
   "Sec 9 T2NR3E Gove County Kansas"         => "[9] T2N R3E"
+  "Sec 9 T2NR3E, Lot County"                => "[9] T2N R3E"
   "Sec 0"                                   => "no_such_section [0]"
   "Secs 36, 37"                             => "no_such_section [37]"
   "Sec"                                     => "incomplete []"

@@ -68,6 +68,13 @@ pub fn Reader.eat_all(edit self, kinds: [Kind]) -> Bool {
   true
 }
 
+// Moves past what adds one thing to another in a list.
+pub fn Reader.eat_separator(edit self) -> Bool {
+  claim if (old self).is_clear() { @is_clear_or_stuck() }
+
+  @eat_all([:comma, :plus]) or @eat(:comma) or @eat(:plus)
+}
+
 pub fn Reader.mark(self) -> Mark { Mark { at: @at } }
 
 pub fn Reader.rewind(edit self, mark: Mark) {

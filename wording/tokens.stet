@@ -11,6 +11,8 @@ pub type Kind =
   | corner(Part)  // A quarter's two letters, such as NE
   | half
   | quarter
+  | lot
+  | lots
   | section
   | township
   | range
@@ -196,6 +198,8 @@ table kind_of_keyword(word: Str) -> Kind? {
   "w" or "west"                            => :west
   "half"                                   => :half
   "quarter" or "qtr" or "fourth"           => :quarter
+  "lot"                                    => :lot
+  "lots"                                   => :lots
   "sec" or "secs" or "sect" or "section" or "sections" => :section
   "t" or "twp" or "township"               => :township
   "r" or "rg" or "rge" or "rng" or "range" => :range

@@ -1,0 +1,70 @@
+// Reads government lots, such as "Lot One (1)" or "Lots 1-3 and 5".
+
+import /land/plat { LotNumber }
+import ./flag { Span }
+import ./places
+import ./reader { Reader }
+
+// One lot or several. `span` runs from "Government" or "Lot" through the last number.
+pub data Lots { numbers: List<LotNumber>, span: Span } where numbers.size > 0
+
+// "1-3", or a single number.
+data Run { first: Int, last: Int } where first <= last
+
+pub fn read_lots(edit reader: Reader) -> Lots {
+  start = reader.mark()
+  _ = reader.eat(:word("government"))
+  is_plural = reader.eat(:lots)
+  if not is_plural and not reader.eat(:lot) { fail reader.stuck() }
+
+  runs = read_runs(edit reader) else fail reader.flag(:wrong_lot_numbers, start)
+  are_several = runs.size > 1 or runs.any(run => run.first < run.last)
+  if are_several != is_plural { fail reader.flag(:wrong_lot_numbers, start) }
+
+  numbers = numbers_in(runs) else fail reader.flag(:no_such_lot, start)
+  Lots { numbers, span: reader.span_since(start) }
+}
+
+// Returns none if there's a number that no section has.
+fn numbers_in(runs: [Run]) -> List<LotNumber>? {
+  var numbers = List<LotNumber>()
+  for run in runs {
+    (first, last) = (try LotNumber.of(run.first), try LotNumber.of(run.last))
+    for number in first..=last { numbers.push(number) }
+  }
+
+  numbers
+}
+
+fn read_runs(edit reader: Reader) -> List<Run>? {
+  var runs: List<Run> = [try read_run(edit reader)]
+  loop {
+    end = reader.mark()
+    if reader.eat_separator() and read_run(edit reader) is some(run) {
+      runs.push(run)
+    } else {
+      reader.rewind(end)
+      return runs
+    }
+  }
+}
+
+fn read_run(edit reader: Reader) -> Run? {
+  start = reader.mark()
+  first = try read_lot_number(edit reader)
+  end = reader.mark()
+  is_range = reader.eat(:dash) or reader.eat(:word("through"))
+  if is_range and read_lot_number(edit reader) is some(last) {
+    if last <= first { fail reader.flag(:wrong_lot_numbers, start) }
+    return Run { first, last }
+  }
+
+  reader.rewind(end)
+  Run { first, last: first }
+}
+
+// In "Lots 1, 2, 3-15S-20W", neither the 3 nor the 15 is a lot.
+fn read_lot_number(edit reader: Reader) -> Int? {
+  if places.is_place_next(edit reader) { return none }
+  places.read_number(edit reader)
+}
