@@ -31,6 +31,8 @@ pub table Problem         | advice: Str {
   unclear_state           | "after a county, NE may be Nebraska: write NE/4 for the quarter, or leave out the state"
   no_such_lot             | "there's no such lot: Sec 6 has Lots 1 to 7, and Secs 1 to 5, 7, 18, 19, 30 and 31 have Lots 1 to 4"
   wrong_lot_numbers       | "'Lot' takes one number, 'Lots' takes several, and a range has to rise: the 3 of 3-15S-20W is always the section"
+  unclear_part_of_lots    | "this may be a part of the first lot, of each, or of them all together: name each lot's part by itself"
+  unclear_after_lot       | "nothing joins this to the lot before it: use a comma to add it, or 'of' to say where the lot is"
 }
 
 // The bytes of a description from `start` up to `end`.

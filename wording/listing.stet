@@ -1,23 +1,39 @@
 // The tracts that a description lists. Their section and township are often given only later, as
 // in "NE/4, SW/4 of Sec 12; NW/4 of Sec 13, all in T15S R20W".
 
+import /land/plat
 import /land/rect { Part, Rect, named_by }
 import /land/survey { Section, SectionNumber, Township, Tract }
 import ./clauses { Exception }
 import ./flag { Flag, Span }
+import ./lots { Lots }
 
-// `parts` is empty for a whole section, and `sections` is empty until they're given. `said` has the
-// positions of the parts that follow "said", in which the section counts as one past the last.
+// `parts` is empty for a whole section or whole lots, and `sections` is empty until they're given.
+// `said` has the positions of the parts that follow "said", in which the section counts as one past
+// the last.
 pub data Entry {
   parts: List<Part>,
   said: List<Size>,
+  lots: Lots?,
   span: Span,
   sections: List<SectionNumber> = [],
   township: Township? = none,
 }
 
-pub fn Entry.rect(self) -> Rect {
-  rect.of_parts(@parts) else fail Flag { problem: :too_small, span: @span }
+// A lot's ground depends on its section, so it's only looked up once the entry is placed.
+pub fn Entry.rects_in(self, section: SectionNumber) -> List<Rect> {
+  named = @lots else return [@rect_inside([])]
+  var rects = List<Rect>()
+  for number in named.numbers {
+    forty = plat.forty(section, number) else fail Flag { problem: :no_such_lot, span: named.span }
+    rects.push(@rect_inside(forty))
+  }
+
+  rects
+}
+
+fn Entry.rect_inside(self, outer: [Part]) -> Rect {
+  rect.of_parts(@parts + outer) else fail Flag { problem: :too_small, span: @span }
 }
 
 // The counts say how many of the first entries have their sections, and their township.
@@ -30,8 +46,14 @@ pub type Listing {
 
 pub fn Listing.new() -> Listing { Listing {} }
 
-pub fn Listing.push(edit self, take parts: List<Part>, take said: List<Size>, span: Span) {
-  @entries.push(Entry { parts, said, span })
+pub fn Listing.push(
+  edit self,
+  take parts: List<Part>,
+  take said: List<Size>,
+  take named: Lots?,
+  span: Span,
+) {
+  @entries.push(Entry { parts, said, lots: named, span })
 }
 
 pub fn Listing.awaits_sections(self) -> Bool { @with_sections < @entries.size }
@@ -118,9 +140,9 @@ pub fn tracts_of(entries: [Entry]) -> List<Tract> {
 
   var tracts = List<Tract>()
   for entry in entries {
-    rect = entry.rect()
     for number in entry.sections {
-      tracts.push(Tract { section: Section { township: entry.township, number }, rect })
+      section = Section { township: entry.township, number }
+      for rect in entry.rects_in(number) { tracts.push(Tract { section, rect }) }
     }
   }
 
@@ -149,9 +171,11 @@ pub fn exceptions_of(entries: [Entry], grants: [Entry]) -> List<Exception> {
 
   var exceptions = List<Exception>()
   for entry in entries {
-    rect = entry.rect()
+    _ = entry.rect_inside([])  // One that's too small is flagged for that, wherever it is.
     for section in entry.sections_among(grants) {
-      exceptions.push(Exception { tract: Tract { section, rect }, span: entry.span })
+      for rect in entry.rects_in(section.number) {
+        exceptions.push(Exception { tract: Tract { section, rect }, span: entry.span })
+      }
     }
   }
 

@@ -1,17 +1,45 @@
-// Reads government lots, such as "Lot One (1)" or "Lots 1-3 and 5".
+// Reads government lots, such as "Lot One (1)", "N/2 of Lot 2" or "Lots 1-3 and 5".
 
 import /land/plat { LotNumber }
 import ./flag { Span }
+import ./parts { Chain }
 import ./places
 import ./reader { Reader }
 
 // One lot or several. `span` runs from "Government" or "Lot" through the last number.
 pub data Lots { numbers: List<LotNumber>, span: Span } where numbers.size > 0
 
+// A tract without its place. The chain is of parts of the lots, or with none, of the section.
+pub data TractName { chain: Chain = Chain { parts: [] }, lots: Lots? = none }
+
 // "1-3", or a single number.
 data Run { first: Int, last: Int } where first <= last
 
-pub fn read_lots(edit reader: Reader) -> Lots {
+// Reads a chain of parts, some lots, or a part of one lot.
+pub fn read_name(edit reader: Reader) -> TractName {
+  start = reader.mark()
+  chain = if parts.is_lot_next(reader) {
+    Chain { parts: [] }
+  } else {
+    parts.read_chain(edit reader)
+  }
+
+  if not parts.is_lot_next(reader) { return TractName { chain } }
+
+  lots = read_lots(edit reader)
+  if not chain.parts.is_empty() and lots.numbers.size > 1 {
+    fail reader.flag(:unclear_part_of_lots, start)
+  }
+
+  // In "Lots 1 & 2 S2 NE4", the parts may be added, or may say where the lots are.
+  if parts.read_link(edit reader) is not none {
+    fail reader.flag(:unclear_after_lot, reader.mark())
+  }
+
+  TractName { chain, lots }
+}
+
+fn read_lots(edit reader: Reader) -> Lots {
   start = reader.mark()
   _ = reader.eat(:word("government"))
   is_plural = reader.eat(:lots)

@@ -6,11 +6,12 @@
 
 part proofs/parser
 
-import /land/rect { Part }
+import /land/rect
 import /land/survey { Section, SectionNumber, Township }
 import ./clauses { Clause, townships_agree }
 import ./flag { Flag, Span }
 import ./listing { Entry, Listing }
+import ./lots { TractName }
 import ./parts { Chain }
 import ./places
 import ./plain { PlainList }
@@ -34,13 +35,13 @@ type Parser {
 // "Sec 12:", or with a township of its own, "Sec 12-15S-20W:".
 data SectionHeading { numbers: List<SectionNumber>, township: Township? }
 
-// What a list of tracts does. Exceptions from just one tract have its parts, for "thereof".
-type Role = grant | exception(List<Part>?)
+// What a list of tracts does. Exceptions from just one tract have that tract, for "thereof".
+type Role = grant | exception(Entry?)
 
 // One tract of a list, without its section or township.
-data Item { chain: Chain, has_all: Bool, start: Mark, end: Mark }
+data Item { name: TractName, has_all: Bool, start: Mark, end: Mark }
 
-fn Item.is_whole(self) -> Bool { @chain.parts.is_empty() }
+fn Item.is_whole(self) -> Bool { @name.chain.parts.is_empty() and @name.lots is none }
 
 // A clause whose grants, given as a range of the parser's, may not be placed yet.
 data Draft {
@@ -187,11 +188,7 @@ fn Parser.read_clause(edit self) -> Draft {
   if not only_excepts { @read_list(:grant) }
 
   end_grant = @grants.entries.size
-  sole_grant = if end_grant == first_grant + 1 {
-    copy @grants.entries[first_grant].parts
-  } else {
-    none
-  }
+  sole_grant = if end_grant == first_grant + 1 { copy @grants.entries[first_grant] } else { none }
 
   role = Role.exception(sole_grant)
   var first_less: Synonym? = none
@@ -405,7 +402,7 @@ fn may_head(first: Item, second: Item) -> Bool {
   first.is_whole() and not first.has_all and not second.is_whole()
 }
 
-// Reads a chain of parts, or a whole section. `previous` is the one before it in the same list.
+// Reads parts, lots or a whole section. `previous` is the one before it in the same list.
 fn Parser.read_tract(edit self, role: Role, previous: Item?) -> Item {
   claim if succeeds and (old @reader).is_clear_or_stuck() { @reader.is_clear() }
 
@@ -439,24 +436,27 @@ fn Parser.read_tract(edit self, role: Role, previous: Item?) -> Item {
   has_of = has_all and @reader.eat(:of)
   has_the = @reader.eat(:the)
 
-  var chain = Chain { parts: [] }
+  var name = TractName {}
   if parts.is_next(@reader) {
     // "All" and "NE/4" on separate lines may be a list, or "all the NE/4" that was wrapped.
     if has_all and starts_line and not has_of {
       fail @reader.flag(:unclear_line_break, before_filler)
     }
 
-    chain = parts.read_chain(edit @reader)
+    name = lots.read_name(edit @reader)
 
     // "NE/4, NW/4, all of the SW/4" may add the SW/4, or say where the others are.
     if has_all and is_waiting and not follows_plus { fail @reader.flag(:unclear_whole, start) }
 
     if previous is some(before) and not has_all {
-      if follows_plus and not has_the and is_waiting and may_share_an_of(before.chain, chain) {
+      if follows_plus
+          and not has_the
+          and is_waiting
+          and may_share_an_of(before.name.chain, name.chain) {
         fail @reader.flag(:unclear_and, start)
       }
 
-      if follows_only_and and role is :grant and may_be_cut_short(before.chain, chain) {
+      if follows_only_and and role is :grant and may_be_cut_short(before.name, name) {
         fail @reader.flag(:unclear_overlap, before.start)
       }
 
@@ -481,28 +481,40 @@ fn Parser.read_tract(edit self, role: Role, previous: Item?) -> Item {
 
   end = @reader.mark()
   match role {
-    :grant => @grants.push(chain.parts, chain.said, @reader.span_since(start))
-    :exception(sole_grant) => @push_exception(chain, sole_grant, start)
+    :grant => @grants.push(name.chain.parts, name.chain.said, name.lots, @reader.span_since(start))
+    :exception(sole_grant) => @push_exception(name, sole_grant, start)
   }
 
-  Item { chain, has_all, start, end }
+  Item { name, has_all, start, end }
 }
 
 // In "NE/4 less the N/2 thereof", the exception is the N/2 of the NE/4.
-fn Parser.push_exception(edit self, chain: Chain, sole_grant: List<Part>?, start: Mark) {
+fn Parser.push_exception(edit self, name: TractName, sole_grant: Entry?, start: Mark) {
+  chain = name.chain
+
   // In "NE/4 of Secs 1 and 2 less the N/2 thereof and the SE/4 NE/4 of Sec 1", the "thereof" may be
   // for both sections, so it mustn't take the one that follows this exception.
   if not @has_exception_in_full { @exceptions.give_sections([]) }
 
   if not @reader.eat(:thereof) {
     @has_exception_in_full = true
-    return @exceptions.push(chain.parts, chain.said, @reader.span_since(start))
+    return @exceptions.push(chain.parts, chain.said, name.lots, @reader.span_since(start))
   }
 
   // In "less the N/2 and the SE/4 thereof", the "thereof" may be for both.
   if @has_exception_in_full { fail @reader.flag(:unclear_thereof, start) }
   outer = sole_grant else fail @reader.flag(:unclear_thereof, start)
-  @exceptions.push(chain.parts + outer, chain.said, @reader.span_since(start))
+  if outer.lots is some(granted) and granted.numbers.size > 1 {
+    fail @reader.flag(:unclear_thereof, start)
+  }
+
+  // A lot never moves, so "Lot 1 thereof" is just Lot 1.
+  span = @reader.span_since(start)
+  if name.lots is not none {
+    return @exceptions.push(chain.parts, chain.said, name.lots, span)
+  }
+
+  @exceptions.push(chain.parts + outer.parts, chain.said, outer.lots, span)
 }
 
 // In "NE/4 and NW/4 of SW/4" or "N/2 of NE/4 and SE/4", the "of" may reach across the "and".
@@ -512,10 +524,12 @@ fn may_share_an_of(first: Chain, second: Chain) -> Bool {
 
 // A deed seldom grants ground twice, so in "N/2 and the SE/4 of the NE/4", the N/2 may be the
 // NE/4's. The chains are in the same section. One that's too small is flagged later.
-fn may_be_cut_short(first: Chain, second: Chain) -> Bool {
-  second.parts.size > first.parts.size
-    and rect.of_parts(first.parts) is some(first_rect)
-    and rect.of_parts(second.parts) is some(second_rect)
+fn may_be_cut_short(first: TractName, second: TractName) -> Bool {
+  first.lots is none
+    and second.lots is none
+    and second.chain.parts.size > first.chain.parts.size
+    and rect.of_parts(first.chain.parts) is some(first_rect)
+    and rect.of_parts(second.chain.parts) is some(second_rect)
     and first_rect.overlaps(second_rect)
 }
 

@@ -53,6 +53,7 @@ test parsed {
   "Sec 11 NE/4\nSec 12: S/2"                   => "NE/4 11; S/2 12"
   "Sec 11: All, Sec 12: NE/4"                  => "All 11; NE/4 12"
   "Sec 11: All\nSec 12: NE/4"                  => "All 11; NE/4 12"
+  "Lot 3, Sec 6"                               => "NE/4 NW/4 6"
   "NE 4-15S-20W"                               => "NE/4 4 T15S R20W"
   "N/2 Sec 1; S/2 Sec 2, all in T15S R20W"     => "N/2 1 T15S R20W; S/2 2 T15S R20W"
   "N/2 1-15S-20W, S/2 1-16S-20W"               => "N/2 1 T15S R20W + S/2 1 T16S R20W"
@@ -96,7 +97,7 @@ test parsed {
   "Sec 11: NE/4, SW/4 of Sec 12"         => "mixed_order [Sec 12]"
   "T15S R20W: N/2 Sec 1, T16S R20W"      => "mixed_order [, T16S R20W]"
   "T15S R20W Sec 1-16S-20W: N/2"         => "mixed_order [T15S R20W Sec 1-16S-20W:]"
-  "Lot 3, Sec 6"                         => "misplaced_word [Lot]"
+  "Block 3, Sec 6"                       => "unknown_word [Block]"
   "NE/4 Sec 12 lying along the river"    => "unknown_word [lying]"
 }
 

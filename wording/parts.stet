@@ -8,8 +8,18 @@ import ./reader { Reader }
 // and `said` has the positions of those that follow "said".
 pub data Chain { parts: List<Part>, spells_of: Bool = false, said: List<Size> = [] }
 
+// A lot counts as a part here, so that the same rules of punctuation apply to it.
 pub fn is_next(reader: Reader) -> Bool {
-  reader.next().kind is :north | :south | :east | :west | :corner(_)
+  reader.next().kind is :north | :south | :east | :west | :corner(_) or is_lot_next(reader)
+}
+
+pub fn is_lot_next(reader: Reader) -> Bool {
+  match reader.next().kind {
+    :lot | :lots => true
+    :word(word) =>
+      word == "government" and reader.tokens.get(reader.at + 1)?.kind is some(:lot | :lots)
+    else => false
+  }
 }
 
 // Says whether the word NE is next, with no fraction. In NENW, it's only the start of a word.
@@ -22,6 +32,7 @@ pub fn is_lone_ne_next(edit reader: Reader) -> Bool {
   is_lone
 }
 
+// If the last part is inside a lot, this stops at the lot.
 pub fn read_chain(edit reader: Reader) -> Chain {
   claim if succeeds and (old reader).is_clear() { reader.is_clear() }
 
@@ -43,13 +54,14 @@ pub fn read_chain(edit reader: Reader) -> Chain {
     check_restatement(edit reader, chain.parts)
     link = read_link(edit reader) else return chain
     if link == :of { chain.spells_of = true }
+    if is_lot_next(reader) { return chain }
   }
 }
 
-type Link = of | space
+pub type Link = of | space
 
 // Moves past what joins one part to the part that it's inside, if there's such a part.
-fn read_link(edit reader: Reader) -> Link? {
+pub fn read_link(edit reader: Reader) -> Link? {
   claim if succeeds and (old reader).is_after_part() { reader.is_clear() }
 
   start = reader.mark()

@@ -15,7 +15,7 @@ spec fn Parser.is_in_plain_list(self) -> Bool {
     and (@comma_pair is none) == (@grants.entries.size <= 1)
 }
 
-spec fn Parser.chains(self) -> List<List<Part>> { @grants.entries.map(entry => entry.parts) }
+spec fn Parser.chains(self) -> List<List<rect.Part>> { @grants.entries.map(entry => entry.parts) }
 
 // Says whether the next tract is the first, or follows a part and just a comma.
 spec fn Parser.continues_plainly(self, previous: Item?) -> Bool {

@@ -1,0 +1,113 @@
+// Descriptions that name government lots.
+
+import ./aliquot { Holdings, read_land }
+import ./wording/flag { Flag }
+
+fn shown(flag: Flag, text: Str) -> Text {
+  "{flag.problem.name} [{text[flag.span.start..flag.span.end]}]"
+}
+
+// Returns the acreage and the wording, or else the problem and the text that's flagged.
+pub fn reading(text: Str) -> Text {
+  land = read_land(text, none) catch flag { return shown(flag, text) }
+  "{land.acres.text()}, {land.wording}"
+}
+
+// Grants and exceptions.
+test reading {
+  "Lots 1 and 2 and the S/2 of the NE/4 of Sec 1-15S-20W" => "160, T15S R20W Sec 1: NE/4"
+  "S/2 of the NE/4 and Lots One (1) and Two (2), 1-15S-20W" => "160, T15S R20W Sec 1: NE/4"
+  "Sec 6: Lots 1-7, S/2 NE/4, SE/4 NW/4, E/2 SW/4, SE/4" => "640, Sec 6: All"
+  "Lots 1 through 4 Sec 30"            => "160, Sec 30: W/2 W/2"
+  "Lots 1, 2, 3-15S-20W"               => "80, T15S R20W Sec 3: N/2 NE/4"
+  "Sec 3 Government Lots 1, 2, 4S-20W" => "80, T4S R20W Sec 3: N/2 NE/4"
+  "Lot 1 of Secs 6 and 7"              => "80, Sec 6: NE/4 NE/4; Sec 7: NW/4 NW/4"
+  "Lot 4; SE/4 Sec 31"                 => "200, Sec 31: SE/4, SW/4 SW/4"
+  "Lot 5 of Secs 6 and 7"              => "no_such_lot [Lot 5]"
+  "Lot 1 Sec 12"                       => "no_such_lot [Lot 1]"
+  "Lot 8 Sec 6"                        => "no_such_lot [Lot 8]"
+  "All of Lots 3-5 Sec 7"              => "no_such_lot [Lots 3-5]"
+  "Lots 4-1 Sec 1"                     => "wrong_lot_numbers [4-1]"
+  "Lots 1-4-15S-20W"                   => "wrong_lot_numbers [Lots 1]"
+  "Lot 1"                              => "missing_section [Lot 1]"
+  "NE/4 of the government survey"      => "unknown_word [government]"
+  "NE/4 Sec 1 less Lot 1"              => "120, Sec 1: S/2 NE/4, NW/4 NE/4"
+  "Sec 18 less Lots 1-4"               => "480, Sec 18: E/2, E/2 W/2"
+  "SE/4 Sec 1 less Lot 1"              => "exception_outside [Lot 1]"
+  "Sec 12 less Lot 1"                  => "no_such_lot [Lot 1]"
+  "Secs 6 and 7 less Lot 5"            => "missing_section [Lot 5]"
+  "Lots 1-4 Sec 1 less Lot 2"          => "nothing_left [Lot 2]"
+  "Lots 1-4 Sec 1; less Lots 2-4"      => "40, Sec 1: NE/4 NE/4"
+}
+
+// Parts of a lot.
+test reading {
+  "N/2 of Lot 1 Sec 1"                      => "20, Sec 1: N/2 NE/4 NE/4"
+  "NE Government Lot 1 Sec 7"               => "10, Sec 7: NE/4 NW/4 NW/4"
+  "Lot 2 Sec 7 less the N/2 thereof"        => "20, Sec 7: S/2 SW/4 NW/4"
+  "N/2 of Lot 2 Sec 7 less the E/2 thereof" => "10, Sec 7: NW/4 SW/4 NW/4"
+  "NE/4 Sec 1 less Lots 1 and 2 thereof"    => "80, Sec 1: S/2 NE/4"
+  "SW/4 Sec 1 less Lot 1 thereof"           => "exception_outside [Lot 1 thereof]"
+  "the N/2 of Lot 5 Sec 7"                  => "no_such_lot [Lot 5]"
+  "N/2 of Lots 1 and 2 Sec 7"               => "unclear_part_of_lots [N/2 of Lots 1 and 2]"
+  "NE Lots 1-2 Sec 7"                       => "unclear_part_of_lots [NE Lots 1-2]"
+  "Lots 1, 2 Sec 7 less the N/2 thereof"    => "unclear_thereof [the N/2 thereof]"
+}
+
+test "a lot counts as two of each side's sixteen halvings" {
+  part = each("NE ", "N/2 ", "W/2 ")
+  expect read_land("{part.repeat(14)}Lot 1 Sec 1", none)
+    == read_land("{part.repeat(14)}NE NE Sec 1", none)
+  for text in ["{part.repeat(15)}Lot 1 Sec 1", "Lot 1 Sec 1 less {part.repeat(15)}thereof"] {
+    expect read_land(text, none) fails Flag { problem: :too_small, .. }
+  }
+}
+
+// Punctuation.
+test reading {
+  "Lots 1 & 2 S2 NE4 Sec 1"  => "unclear_after_lot [S]"
+  "Lot One (1) NE/4 Sec 1"   => "unclear_after_lot [NE]"
+  "Lot 1 Lot 2 Sec 1"        => "unclear_after_lot [Lot]"
+  "Sec 1: All\nLot 1"        => "unclear_line_break [Lot]"
+  "Sec 2, Lot 1; SW/4 Sec 1" => "unclear_heading [Sec 2, Lot 1]"
+  "Lot 1, all of Sec 1"      => "unclear_whole [all]"
+  "Lot 1 of Sec 1 and Sec 2" => "unclear_whole [Sec]"
+}
+
+test "an unclear mark beside a lot is flagged as it is between two parts" {
+  names = ["N/2", "NE", "Lot 1", "Government Lot Two (2)", "Lots 3-4"]
+  (before, first, second) = (each("Sec 1: ", "Sec 1 less "), each(names), each(names))
+  for mark in [". ", "-", " / ", ": ", ",, ", ", of ", " + "] {
+    expect reading("{before}{first}{mark}{second}").starts_with("unclear_punctuation")
+  }
+
+  for line_break in ["\n", "\nthe "] {
+    expect reading("{before}{first}{line_break}{second}").starts_with("unclear_line_break")
+  }
+}
+
+fn two_parcels() -> Holdings {
+  var holdings = Holdings(none)
+  for parcel in ["Lots 1 and 2 Sec 2", "E/2 NE/4 Sec 2"] { _ = holdings.add(parcel) }
+  holdings
+}
+
+test "a lot overlaps the quarters that name the same ground" {
+  holdings = two_parcels()
+  expect holdings.overlaps().map(overlap => overlap.land.acres.text()) == ["40"]
+  expect holdings.whole().acres.text() == "120"
+}
+
+pub fn well(text: Str) -> Text {
+  site = two_parcels().locate_well(text) catch flag { return shown(flag, text) }
+  "in {site.containing}, partly {site.partly}"
+}
+
+test well {
+  "SW Lot 1 Sec 2"        => "in [0, 1], partly []"
+  "Lots 1, 2 Sec 2"       => "in [0], partly [1]"
+  "Lot 1 and Lot 2 Sec 2" => "in [0], partly [1]"
+  "SW, Lot 1 Sec 2"       => "unclear_well_comma [SW, Lot 1]"
+  "Lot 1, Lot 2 Sec 2"    => "unclear_well_comma [Lot 1, Lot 2]"
+  "Lots 1, 2, NE Sec 2"   => "unclear_well_comma [Lots 1, 2, NE]"
+}
