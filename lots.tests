@@ -63,6 +63,21 @@ test "a lot counts as two of each side's sixteen halvings" {
   }
 }
 
+// A lot never moves.
+test reading {
+  "Lots 3 and 4 of the SW/4 Sec 19"              => "80, Sec 19: W/2 SW/4"
+  "N/2 of Lot 1 of the E/2 of the Northeast Quarter (NE/4) Sec 1" => "20, Sec 1: N/2 NE/4 NE/4"
+  "Lot 1 of the NE/4 Sec 1 less the N/2 thereof" => "20, Sec 1: S/2 NE/4 NE/4"
+  "Lots 3 and 4 of the SW/4 Sec 5"               => "lot_outside [Lots 3 and 4 of the SW/4]"
+  "Lots 1-3 of the NE/4 Sec 1"                   => "lot_outside [Lots 1-3 of the NE/4]"
+  "Lot 1 of the NE/4 Secs 6 and 7"               => "lot_outside [Lot 1 of the NE/4]"
+  "N/2 of Lot 1 of N/2 NE NE Sec 1"              => "lot_outside [Lot 1 of N/2 NE NE]"
+  "Sec 7 less Lot 1 of the NE/4"                 => "lot_outside [Lot 1 of the NE/4]"
+  "Lots 1 and 5 of the SW/4 Sec 7"               => "no_such_lot [Lots 1 and 5]"
+  "Lot 1 of Lot 1 Sec 1"                         => "misplaced_word [Lot]"
+  "Sec 1: Lot 1 of the NE/4 of\nLot 2"           => "misplaced_word [Lot]"
+}
+
 // Punctuation.
 test reading {
   "Lots 1 & 2 S2 NE4 Sec 1"  => "unclear_after_lot [S]"

@@ -33,6 +33,7 @@ pub table Problem         | advice: Str {
   wrong_lot_numbers       | "'Lot' takes one number, 'Lots' takes several, and a range has to rise: the 3 of 3-15S-20W is always the section"
   unclear_part_of_lots    | "this may be a part of the first lot, of each, or of them all together: name each lot's part by itself"
   unclear_after_lot       | "nothing joins this to the lot before it: use a comma to add it, or 'of' to say where the lot is"
+  lot_outside             | "on the standard plat, a lot here isn't inside the half or quarter that it's said to be in"
 }
 
 // The bytes of a description from `start` up to `end`.

@@ -7,6 +7,7 @@ import /land/survey { Section, SectionNumber, Township, Tract }
 import ./clauses { Exception }
 import ./flag { Flag, Span }
 import ./lots { Lots }
+import ./parts { rect_of }
 
 // `parts` is empty for a whole section or whole lots, and `sections` is empty until they're given.
 // `said` has the positions of the parts that follow "said", in which the section counts as one past
@@ -22,18 +23,8 @@ pub data Entry {
 
 // A lot's ground depends on its section, so it's only looked up once the entry is placed.
 pub fn Entry.rects_in(self, section: SectionNumber) -> List<Rect> {
-  named = @lots else return [@rect_inside([])]
-  var rects = List<Rect>()
-  for number in named.numbers {
-    forty = plat.forty(section, number) else fail Flag { problem: :no_such_lot, span: named.span }
-    rects.push(@rect_inside(forty))
-  }
-
-  rects
-}
-
-fn Entry.rect_inside(self, outer: [Part]) -> Rect {
-  rect.of_parts(@parts + outer) else fail Flag { problem: :too_small, span: @span }
+  named = @lots else return [rect_of(@parts, @span)]
+  named.forties_in(section).map(forty => rect_of(@parts + forty, @span))
 }
 
 // The counts say how many of the first entries have their sections, and their township.
@@ -171,7 +162,7 @@ pub fn exceptions_of(entries: [Entry], grants: [Entry]) -> List<Exception> {
 
   var exceptions = List<Exception>()
   for entry in entries {
-    _ = entry.rect_inside([])  // One that's too small is flagged for that, wherever it is.
+    _ = rect_of(entry.parts, entry.span)  // Being too small is flagged ahead of a missing section.
     for section in entry.sections_among(grants) {
       for rect in entry.rects_in(section.number) {
         exceptions.push(Exception { tract: Tract { section, rect }, span: entry.span })

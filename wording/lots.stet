@@ -1,13 +1,38 @@
 // Reads government lots, such as "Lot One (1)", "N/2 of Lot 2" or "Lots 1-3 and 5".
 
 import /land/plat { LotNumber }
-import ./flag { Span }
-import ./parts { Chain }
+import /land/rect { Part }
+import /land/survey { SectionNumber }
+import ./flag { Flag, Span }
+import ./parts { Chain, rect_of }
 import ./places
 import ./reader { Reader }
 
 // One lot or several. `span` runs from "Government" or "Lot" through the last number.
-pub data Lots { numbers: List<LotNumber>, span: Span } where numbers.size > 0
+pub data Lots { numbers: List<LotNumber>, span: Span, location: Location? = none }
+  where numbers.size > 0
+
+// The "of the NE/4" in "Lots 1 and 2 of the NE/4".
+pub data Location { chain: Chain, span: Span }
+
+// Returns the two quarters that name each lot in the section, if the words after them are true
+// there.
+pub fn Lots.forties_in(self, section: SectionNumber) -> List<List<Part>> fails Flag {
+  var forties = List<List<Part>>()
+  for number in @numbers {
+    forties.push(plat.forty(section, number) else fail Flag { problem: :no_such_lot, span: @span })
+  }
+
+  rects = forties.map(forty => rect_of(forty, @span))
+  if @location is some(location) {
+    outer = rect_of(location.chain.parts, location.span)
+    if not rects.all(rect => rect.is_inside(outer)) {
+      fail Flag { problem: :lot_outside, span: @span.through(location.span) }
+    }
+  }
+
+  forties
+}
 
 // A tract without its place. The chain is of parts of the lots, or with none, of the section.
 pub data TractName { chain: Chain = Chain { parts: [] }, lots: Lots? = none }
@@ -26,17 +51,29 @@ pub fn read_name(edit reader: Reader) -> TractName {
 
   if not parts.is_lot_next(reader) { return TractName { chain } }
 
-  lots = read_lots(edit reader)
+  var lots = read_lots(edit reader)
   if not chain.parts.is_empty() and lots.numbers.size > 1 {
     fail reader.flag(:unclear_part_of_lots, start)
   }
 
-  // In "Lots 1 & 2 S2 NE4", the parts may be added, or may say where the lots are.
-  if parts.read_link(edit reader) is not none {
-    fail reader.flag(:unclear_after_lot, reader.mark())
-  }
-
+  lots.location = read_location(edit reader)
   TractName { chain, lots }
+}
+
+fn read_location(edit reader: Reader) -> Location? {
+  start = reader.mark()
+  link = try parts.read_link(edit reader)
+
+  // In "Lots 1 & 2 S2 NE4", the parts may be added, or may say where the lots are.
+  if link == :space { fail reader.flag(:unclear_after_lot, reader.mark()) }
+  chain = read_only_parts(edit reader)
+  Location { chain, span: reader.span_since(start) }
+}
+
+fn read_only_parts(edit reader: Reader) -> Chain {
+  chain = parts.read_chain(edit reader)
+  if parts.is_lot_next(reader) { fail reader.flag(:misplaced_word, reader.mark()) }
+  chain
 }
 
 fn read_lots(edit reader: Reader) -> Lots {

@@ -1,12 +1,17 @@
 // Reads halves and quarters, such as "N/2 SW/4" or "the North Half of the Southwest Quarter".
 
-import /land/rect { Part }
+import /land/rect { Part, Rect }
+import ./flag { Flag, Span }
 import ./plain
 import ./reader { Reader }
 
 // Parts that are each inside the next. `spells_of` is whether an "of" is written between any two,
 // and `said` has the positions of those that follow "said".
 pub data Chain { parts: List<Part>, spells_of: Bool = false, said: List<Size> = [] }
+
+pub fn rect_of(chain: [Part], span: Span) -> Rect fails Flag {
+  rect.of_parts(chain) else fail Flag { problem: :too_small, span }
+}
 
 // A lot counts as a part here, so that the same rules of punctuation apply to it.
 pub fn is_next(reader: Reader) -> Bool {
