@@ -78,6 +78,27 @@ test reading {
   "Sec 1: Lot 1 of the NE/4 of\nLot 2"           => "misplaced_word [Lot]"
 }
 
+// Parentheses.
+test reading {
+  "Lot 4 (SW/4 SW/4) Sec 19"                                  => "40, Sec 19: SW/4 SW/4"
+  "Lot Four (4) (the S/2 of the W/2 SW/4) of the SW/4 Sec 19" => "40, Sec 19: SW/4 SW/4"
+  "Lots 1 and 2 (N/2 NE/4) Secs 1 and 6"                      => "160, Secs 1, 6: N/2 NE/4"
+  "Lots 1-3 (N/2 NE/4, NE/4 NW/4) Sec 1"                      => "120, Sec 1: N/2 NE/4, NE/4 NW/4"
+  "N/2 of Lot 1 (NE NE) Sec 1"                                => "20, Sec 1: N/2 NE/4 NE/4"
+  "Lot 4 (SW/4 SW/4) Sec 5"                                   => "restated_differently [(SW/4 SW/4)]"
+  "Lot 4 (SW/4) Sec 19"                                       => "restated_differently [(SW/4)]"
+  "Lots 1 and 2 (NW NE) Sec 1"                                => "restated_differently [(NW NE)]"
+  "Lot 1 (NE NE) Secs 6 and 7"                                => "restated_differently [(NE NE)]"
+  "Sec 7 less Lot 1 (NE NE)"                                  => "restated_differently [(NE NE)]"
+  "N/2 of Lot 1 (N/2 NE NE) Sec 1"                            => "restated_differently [(N/2 NE NE)]"
+  "Lot 5 (SW NW) Sec 7"                                       => "no_such_lot [Lot 5]"
+  "Lots 1 (NE NE) and 2 (NW NE) Sec 1"                        => "wrong_lot_numbers [Lots 1]"
+  "Lot 1 (NE NE) SE/4 Sec 1"                                  => "unclear_after_lot [SE]"
+  "Lot 1 (NE NE Lot 2) Sec 1"                                 => "misplaced_word [Lot]"
+  "Lot 1 (39.87) Sec 1"                                       => "misplaced_word [39]"
+  "Sec 1: Lot 1 (NE NE"                                       => "incomplete []"
+}
+
 // Punctuation.
 test reading {
   "Lots 1 & 2 S2 NE4 Sec 1"  => "unclear_after_lot [S]"
@@ -119,10 +140,12 @@ pub fn well(text: Str) -> Text {
 }
 
 test well {
-  "SW Lot 1 Sec 2"        => "in [0, 1], partly []"
-  "Lots 1, 2 Sec 2"       => "in [0], partly [1]"
-  "Lot 1 and Lot 2 Sec 2" => "in [0], partly [1]"
-  "SW, Lot 1 Sec 2"       => "unclear_well_comma [SW, Lot 1]"
-  "Lot 1, Lot 2 Sec 2"    => "unclear_well_comma [Lot 1, Lot 2]"
-  "Lots 1, 2, NE Sec 2"   => "unclear_well_comma [Lots 1, 2, NE]"
+  "SW Lot 1 Sec 2"                    => "in [0, 1], partly []"
+  "Lots 1, 2 Sec 2"                   => "in [0], partly [1]"
+  "Lot 1 and Lot 2 Sec 2"             => "in [0], partly [1]"
+  "Lots 1, 2 (NE NE and NW NE) Sec 2" => "in [0], partly [1]"
+  "Lots 1, 2 (NE NE, NW NE) Sec 2"    => "unclear_well_comma [NE NE, NW NE]"
+  "SW, Lot 1 Sec 2"                   => "unclear_well_comma [SW, Lot 1]"
+  "Lot 1, Lot 2 Sec 2"                => "unclear_well_comma [Lot 1, Lot 2]"
+  "Lots 1, 2, NE Sec 2"               => "unclear_well_comma [Lots 1, 2, NE]"
 }

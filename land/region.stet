@@ -31,6 +31,19 @@ pub spec fn count_in_row(pieces: [Rect], y: Int, width: Int) -> Int {
 
 pub fn Region.new() -> Region { Region {} }
 
+// Says whether two lists of rectangles cover exactly the same ground.
+pub fn cover_the_same(first: [Rect], second: [Rect]) -> Bool {
+  (a, b) = (Region.of(first), Region.of(second))
+  a.without(b).is_empty() and b.without(a).is_empty()
+}
+
+fn Region.of(rects: [Rect]) -> Region {
+  var region = Region()
+  for rect in rects { region.add(rect) }
+
+  region
+}
+
 pub fn Region.is_empty(self) -> Bool {
   claim result == every x: Int {
     every y: Int { not @holds(x, y) }

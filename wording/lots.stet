@@ -2,15 +2,23 @@
 
 import /land/plat { LotNumber }
 import /land/rect { Part }
+import /land/region
 import /land/survey { SectionNumber }
 import ./flag { Flag, Span }
 import ./parts { Chain, rect_of }
 import ./places
-import ./reader { Reader }
+import ./reader { Mark, Reader }
 
 // One lot or several. `span` runs from "Government" or "Lot" through the last number.
-pub data Lots { numbers: List<LotNumber>, span: Span, location: Location? = none }
-  where numbers.size > 0
+pub data Lots {
+  numbers: List<LotNumber>,
+  span: Span,
+  restated: Parentheses? = none,
+  location: Location? = none,
+} where numbers.size > 0
+
+// The "(N/2 NE/4, NE/4 NW/4)" after "Lots 1-3". `comma_pair` is as in a clause.
+pub data Parentheses { chains: List<Chain>, span: Span, comma_pair: Span? }
 
 // The "of the NE/4" in "Lots 1 and 2 of the NE/4".
 pub data Location { chain: Chain, span: Span }
@@ -24,6 +32,13 @@ pub fn Lots.forties_in(self, section: SectionNumber) -> List<List<Part>> fails F
   }
 
   rects = forties.map(forty => rect_of(forty, @span))
+  if @restated is some(restated) {
+    named = restated.chains.map(chain => rect_of(chain.parts, restated.span))
+    if not region.cover_the_same(rects, named) {
+      fail Flag { problem: :restated_differently, span: restated.span }
+    }
+  }
+
   if @location is some(location) {
     outer = rect_of(location.chain.parts, location.span)
     if not rects.all(rect => rect.is_inside(outer)) {
@@ -56,8 +71,28 @@ pub fn read_name(edit reader: Reader) -> TractName {
     fail reader.flag(:unclear_part_of_lots, start)
   }
 
+  lots.restated = read_parentheses(edit reader)
   lots.location = read_location(edit reader)
   TractName { chain, lots }
+}
+
+fn read_parentheses(edit reader: Reader) -> Parentheses? {
+  start = reader.mark()
+  if not reader.eat(:open) { return none }
+
+  var chains = List<Chain>(), comma_pair: Span? = none, before_comma: Mark? = none
+  loop {
+    chain_start = reader.mark()
+    reader.skip([:the])
+    chains.push(read_only_parts(edit reader))
+    if comma_pair is none and before_comma is some(first) { comma_pair = reader.span_since(first) }
+    if reader.eat(:close) {
+      return Parentheses { chains, span: reader.span_since(start), comma_pair }
+    }
+
+    if not reader.eat_separator() { fail reader.stuck() }
+    before_comma = if reader.follows(:comma) { chain_start } else { none }
+  }
 }
 
 fn read_location(edit reader: Reader) -> Location? {

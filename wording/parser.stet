@@ -464,6 +464,8 @@ fn Parser.read_tract(edit self, role: Role, previous: Item?) -> Item {
         @comma_pair = @reader.span_since(before.start)
       }
     }
+
+    if @comma_pair is none { @comma_pair = name.lots?.restated?.comma_pair }
   } else if has_all or places.is_section_next(edit @reader) {
     @reader.rewind(before_filler)
 
