@@ -99,6 +99,38 @@ test reading {
   "Sec 1: Lot 1 (NE NE"                                       => "incomplete []"
 }
 
+// "And" beside a whole lot adds, unless an "of" may reach across it.
+test reading {
+  "N/2 of Lot 1, Lot 2 Sec 7"                   => "60, Sec 7: SW/4 NW/4, N/2 NW/4 NW/4"
+  "Lot 1 and E/2 NE/4 Sec 1"                    => "80, Sec 1: E/2 NE/4"
+  "Lot 1 and S/2 of NE/4 Sec 1"                 => "120, Sec 1: S/2 NE/4, NE/4 NE/4"
+  "Lot 2 and S/2 of Lot 2 Sec 7"                => "40, Sec 7: SW/4 NW/4"
+  "Sec 1: All and Lot 1"                        => "640, Sec 1: All"
+  "N/2 and Lot 1 Sec 1"                         => "320, Sec 1: N/2"
+  "Lot 1 of the NW/4 and SE/4 Sec 7"            => "200, Sec 7: SE/4, NW/4 NW/4"
+  "Lots 3, 4 and Lots 1, 2 of the NW/4 Sec 7"   => "160, Sec 7: W/2 W/2"
+  "E/2 NW/4 and Lots 1 and 2 of the NW/4 Sec 7" => "160, Sec 7: NW/4"
+  "N/2 Lot 1 and Lot 2 Sec 7"                   => "60, Sec 7: SW/4 NW/4, N/2 NW/4 NW/4"
+  "N/2 of Lot 1 and said Lot 2 Sec 7"           => "60, Sec 7: SW/4 NW/4, N/2 NW/4 NW/4"
+  "N/2 of Lot 1 and all of Lot 2 Sec 7"         => "60, Sec 7: SW/4 NW/4, N/2 NW/4 NW/4"
+  "N/2 of Lot 1 Sec 7 and Lot 2 Sec 7"          => "60, Sec 7: SW/4 NW/4, N/2 NW/4 NW/4"
+  "N/2 of Lot 1 and Lot 2 Sec 7"                => "unclear_and [Lot 2]"
+  "Sec 7 less N/2 of Lot 1 and Lots 2, 3"       => "unclear_and [Lots 2, 3]"
+  "E/2 and Lot 1 of the NW/4 Sec 7"             => "unclear_and [Lot 1 of the NW/4]"
+  "E/2 and Lots 1 and 2 of the NW/4 Sec 7"      => "unclear_and [Lots 1 and 2 of the NW/4]"
+}
+
+// Otherwise a lot counts as one part.
+test reading {
+  "N/2 of Lot 1 and SE/4 Sec 7"               => "unclear_and [SE/4]"
+  "SE/4 and N/2 of Lot 1 Sec 7"               => "unclear_and [N/2 of Lot 1]"
+  "N/2 of Lot 1 and S/2 of Lot 1 Sec 7"       => "40, Sec 7: NW/4 NW/4"
+  "W/2 NW/4 and the S/2 of Lot 1 Sec 7"       => "80, Sec 7: W/2 NW/4"
+  "W/2 and the SE/4 of Lot 1 Sec 6"           => "330, Sec 6: W/2, SE/4 NE/4 NE/4"
+  "W/2 and the SE/4 of Lot 1; SE/4 Secs 6, 7" => "unclear_overlap [W/2 and the SE/4 of Lot 1]"
+  "Sec 7: N/2 Lot 1 and E/2 NW NW"            => "unclear_overlap [N/2 Lot 1 and E/2 NW NW]"
+}
+
 // Punctuation.
 test reading {
   "Lots 1 & 2 S2 NE4 Sec 1"  => "unclear_after_lot [S]"

@@ -6,7 +6,7 @@ import /land/rect { Part, Rect, named_by }
 import /land/survey { Section, SectionNumber, Township, Tract }
 import ./clauses { Exception }
 import ./flag { Flag, Span }
-import ./lots { Lots }
+import ./lots { Lots, TractName }
 import ./parts { rect_of }
 
 // `parts` is empty for a whole section or whole lots, and `sections` is empty until they're given.
@@ -17,6 +17,7 @@ pub data Entry {
   said: List<Size>,
   lots: Lots?,
   span: Span,
+  must_be_apart: Bool,  // Whether it's flagged if it shares ground with the one before it
   sections: List<SectionNumber> = [],
   township: Township? = none,
 }
@@ -24,7 +25,7 @@ pub data Entry {
 // A lot's ground depends on its section, so it's only looked up once the entry is placed.
 pub fn Entry.rects_in(self, section: SectionNumber) -> List<Rect> {
   named = @lots else return [rect_of(@parts, @span)]
-  named.forties_in(section).map(forty => rect_of(@parts + forty, @span))
+  named.forties_in(section).map(forty => rect_of(copy @parts + forty, @span))
 }
 
 // The counts say how many of the first entries have their sections, and their township.
@@ -37,14 +38,15 @@ pub type Listing {
 
 pub fn Listing.new() -> Listing { Listing {} }
 
-pub fn Listing.push(
-  edit self,
-  take parts: List<Part>,
-  take said: List<Size>,
-  take named: Lots?,
-  span: Span,
-) {
-  @entries.push(Entry { parts, said, lots: named, span })
+pub fn Listing.push(edit self, name: TractName, span: Span, must_be_apart: Bool = false) {
+  chain = name.chain
+  @entries.push(Entry {
+    parts: chain.parts,
+    said: chain.said,
+    lots: name.lots,
+    span,
+    must_be_apart,
+  })
 }
 
 pub fn Listing.awaits_sections(self) -> Bool { @with_sections < @entries.size }
@@ -113,7 +115,23 @@ pub fn Listing.finish(edit self, home: Township?) {
   }
 }
 
-// Returns a tract for each section of each entry.
+// An entry that must be apart from the one before it is in the same sections.
+pub fn check_apart(entries: [Entry]) {
+  for at in 1..entries.size {
+    first = entries[at - 1]
+    second = entries[at]
+    if second.must_be_apart and second.sections.any(section => first.overlaps_in(section, second)) {
+      fail Flag { problem: :unclear_overlap, span: first.span.through(second.span) }
+    }
+  }
+}
+
+fn Entry.overlaps_in(self, section: SectionNumber, other: Entry) -> Bool {
+  (ours, theirs) = (@rects_in(section), other.rects_in(section))
+  ours.any(rect => theirs.any(their => rect.overlaps(their)))
+}
+
+// Returns each entry's tracts in each of its sections.
 pub fn tracts_of(entries: [Entry]) -> List<Tract> {
   claim if succeeds {
     every tract in result {

@@ -52,6 +52,14 @@ pub fn Lots.forties_in(self, section: SectionNumber) -> List<List<Part>> fails F
 // A tract without its place. The chain is of parts of the lots, or with none, of the section.
 pub data TractName { chain: Chain = Chain { parts: [] }, lots: Lots? = none }
 
+pub fn TractName.is_whole_lots(self) -> Bool { @lots is not none and @chain.parts.is_empty() }
+pub fn TractName.spells_of(self) -> Bool { @chain.spells_of or @lots?.location is not none }
+
+// Lots count as one part, along with any parts that say where they are.
+pub fn TractName.part_count(self) -> Int {
+  @chain.parts.size + if @lots is none { 0 } else { 1 }
+}
+
 // "1-3", or a single number.
 data Run { first: Int, last: Int } where first <= last
 

@@ -11,7 +11,7 @@ import /land/survey { Section, SectionNumber, Township }
 import ./clauses { Clause, townships_agree }
 import ./flag { Flag, Span }
 import ./listing { Entry, Listing }
-import ./lots { TractName }
+import ./lots { Lots, TractName }
 import ./parts { Chain }
 import ./places
 import ./plain { PlainList }
@@ -135,6 +135,7 @@ fn Draft.clause(self, grants: [Entry]) -> Clause {
 
   claim if succeeds { result.comma_pair == @comma_pair }
 
+  listing.check_apart(@own(grants))
   exceptions = listing.exceptions_of(@exceptions, @sources(grants))
   Clause {
     grants: listing.tracts_of(@own(grants)),
@@ -436,7 +437,7 @@ fn Parser.read_tract(edit self, role: Role, previous: Item?) -> Item {
   has_of = has_all and @reader.eat(:of)
   has_the = @reader.eat(:the)
 
-  var name = TractName {}
+  var name = TractName {}, must_be_apart = false
   if parts.is_next(@reader) {
     // "All" and "NE/4" on separate lines may be a list, or "all the NE/4" that was wrapped.
     if has_all and starts_line and not has_of {
@@ -449,15 +450,16 @@ fn Parser.read_tract(edit self, role: Role, previous: Item?) -> Item {
     if has_all and is_waiting and not follows_plus { fail @reader.flag(:unclear_whole, start) }
 
     if previous is some(before) and not has_all {
-      if follows_plus
-          and not has_the
-          and is_waiting
-          and may_share_an_of(before.name.chain, name.chain) {
+      if follows_plus and not has_the and is_waiting and may_share_an_of(before.name, name) {
         fail @reader.flag(:unclear_and, start)
       }
 
       if follows_only_and and role is :grant and may_be_cut_short(before.name, name) {
-        fail @reader.flag(:unclear_overlap, before.start)
+        // A lot's ground isn't known until it has its section.
+        must_be_apart = before.name.lots is not none or name.lots is not none
+        if not must_be_apart and share_ground(before.name.chain, name.chain) {
+          fail @reader.flag(:unclear_overlap, before.start)
+        }
       }
 
       if follows_only_comma and not before.is_whole() and @comma_pair is none {
@@ -483,7 +485,7 @@ fn Parser.read_tract(edit self, role: Role, previous: Item?) -> Item {
 
   end = @reader.mark()
   match role {
-    :grant => @grants.push(name.chain.parts, name.chain.said, name.lots, @reader.span_since(start))
+    :grant => @grants.push(name, @reader.span_since(start), must_be_apart)
     :exception(sole_grant) => @push_exception(name, sole_grant, start)
   }
 
@@ -492,15 +494,13 @@ fn Parser.read_tract(edit self, role: Role, previous: Item?) -> Item {
 
 // In "NE/4 less the N/2 thereof", the exception is the N/2 of the NE/4.
 fn Parser.push_exception(edit self, name: TractName, sole_grant: Entry?, start: Mark) {
-  chain = name.chain
-
   // In "NE/4 of Secs 1 and 2 less the N/2 thereof and the SE/4 NE/4 of Sec 1", the "thereof" may be
   // for both sections, so it mustn't take the one that follows this exception.
   if not @has_exception_in_full { @exceptions.give_sections([]) }
 
   if not @reader.eat(:thereof) {
     @has_exception_in_full = true
-    return @exceptions.push(chain.parts, chain.said, name.lots, @reader.span_since(start))
+    return @exceptions.push(name, @reader.span_since(start))
   }
 
   // In "less the N/2 and the SE/4 thereof", the "thereof" may be for both.
@@ -512,26 +512,35 @@ fn Parser.push_exception(edit self, name: TractName, sole_grant: Entry?, start: 
 
   // A lot never moves, so "Lot 1 thereof" is just Lot 1.
   span = @reader.span_since(start)
-  if name.lots is not none {
-    return @exceptions.push(chain.parts, chain.said, name.lots, span)
-  }
+  if name.lots is not none { return @exceptions.push(name, span) }
 
-  @exceptions.push(chain.parts + outer.parts, chain.said, outer.lots, span)
+  chain = Chain { ..name.chain, parts: name.chain.parts + outer.parts }
+  lot = outer.lots.map(granted => Lots { numbers: granted.numbers, span: granted.span })
+  @exceptions.push(TractName { chain, lots: lot }, span)
 }
 
 // In "NE/4 and NW/4 of SW/4" or "N/2 of NE/4 and SE/4", the "of" may reach across the "and".
-fn may_share_an_of(first: Chain, second: Chain) -> Bool {
-  (first.parts.size == 1 and second.spells_of) or (first.spells_of and second.parts.size == 1)
+fn may_share_an_of(first: TractName, second: TractName) -> Bool {
+  if first.is_whole_lots() { return false }
+  if first.part_count() == 1 and second.spells_of() { return true }
+
+  // "S/2 of the NE/4 and Lot 2" adds, but "N/2 of Lot 1 and Lot 2" may be the half of both.
+  if second.is_whole_lots() { return first.lots is not none and first.chain.spells_of }
+  first.spells_of() and second.part_count() == 1
 }
 
-// A deed seldom grants ground twice, so in "N/2 and the SE/4 of the NE/4", the N/2 may be the
-// NE/4's. The chains are in the same section. One that's too small is flagged later.
+// A deed seldom grants ground twice, so if the two share any, as in "N/2 and the SE/4 of the NE/4",
+// the N/2 may be the NE/4's.
 fn may_be_cut_short(first: TractName, second: TractName) -> Bool {
-  first.lots is none
-    and second.lots is none
-    and second.chain.parts.size > first.chain.parts.size
-    and rect.of_parts(first.chain.parts) is some(first_rect)
-    and rect.of_parts(second.chain.parts) is some(second_rect)
+  not first.is_whole_lots()
+    and not second.is_whole_lots()
+    and second.part_count() > first.part_count()
+}
+
+// The chains are in the same section. One that's too small is flagged later.
+fn share_ground(first: Chain, second: Chain) -> Bool {
+  rect.of_parts(first.parts) is some(first_rect)
+    and rect.of_parts(second.parts) is some(second_rect)
     and first_rect.overlaps(second_rect)
 }
 
