@@ -131,6 +131,23 @@ test reading {
   "Sec 7: N/2 Lot 1 and E/2 NW NW"            => "unclear_overlap [N/2 Lot 1 and E/2 NW NW]"
 }
 
+// "Said".
+test reading {
+  "N/2 of Lot 1 and the S/2 of said Lot 1 Sec 7"    => "40, Sec 7: NW/4 NW/4"
+  "Lots 1-4 Sec 7 less the W/2 of said Lot 2"       => "140, Sec 7: W/2 W/2 less W/2 SW/4 NW/4"
+  "Lot 2 Sec 6, said Lot 1 Sec 7"                   => "80, Sec 6: NW/4 NE/4; Sec 7: NW/4 NW/4"
+  "Lots 1, 2 of the NE/4, S/2 of said NE/4 Sec 1"   => "160, Sec 1: NE/4"
+  "Lot 1 Sec 1, said NE/4 Sec 2"                    => "200, Sec 1: NE/4 NE/4; Sec 2: NE/4"
+  "N/2 Lot 1 Sec 6, S/2 of said Lot 1, SE/4 Sec 7"  => "unclear_said [S/2 of said Lot 1]"
+  "Lots 1-3 Sec 1; said Government Lots 4, 2 Sec 2" => "unclear_said [said Government Lots 4, 2]"
+  "N/2 Lot 1 Sec 6, said N/2 Lot 1 Sec 7"           => "unclear_said [said N/2 Lot 1]"
+  "NE/4 of Lot 4, S/2 of said NE/4 Sec 1"           => "unclear_said [S/2 of said NE/4]"
+  "NE/4 SW/4, Lot 1 of said NE/4 Sec 1"             => "unclear_said [Lot 1 of said NE/4]"
+  "Lot 1 of the NE/4 Sec 1, S/2 of said NE/4 Sec 2" => "unclear_said [S/2 of said NE/4]"
+  "Lot 2 (NW NE) Sec 1, S/2 of said NE/4 Sec 2"     => "unclear_said [S/2 of said NE/4]"
+  "SE/4 1-1S-2W; Lot 1 of said Sec 1; NE 2-3S-4W"   => "unclear_said [Lot 1]"
+}
+
 // Punctuation.
 test reading {
   "Lots 1 & 2 S2 NE4 Sec 1"  => "unclear_after_lot [S]"

@@ -22,6 +22,10 @@ pub data Entry {
   township: Township? = none,
 }
 
+pub fn Entry.given_sections(self) -> List<Section> {
+  @sections.map(number => Section { township: @township, number })
+}
+
 // A lot's ground depends on its section, so it's only looked up once the entry is placed.
 pub fn Entry.rects_in(self, section: SectionNumber) -> List<Rect> {
   named = @lots else return [rect_of(@parts, @span)]

@@ -13,6 +13,7 @@ import ./reader { Mark, Reader }
 pub data Lots {
   numbers: List<LotNumber>,
   span: Span,
+  is_said: Bool = false,
   restated: Parentheses? = none,
   location: Location? = none,
 } where numbers.size > 0
@@ -120,7 +121,7 @@ fn read_only_parts(edit reader: Reader) -> Chain {
 }
 
 fn read_lots(edit reader: Reader) -> Lots {
-  start = reader.mark()
+  (start, is_said) = (reader.mark(), reader.follows_said())
   _ = reader.eat(:word("government"))
   is_plural = reader.eat(:lots)
   if not is_plural and not reader.eat(:lot) { fail reader.stuck() }
@@ -130,7 +131,7 @@ fn read_lots(edit reader: Reader) -> Lots {
   if are_several != is_plural { fail reader.flag(:wrong_lot_numbers, start) }
 
   numbers = numbers_in(runs) else fail reader.flag(:no_such_lot, start)
-  Lots { numbers, span: reader.span_since(start) }
+  Lots { numbers, span: reader.span_since(start), is_said }
 }
 
 // Returns none if there's a number that no section has.

@@ -7,7 +7,7 @@
 part proofs/parser
 
 import /land/rect
-import /land/survey { Section, SectionNumber, Township }
+import /land/survey { SectionNumber, Township }
 import ./clauses { Clause, townships_agree }
 import ./flag { Flag, Span }
 import ./listing { Entry, Listing }
@@ -158,13 +158,8 @@ fn Draft.so_far(self, grants: [Entry]) -> [Entry] {
 }
 
 fn Draft.mentions(self, grants: [Entry]) -> List<Mention> {
-  granted = @own(grants).map(entry => Mention {
-    entry,
-    sections: entry.sections.map(number => Section { township: entry.township, number }),
-  })
-
-  granted
-    + @exceptions.map(entry => Mention { entry, sections: entry.sections_among(@sources(grants)) })
+  @own(grants).map(entry => Mention(entry, entry.given_sections()))
+    + @exceptions.map(entry => Mention(entry, entry.sections_among(@sources(grants))))
 }
 
 fn Parser.read_clause(edit self) -> Draft {
