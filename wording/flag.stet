@@ -34,6 +34,8 @@ pub table Problem         | advice: Str {
   unclear_part_of_lots    | "this may be a part of the first lot, of each, or of them all together: name each lot's part by itself"
   unclear_after_lot       | "nothing joins this to the lot before it: use a comma to add it, or 'of' to say where the lot is"
   lot_outside             | "on the standard plat, a lot here isn't inside the half or quarter that it's said to be in"
+  described_differently   | "this isn't exactly the ground of the tracts that are granted before it in its clause"
+  misplaced_restatement   | "'a/k/a' takes one tract, and comes after all of its clause's grants and before any exception: put a semicolon before further grants"
 }
 
 // The bytes of a description from `start` up to `end`.

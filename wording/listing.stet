@@ -1,7 +1,7 @@
 // The tracts that a description lists. Their section and township are often given only later, as
 // in "NE/4, SW/4 of Sec 12; NW/4 of Sec 13, all in T15S R20W".
 
-import /land/plat
+import /land/ground { Ground }
 import /land/rect { Part, Rect, named_by }
 import /land/survey { Section, SectionNumber, Township, Tract }
 import ./clauses { Exception }
@@ -82,6 +82,21 @@ pub fn Listing.give_township(edit self, township: Township) {
   @with_township = @entries.size
 }
 
+// If only the last entry has no sections, gives it those of the one before it.
+pub fn Listing.repeat_sections(edit self) {
+  if @with_sections > 0 and @with_sections == @entries.size - 1 {
+    @give_sections(@entries[@with_sections - 1].sections)
+  }
+}
+
+// Does the same with the township.
+pub fn Listing.repeat_township(edit self) {
+  if @with_township == @entries.size - 1
+      and @entries.get(@with_township - 1)?.township is some(township) {
+    @give_township(township)
+  }
+}
+
 pub fn Listing.check_sections(self) {
   if @entries.get(@with_sections) is some(entry) {
     fail Flag { problem: :missing_section, span: entry.span }
@@ -160,6 +175,18 @@ pub fn tracts_of(entries: [Entry]) -> List<Tract> {
   }
 
   tracts
+}
+
+pub fn check_restatements(restatements: [Entry], grants: [Tract]) {
+  if restatements.is_empty() { return }
+
+  granted = Ground.of(grants)
+  for entry in restatements {
+    restated = Ground.of(tracts_of([entry]))
+    if not restated.is_inside(granted) or not granted.is_inside(restated) {
+      fail Flag { problem: :described_differently, span: entry.span }
+    }
+  }
 }
 
 // Says whether each entry is in just one section, and isn't too small.

@@ -2,7 +2,8 @@
 //
 // A section or a township either follows the tracts that are in it, as in "NE/4, SW/4 of Sec 12",
 // or heads them, as in "Sec 12: NE/4, SW/4". A heading lasts until the next one. After "less",
-// the tracts up to the end of the clause are exceptions.
+// the tracts up to the end of the clause are exceptions. One after "a/k/a" restates the clause's
+// grants. It's listed and placed with them, but adds no land.
 
 part proofs/parser
 
@@ -36,21 +37,23 @@ type Parser {
 data SectionHeading { numbers: List<SectionNumber>, township: Township? }
 
 // What a list of tracts does. Exceptions from just one tract have that tract, for "thereof".
-type Role = grant | exception(Entry?)
+type Role = grant | restatement | exception(Entry?)
 
 // One tract of a list, without its section or township.
 data Item { name: TractName, has_all: Bool, start: Mark, end: Mark }
 
 fn Item.is_whole(self) -> Bool { @name.chain.parts.is_empty() and @name.lots is none }
 
-// A clause whose grants, given as a range of the parser's, may not be placed yet.
+// A clause whose grants, given as a range of the parser's, may not be placed yet. Its
+// restatements come straight after them.
 data Draft {
   first_grant: Size,
   end_grant: Size,
+  end_restatement: Size,
   exceptions: List<Entry>,
   span: Span,
   comma_pair: Span?,
-} where first_grant <= end_grant
+} where first_grant <= end_grant <= end_restatement
 
 // `home` is the township of a description that names none.
 pub fn parse(text: [u8], home: Township?) -> List<Clause> fails Flag {
@@ -137,15 +140,17 @@ fn Draft.clause(self, grants: [Entry]) -> Clause {
 
   listing.check_apart(@own(grants))
   exceptions = listing.exceptions_of(@exceptions, @sources(grants))
-  Clause {
-    grants: listing.tracts_of(@own(grants)),
-    exceptions,
-    span: @span,
-    comma_pair: @comma_pair,
-  }
+  granted = listing.tracts_of(@own(grants))
+  listing.check_restatements(@restatements(grants), granted)
+  Clause { grants: granted, exceptions, span: @span, comma_pair: @comma_pair }
 }
 
 fn Draft.own(self, grants: [Entry]) -> [Entry] { @so_far(grants)[@first_grant..] }
+
+fn Draft.restatements(self, grants: [Entry]) -> [Entry] {
+  if @end_restatement > grants.size { panic("grants are never removed") }
+  grants[@end_grant..@end_restatement]
+}
 
 // Returns the grants that the clause's exceptions come out of.
 fn Draft.sources(self, grants: [Entry]) -> [Entry] {
@@ -159,6 +164,7 @@ fn Draft.so_far(self, grants: [Entry]) -> [Entry] {
 
 fn Draft.mentions(self, grants: [Entry]) -> List<Mention> {
   @own(grants).map(entry => Mention(entry, entry.given_sections()))
+    + @restatements(grants).map(entry => Mention(entry, entry.given_sections()))
     + @exceptions.map(entry => Mention(entry, entry.sections_among(@sources(grants))))
 }
 
@@ -186,6 +192,9 @@ fn Parser.read_clause(edit self) -> Draft {
   end_grant = @grants.entries.size
   sole_grant = if end_grant == first_grant + 1 { copy @grants.entries[first_grant] } else { none }
 
+  if not only_excepts { @read_restatements() }
+  end_restatement = @grants.entries.size
+
   role = Role.exception(sole_grant)
   var first_less: Synonym? = none
   spec after_grants = self
@@ -199,7 +208,27 @@ fn Parser.read_clause(edit self) -> Draft {
   @has_exception_in_full = false
   exceptions = replace(edit @exceptions, Listing()).entries
   comma_pair = @comma_pair.take()
-  Draft { first_grant, end_grant, exceptions, span: @reader.span_since(start), comma_pair }
+  span = @reader.span_since(start)
+  Draft { first_grant, end_grant, end_restatement, exceptions, span, comma_pair }
+}
+
+fn Parser.read_restatements(edit self) {
+  loop {
+    end = @reader.mark()
+    @reader.skip([:comma])
+    start = @reader.mark()
+    if not @reader.eat_aka() { return @reader.rewind(end) }
+
+    // In "Lot 1 Sec 1, a/k/a NE NE", the restatement needn't repeat the place.
+    item = @read_tract(:restatement, none)
+    @place_by_trailing_sections(:restatement)
+    @grants.repeat_sections()
+    @place_by_trailing_township(:restatement)
+    @grants.repeat_township()
+
+    // A further tract may be a grant, or more of the restatement.
+    if @has_another_tract(item) { fail @reader.flag(:misplaced_restatement, start) }
+  }
 }
 
 // Moves past "less", ", except" or "and less and except:". `first` keeps the word that began the
@@ -376,21 +405,26 @@ fn Parser.read_list(edit self, role: Role) {
     if role is :exception(_) { @check_township_after_exception() }
     @place_by_trailing_township(role)
 
-    end = @reader.mark()
-    if not @reader.eat_separator() { return }
-    if @reader.sees(:less) { return @reader.rewind(end) }
-    if @is_heading_next() {
-      // "Sec 11, Sec 12: NE/4" may be one heading for both sections.
-      @reader.rewind(end)
-      if item.is_whole() and @section_heading is none {
-        fail @reader.flag(:unclear_whole, item.start)
-      }
-
-      return
-    }
-
+    if not @has_another_tract(item) { return }
     previous = item
   }
+}
+
+// Moves past the comma or "and" after a tract, if its list goes on.
+fn Parser.has_another_tract(edit self, last: Item) -> Bool {
+  end = @reader.mark()
+  if not @reader.eat_separator() { return false }
+  if @reader.sees(:less) or @reader.eat_aka() {
+    @reader.rewind(end)
+    return false
+  }
+
+  if not @is_heading_next() { return true }
+
+  // "Sec 11, Sec 12: NE/4" may be one heading for both sections.
+  @reader.rewind(end)
+  if last.is_whole() and @section_heading is none { fail @reader.flag(:unclear_whole, last.start) }
+  false
 }
 
 // In "Sec 11, NE/4; SW/4 Sec 12", the Sec 11 may only be a heading for the NE/4.
@@ -420,10 +454,10 @@ fn Parser.read_tract(edit self, role: Role, previous: Item?) -> Item {
   has_one_joiner = previous is some(before) and @reader.count_since(before.end) == 1
   follows_only_and = has_one_joiner and @reader.follows_and()
   follows_only_comma = has_one_joiner and @reader.follows(:comma)
-  is_waiting = if role is :grant {
-    @grants.awaits_sections()
-  } else {
-    previous is not none and @exceptions.awaits_sections()
+  is_waiting = match role {
+    :grant => @grants.awaits_sections()
+    :restatement => false
+    :exception(_) => previous is not none and @exceptions.awaits_sections()
   }
 
   has_all = @reader.eat(:all)
@@ -468,7 +502,7 @@ fn Parser.read_tract(edit self, role: Role, previous: Item?) -> Item {
 
     // A heading starts a clause of grants, which would turn "less Sec 12: NE/4" inside out. But
     // "Sec 11: All" is finished, so the next heading may follow it.
-    is_finished = has_all and role is :grant and @section_heading is not none
+    is_finished = has_all and role is not :exception(_) and @section_heading is not none
     if not is_finished and @is_heading_next() { fail @reader.flag(:misplaced_word, @reader.mark()) }
 
     // "NE/4, all of Sec 12" and "NE/4 of Sec 11 and Sec 12" may mean just the NE/4 of Sec 12.
@@ -480,7 +514,7 @@ fn Parser.read_tract(edit self, role: Role, previous: Item?) -> Item {
 
   end = @reader.mark()
   match role {
-    :grant => @grants.push(name, @reader.span_since(start), must_be_apart)
+    :grant | :restatement => @grants.push(name, @reader.span_since(start), must_be_apart)
     :exception(sole_grant) => @push_exception(name, sole_grant, start)
   }
 
@@ -572,7 +606,7 @@ fn Parser.place_by_trailing_sections(edit self, role: Role) {
   @exceptions.give_sections(numbers)
   if @section_heading is none {
     @grants.give_sections(numbers)
-  } else if role is :grant {
+  } else if role is not :exception(_) {
     fail @reader.flag(:mixed_order, start)
   }
 }
@@ -616,7 +650,7 @@ fn Parser.place_by_trailing_township(edit self, role: Role) {
 
     // In "Sec 12: N/2, T15S R20W; SW/4", both tracts are in the same Sec 12.
     if edit @section_heading is some(heading) { heading.township = township }
-  } else if role is :grant {
+  } else if role is not :exception(_) {
     fail @reader.flag(:mixed_order, start)
   }
 }

@@ -75,6 +75,14 @@ pub fn Reader.eat_separator(edit self) -> Bool {
   @eat_all([:comma, :plus]) or @eat(:comma) or @eat(:plus)
 }
 
+// Moves past "a/k/a", "aka" or "also described as".
+pub fn Reader.eat_aka(edit self) -> Bool {
+  if @next().kind is not :word(_) { return false }
+  @eat(:word("aka"))
+    or @eat_all([:word("a"), :slash, :word("k"), :slash, :word("a")])
+    or @eat_all([:word("also"), :word("described"), :word("as")])
+}
+
 pub fn Reader.mark(self) -> Mark { Mark { at: @at } }
 
 pub fn Reader.rewind(edit self, mark: Mark) {
@@ -108,6 +116,8 @@ pub fn Reader.stuck(edit self) -> Flag {
   if @follows(:comma) and (@sees(:of) or @sees(:end)) {
     return Flag { problem: :unclear_punctuation, span: @tokens[@at - 1].span }
   }
+
+  if @eat_aka() { return @flag(:misplaced_restatement, start) }
 
   // In "NE/4 of the river", it's the river that's at fault.
   @skip([:of, :the])
