@@ -365,6 +365,10 @@ table Scrap      | text: Str {
   other_quarter  | "SW"
   half           | "N/2"
   letter         | "S"
+  lot            | "Lot 1"
+  lots           | "Lots 2"
+  dash           | "-"
+  aka            | "a/k/a"
   all            | "all"
   section        | "Sec 1"
   other_section  | "Sec 2"

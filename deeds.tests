@@ -4,16 +4,25 @@
 import ./aliquot { Land, read_land }
 import ./examiner
 import ./land/survey { Township }
-import ./model { Number, Square, Style, Word }
+import ./model { Square, Style, Word }
 import ./wording/flag { Problem }
 
 // Passages are what semicolons divide, and the last exceptions come after "; less".
 data Deed { passages: Passages, last_exceptions: Holes, layout: Layout, has_home: Bool }
 type Passages = List<Passage> where 1 <= it.size <= 3
 
-// With no grants, it's all of its sections.
-data Passage { grants: Grants, exceptions: Holes, sections: Sections, town: Town }
-data Grant { words: Chain, style: Style, joiner: Joiner }
+// With no grants, it's all of its sections. Its restatement names just its first tract.
+data Passage {
+  grants: Grants,
+  exceptions: Holes,
+  sections: Sections,
+  town: Town,
+  is_restated: Bool = false,
+}
+
+// A lot stands in place of the words.
+data Grant { words: Chain, style: Style, joiner: Joiner, lot: Lot? = none }
+type Lot = Int where 1 <= it <= 5
 type Grants = List<Grant> where it.size <= 3
 type Chain = List<Word> where 1 <= it.size <= 2
 
@@ -26,10 +35,13 @@ data Layout { sections: SectionsAt, townships: TownshipsAt }
 type SectionsAt = after_each | after_list | heading | heading_on_each_line
 type TownshipsAt = nowhere | after_section | heading | at_the_end
 
-table Sections | text: Str         | numbers: List<Number> {
+table Sections | text: Str         | numbers: List<Int> {
   first        | "Sec 1"           | [1]
   second       | "Section Two (2)" | [2]
   both         | "Secs. 1 and 2"   | [1, 2]
+  corner       | "Sec 6"           | [6]
+  west         | "Sec 7"           | [7]
+  unlike       | "Sections 6, 7"   | [6, 7]
 }
 
 table Town | text: Str                          | short: Str {
@@ -55,7 +67,35 @@ table Lead        | first: Str          | later: Str {
 
 const home = Township { number: 3, north_south: :north, range: 4, east_west: :west }
 
+// Some words, each inside the next, and the last inside the lot or else the section.
+data Name { words: List<Word> = [], lot: Lot? = none }
+
+fn Grant.name(self) -> Name {
+  if @lot is none { Name { words: @words } } else { Name { lot: @lot } }
+}
+
+fn Passage.names(self) -> List<Name> {
+  if @grants.is_empty() { [Name {}] } else { @grants.map(grant => grant.name()) }
+}
+
+fn Passage.restatement(self) -> Name {
+  Name { words: @names()[0].words_in(@sections.numbers[0]) else [] }
+}
+
+// Returns none if the section has no such lot.
+fn Name.words_in(self, section: Int) -> List<Word>? {
+  lot = @lot else return @words
+  @words + try model.lot_words(section, lot)
+}
+
 // Writing
+
+fn Name.text(self, style: Style) -> Text {
+  parts = model.spell(@words, style)
+  lot = @lot else return if parts.is_empty() { "All" } else { parts }
+  if parts.is_empty() { return "Lot {lot}" }
+  if style is :long { "{parts} of Government Lot {lot}" } else { "{parts} Lot {lot}" }
+}
 
 fn Deed.text(self) -> Text {
   separator = if @layout.sections is :heading_on_each_line { "\n" } else { "; " }
@@ -108,7 +148,12 @@ fn Passage.grants_text(self, layout: Layout) -> Text {
   for at, grant in @grants {
     if at > 0 and layout.sections is :after_each { text += " {@place(layout)}" }
     if at > 0 { text += grant.joiner.text }
-    text += model.spell(grant.words, grant.style)
+    text += grant.name().text(grant.style)
+  }
+
+  if @is_restated {
+    if layout.sections is :after_each { text += " {@place(layout)}" }
+    text += ", a/k/a {@restatement().text(:short)}"
   }
 
   if layout.sections is :after_each | :after_list { text += " of {@place(layout)}" }
@@ -116,7 +161,7 @@ fn Passage.grants_text(self, layout: Layout) -> Text {
 }
 
 fn Hole.text(self, passage: Passage, layout: Layout) -> Text {
-  in_full = model.spell(@chain(passage), @style)
+  in_full = @name(passage).text(@style)
   match @form {
     :in_full | :anywhere => in_full
     :thereof => "{model.spell(@inner(passage), @style)} thereof"
@@ -127,16 +172,23 @@ fn Hole.text(self, passage: Passage, layout: Layout) -> Text {
   }
 }
 
-fn Hole.outer(self, passage: Passage) -> List<Word> {
-  if passage.grants.is_empty() or @form is :anywhere { return [] }
-  passage.grants[Int(@pick) % passage.grants.size].words
+fn Hole.outer(self, passage: Passage) -> Name {
+  if passage.grants.is_empty() or @form is :anywhere { return Name {} }
+  passage.grants[Int(@pick) % passage.grants.size].name()
 }
 
 // The model's squares are three parts deep.
-fn Hole.inner(self, passage: Passage) -> List<Word> { @words.first_items(3 - @outer(passage).size) }
-fn Hole.chain(self, passage: Passage) -> List<Word> { @inner(passage) + @outer(passage) }
+fn Hole.inner(self, passage: Passage) -> List<Word> {
+  outer = @outer(passage)
+  @words.first_items(if outer.lot is none { 3 - outer.words.size } else { 1 })
+}
 
-fn Hole.section(self, passage: Passage) -> Number {
+fn Hole.name(self, passage: Passage) -> Name {
+  outer = @outer(passage)
+  Name { words: @inner(passage) + outer.words, lot: outer.lot }
+}
+
+fn Hole.section(self, passage: Passage) -> Int {
   passage.sections.numbers[Int(@pick) % passage.sections.numbers.size]
 }
 
@@ -147,9 +199,16 @@ type Plots = Set<(Text, Square)>
 // The squares that a deed grants, each with its township, and every reason there is to flag it.
 data Meaning { held: Plots = Set(), doubts: Set<Problem> = Set() }
 
-fn plots_of(words: [Word], sections: [Number], township: Text) -> Plots {
-  calls = sections.map(section => model.Call { words, section, style: :short })
-  Set.of(model.squares_of(calls).map(square => (township, square)))
+fn plots_of(name: Name, sections: [Int], township: Text) -> Plots {
+  var plots = Plots()
+  for section in sections {
+    words = name.words_in(section) else continue  // Meaning.add notes the doubt.
+    for square in model.squares_of([model.Call { words, section: 1, style: :short }]) {
+      plots.add((copy township, Square { ..square, section }))
+    }
+  }
+
+  plots
 }
 
 fn Deed.township_of(self, passage: Passage) -> Text {
@@ -193,7 +252,7 @@ fn Deed.meaning(self) -> Meaning {
 
     take_out(
       edit meaning.held,
-      plots_of(hole.chain(passage), [section], township),
+      plots_of(hole.name(passage), [section], township),
       edit meaning.doubts,
     )
   }
@@ -202,16 +261,16 @@ fn Deed.meaning(self) -> Meaning {
 }
 
 fn Meaning.add(edit self, passage: Passage, township: Text, follows_exception: Bool) {
-  chains: List<List<Word>> = if passage.grants.is_empty() {
-    [[]]
-  } else {
-    passage.grants.map(grant => copy grant.words[..])
+  var granted = Plots(), tracts = List<Plots>()
+  for name in passage.names() {
+    granted.add_all(plots_of(name, passage.sections.numbers, township))
+    for section in passage.sections.numbers { tracts.push(plots_of(name, [section], township)) }
   }
 
-  var granted = Plots(), tracts = List<Plots>()
-  for chain in chains {
-    granted.add_all(plots_of(chain, passage.sections.numbers, township))
-    for section in passage.sections.numbers { tracts.push(plots_of(chain, [section], township)) }
+  if tracts.any(tract => tract.is_empty()) { @doubts.add(:no_such_lot) }
+  if passage.is_restated
+      and plots_of(passage.restatement(), passage.sections.numbers, township) != granted {
+    @doubts.add(:described_differently)
   }
 
   if follows_exception and @held.has_all(granted) { @doubts.add(:unclear_after_exception) }
@@ -221,7 +280,7 @@ fn Meaning.add(edit self, passage: Passage, township: Text, follows_exception: B
       continue
     }
 
-    excepted = plots_of(hole.chain(passage), [section], township)
+    excepted = plots_of(hole.name(passage), [section], township)
     if @held.has_any(excepted) { @doubts.add(:unclear_reach) }
     if tracts.any(tract => excepted.has_all(tract)) { @doubts.add(:nothing_left) }
     take_out(edit granted, excepted, edit @doubts)
@@ -238,19 +297,22 @@ fn take_out(edit land: Plots, excepted: Plots, edit doubts: Set<Problem>) {
 
 // A section that follows is for the earlier exceptions too, unless they refer back to the grant.
 // With none, only one may fit.
-fn Passage.section_of_exception(self, at: Size) -> Number? {
+fn Passage.section_of_exception(self, at: Size) -> Int? {
   for hole in @exceptions[at..] {
     if hole.form is :with_section | :with_township { return hole.section(self) }
     if hole.form is :thereof | :of_said_section { break }
   }
 
-  if @sections is :both { none } else { @sections.numbers[0] }
+  if @sections.numbers.size > 1 { none } else { @sections.numbers[0] }
 }
 
-// A bare "and" is unclear with an "of" on one side of it, and a lone part on the other.
+// A bare "and" is unclear with an "of" on one side of it, and a lone part on the other. Beside
+// a whole lot, it adds.
 fn Passage.has_unclear_and(self) -> Bool {
   for at in 1..@grants.size {
     sides = @grants[at - 1..=at]
+    if sides.any(grant => grant.lot is not none) { continue }
+
     has_of = sides.any(grant => grant.style is :long and grant.words.size > 1)
     if @grants[at].joiner is :bare_and and has_of and sides.any(grant => grant.words.size == 1) {
       return true
@@ -265,8 +327,10 @@ fn Passage.has_unclear_overlap(self) -> Bool {
   for at in 1..@grants.size {
     (first, second) = (@grants[at - 1], @grants[at])
     if second.joiner is :bare_and | :and_the | :ampersand_the
+        and first.lot is none
+        and second.lot is none
         and second.words.size > first.words.size
-        and plots_of(first.words, [1], "").has_any(plots_of(second.words, [1], "")) {
+        and plots_of(first.name(), [1], "").has_any(plots_of(second.name(), [1], "")) {
       return true
     }
   }
@@ -313,17 +377,35 @@ fn Deed.try_adding(edit self, add: fn(edit Deed)) {
 }
 
 test "a deed is the land that it means, or is flagged for a doubt that it has" (drawn: Deed) {
+  var deed = drawn
+  for edit passage in deed.passages {
+    passage.is_restated = false
+    for edit grant in passage.grants { grant.lot = none }
+  }
+
+  expect_each_stage_read_as_meant(deed)
+}
+
+test "so is a deed with lots and restatements" (drawn: Deed) {
+  expect_each_stage_read_as_meant(drawn)
+}
+
+fn expect_each_stage_read_as_meant(drawn: Deed) {
   _ = expect_read_as_meant(drawn)
 
-  bare = drawn.passages.map(passage => Passage { ..passage, exceptions: [] })
+  bare = drawn.passages.map(passage => Passage { ..passage, exceptions: [], is_restated: false })
   var deed = Deed { ..drawn, passages: [bare[0]], last_exceptions: [] }
   for at, passage in drawn.passages {
     if at > 0 {
       deed.try_adding((edit next) => next.passages = next.passages + [bare[at]])
     }
 
+    last = deed.passages.size - 1
+    if passage.is_restated {
+      deed.try_adding((edit next) => next.passages[last].is_restated = true)
+    }
+
     for hole in passage.exceptions {
-      last = deed.passages.size - 1
       holes = (deed.passages[last].exceptions + [hole])
       if holes.size <= 3 {
         deed.try_adding((edit next) => next.passages[last].exceptions = holes)

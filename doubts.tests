@@ -189,6 +189,8 @@ test "a county changes no land, and is flagged only if its state may follow as N
 test reading {
   "the N/2 and the SE/4 of the SW/4 of Sec 12" => "360"
   "N/2 SW/4, SE/4 SW/4 of Sec 12"              => "120"
+  "N/2 plus the SE/4 of the NE/4 Sec 12"       => "320"
+  "Sec 12-1N-20W, Harlan County NE; NW/4"      => "320"
   "NE/4 12-1N-20E, Beaver County"              => "160"
 }
 

@@ -1,6 +1,7 @@
 // Descriptions that name government lots.
 
 import ./aliquot { Holdings, read_land }
+import ./model
 import ./wording/flag { Flag }
 
 fn shown(flag: Flag, text: Str) -> Text {
@@ -38,6 +39,49 @@ test reading {
   "Secs 6 and 7 less Lot 5"            => "missing_section [Lot 5]"
   "Lots 1-4 Sec 1 less Lot 2"          => "nothing_left [Lot 2]"
   "Lots 1-4 Sec 1; less Lots 2-4"      => "40, Sec 1: NE/4 NE/4"
+}
+
+test "a lot is its forty in the section that it ends up in, however that's given" {
+  layout = each(
+    "TRACT of Sec #",
+    "TRACT, #-15S-20W",
+    "TRACT-#-15S-20W",
+    "SE TRACT Sec #",
+    "Sec #: TRACT",
+    "Sec 6: SE; Sec # SE; TRACT; Sec 7: SE",
+    "SE Sec 6; TRACT; SE, all in Sec #; SE Sec 7",
+    "TRACT less the N/2 thereof in Sec #",
+    "Sec # less TRACT",
+    "Sec # less TRACT of said section",
+    "All less TRACT Sec #",
+    "Secs 6, 7, #; less TRACT of Sec #",
+  )
+
+  for section in 1..=36 {
+    text = layout.replace("#", "{section}")
+    for lot in 0..=8 {
+      found = reading(text.replace("TRACT", "Lot {lot}"))
+      if model.lot_words(section, lot) is some(words) {
+        land = read_land(text.replace("TRACT", model.spell(words, :short)), none)
+        expect found == "{land.acres.text()}, {land.wording}"
+      } else {
+        expect found == "no_such_lot [Lot {lot}]"
+      }
+    }
+  }
+}
+
+test "under two sections, it's that lot of each, and so is 'thereof'" {
+  (first, second, lot) = (each(1, 6, 7, 12), each(2..=36), each(1..=7))
+  if first == second { return }
+
+  found = reading("Lot {lot} of Secs {first}, {second} less the N/2 thereof in Sec {second}")
+  if model.lot_words(first, lot) is some(a) and model.lot_words(second, lot) is some(b) {
+    expect found
+      == reading("{model.spell(a, :short)} Sec {first}; S/2 {model.spell(b, :short)} Sec {second}")
+  } else {
+    expect found == "no_such_lot [Lot {lot}]"
+  }
 }
 
 // Parts of a lot.

@@ -71,6 +71,18 @@ pub fn call_of(square: Square) -> Call {
   Call { words, section: square.section, style: :short }
 }
 
+// Returns the words for a lot's forty. Lots run west along a township's north line, and then south
+// along its west line.
+pub fn lot_words(section: Int, lot: Int) -> List<Word>? {
+  north: List<List<Word>> = [[:ne, :ne], [:nw, :ne], [:ne, :nw], [:nw, :nw]]
+  west: List<List<Word>> = [[:nw, :nw], [:sw, :nw], [:nw, :sw], [:sw, :sw]]
+  var forties = List<List<Word>>()
+  if section <= 6 { forties += north }
+  if section is 6 | 7 | 18 | 19 | 30 | 31 { forties += west }
+  forties.dedup()
+  copy forties.get(lot - 1)
+}
+
 // Expects the tracts to cover each of the squares once, and nothing else.
 pub fn expect_tiling(tracts: [Tract], squares: Set<Square>) {
   side = 65_536 / 8

@@ -49,6 +49,21 @@ static void test_state(void) {
   finish("85,680 sections, each with an exception", reads_as(85680 * 280, 1));
 }
 
+static void test_lots(void) {
+  for (int township = 1; township <= 35; township++) {
+    for (int range = 1; range <= 68; range++) {
+      APPEND("T%dS R%dW Secs 1, 2, 3, 4, 5: Lots 1-4 (N/2 N/2), S/2 N/2, a/k/a N/2; ", township, range);
+      APPEND("Sec 6: All less Lots 1-7; Secs 7, 18, 19, 30, 31: Lots 1 through 4 of the W/2\n");
+    }
+  }
+  finish("every lot of 2,380 townships", reads_as(2380 * (5 * 320 + 360 + 5 * 160), 1));
+
+  APPEND("Sec 6: Lots 1");
+  for (int i = 0; i < 100000; i++) APPEND(", 2-4");
+  for (int i = 0; i < 100000; i++) APPEND(" aka N/2 N/2");
+  finish("300,000 lot numbers, restated 100,000 times", reads_as(160, 1));
+}
+
 static void test_checkerboard(void) {
   APPEND("Sec 1: All less NE NE NE NE NE NE");
   for (int at = 0; at < 64 * 64 - 1; at++) {
@@ -103,6 +118,7 @@ static void test_long_chain(void) {
 
 int main(void) {
   test_state();
+  test_lots();
   test_checkerboard();
   test_specks();
   test_parcels();

@@ -51,6 +51,13 @@ static void test_fraction(void) {
   aliquot_drop_Land(&read.ok);
 }
 
+static void test_lots(void) {
+  aliquot_LandOrFlag read = aliquot_read_land(bytes("Lots 1, 2, S/2 NE/4, a/k/a NE/4, Sec 1-15S-20W"), no_home);
+  EXPECT(read.kind == aliquot_LandOrFlag_ok && is_acres(read.ok.acres, 160, 1));
+  EXPECT(is_text(read.ok.wording, "T15S R20W Sec 1: NE/4"));
+  aliquot_drop_Land(&read.ok);
+}
+
 static void test_flags(void) {
   aliquot_LandOrFlag read = aliquot_read_land(bytes("NE/4, of SW/4 Sec 12"), no_home);
   EXPECT(read.kind == aliquot_LandOrFlag_failed && read.failed.problem == aliquot_Problem_unclear_punctuation);
@@ -102,6 +109,13 @@ static void test_doubtful_wordings(void) {
     {"Sec 12 less the NE/4 except the SW/4", 25},
     {"T15S R20W Sec 1: N/2; T16S R20W Sec 2: S/2; less NE NE, T15S R20W Sec 3: N/2", 26},
     {"NE/4 12-1N-20W, Harlan County, NE; NW/4 13-1N-20W", 27},
+    {"Lot 5 of Secs 6 and 7", 28},
+    {"Lots 4-1 Sec 1", 29},
+    {"N/2 of Lots 1 and 2 Sec 7", 30},
+    {"Lots 1 & 2 S2 NE4 Sec 1", 31},
+    {"Lots 3 and 4 of the SW/4 Sec 5", 32},
+    {"Lots 1, 2, S/2 NE/4, a/k/a N/2, Sec 1", 33},
+    {"NE/4 Sec 1 less Lot 1 a/k/a NE NE", 34},
   };
 
   aliquot_Holdings holdings;
@@ -136,6 +150,7 @@ static void test_surviving_a_stop(void) {
 int main(void) {
   test_rectangle();
   test_fraction();
+  test_lots();
   test_flags();
   test_holdings();
   test_doubtful_wordings();
