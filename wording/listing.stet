@@ -22,9 +22,14 @@ pub data Entry {
   township: Township? = none,
 }
 
+pub spec fn Entry.has_no_lots(self) -> Bool { @lots is none and not @must_be_apart }
+
 pub fn Entry.given_sections(self) -> List<Section> {
   @sections.map(number => Section { township: @township, number })
 }
+
+// Parts that are too small for a whole section are flagged for that, wherever they are.
+fn Entry.check_size(self) { _ = rect_of(@parts, @span) }
 
 // A lot's ground depends on its section, so it's only looked up once the entry is placed.
 pub fn Entry.rects_in(self, section: SectionNumber) -> List<Rect> {
@@ -136,6 +141,8 @@ pub fn Listing.finish(edit self, home: Township?) {
 
 // An entry that must be apart from the one before it is in the same sections.
 pub fn check_apart(entries: [Entry]) {
+  claim if are_single(entries) { succeeds }
+
   for at in 1..entries.size {
     first = entries[at - 1]
     second = entries[at]
@@ -168,6 +175,7 @@ pub fn tracts_of(entries: [Entry]) -> List<Tract> {
 
   var tracts = List<Tract>()
   for entry in entries {
+    entry.check_size()
     for number in entry.sections {
       section = Section { township: entry.township, number }
       for rect in entry.rects_in(number) { tracts.push(Tract { section, rect }) }
@@ -189,10 +197,10 @@ pub fn check_restatements(restatements: [Entry], grants: [Tract]) {
   }
 }
 
-// Says whether each entry is in just one section, and isn't too small.
+// Says whether each entry is in just one section, names no lot, and isn't too small.
 pub spec fn are_single(entries: [Entry]) -> Bool {
   every entry in entries {
-    entry.sections.size == 1 and named_by(entry.parts) is not none
+    entry.sections.size == 1 and entry.has_no_lots() and named_by(entry.parts) is not none
   }
 }
 
@@ -211,7 +219,7 @@ pub fn exceptions_of(entries: [Entry], grants: [Entry]) -> List<Exception> {
 
   var exceptions = List<Exception>()
   for entry in entries {
-    _ = rect_of(entry.parts, entry.span)  // Being too small is flagged ahead of a missing section.
+    entry.check_size()
     for section in entry.sections_among(grants) {
       for rect in entry.rects_in(section.number) {
         exceptions.push(Exception { tract: Tract { section, rect }, span: entry.span })

@@ -7,6 +7,7 @@ import /land/survey { SectionNumber }
 import ./flag { Flag, Span }
 import ./parts { Chain, rect_of }
 import ./places
+import ./plain
 import ./reader { Mark, Reader }
 
 // One lot or several. `span` runs from "Government" or "Lot" through the last number.
@@ -66,6 +67,15 @@ data Run { first: Int, last: Int } where first <= last
 
 // Reads a chain of parts, some lots, or a part of one lot.
 pub fn read_name(edit reader: Reader) -> TractName {
+  claim if succeeds and (old reader).is_clear() { reader.is_clear() }
+
+  claim if plain.chain_at(old reader.tokens, old reader.at) is some(meant) {
+    succeeds
+      and result.chain.parts == meant.parts
+      and result.lots is none
+      and reader.at == meant.end
+  }
+
   start = reader.mark()
   chain = if parts.is_lot_next(reader) {
     Chain { parts: [] }
@@ -86,11 +96,15 @@ pub fn read_name(edit reader: Reader) -> TractName {
 }
 
 fn read_parentheses(edit reader: Reader) -> Parentheses? {
+  claim if succeeds and (old reader).is_after_part() { reader.is_after_part() }
+
   start = reader.mark()
   if not reader.eat(:open) { return none }
 
   var chains = List<Chain>(), comma_pair: Span? = none, before_comma: Mark? = none
   loop {
+    invariant if (old reader).is_after_part() { reader.is_clear_or_stuck() }
+
     chain_start = reader.mark()
     reader.skip([:the])
     chains.push(read_only_parts(edit reader))
@@ -105,6 +119,8 @@ fn read_parentheses(edit reader: Reader) -> Parentheses? {
 }
 
 fn read_location(edit reader: Reader) -> Location? {
+  claim if succeeds and (old reader).is_after_part() { reader.is_clear() }
+
   start = reader.mark()
   link = try parts.read_link(edit reader)
 
@@ -115,12 +131,16 @@ fn read_location(edit reader: Reader) -> Location? {
 }
 
 fn read_only_parts(edit reader: Reader) -> Chain {
+  claim if succeeds and (old reader).is_clear_or_stuck() { reader.is_clear() }
+
   chain = parts.read_chain(edit reader)
   if parts.is_lot_next(reader) { fail reader.flag(:misplaced_word, reader.mark()) }
   chain
 }
 
 fn read_lots(edit reader: Reader) -> Lots {
+  claim if succeeds and (old reader).is_clear() { reader.is_after_part() }
+
   (start, is_said) = (reader.mark(), reader.follows_said())
   _ = reader.eat(:word("government"))
   is_plural = reader.eat(:lots)
@@ -136,6 +156,8 @@ fn read_lots(edit reader: Reader) -> Lots {
 
 // Returns none if there's a number that no section has.
 fn numbers_in(runs: [Run]) -> List<LotNumber>? {
+  claim if result is some(found) { found.size >= runs.size }
+
   var numbers = List<LotNumber>()
   for run in runs {
     (first, last) = (try LotNumber.of(run.first), try LotNumber.of(run.last))
@@ -146,8 +168,12 @@ fn numbers_in(runs: [Run]) -> List<LotNumber>? {
 }
 
 fn read_runs(edit reader: Reader) -> List<Run>? {
+  claim if succeeds and result is not none and (old reader).is_clear() { reader.is_after_number() }
+
   var runs: List<Run> = [try read_run(edit reader)]
   loop {
+    invariant if (old reader).is_clear() { reader.is_after_number() }
+
     end = reader.mark()
     if reader.eat_separator() and read_run(edit reader) is some(run) {
       runs.push(run)
@@ -159,6 +185,10 @@ fn read_runs(edit reader: Reader) -> List<Run>? {
 }
 
 fn read_run(edit reader: Reader) -> Run? {
+  claim if succeeds and result is not none and (old reader).is_clear_or_stuck() {
+    reader.is_after_number()
+  }
+
   start = reader.mark()
   first = try read_lot_number(edit reader)
   end = reader.mark()

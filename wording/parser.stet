@@ -7,7 +7,7 @@
 
 part proofs/parser
 
-import /land/rect
+import /land/rect { Part }
 import /land/survey { SectionNumber, Township }
 import ./clauses { Clause, townships_agree }
 import ./flag { Flag, Span }
@@ -99,6 +99,7 @@ pub fn parse(text: [u8], home: Township?) -> List<Clause> fails Flag {
   parser.close_headings()
   parser.grants.finish(home)
   parsed = clauses_of(drafts, parser.grants.entries)
+  prove if meant is not none { listing.are_single(parser.grants.entries) }
   if parser.reader.tokens.any(token => token.is_said()) {
     said.check(drafts.flat_map(draft => draft.mentions(parser.grants.entries)))
   }
@@ -109,7 +110,7 @@ pub fn parse(text: [u8], home: Township?) -> List<Clause> fails Flag {
 // `grants` are those of the whole description, once they're all placed.
 fn clauses_of(drafts: [Draft], grants: [Entry]) -> List<Clause> {
   claim if drafts is [only] and only.is_whole_list(grants) and listing.are_single(grants) {
-    succeeds
+    succeeds and result.size == 1 and listing.match_up(grants, result[0].grants)
   }
 
   drafts.map(draft => draft.clause(grants))
@@ -176,6 +177,7 @@ fn Parser.read_clause(edit self) -> Draft {
       and @has_read(list)
       and result.first_grant == 0
       and result.end_grant == list.chains.size
+      and result.end_restatement == result.end_grant
       and result.exceptions.size == 0
       and (result.comma_pair is none) == (list.chains.size == 1)
   }
@@ -213,7 +215,15 @@ fn Parser.read_clause(edit self) -> Draft {
 }
 
 fn Parser.read_restatements(edit self) {
+  claim if succeeds and (old @reader).is_clear() { @reader.is_clear() }
+
+  claim if (old @reader).peek(0) is :end { succeeds and identical(self, old self) }
+  claim @grants.entries.size >= old @grants.entries.size
+
   loop {
+    invariant if (old @reader).is_clear() { @reader.is_clear() }
+    invariant if (old @reader).peek(0) is :end { identical(self, old self) }
+
     end = @reader.mark()
     @reader.skip([:comma])
     start = @reader.mark()

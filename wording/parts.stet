@@ -4,6 +4,7 @@ import /land/rect { Part, Rect }
 import ./flag { Flag, Span }
 import ./plain
 import ./reader { Reader }
+import ./tokens { starts_lot }
 
 // Parts that are each inside the next. `spells_of` is whether an "of" is written between any two,
 // and `said` has the positions of those that follow "said".
@@ -19,6 +20,8 @@ pub fn is_next(reader: Reader) -> Bool {
 }
 
 pub fn is_lot_next(reader: Reader) -> Bool {
+  claim result == starts_lot(reader.tokens, reader.at)
+
   match reader.next().kind {
     :lot | :lots => true
     :word(word) =>
@@ -39,15 +42,16 @@ pub fn is_lone_ne_next(edit reader: Reader) -> Bool {
 
 // If the last part is inside a lot, this stops at the lot.
 pub fn read_chain(edit reader: Reader) -> Chain {
-  claim if succeeds and (old reader).is_clear() { reader.is_clear() }
+  claim if succeeds and (old reader).is_clear_or_stuck() { reader.is_clear() }
 
   spec meant = plain.chain_at(old reader.tokens, old reader.at)
   claim if meant is some(whole) {
-    succeeds and result.parts == whole.parts and reader.at == whole.end
+    succeeds and result.parts == whole.parts and reader.at == whole.end and not is_lot_next(reader)
   }
 
   var chain = Chain { parts: [] }
   loop {
+    invariant if (old reader).is_clear_or_stuck() { reader.is_clear_or_stuck() }
     invariant if meant is some(whole) {
       plain.chain_at(reader.tokens, reader.at) is some(rest)
         and whole.parts == chain.parts + rest.parts
@@ -104,7 +108,7 @@ fn check_restatement(edit reader: Reader, parts: [Part]) {
 }
 
 fn read_part(edit reader: Reader) -> Part {
-  claim if succeeds and (old reader).is_clear() { reader.is_after_part() }
+  claim if succeeds and (old reader).is_clear_or_stuck() { reader.is_after_part() }
 
   claim if plain.part_at(old reader.tokens, old reader.at) is some((meant, end)) {
     succeeds and result == meant and reader.at == end

@@ -94,6 +94,8 @@ pub fn is_township_next(edit reader: Reader) -> Bool {
 
 // Says whether a whole township is next, with or without a section's number and a dash before it.
 pub fn is_place_next(edit reader: Reader) -> Bool {
+  claim if succeeds { reader.at == old reader.at }
+
   start = reader.mark()
   has_section =
     not is_township_next(edit reader) and read_number(edit reader) is not none and reader.eat(:dash)
@@ -121,10 +123,12 @@ fn read_township_and_range(edit reader: Reader) -> Township? {
   claim if succeeds and result is not none and (old reader).is_clear() { reader.is_after_place() }
 
   reader.skip([:township, :period, :dash])
+  prove if (old reader).is_clear() and is_number_next(reader) { reader.is_clear() }
   number = try Ordinal.of(try read_number(edit reader))
   north_south = try read_latitude(edit reader)
 
   reader.skip([:period, :comma, :dash, :range, :period, :dash])
+  prove if (old reader).is_clear() and is_number_next(reader) { reader.is_clear() }
   range = try Ordinal.of(try read_number(edit reader))
   east_west = try read_longitude(edit reader)
 
@@ -133,11 +137,15 @@ fn read_township_and_range(edit reader: Reader) -> Township? {
 }
 
 fn read_latitude(edit reader: Reader) -> Latitude? {
+  claim if result is not none and (old reader).is_after_place() { reader.is_after_place() }
+
   reader.skip([:dash])
   if reader.eat(:north) { :north } else if reader.eat(:south) { :south } else { none }
 }
 
 fn read_longitude(edit reader: Reader) -> Longitude? {
+  claim if result is not none and (old reader).is_after_place() { reader.is_after_place() }
+
   reader.skip([:dash])
   if reader.eat(:east) { :east } else if reader.eat(:west) { :west } else { none }
 }
@@ -191,7 +199,9 @@ fn is_number_next(reader: Reader) -> Bool { reader.next().kind is :digits(_) | :
 
 // Reads "21", "Twenty-One" or "Twenty-One (21)".
 pub fn read_number(edit reader: Reader) -> Int? {
-  claim if succeeds and result is not none and (old reader).is_clear() { reader.is_after_place() }
+  claim if succeeds and result is not none and (old reader).is_clear_or_stuck() {
+    reader.is_after_number()
+  }
 
   start = reader.mark()
   number = try read_plain_number(edit reader)

@@ -6,7 +6,7 @@
 
 import /land/rect { Part }
 import /land/survey { Spot, Township, Tract }
-import ./tokens { Token, kind_at, split, starts_part }
+import ./tokens { Token, kind_at, split, starts_lot, starts_part }
 
 // Parts that are each inside the next, and the position after them.
 pub spec data Phrase { parts: List<Part>, end: Int }
@@ -70,7 +70,7 @@ pub spec fn chain_at(tokens: [Token], at: Int) -> Phrase? {
   has_of = kind_at(tokens, end) is :of
   after_of = if has_of { end + 1 } else { end }
   next = if kind_at(tokens, after_of) is :the { after_of + 1 } else { after_of }
-  if kind_at(tokens, end) is :open { return none }
+  if kind_at(tokens, end) is :open or starts_lot(tokens, next) { return none }
   if not starts_part(tokens, next) { return Phrase { parts: [part], end } }
   if not has_of and (next > end or tokens[end].starts_line) { return none }
 

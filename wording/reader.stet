@@ -77,6 +77,9 @@ pub fn Reader.eat_separator(edit self) -> Bool {
 
 // Moves past "a/k/a", "aka" or "also described as".
 pub fn Reader.eat_aka(edit self) -> Bool {
+  claim if (old self).is_clear() { @is_clear() }
+  claim if result { (old self).peek(0) is :word(_) } else { @at == old @at }
+
   if @next().kind is not :word(_) { return false }
   @eat(:word("aka"))
     or @eat_all([:word("a"), :slash, :word("k"), :slash, :word("a")])

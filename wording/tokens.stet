@@ -66,9 +66,15 @@ pub spec fn starts_part(tokens: [Token], at: Int) -> Bool {
   kind_at(tokens, at) is :north | :south | :east | :west | :corner(_)
 }
 
-// Says whether a part starts there, with or without "the".
+pub spec fn starts_lot(tokens: [Token], at: Int) -> Bool {
+  has_prefix = kind_at(tokens, at) is :word(word) and word == "government"
+  kind_at(tokens, if has_prefix { at + 1 } else { at }) is :lot | :lots
+}
+
+// Says whether a part or a lot starts there, with or without "the".
 pub spec fn leads_to_part(tokens: [Token], at: Int) -> Bool {
-  starts_part(tokens, at) or (kind_at(tokens, at) is :the and starts_part(tokens, at + 1))
+  start = if kind_at(tokens, at) is :the { at + 1 } else { at }
+  starts_part(tokens, start) or starts_lot(tokens, start)
 }
 
 spec fn mark_of(byte: u8) -> Kind? {

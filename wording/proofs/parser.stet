@@ -7,6 +7,7 @@ spec fn Parser.has_only_grants(self) -> Bool {
     and @township_heading is none
     and @exceptions.entries.size == 0
     and @grants.with_township == 0
+    and every entry in @grants.entries { entry.has_no_lots() }
 }
 
 spec fn Parser.is_in_plain_list(self) -> Bool {
@@ -15,7 +16,7 @@ spec fn Parser.is_in_plain_list(self) -> Bool {
     and (@comma_pair is none) == (@grants.entries.size <= 1)
 }
 
-spec fn Parser.chains(self) -> List<List<rect.Part>> { @grants.entries.map(entry => entry.parts) }
+spec fn Parser.chains(self) -> List<List<Part>> { @grants.entries.map(entry => entry.parts) }
 
 // Says whether the next tract is the first, or follows a part and just a comma.
 spec fn Parser.continues_plainly(self, previous: Item?) -> Bool {
@@ -55,5 +56,8 @@ spec fn Parser.has_read(self, list: PlainList) -> Bool {
 
 // Says whether the clause has all of the description's grants, and no exception.
 spec fn Draft.is_whole_list(self, grants: [Entry]) -> Bool {
-  @first_grant == 0 and @end_grant == grants.size and @exceptions.size == 0
+  @first_grant == 0
+    and @end_grant == grants.size
+    and @end_restatement == grants.size
+    and @exceptions.size == 0
 }

@@ -15,12 +15,15 @@ pub spec fn Reader.is_clear(self) -> Bool {
 // After a comma, a second one or the end is left for the next tract to be flagged at.
 pub spec fn Reader.is_clear_or_stuck(self) -> Bool { @is_clear() or @peek(0) is :comma | :end }
 
-// After a part, only a line break is still to be checked.
+// After a part or a lot, only a line break is still to be checked.
 pub spec fn Reader.is_after_part(self) -> Bool {
-  @was_clear() and @peek(-1) is :corner(_) | :half | :quarter | :digits(_) | :close
+  @was_clear() and @peek(-1) is :corner(_) | :half | :quarter | :digits(_) | :spelled(_) | :close
 }
 
 // After a section or a township, a colon or a period isn't between two parts.
 pub spec fn Reader.is_after_place(self) -> Bool {
   @is_clear() and not unclear.ends_part(@tokens, @at - 1)
 }
+
+// A number may end a place or a lot.
+pub spec fn Reader.is_after_number(self) -> Bool { @is_after_place() and @is_after_part() }
