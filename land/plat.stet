@@ -21,3 +21,24 @@ pub table forty(section: SectionNumber, lot: LotNumber) -> List<Part>? {
   7 or 18 or 19 or 30 or 31 | 4 => [:southwest, :southwest]
   _                         | _ => none
 }
+
+// Lots run west along the township's north line, and then south along its west line. This gives a
+// lot's column and row among its section's forties, from the southwest.
+spec fn position(section: Int, lot: Int) -> (Int, Int)? {
+  if section <= 6 and lot <= 4 { return (4 - lot, 3) }
+
+  // Sections are numbered back and forth in rows of six, from the northeast.
+  is_on_west_line = section % 12 is 6 | 7
+  row = if section == 6 { 7 - lot } else { 4 - lot }
+  if is_on_west_line and row >= 0 { (0, row) } else { none }
+}
+
+pub proof fn lots_line_the_township(section: SectionNumber, lot: LotNumber) {
+  spec side = rect.cells_per_mile / 4
+  claim (forty(section, lot) is none) == (position(section, lot) is none)
+  claim if forty(section, lot) is some(parts) and position(section, lot) is some((column, row)) {
+    rect.named_by(parts) is some(named)
+      and (named.west, named.south) == (column * side, row * side)
+      and (named.width(), named.height()) == (side, side)
+  }
+}

@@ -33,11 +33,19 @@ pub fn Region.new() -> Region { Region {} }
 
 // Says whether two lists of rectangles cover exactly the same ground.
 pub fn cover_the_same(first: [Rect], second: [Rect]) -> Bool {
+  claim result == every x: Int {
+    every y: Int { covered(first, x, y) == covered(second, x, y) }
+  }
+
   (a, b) = (Region.of(first), Region.of(second))
   a.without(b).is_empty() and b.without(a).is_empty()
 }
 
 fn Region.of(rects: [Rect]) -> Region {
+  claim every x: Int {
+    every y: Int { result.holds(x, y) == covered(rects, x, y) }
+  }
+
   var region = Region()
   for rect in rects { region.add(rect) }
 

@@ -1,9 +1,9 @@
 // The tracts that a description lists. Their section and township are often given only later, as
 // in "NE/4, SW/4 of Sec 12; NW/4 of Sec 13, all in T15S R20W".
 
-import /land/ground { Ground }
+import /land/ground { Ground, named_in }
 import /land/rect { Part, Rect, named_by }
-import /land/survey { Section, SectionNumber, Township, Tract }
+import /land/survey { Section, SectionNumber, Spot, Township, Tract }
 import ./clauses { Exception }
 import ./flag { Flag, Span }
 import ./lots { Lots, TractName }
@@ -24,6 +24,16 @@ pub data Entry {
 
 pub spec fn Entry.has_no_lots(self) -> Bool { @lots is none and not @must_be_apart }
 
+// Says whether that's one of the entry's rectangles, if it's placed in the section.
+pub spec fn Entry.names(self, section: SectionNumber, piece: Rect) -> Bool {
+  named = @lots else return named_by(@parts) == piece
+  named.have_part(section, @parts, piece)
+}
+
+pub spec fn Entry.fits(self, section: SectionNumber) -> Bool {
+  if @lots is some(named) { named.fit(section) } else { true }
+}
+
 pub fn Entry.given_sections(self) -> List<Section> {
   @sections.map(number => Section { township: @township, number })
 }
@@ -33,6 +43,13 @@ fn Entry.check_size(self) { _ = rect_of(@parts, @span) }
 
 // A lot's ground depends on its section, so it's only looked up once the entry is placed.
 pub fn Entry.rects_in(self, section: SectionNumber) -> List<Rect> {
+  claim if succeeds { @fits(section) }
+  claim if succeeds {
+    every piece: Rect { result.has(piece) == @names(section, piece) }
+  }
+
+  claim if @lots is none and named_by(@parts) is some(only) { succeeds and result == [only] }
+
   named = @lots else return [rect_of(@parts, @span)]
   named.forties_in(section).map(forty => rect_of(copy @parts + forty, @span))
 }
@@ -159,6 +176,7 @@ fn Entry.overlaps_in(self, section: SectionNumber, other: Entry) -> Bool {
 
 // Returns each entry's tracts in each of its sections.
 pub fn tracts_of(entries: [Entry]) -> List<Tract> {
+  claim if succeeds { are_tracts_of(entries, result) }
   claim if succeeds {
     every tract in result {
       any entry in entries { tract.section.township == entry.township }
@@ -185,7 +203,36 @@ pub fn tracts_of(entries: [Entry]) -> List<Tract> {
   tracts
 }
 
+// Says whether the tracts are just what each entry names in each of its sections, where it fits.
+pub spec fn are_tracts_of(entries: [Entry], tracts: [Tract]) -> Bool {
+  (every entry in entries {
+    every section in entry.sections { entry.fits(section) }
+  })
+    and every tract: Tract {
+      tracts.has(tract) == any entry in entries { entry.has_tract(tract) }
+    }
+}
+
+spec fn Entry.has_tract(self, tract: Tract) -> Bool {
+  tract.section.township == @township
+    and @sections.has(tract.section.number)
+    and @names(tract.section.number, tract.rect)
+}
+
+// Says whether the entry is exactly the ground of the tracts.
+pub spec fn Entry.restates(self, tracts: [Tract]) -> Bool {
+  every spot: Spot {
+    named_in(tracts, spot) == any tract: Tract { @has_tract(tract) and tract.holds(spot) }
+  }
+}
+
 pub fn check_restatements(restatements: [Entry], grants: [Tract]) {
+  claim if succeeds {
+    every entry in restatements { entry.restates(grants) }
+  }
+
+  claim if restatements.size == 0 { succeeds }
+
   if restatements.is_empty() { return }
 
   granted = Ground.of(grants)
@@ -216,6 +263,16 @@ pub spec fn match_up(entries: [Entry], tracts: [Tract]) -> Bool {
 // or its township, if only one of the grants' would fit.
 pub fn exceptions_of(entries: [Entry], grants: [Entry]) -> List<Exception> {
   claim if entries.size == 0 { succeeds and result.size == 0 }
+  claim if succeeds { are_exceptions_of(entries, result) }
+
+  // No lot of a list is left in the land.
+  claim if succeeds {
+    every entry in entries {
+      if entry.sections_among(grants) returns sections {
+        every section in sections { entry.is_all_excepted(section, result) }
+      }
+    }
+  }
 
   var exceptions = List<Exception>()
   for entry in entries {
@@ -228,6 +285,24 @@ pub fn exceptions_of(entries: [Entry], grants: [Entry]) -> List<Exception> {
   }
 
   exceptions
+}
+
+// Says whether each exception is what an entry names in the section that it was placed in.
+pub spec fn are_exceptions_of(entries: [Entry], exceptions: [Exception]) -> Bool {
+  every exception in exceptions {
+    any entry in entries {
+      entry.fits(exception.tract.section.number)
+        and entry.names(exception.tract.section.number, exception.tract.rect)
+    }
+  }
+}
+
+spec fn Entry.is_all_excepted(self, section: Section, exceptions: [Exception]) -> Bool {
+  every piece: Rect {
+    if @names(section.number, piece) {
+      any exception in exceptions { exception.tract == Tract { section, rect: piece } }
+    }
+  }
 }
 
 // Returns the sections of the grants that an exception comes out of.

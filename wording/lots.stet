@@ -1,7 +1,7 @@
 // Reads government lots, such as "Lot One (1)", "N/2 of Lot 2" or "Lots 1-3 and 5".
 
 import /land/plat { LotNumber }
-import /land/rect { Part }
+import /land/rect { Part, Rect, named_by }
 import /land/region
 import /land/survey { SectionNumber }
 import ./flag { Flag, Span }
@@ -25,9 +25,57 @@ pub data Parentheses { chains: List<Chain>, span: Span, comma_pair: Span? }
 // The "of the NE/4" in "Lots 1 and 2 of the NE/4".
 pub data Location { chain: Chain, span: Span }
 
+// Says whether that's the rectangle of these parts of one of the lots, on the standard plat.
+pub spec fn Lots.have_part(self, section: SectionNumber, inner: [Part], piece: Rect) -> Bool {
+  any number in @numbers {
+    plat.forty(section, number) is some(forty) and named_by(inner + forty) == piece
+  }
+}
+
+// Says whether the section has each lot, and the words after them are true there.
+pub spec fn Lots.fit(self, section: SectionNumber) -> Bool {
+  (every number in @numbers {
+    plat.forty(section, number) is some(forty) and @may_be_at(forty)
+  }) and @are_restated_exactly(section)
+}
+
+spec fn Lots.may_be_at(self, forty: [Part]) -> Bool {
+  location = @location else return true
+  named_by(forty) is some(lot)
+    and named_by(location.chain.parts) is some(outer)
+    and lot.is_inside(outer)
+}
+
+spec fn Lots.are_restated_exactly(self, section: SectionNumber) -> Bool {
+  restated = @restated else return true
+  every x: Int {
+    every y: Int {
+      (any chain in restated.chains { has_cell(chain.parts, x, y) }) == any number in @numbers {
+        plat.forty(section, number) is some(forty) and has_cell(forty, x, y)
+      }
+    }
+  }
+}
+
+spec fn has_cell(chain: [Part], x: Int, y: Int) -> Bool {
+  named_by(chain) is some(named) and named.holds(x, y)
+}
+
 // Returns the two quarters that name each lot in the section, if the words after them are true
 // there.
 pub fn Lots.forties_in(self, section: SectionNumber) -> List<List<Part>> fails Flag {
+  claim if succeeds {
+    @fit(section)
+      and result.size == @numbers.size
+      and every at, number in @numbers { plat.forty(section, number) == result[at] }
+  }
+
+  claim if any number in @numbers { plat.forty(section, number) is none } {
+    fails flag and flag == Flag { problem: :no_such_lot, span: @span }
+  } else if @restated is none and @location is none {
+    succeeds
+  }
+
   var forties = List<List<Part>>()
   for number in @numbers {
     forties.push(plat.forty(section, number) else fail Flag { problem: :no_such_lot, span: @span })

@@ -117,6 +117,14 @@ fn clauses_of(drafts: [Draft], grants: [Entry]) -> List<Clause> {
 }
 
 fn Draft.clause(self, grants: [Entry]) -> Clause {
+  // A lot is the plat's forty in the section that it ends up in. A restatement adds no tract, and
+  // is exactly the ground of those that are granted.
+  claim if succeeds {
+    listing.are_tracts_of(@own(grants), result.grants)
+      and listing.are_exceptions_of(@exceptions, result.exceptions)
+      and every entry in @restatements(grants) { entry.restates(result.grants) }
+  }
+
   claim if @is_whole_list(grants) and listing.are_single(grants) {
     succeeds and listing.match_up(grants, result.grants) and result.exceptions.size == 0
   }
