@@ -1,6 +1,6 @@
 # aliquot
 
-A library for C programs that reads land descriptions such as `N/2 SW/4 Sec 12`. It gives their rectangles and exact nominal acreage, finds overlaps, says which parcels contain a well's tract, and writes the whole back in compact wording. Unclear wording is flagged, and gives no land.
+A library for C programs that reads land descriptions such as `N/2 SW/4 Sec 12` and `Lots 1 and 2 Sec 3`. It gives their rectangles and exact nominal acreage, finds overlaps, says which parcels contain a well's tract, and writes the whole back in compact wording. Unclear wording is flagged, and gives no land.
 
 ## Build it, and try the small caller
 
@@ -69,8 +69,20 @@ A description may be any bytes. A struct that breaks a rule in the header, such 
 | Sections | `NE/4 of Sec 12`, `Sec 12: NE/4`, `All of Secs 11 and 12`, `NE/4 of Section Twelve (12)` |
 | Townships | `NE/4 12-15S-20W`, `NE/4 Sec 12, T15S R20W`, `T15S R20W Sec 12: NE/4` |
 | Exceptions | `N/2 Sec 12 less NE/4 NE/4`, `NE/4 Sec 12 less and except the N/2 thereof` |
+| Government lots | `Lot 1`, `Government Lot One (1)`, `Lots 1, 2 and 3`, `Lots 1 & 2`, `Lots 1-4`, `Lots 1 through 4` |
+| A part of a lot | `N/2 of Lot 1`, `NE Lot 1`, `Lot 2 Sec 7 less the N/2 thereof` |
+| Where lots are, which is checked | `Lots 1 and 2 of the NE/4` |
+| The same land again, which is checked | `Lot 4 (SW/4 SW/4)`, `Lots 1, 2, S/2 NE/4, a/k/a NE/4`, or with `aka` or `also described as` |
 
-Every tract needs a section. Lots, distances in feet, center spots such as `C NE`, stated acreage and mineral fractions are flagged, since they aren't halves and quarters. So are these, which have two meanings. [NOTES.md](NOTES.md) has the exact rules, and says what else is flagged.
+Each lot counts as a nominal forty on the standard plat. The library writes it back as halves and quarters.
+
+| Sections | Lots, from 1 up |
+|-|-|
+| 1 to 5 | NE NE, NW NE, NE NW, NW NW |
+| 6 | Those four, then SW NW, NW SW, SW SW |
+| 7, 18, 19, 30, 31 | NW NW, SW NW, NW SW, SW SW |
+
+Every tract needs a section. Any other lot, distances in feet, center spots such as `C NE`, stated acreage and mineral fractions are flagged, since they aren't halves and quarters. So are these, which have two meanings. [NOTES.md](NOTES.md) has the exact rules, and says what else is flagged.
 
 | Flagged | Write | Or |
 |-|-|-|
@@ -80,6 +92,9 @@ Every tract needs a section. Lots, distances in feet, center spots such as `C NE
 | `less the NE/4 except the SW/4` | `less N/2 NE/4, SE/4 NE/4` | `less the NE/4 and except the SW/4` |
 | `less NE NE, T15S R20W Sec 3: N/2`, under another township's heading | `less NE NE 1-15S-20W; T15S R20W Sec 3: N/2` | `less NE NE 1-15S-20W; Sec 3: N/2` |
 | `Harlan County, NE; NW/4` | `Harlan County; NW/4` | `Harlan County, NE/4; NW/4` |
+| `N/2 of Lots 1 and 2`, `N/2 of Lot 1 and Lot 2` | `N/2 of Lot 1, N/2 of Lot 2` | `N/2 of Lot 1, Lot 2` |
+| `E/2 and Lot 1 of the NW/4` | `E/2 NW/4, Lot 1` | `E/2, Lot 1` |
+| `Lots 1 & 2 NE/4` | `Lots 1 & 2 of the NE/4` | `Lots 1 & 2, NE/4` |
 
 ## Limits
 
@@ -88,22 +103,29 @@ These are read with no flag, though a paper may mean other land.
 - **In other lists, "and" adds, and an "of" doesn't reach across it.** `the N/2 and the SE/4 of the SW/4 of Sec 12` is read as 360 acres. For the 120 that are all in the SW/4, write `N/2 SW/4, SE/4 SW/4 of Sec 12`.
 - **Sections and townships reach back across semicolons, whatever the home township.** `NE/4; SW/4 Sec 12` is all in Sec 12, and `NE/4 Sec 1; SW/4 2-16S-20W` is all in T16S, even if home is T15S. To keep tracts apart, give each its own.
 - **Counties aren't checked, and all land is counted from the Sixth Principal Meridian.** `NE/4 12-1N-20E, Beaver County` is counted from it too, though that county is in Oklahoma, which has other meridians.
+- **"Plus" adds tracts that share ground.** `N/2 plus the SE/4 of the NE/4` is 320 acres, though with "and" it's flagged.
+- **A township beside a line break is the exception's.** With a line break after the comma of `less NE NE, T15S R20W Sec 3: N/2`, or after the township, Sec 3 stays under the earlier heading. To begin a new heading, end the exception with a semicolon.
+- **`County NE`, with no comma, is a quarter.** `Sec 12-1N-20W, Harlan County NE; NW/4` is 320 acres. If it means Nebraska, leave it out.
+- **A lot's surveyed acreage isn't known.** Each counts as 40 acres, though the survey usually gives it more or less.
+- **A plat that's numbered otherwise, as along a river, isn't noticed.** Its Lot 1 is still read as the standard plat's, if that section has one there.
 
 ## What's proved
 
 **Reading.** These start from the words and numbers that a description is split into. No comma, semicolon, colon, period, hyphen or slash is lost in that split, and no comma is made up. Recognizing words, numbers, line breaks and other marks is only tested.
 
-- In a plain list, a comma adds and "of" takes one part inside another. Such a list has any number of tracts and then one section, as in `NE/4, the north half of the SW/4 of Sec 12` ([plain.stet](wording/plain.stet) defines it). `read_land` always reads it, unless a tract is too small, and it goes in the home township.
+- In a plain list, a comma adds and "of" takes one part inside another. Such a list has any number of tracts, with no lots, and then one section, as in `NE/4, the north half of the SW/4 of Sec 12` ([plain.stet](wording/plain.stet) defines it). `read_land` always reads it, unless a tract is too small, and it goes in the home township.
 - A list that's plain but for "said" is either flagged, or is exactly the land that it would be with "the". Which of those are flagged is only tested.
-- A well that's a plain list is flagged for a comma exactly when it has more than one tract. Finding such commas in other wells is only tested, and so are the other five wordings in the table above.
-- Unclear punctuation is flagged anywhere in any description: a doubled or final comma, a comma before an "of" that nests, an unknown mark, a line break between "All" and a part, and a period, dash, slash, colon or line break between two parts ([unclear.stet](wording/unclear.stet)). The last of those is only tested after a part like `S2`, or one that ends in parentheses.
+- A well that's a plain list is flagged for a comma exactly when it has more than one tract. Finding such commas in other wells is only tested, and so are the other wordings in the table above.
+- Unclear punctuation is flagged anywhere in any description: a doubled or final comma, a comma before an "of" that nests, an unknown mark, a line break between "All" and a part, and a period, dash, slash, colon or line break between two parts ([unclear.stet](wording/unclear.stet)). That includes a lot in place of the later part. The last of those is only tested after a lot, a part like `S2`, or one that ends in parentheses.
 - A description that's accepted has some land. Either all of it has a township or none does, and with a home township it all does.
 
-**Land.** These start from the tracts that the parser finds. **Outside plain lists, finding those tracts is only tested,** which includes "and", "thereof", what "said" points at, headings, townships, and which tracts are exceptions.
+**Land.** These start from the tracts that the parser finds. **Outside plain lists, finding those tracts is only tested,** which includes "and", "thereof", what "said" points at, headings, townships, lots' numbers, which section a lot ends up in, and which tracts are exceptions or restatements.
 
 - Each half and quarter is exactly that part of what it's taken from, however they're nested. A chain of up to 16 is never too small.
+- A lot, or a part of one, is exactly that ground of the standard plat in each of its sections, whether it's granted or excepted, or else the description is flagged. It's always flagged if one of them has no such lot, if the lot isn't inside the parts that say where it is, or if parts in parentheses after it aren't exactly its ground.
+- A tract after "a/k/a" adds no land, and is flagged unless it's exactly the ground of its clause's grants. That descriptions with lots and restatements are read when they do agree is only tested.
 - A description's land is what it grants, less what it excepts. Excepted land only comes back if a later clause grants it.
-- Once its tracts are placed, a description is flagged exactly when an exception isn't inside what's left, takes a whole tract of its clause, leaves nothing, may reach an earlier clause, or is followed by a grant that adds no land.
+- Once its tracts are placed and their lots and restatements are checked, a description is flagged exactly when an exception isn't inside what's left, takes a whole tract of its clause, leaves nothing, may reach an earlier clause, or is followed by a grant that adds no land.
 - The rectangles cover exactly that land, and don't overlap. The whole is exactly the parcels together.
 - Acreage is exact, at 640 to the section and in lowest terms, and counts each bit of ground once.
 - Two parcels are listed as overlapping exactly when they share ground, and with just that ground. Each pair comes once, in order.
@@ -122,10 +144,11 @@ These are read with no flag, though a paper may mean other land.
 | Path | What it has |
 |-|-|
 | aliquot.stet | What C calls |
-| land/ | Rectangles, sets of ground, acreage, and the search for the fewest parts |
+| land/ | Rectangles, sets of ground, acreage, the standard plat, and the search for the fewest parts |
 | wording/ | Reading and writing descriptions |
 | land/proofs/, wording/proofs/ | Lemmas, and the terms that only proofs use |
 | model.tests, deeds.tests, examiner.tests | The plain model, the generated deeds, and a second reader of written wording |
 | said.tests | Deeds that say "said", compared with the same ones in full |
 | doubts.tests | Wordings with two meanings, and their clear neighbors |
+| lots.tests, restating.tests | Government lots, and "a/k/a" |
 | hosts/c/ | The small caller, and the tests in C, which test/hosts.sh runs |
