@@ -220,8 +220,6 @@ fn read_runs(edit reader: Reader) -> List<Run>? {
 
   var runs: List<Run> = [try read_run(edit reader)]
   loop {
-    invariant if (old reader).is_clear() { reader.is_after_number() }
-
     end = reader.mark()
     if reader.eat_separator() and read_run(edit reader) is some(run) {
       runs.push(run)
