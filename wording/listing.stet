@@ -15,7 +15,7 @@ import ./parts { rect_of }
 pub data Entry {
   parts: List<Part>,
   said: List<Size>,
-  lots: Lots?,
+  lots: Frozen<Lots>?,  // Kept apart, so that entries without lots stay small
   span: Span,
   must_be_apart: Bool,  // Whether it's flagged if it shares ground with the one before it
   sections: List<SectionNumber> = [],
@@ -69,7 +69,7 @@ pub fn Listing.push(edit self, name: TractName, span: Span, must_be_apart: Bool 
   @entries.push(Entry {
     parts: chain.parts,
     said: chain.said,
-    lots: name.lots,
+    lots: name.lots.map(named => Frozen.of(named)),
     span,
     must_be_apart,
   })
