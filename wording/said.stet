@@ -6,6 +6,7 @@ import /land/rect { Part }
 import /land/survey { Section }
 import ./flag { Flag, Span }
 import ./listing { Entry }
+import ./parts { Chain }
 
 // A tract's phrases, and the sections that it was placed in.
 pub type Mention {
@@ -15,13 +16,11 @@ pub type Mention {
   span: Span,
 }
 
-// Terms that are each inside the next, and the positions of those that follow "said".
-data Phrase { terms: List<Term>, said: List<Size> }
-type Term = part(Part) | lot(LotNumber)
+// Parts that are each inside the next, and the last inside any lot. `said` has the positions of
+// those that follow "said", in which the lot counts as one past the last.
+data Phrase { parts: List<Part>, said: List<Size>, lot: LotNumber? = none }
 
-fn Phrase.of(parts: [Part], said: [Size]) -> Phrase {
-  Phrase { terms: parts.map(part => Term.part(part)), said }
-}
+fn Phrase.of(chain: Chain) -> Phrase { Phrase { parts: chain.parts, said: chain.said } }
 
 pub fn Mention.new(entry: Entry, take sections: List<Section>) -> Mention {
   has_said_section = entry.said.has(entry.parts.size)
@@ -30,22 +29,21 @@ pub fn Mention.new(entry: Entry, take sections: List<Section>) -> Mention {
 
 // "Lots 1 and 2 (N/2 NE/4) of the NE/4" has a phrase for each lot, and two more after them.
 fn phrases_of(entry: Entry) -> List<Phrase> {
-  inner = Phrase.of(entry.parts, entry.said.filter(at => at != entry.parts.size))
+  inner = Phrase { parts: entry.parts, said: entry.said.filter(at => at != entry.parts.size) }
   lots = entry.lots else return [inner]
 
   var phrases = List<Phrase>()
-  for number in lots.numbers {
-    var phrase = copy inner
-    if lots.is_said { phrase.said.push(phrase.terms.size) }
-    phrase.terms.push(:lot(number))
+  for lot in Set.of(lots.numbers) {
+    var phrase = Phrase { ..copy inner, lot }
+    if lots.is_said { phrase.said.push(phrase.parts.size) }
     phrases.push(phrase)
   }
 
   if lots.restated is some(restated) {
-    for chain in restated.chains { phrases.push(Phrase.of(chain.parts, chain.said)) }
+    for chain in restated.chains { phrases.push(Phrase.of(chain)) }
   }
 
-  if lots.location?.chain is some(chain) { phrases.push(Phrase.of(chain.parts, chain.said)) }
+  if lots.location?.chain is some(chain) { phrases.push(Phrase.of(chain)) }
   phrases
 }
 
@@ -61,24 +59,29 @@ pub fn check(mentions: [Mention]) fails Flag {
 fn Mention.agrees_with(self, earlier: [Mention]) -> Bool {
   for phrase in @phrases {
     for start in phrase.said {
-      if start > phrase.terms.size { panic("'said' comes before a part or a lot") }
-      if not is_same_land(phrase.terms[start..], @sections, earlier) { return false }
+      if start > phrase.parts.size { panic("'said' comes before a part or a lot") }
+      if not is_same_land(phrase.parts[start..], phrase.lot, @sections, earlier) { return false }
     }
   }
 
   not @has_said_section or @sections.all(section => is_last_named(section, earlier))
 }
 
-fn is_same_land(named: [Term], sections: [Section], earlier: [Mention]) -> Bool {
-  last = earlier.last_where(
-    other => other.phrases.any(phrase => find_run(phrase.terms, named) is not none)
-  ) else return true
-
-  // After "NE/4 of the SW/4", "said NE/4" isn't the section's own.
-  is_inner = last.phrases.any(
-    phrase => find_run(phrase.terms, named) is some(at) and at + named.size < phrase.terms.size
-  )
+fn is_same_land(named: [Part], lot: LotNumber?, sections: [Section], earlier: [Mention]) -> Bool {
+  last = earlier.last_where(other => other.phrases.any(phrase => phrase.names(named, lot)))
+    else return true
+  is_inner = lot is none and last.phrases.any(phrase => phrase.nests(named))
   not is_inner and last.sections == sections
+}
+
+fn Phrase.names(self, run: [Part], lot: LotNumber?) -> Bool {
+  if lot is none { return find_run(@parts, run) is not none }
+  @lot == lot and @parts.last_items(run.size) == run
+}
+
+// After "NE/4 of the SW/4" or "NE/4 of Lot 4", "said NE/4" isn't the section's own.
+fn Phrase.nests(self, run: [Part]) -> Bool {
+  find_run(@parts, run) is some(at) and (at + run.size < @parts.size or @lot is not none)
 }
 
 // Says whether the last section that had this one's number was also in its township.
@@ -89,7 +92,7 @@ fn is_last_named(section: Section, earlier: [Mention]) -> Bool {
 }
 
 // Returns where the run first comes in the chain.
-fn find_run(chain: [Term], run: [Term]) -> Size? {
+fn find_run(chain: [Part], run: [Part]) -> Size? {
   for at in 0..=chain.size - run.size {
     if chain[at..at + run.size] == run { return at }
   }
