@@ -1,8 +1,8 @@
 # Notes
 
 ## Open questions
-- **Should a lot be excepted from a list that grants it?** `Lots 1-4 Sec 1 less Lot 2` is flagged, since each lot is a tract, and an exception may not take all of one in its own clause. With `; less`, it's read.
-- **Should `N/2 Lot 1 and Lot 2` be flagged?** It has no "of" to reach across, so it adds, as `N/2 NE/4 and SE/4` does.
+- **Does a stated acreage come last if only a place follows it?** It's taken not to, so `NE/4 Sec 11; S/2 Sec 12, containing 480 acres, all in T15S R20W` is flagged. With the phrase after the township, it's read.
+- **What is the land of a clause that begins with `; less`?** It grants none, so for a stated acreage it's taken to be what's left of everything before. `NE/4 Sec 11; less NE NE, containing 120 acres; S/2 Sec 12` is read.
 
 ## Rules that must always hold
 1. A comma between two quarters adds them, and "of" takes one inside the other. In a well's description, such a comma is flagged.
@@ -16,6 +16,7 @@
 9. Each reason for a flag keeps its number in C, so new ones come last.
 10. A lot is exactly the standard plat's forty for the section that it ends up in, however that section is given, or the description is flagged.
 11. A restatement never changes the land. It agrees exactly, or the description is flagged.
+12. A stated acreage is only a check. It agrees, or the description is flagged.
 
 ## Other rules
 
@@ -48,6 +49,7 @@
 - A part of a lot is that part of its forty, and the lot counts as two of each side's 16 halvings. Any part of several lots is flagged, even by "thereof".
 - A lot never moves. Parts after it and "of" only say where it is, and it's flagged unless the whole lot is inside them. `less Lot 1 thereof` is just Lot 1. A part or another lot straight after a lot is flagged.
 - "And" before or after a whole lot adds, even if the tracts share ground, and even in `Lot 1 of the NW/4 and SE/4`. But `N/2 of Lot 1 and Lot 2` and `E/2 and Lot 1 of the NW/4` are flagged, with one lot or several after the "and". As in other lists, they add with "and the" or "and all of", or with a section between them.
+- `N/2 Lot 1 and Lot 2` adds, since it has no "of" to reach across.
 - Commas between lot numbers always add, even in a well. Otherwise a lot, together with any parts that say where it is, counts as one part in the rules for lists, punctuation, "said" and wells.
 
 ### Restating
@@ -55,6 +57,15 @@
 - `a/k/a`, `aka` or `also described as`, with or without a comma or a line break before it, leads in one tract, which may be a whole section or `Lots 1 and 2`. It has to be exactly the ground of all the tracts granted before it in its clause.
 - A section or township after that tract is also for the earlier ones that lack one. If it names none, it has those of the tract before it.
 - Exceptions or another restatement may follow it in its clause, but further grants may not. Among exceptions it's flagged. "Thereof" refers to the granted tract, so there still has to be just one.
+
+### Stated acreage
+- The phrase is "containing", a figure and "acres". "More or less" may end it, with or without a comma. A comma, "and" (or "&") or both may lead it in, and a line may break between any of its words.
+- A figure is any number of digits with no spaces. It may have commas between its thousands, and a decimal point between two digits. `1,28`, `.5`, `2 1/2` and spelled numbers are flagged.
+- One phrase may follow each tract, whether it's granted, excepted or after "a/k/a", and one may follow each of the sections, township, meridian and county after that tract. Anywhere else it's flagged, as after a heading or a semicolon, or inside `Secs 11 and 12`.
+- The rest is read as if the phrase and its lead-in weren't there, so a figure never settles unclear wording. A comma after the phrase stays, so a well at `NE, containing 160 acres, SW Sec 12` is flagged.
+- The figure may be for the tract just before it, for its clause's land up to there, or, if at most a final period or semicolon follows, for the whole description's land. It agrees if it's within 5 percent of the nominal acreage of any of them. Otherwise the flag marks the figure.
+- `Lots 1 and 2` is one tract here, and so is `NE/4 of Secs 11 and 12`, of 320 acres. A clause's land up to there is its grants so far, less its exceptions so far. After `; less`, it's everything before, less those exceptions.
+- Figures are only compared once the land is known, so any other flag comes first, apart from those for a well's comma and for mixed townships.
 
 ### "Said"
 - `said NE/4` points at the last tract that names a NE/4, and `said Sec 12` at the last that's in a Sec 12. It's read as "the", and flagged if that would make it other land, as in `NE/4 of the SW/4 and the N/2 of said NE/4`. With nothing to point at, it isn't flagged.
@@ -64,12 +75,12 @@
 - They run from "less" or "except" to the end of the clause, which is a semicolon, a heading, or a line break after a finished tract. They never touch another parcel.
 - They come out of their own clause's tracts, or after `; less`, out of everything before. One that an earlier clause also grants is flagged, unless it comes after `; less`.
 - An exception is a part of the section, unless it says "thereof", which makes it a part of the clause's only tract. It may leave out its section or township if only one would fit. One that says "thereof" or "of said section" never takes its section from a later exception, and "said section" is flagged if the land that it comes out of is in more than one.
-- It's flagged if it isn't wholly inside what's left, takes all of a tract in its own clause, or leaves nothing.
+- It's flagged if it isn't wholly inside what's left, takes all of a tract in its own clause, or leaves nothing. Each lot is a tract, so `Lots 1-4 Sec 1 less Lot 2` is flagged. With `; less`, it's read.
 - A further excepting phrase in a clause, even on a new line, is flagged if it begins with a different word from the clause's first, unless "and" or "&" is just before it. "Less and except" and "save and except" are each one phrase, and "except" and "excepting" are different words.
 - A clause that follows an exception and adds no land is flagged, since it may be another exception.
 
 ### Wording that's written
-- It has only halves and quarters, and no lots. It names as few tracts as it can without overlapping them, counting exceptions, and uses "less" only where that saves a tract. The same ground always gets the same wording.
+- It has only halves and quarters, and no lots or stated acreage. It names as few tracts as it can without overlapping them, counting exceptions, and uses "less" only where that saves a tract. The same ground always gets the same wording.
 - Sections are in order of township and number, and those that hold the same parts with no exception share a heading. No land is written as an empty text.
 
 ### Wells
