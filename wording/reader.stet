@@ -13,7 +13,13 @@ pub type Reader { pub readonly tokens: List<Token>, pub readonly at: Size } wher
 // A position to come back to.
 pub type Mark { at: Size }
 
-pub fn Reader.new(text: [u8]) -> Reader { Reader { tokens: tokens.split(text), at: 0 } }
+pub fn Reader.new(text: [u8]) -> Reader { Reader.of(tokens.split(text)) }
+
+pub fn Reader.of(take given: List<Token>) -> Reader {
+  proved require given.size > 0 and tokens.end_once(given)
+
+  Reader { tokens: given, at: 0 }
+}
 
 pub fn Reader.next(self) -> read Token { @tokens[@at] }
 pub fn Reader.sees(self, kind: Kind) -> Bool { @next().kind == kind }

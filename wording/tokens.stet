@@ -41,6 +41,14 @@ pub fn Kind.is_punctuation(self) -> Bool {
   self is :comma | :semicolon | :colon | :period | :dash | :slash | :open | :close | :other_mark
 }
 
+// This stays a plain word, since it may also be the name of a county.
+pub fn Kind.is_containing(self) -> Bool { self is :word(word) and word == "containing" }
+
+// Says whether this is a run of digits. One that's too large for an Int is a word.
+pub fn Kind.is_numeral(self) -> Bool {
+  self is :digits(_) or (self is :word(word) and word.get(0) is some('0'..='9'))
+}
+
 // The words that some rule tells apart from others of their kind. Each is named as it's spelled.
 // Every word for `less` has to be here.
 pub type Synonym = said | plus | less | except | excepting | excluding | save
