@@ -9,10 +9,11 @@ must only panic explicitly
 import ./land/acres { Acres }
 import ./land/ground { Ground, are_apart, named_in }
 import ./land/survey { Spot, Township, Tract }
-import ./wording/clauses
+import ./wording/clauses { Clause }
 import ./wording/flag { Flag, Span }
 import ./wording/parser
 import ./wording/plain
+import ./wording/stated
 import ./wording/tokens
 import ./wording/unclear
 import ./wording/writer
@@ -63,7 +64,13 @@ fn read_ground(description: [u8], home: Township?) -> Ground fails Flag {
   claim if succeeds { result.is_unmixed() }
   claim if succeeds and home is not none { result.has_all_townships() }
 
-  clauses.ground_of(parser.parse(description, home))
+  checked_ground(parser.parse(description, home))
+}
+
+fn checked_ground(parsed: [Clause]) -> Ground fails Flag {
+  ground = clauses.ground_of(parsed)
+  stated.check(parsed)
+  ground
 }
 
 // A Kansas well form writes "NE, NE, SW" for ten acres, but in a deed the commas would add.
@@ -81,7 +88,7 @@ fn read_well(description: [u8], home: Township?) -> Ground fails Flag {
   }
 
   parsed = parser.parse(description, home)
-  ground = clauses.ground_of(parsed)
+  ground = checked_ground(parsed)
   for clause in parsed {
     if clause.comma_pair is some(span) { fail Flag { problem: :unclear_well_comma, span } }
   }

@@ -156,8 +156,14 @@ pub spec fn Ground.measures(self, size: Acres) -> Bool {
 pub fn Ground.acres(self) -> Acres {
   claim @measures(result)
 
-  cells = @regions.values().sum(region => i128(region.area()))
-  acres.of_cells(Int.of(cells) else acres.too_much_land())
+  acres.of_cells(@area())
+}
+
+// Returns how many cells the ground has.
+pub fn Ground.area(self) -> Int {
+  claim result == @cell_count()
+
+  Int.of(@regions.values().sum(region => i128(region.area()))) else acres.too_much_land()
 }
 
 // Returns the ground as rectangles that don't overlap.

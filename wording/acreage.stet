@@ -2,13 +2,15 @@
 // is parsed, so that one can never change the land, or settle wording that's unclear without it.
 
 import ./figure { Figure }
-import ./flag { Span }
+import ./flag { Flag, Problem, Span }
 import ./reader { Reader }
 import ./tokens { Token }
 
 // A stated acreage. `span` is its figure's, and `at` is how many of the remaining tokens come
 // before it.
 pub data Acreage { figure: Figure, span: Span, at: Size, comes_last: Bool }
+
+pub fn Acreage.flag(self, problem: Problem) -> Flag { Flag { problem, span: @span } }
 
 // A description's stated acreages in order, and its remaining tokens.
 pub data Sorted { acreages: List<Acreage>, rest: List<Token> }

@@ -2,6 +2,7 @@
 
 import /land/ground { Ground, named_in }
 import /land/survey { Spot, Tract }
+import ./acreage { Acreage }
 import ./flag { Flag, Span }
 
 // What stands between two semicolons. Its exceptions come out of its own grants, or if it has
@@ -12,9 +13,14 @@ pub data Clause {
   span: Span,
   // The first two of its tracts that have only a comma between their parts, as in "NE, SW".
   comma_pair: Span? = none,
+  statements: List<Statement> = [],
 }
 
 pub data Exception { tract: Tract, span: Span }
+
+// An acreage that a clause states. `tracts` has the tract just before it, which may be several lots
+// or be in several sections.
+pub data Statement { acreage: Acreage, tracts: List<Tract> }
 
 spec fn is_excepted(exceptions: [Exception], spot: Spot) -> Bool {
   any exception in exceptions { exception.tract.holds(spot) }

@@ -36,6 +36,8 @@ pub table Problem         | advice: Str {
   lot_outside             | "on the standard plat, a lot here isn't inside the half or quarter that it's said to be in"
   described_differently   | "this isn't exactly the ground of the tracts that are granted before it in its clause"
   misplaced_restatement   | "'a/k/a' takes one tract, and comes after all of its clause's grants and before any exception: put a semicolon before further grants"
+  acreage_differs         | "this is more than 5 percent from the land's nominal acreage: check the figure and the tracts against the paper"
+  misplaced_acreage       | "an acreage is written as 'containing 160 acres', once, straight after a tract or its section, township or county"
 }
 
 // The bytes of a description from `start` up to `end`.

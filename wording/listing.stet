@@ -4,6 +4,7 @@
 import /land/ground { Ground, named_in }
 import /land/rect { Part, Rect, named_by }
 import /land/survey { Section, SectionNumber, Spot, Township, Tract }
+import ./acreage { Acreage }
 import ./clauses { Exception }
 import ./flag { Flag, Span }
 import ./lots { Lots, TractName }
@@ -20,6 +21,7 @@ pub data Entry {
   must_be_apart: Bool,  // Whether it's flagged if it shares ground with the one before it
   sections: List<SectionNumber> = [],
   township: Township? = none,
+  acreages: List<Acreage> = [],  // Those that are stated after it, or after its place
 }
 
 pub spec fn Entry.has_no_lots(self) -> Bool { @lots is none and not @must_be_apart }
@@ -73,6 +75,12 @@ pub fn Listing.push(edit self, name: TractName, span: Span, must_be_apart: Bool 
     span,
     must_be_apart,
   })
+}
+
+// Notes an acreage that's stated after the last entry.
+pub fn Listing.give_acreage(edit self, take stated: Acreage) {
+  if @entries.is_empty() { panic("an acreage follows a tract") }
+  @entries[@entries.size - 1].acreages.push(stated)
 }
 
 pub fn Listing.awaits_sections(self) -> Bool { @with_sections < @entries.size }

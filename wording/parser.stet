@@ -3,13 +3,15 @@
 // A section or a township either follows the tracts that are in it, as in "NE/4, SW/4 of Sec 12",
 // or heads them, as in "Sec 12: NE/4, SW/4". A heading lasts until the next one. After "less",
 // the tracts up to the end of the clause are exceptions. One after "a/k/a" restates the clause's
-// grants. It's listed and placed with them, but adds no land.
+// grants. It's listed and placed with them, but adds no land. Stated acreages are set aside first,
+// and each is given to its tract as the parser passes the spot where it stood.
 
 part proofs/parser
 
 import /land/rect { Part }
-import /land/survey { SectionNumber, Township }
-import ./clauses { Clause, townships_agree }
+import /land/survey { SectionNumber, Township, Tract }
+import ./acreage { Acreage, Sorted }
+import ./clauses { Clause, Statement, townships_agree }
 import ./flag { Flag, Span }
 import ./listing { Entry, Listing }
 import ./lots { Lots, TractName }
@@ -23,6 +25,7 @@ import ./unclear
 
 type Parser {
   reader: Reader,
+  acreages_ahead: List<Acreage>,  // The next one is last
   grants: Listing = Listing(),
   exceptions: Listing = Listing(),      // Only those of the clause that's being read
   has_exception_in_full: Bool = false,  // Whether one of those has no "thereof"
@@ -43,6 +46,9 @@ type Role = grant | restatement | exception(Entry?)
 data Item { name: TractName, has_all: Bool, start: Mark, end: Mark }
 
 fn Item.is_whole(self) -> Bool { @name.chain.parts.is_empty() and @name.lots is none }
+
+// A whole section that doesn't say "All" has no words but its place.
+fn Item.has_words(self) -> Bool { @start != @end }
 
 // A clause whose grants, given as a range of the parser's, may not be placed yet. Its
 // restatements come straight after them.
@@ -81,7 +87,9 @@ pub fn parse(text: [u8], home: Township?) -> List<Clause> fails Flag {
       or (home is none and townships_agree(result, are_named: false))
   }
 
-  var parser = Parser { reader: Reader(text) }, drafts = List<Draft>()
+  Sorted { acreages, rest } = acreage.set_aside(text)
+  var parser = Parser { reader: Reader.of(rest), acreages_ahead: acreages.reversed() }
+  var drafts = List<Draft>()
   loop {
     invariant parser.reader.is_clear_or_stuck()
     invariant if drafts.first() is some(first) {
@@ -96,6 +104,7 @@ pub fn parse(text: [u8], home: Township?) -> List<Clause> fails Flag {
     if not parser.has_another_clause() { break }
   }
 
+  if parser.acreages_ahead.last() is some(stray) { fail stray.flag(:misplaced_acreage) }
   parser.close_headings()
   parser.grants.finish(home)
   parsed = clauses_of(drafts, parser.grants.entries)
@@ -151,7 +160,35 @@ fn Draft.clause(self, grants: [Entry]) -> Clause {
   exceptions = listing.exceptions_of(@exceptions, @sources(grants))
   granted = listing.tracts_of(@own(grants))
   listing.check_restatements(@restatements(grants), granted)
-  Clause { grants: granted, exceptions, span: @span, comma_pair: @comma_pair }
+  statements = @statements(grants)
+  Clause { grants: granted, exceptions, span: @span, comma_pair: @comma_pair, statements }
+}
+
+fn Draft.statements(self, grants: [Entry]) -> List<Statement> {
+  var found = List<Statement>()
+  if not @states_acreage(grants) { return found }
+
+  for entry in @own(grants) { found += statements_after(entry, listing.tracts_of([entry])) }
+  for entry in @restatements(grants) {
+    found += statements_after(entry, listing.tracts_of([entry]))
+  }
+
+  for entry in @exceptions {
+    tracts = listing.exceptions_of([entry], @sources(grants)).map(exception => exception.tract)
+    found += statements_after(entry, tracts)
+  }
+
+  found
+}
+
+fn Draft.states_acreage(self, grants: [Entry]) -> Bool {
+  have_acreage(@own(grants)) or have_acreage(@restatements(grants)) or have_acreage(@exceptions)
+}
+
+fn have_acreage(entries: [Entry]) -> Bool { entries.any(entry => not entry.acreages.is_empty()) }
+
+fn statements_after(entry: Entry, tracts: [Tract]) -> List<Statement> {
+  entry.acreages.map(stated => Statement { acreage: stated, tracts })
 }
 
 fn Draft.own(self, grants: [Entry]) -> [Entry] { @so_far(grants)[@first_grant..] }
@@ -239,9 +276,12 @@ fn Parser.read_restatements(edit self) {
 
     // In "Lot 1 Sec 1, a/k/a NE NE", the restatement needn't repeat the place.
     item = @read_tract(:restatement, none)
+    if item.has_words() { @pass_acreages(:restatement) }
     @place_by_trailing_sections(:restatement)
+    @pass_acreages(:restatement)
     @grants.repeat_sections()
     @place_by_trailing_township(:restatement)
+    @pass_acreages(:restatement)
     @grants.repeat_township()
 
     // A further tract may be a grant, or more of the restatement.
@@ -400,6 +440,7 @@ fn Parser.read_list(edit self, role: Role) {
 
     follows_comma = @reader.follows(:comma)
     item = @read_tract(role, previous)
+    if item.has_words() { @pass_acreages(role) }
 
     // In a plain list, a comma leads to more of it, and otherwise only its section is left.
     prove if meant is some(whole) and @reader.peek(0) is :comma {
@@ -415,6 +456,7 @@ fn Parser.read_list(edit self, role: Role) {
     }
 
     @place_by_trailing_sections(role)
+    @pass_acreages(role)
     has_section = @reader.count_since(item.end) > 0
     if follows_comma and not has_section and previous is some(before) and may_head(before, item) {
       fail @reader.flag(:unclear_heading, before.start)
@@ -422,9 +464,23 @@ fn Parser.read_list(edit self, role: Role) {
 
     if role is :exception(_) { @check_township_after_exception() }
     @place_by_trailing_township(role)
+    @pass_acreages(role)
 
     if not @has_another_tract(item) { return }
     previous = item
+  }
+}
+
+// Gives the last tract the acreages that were stated up to here, which is the end of its name, its
+// sections or its township. One from the middle of those, or from before the tract, is flagged.
+fn Parser.pass_acreages(edit self, role: Role) {
+  while @acreages_ahead.last() is some(next) and next.at <= @reader.at {
+    if next.at < @reader.at and not places.is_only_tail_since(edit @reader, Mark(next.at)) {
+      fail next.flag(:misplaced_acreage)
+    }
+
+    if role is :exception(_) { @exceptions.give_acreage(next) } else { @grants.give_acreage(next) }
+    _ = @acreages_ahead.pop()
   }
 }
 

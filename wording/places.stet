@@ -4,7 +4,8 @@
 import /land/survey { Latitude, Longitude, Ordinal, SectionNumber, Township }
 import ./parts
 import ./plain
-import ./reader { Reader }
+import ./reader { Mark, Reader }
+import ./tokens { Kind }
 
 // Reads "Sec 12", "Sections 1, 2 and 3", or the 12 of "12-15S-20W".
 pub fn read_sections(edit reader: Reader) -> List<SectionNumber>? {
@@ -150,6 +151,23 @@ fn read_longitude(edit reader: Reader) -> Longitude? {
   if reader.eat(:east) { :east } else if reader.eat(:west) { :west } else { none }
 }
 
+// Says whether what's been read since the mark only rounds off a place that was already whole, as
+// ", Ellis County" does after a township.
+pub fn is_only_tail_since(edit reader: Reader, mark: Mark) -> Bool {
+  claim if succeeds { reader.at == old reader.at }
+
+  end = reader.mark()
+  reader.rewind(mark)
+  follows_lead_in = [Kind.comma, :of, :the, :located_in].any(kind => reader.follows(kind))
+  reader.skip([:period])
+  skip_meridian(edit reader)
+  if reader.follows(:word("county")) { skip_state(edit reader) } else { skip_county(edit reader) }
+
+  is_only_tail = reader.mark() == end and not follows_lead_in
+  reader.rewind(end)
+  is_only_tail
+}
+
 // Any other meridian is left to be flagged, since its townships have the same numbers as Kansas's.
 fn skip_meridian(edit reader: Reader) {
   claim if (old reader).is_after_place() { reader.is_after_place() }
@@ -174,15 +192,18 @@ fn skip_county(edit reader: Reader) {
     reader.advance()
     if reader.eat(:word("county")) {
       check_for_nebraska(edit reader)
-      _ = reader.eat_all([:comma, :word("kansas")])
-        or reader.eat_all([:comma, :word("ks")])
-        or reader.eat(:word("kansas"))
-        or reader.eat(:word("ks"))
-      return
+      return skip_state(edit reader)
     }
   }
 
   reader.rewind(start)
+}
+
+fn skip_state(edit reader: Reader) {
+  _ = reader.eat_all([:comma, :word("kansas")])
+    or reader.eat_all([:comma, :word("ks")])
+    or reader.eat(:word("kansas"))
+    or reader.eat(:word("ks"))
 }
 
 // In "Harlan County, NE; NW/4 13-1N-20W", the NE may be the state, or a quarter of Sec 13.

@@ -13,6 +13,8 @@ pub type Reader { pub readonly tokens: List<Token>, pub readonly at: Size } wher
 // A position to come back to.
 pub type Mark { at: Size }
 
+pub fn Mark.new(at: Size) -> Mark { Mark { at } }
+
 pub fn Reader.new(text: [u8]) -> Reader { Reader.of(tokens.split(text)) }
 
 pub fn Reader.of(take given: List<Token>) -> Reader {
@@ -127,6 +129,7 @@ pub fn Reader.stuck(edit self) -> Flag {
   }
 
   if @eat_aka() { return @flag(:misplaced_restatement, start) }
+  if @next().kind.is_containing() { return @flag(:misplaced_acreage, start) }
 
   // In "NE/4 of the river", it's the river that's at fault.
   @skip([:of, :the])
