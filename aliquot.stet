@@ -69,7 +69,7 @@ fn read_ground(description: [u8], home: Township?) -> Ground fails Flag {
 
 fn checked_ground(parsed: [Clause]) -> Ground fails Flag {
   ground = clauses.ground_of(parsed)
-  stated.check(parsed)
+  stated.check(parsed, ground)
   ground
 }
 

@@ -23,6 +23,41 @@ test reading {
   "Lot 1 aka NE NE Sec 1, containing 80 acres"         => "acreage_differs [80]"
 }
 
+// Returns just the acreage, or else the problem and the text that's flagged.
+fn acreage(text: Str) -> Text { reading(text).cut_text(", ").0 }
+
+// A figure for its clause's land up to there.
+test acreage {
+  "Lots 3 and 4 and the E/2 SW/4 Sec 30, containing 156.32 acres"    => "160"
+  "Sec 11: NE/4, N/2 SE/4, containing 240 acres; Sec 12: S/2"        => "560"
+  "the N/2 and the SE/4 of the SW/4 of Sec 12, containing 360 acres" => "360"
+  "the N/2 and the SE/4 of the SW/4 of Sec 12, containing 120 acres" => "acreage_differs [120]"
+  "NE, NW, containing 320 acres, SE Sec 1"                           => "480"
+  "NE, NW, containing 480 acres, SE Sec 1"                           => "acreage_differs [480]"
+  "N/2, E/2 Sec 1, containing 480 acres; Sec 2"                      => "1120"
+  "N/2, E/2 Sec 1, containing 640 acres; Sec 2"                      => "acreage_differs [640]"
+  "NE Sec 1, containing 120 acres, less NE NE"                       => "acreage_differs [120]"
+  "NE Sec 1 less NE NE, containing 120 acres, and SW NE"             => "80"
+  "NE Sec 1 less NE NE, containing 80 acres, and SW NE"              => "acreage_differs [80]"
+  "NE Sec 1 less NE NE, containing 160 acres"                        => "acreage_differs [160]"
+  "Sec 1 less Lots 1-3, containing 520 acres; Sec 2"                 => "1160"
+  "NE, NW aka N/2 Sec 1, containing 280 acres, less NE NE"           => "acreage_differs [280]"
+  "NE; SW Sec 1; less NE NE, containing 280 acres; Sec 2"            => "920"
+  "NE; SW Sec 1; less NE NE, containing 0 acres; Sec 2"              => "acreage_differs [0]"
+}
+
+// A figure for the whole description.
+test acreage {
+  "NE/4 Sec 11, containing 160 acres; S/2 Sec 12, containing 320 acres" => "480"
+  "NE/4 Sec 11; S/2 Sec 12, containing 480 acres"                       => "480"
+  "NE/4 Sec 11; S/2 12-1S-2W, containing 480 acres, more or less."      => "480"
+  "NE/4 Sec 11; S/2 Sec 12 less SE SE, containing 440 acres;"           => "440"
+  "NE/4 Sec 11, containing 480 acres; S/2 Sec 12"                       => "acreage_differs [480]"
+  "NE/4 Sec 11; S/2 Sec 12, containing 480 acres; Sec 13"               => "acreage_differs [480]"
+  "NE/4 Sec 11; S/2 Sec 12, containing 480 acres, all in T15S R20W"     => "acreage_differs [480]"
+  "NE/4, containing 16 acres, in Sec 12, containing 160 acres"          => "acreage_differs [16]"
+}
+
 test "a lease's usual wording is read" {
   lease =
     "NE/4 of Section 12, T15S R20W, Ellis County, Kansas, and containing 160 acres, more or less."

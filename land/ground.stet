@@ -41,6 +41,17 @@ fn Ground.add(edit self, tract: Tract) {
   @regions.get_or_insert(tract.section, Region()).add(tract.rect)
 }
 
+// Adds a tract, and keeps the ground's area up to date without visiting its other sections.
+pub fn Ground.add_counting(edit self, tract: Tract, edit area: Int) {
+  before = @area_in(tract.section)
+  @add(tract)
+  area = area.checked_add(@area_in(tract.section) - before) else acres.too_much_land()
+}
+
+fn Ground.area_in(self, section: Section) -> Int {
+  if @regions.get(section) is some(region) { region.area() } else { 0 }
+}
+
 pub fn Ground.is_empty(self) -> Bool {
   claim result == every spot: Spot { not @holds(spot) }
 

@@ -19,8 +19,9 @@ pub data Clause {
 pub data Exception { tract: Tract, span: Span }
 
 // An acreage that a clause states. `tracts` has the tract just before it, which may be several lots
-// or be in several sections.
-pub data Statement { acreage: Acreage, tracts: List<Tract> }
+// or be in several sections. `count` is how many of the clause's grants and exceptions come before
+// it.
+pub data Statement { acreage: Acreage, tracts: List<Tract>, count: Size }
 
 spec fn is_excepted(exceptions: [Exception], spot: Spot) -> Bool {
   any exception in exceptions { exception.tract.holds(spot) }

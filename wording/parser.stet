@@ -165,17 +165,23 @@ fn Draft.clause(self, grants: [Entry]) -> Clause {
 }
 
 fn Draft.statements(self, grants: [Entry]) -> List<Statement> {
-  var found = List<Statement>()
-  if not @states_acreage(grants) { return found }
+  if not @states_acreage(grants) { return [] }
 
-  for entry in @own(grants) { found += statements_after(entry, listing.tracts_of([entry])) }
+  var found = List<Statement>(), count: Size = 0
+  for entry in @own(grants) {
+    tracts = listing.tracts_of([entry])
+    count += tracts.size
+    found += statements_after(entry, tracts, count)
+  }
+
   for entry in @restatements(grants) {
-    found += statements_after(entry, listing.tracts_of([entry]))
+    found += statements_after(entry, listing.tracts_of([entry]), count)
   }
 
   for entry in @exceptions {
     tracts = listing.exceptions_of([entry], @sources(grants)).map(exception => exception.tract)
-    found += statements_after(entry, tracts)
+    count += tracts.size
+    found += statements_after(entry, tracts, count)
   }
 
   found
@@ -187,8 +193,8 @@ fn Draft.states_acreage(self, grants: [Entry]) -> Bool {
 
 fn have_acreage(entries: [Entry]) -> Bool { entries.any(entry => not entry.acreages.is_empty()) }
 
-fn statements_after(entry: Entry, tracts: [Tract]) -> List<Statement> {
-  entry.acreages.map(stated => Statement { acreage: stated, tracts })
+fn statements_after(entry: Entry, tracts: [Tract], count: Size) -> List<Statement> {
+  entry.acreages.map(stated => Statement { acreage: stated, tracts, count })
 }
 
 fn Draft.own(self, grants: [Entry]) -> [Entry] { @so_far(grants)[@first_grant..] }
