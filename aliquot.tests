@@ -369,6 +369,8 @@ table Scrap      | text: Str {
   lots           | "Lots 2"
   dash           | "-"
   aka            | "a/k/a"
+  acreage        | "containing 160 acres"
+  more_or_less   | "more or less"
   all            | "all"
   section        | "Sec 1"
   other_section  | "Sec 2"

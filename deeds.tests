@@ -97,7 +97,12 @@ fn Name.text(self, style: Style) -> Text {
   if style is :long { "{parts} of Government Lot {lot}" } else { "{parts} Lot {lot}" }
 }
 
-fn Deed.text(self) -> Text {
+fn Deed.text(self) -> Text { unmarked(@marked_text()) }
+
+fn unmarked(text: Str) -> Text { text.replace("*", "").replace("+", "") }
+
+// A star follows each tract, and a plus follows each place after one.
+fn Deed.marked_text(self) -> Text {
   separator = if @layout.sections is :heading_on_each_line { "\n" } else { "; " }
   var text = ""
   for at, passage in @passages {
@@ -115,7 +120,7 @@ fn Deed.text(self) -> Text {
     text += hole.text(@passage_of(hole), @layout)
   }
 
-  if @layout.townships is :at_the_end { text += ", all in {@passages[0].town.text}" }
+  if @layout.townships is :at_the_end { text += ", all in {@passages[0].town.text}+" }
   text
 }
 
@@ -144,31 +149,31 @@ fn Passage.heading(self, layout: Layout) -> Text {
 }
 
 fn Passage.grants_text(self, layout: Layout) -> Text {
-  var text: Text = if @grants.is_empty() { "All" } else { "" }
+  var text: Text = if @grants.is_empty() { "All*" } else { "" }
   for at, grant in @grants {
-    if at > 0 and layout.sections is :after_each { text += " {@place(layout)}" }
+    if at > 0 and layout.sections is :after_each { text += " {@place(layout)}+" }
     if at > 0 { text += grant.joiner.text }
-    text += grant.name().text(grant.style)
+    text += "{grant.name().text(grant.style)}*"
   }
 
   if @is_restated {
-    if layout.sections is :after_each { text += " {@place(layout)}" }
-    text += ", a/k/a {@restatement().text(:short)}"
+    if layout.sections is :after_each { text += " {@place(layout)}+" }
+    text += ", a/k/a {@restatement().text(:short)}*"
   }
 
-  if layout.sections is :after_each | :after_list { text += " of {@place(layout)}" }
+  if layout.sections is :after_each | :after_list { text += " of {@place(layout)}+" }
   text
 }
 
 fn Hole.text(self, passage: Passage, layout: Layout) -> Text {
-  in_full = @name(passage).text(@style)
+  in_full = "{@name(passage).text(@style)}*"
   match @form {
     :in_full | :anywhere => in_full
-    :thereof => "{model.spell(@inner(passage), @style)} thereof"
-    :of_said_section => "{in_full} of said section"
+    :thereof => "{model.spell(@inner(passage), @style)} thereof*"
+    :of_said_section => "{in_full} of said section+"
     :with_township if layout.townships is :after_section | :heading =>
-      "{in_full} of Sec {@section(passage)}, {passage.town.text}"
-    :with_section | :with_township => "{in_full} of Sec {@section(passage)}"
+      "{in_full} of Sec {@section(passage)}, {passage.town.text}+"
+    :with_section | :with_township => "{in_full} of Sec {@section(passage)}+"
   }
 }
 
@@ -197,7 +202,14 @@ fn Hole.section(self, passage: Passage) -> Int {
 type Plots = Set<(Text, Square)>
 
 // The squares that a deed grants, each with its township, and every reason there is to flag it.
-data Meaning { held: Plots = Set(), doubts: Set<Problem> = Set() }
+data Meaning { held: Plots = Set(), doubts: Set<Problem> = Set(), sizes: List<Sizes> = [] }
+
+// The acres in one tract, and in its clause's land up to there.
+data Sizes { tract: Int, so_far: Int }
+
+fn Sizes.of(tract: Plots, so_far: Plots) -> Sizes {
+  Sizes { tract: 10 * tract.size, so_far: 10 * so_far.size }
+}
 
 fn plots_of(name: Name, sections: [Int], township: Text) -> Plots {
   var plots = Plots()
@@ -250,11 +262,9 @@ fn Deed.meaning(self) -> Meaning {
       meaning.doubts.add(:missing_township)
     }
 
-    take_out(
-      edit meaning.held,
-      plots_of(hole.name(passage), [section], township),
-      edit meaning.doubts,
-    )
+    excepted = plots_of(hole.name(passage), [section], township)
+    take_out(edit meaning.held, excepted, edit meaning.doubts)
+    meaning.sizes.push(Sizes.of(excepted, meaning.held))
   }
 
   meaning
@@ -263,14 +273,17 @@ fn Deed.meaning(self) -> Meaning {
 fn Meaning.add(edit self, passage: Passage, township: Text, follows_exception: Bool) {
   var granted = Plots(), tracts = List<Plots>()
   for name in passage.names() {
-    granted.add_all(plots_of(name, passage.sections.numbers, township))
+    named = plots_of(name, passage.sections.numbers, township)
+    granted.add_all(named)
+    @sizes.push(Sizes.of(named, granted))
     for section in passage.sections.numbers { tracts.push(plots_of(name, [section], township)) }
   }
 
   if tracts.any(tract => tract.is_empty()) { @doubts.add(:no_such_lot) }
-  if passage.is_restated
-      and plots_of(passage.restatement(), passage.sections.numbers, township) != granted {
-    @doubts.add(:described_differently)
+  if passage.is_restated {
+    restated = plots_of(passage.restatement(), passage.sections.numbers, township)
+    if restated != granted { @doubts.add(:described_differently) }
+    @sizes.push(Sizes.of(restated, granted))
   }
 
   if follows_exception and @held.has_all(granted) { @doubts.add(:unclear_after_exception) }
@@ -284,9 +297,16 @@ fn Meaning.add(edit self, passage: Passage, township: Text, follows_exception: B
     if @held.has_any(excepted) { @doubts.add(:unclear_reach) }
     if tracts.any(tract => excepted.has_all(tract)) { @doubts.add(:nothing_left) }
     take_out(edit granted, excepted, edit @doubts)
+    @sizes.push(Sizes.of(excepted, granted))
   }
 
   @held.add_all(granted)
+}
+
+fn Meaning.allows(self, figure: Int, tract: Int, is_last: Bool) -> Bool {
+  var meant: List<Int> = [@sizes[tract].tract, @sizes[tract].so_far]
+  if is_last { meant.push(10 * @held.size) }
+  meant.any(acres => 100 * (figure - acres).abs() <= 5 * acres)
 }
 
 fn take_out(edit land: Plots, excepted: Plots, edit doubts: Set<Problem>) {
@@ -392,7 +412,10 @@ test "so is a deed with lots and restatements" (drawn: Deed) {
 
 fn expect_each_stage_read_as_meant(drawn: Deed) {
   _ = expect_read_as_meant(drawn)
+  _ = expect_read_as_meant(built_up(drawn))
+}
 
+fn built_up(drawn: Deed) -> Deed {
   bare = drawn.passages.map(passage => Passage { ..passage, exceptions: [], is_restated: false })
   var deed = Deed { ..drawn, passages: [bare[0]], last_exceptions: [] }
   for at, passage in drawn.passages {
@@ -417,7 +440,38 @@ fn expect_each_stage_read_as_meant(drawn: Deed) {
     deed.try_adding((edit next) => next.last_exceptions = next.last_exceptions + [hole])
   }
 
-  _ = expect_read_as_meant(deed)
+  deed
+}
+
+test "a stated acreage changes nothing if it agrees, and is otherwise flagged" (drawn: Deed) {
+  expect_acreages_checked(drawn)
+  expect_acreages_checked(built_up(drawn))
+}
+
+// Tries each acreage that's anywhere in the deed, after each tract and place.
+fn expect_acreages_checked(deed: Deed) {
+  (marked, meaning) = (deed.marked_text(), deed.meaning())
+  (unstated, whole) = (deed.outcome(marked), 10 * meaning.held.size)
+  figures = Set.of([whole] + meaning.sizes.flat_map(sizes => [sizes.tract, sizes.so_far]))
+  for at, byte in marked.bytes {
+    if byte is not '*' | '+' { continue }
+
+    (tract, is_last) = (marked[..=at].count("*") - 1, at == marked.size - 1)
+    for figure in figures {
+      text = "{marked[..at]}, containing {figure.with_commas()} acres, more or less{marked[at..]}"
+      differs = meaning.doubts.is_empty() and not meaning.allows(figure, tract, is_last)
+      expected = if differs { "acreage_differs" } else { unstated }
+      if deed.outcome(text) != expected { panic("not {expected}: {text}") }
+    }
+  }
+}
+
+fn Deed.outcome(self, marked: Str) -> Text {
+  land = read_land(unmarked(marked), if @has_home { home } else { none }) catch flag {
+    return flag.problem.name
+  }
+
+  "{land.acres.text()}, {land.wording}"
 }
 
 test "two neighboring tracts add, or are flagged, whatever joins them" {

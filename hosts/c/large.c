@@ -8,7 +8,7 @@
 static const aliquot_TownshipOrNone no_home = {.is_some = false};
 static const char *const quarters[] = {"SW ", "SE ", "NW ", "NE "};
 
-static char text[1 << 22];
+static char text[1 << 23];
 static size_t size;
 
 #define APPEND(...) (size += (size_t)snprintf(text + size, sizeof text - size, __VA_ARGS__))
@@ -62,6 +62,25 @@ static void test_lots(void) {
   for (int i = 0; i < 100000; i++) APPEND(", 2-4");
   for (int i = 0; i < 100000; i++) APPEND(" aka N/2 N/2");
   finish("300,000 lot numbers, restated 100,000 times", reads_as(160, 1));
+}
+
+static void test_stated_acreage(void) {
+  int total = 0;
+  for (int township = 1; township <= 35; township++) {
+    for (int range = 1; range <= 68; range++) {
+      for (int section = 1; section <= 36; section++) {
+        total += 320;
+        APPEND("N/2 %d-%dS-%dW containing %d acres, ", section, township, range, total);
+      }
+    }
+  }
+  APPEND("less NE 1-1S-1W");
+  finish("85,680 sections in one clause, each with the acreage so far", reads_as(total - 160, 1));
+
+  APPEND("NE/4 Sec 1 containing 167.");
+  for (int i = 0; i < 4000000; i++) APPEND("9");
+  APPEND(" acres");
+  finish("a figure with 4,000,000 decimals", reads_as(160, 1));
 }
 
 static void test_checkerboard(void) {
@@ -119,6 +138,7 @@ static void test_long_chain(void) {
 int main(void) {
   test_state();
   test_lots();
+  test_stated_acreage();
   test_checkerboard();
   test_specks();
   test_parcels();

@@ -58,6 +58,16 @@ static void test_lots(void) {
   aliquot_drop_Land(&read.ok);
 }
 
+static void test_stated_acreage(void) {
+  aliquot_LandOrFlag read = aliquot_read_land(bytes("NE/4 Sec 12, containing 156.32 acres, more or less"), no_home);
+  EXPECT(read.kind == aliquot_LandOrFlag_ok && is_acres(read.ok.acres, 160, 1));
+  EXPECT(is_text(read.ok.wording, "Sec 12: NE/4"));
+  aliquot_drop_Land(&read.ok);
+
+  read = aliquot_read_land(bytes("NE/4 Sec 12 containing 168.01 acres"), no_home);
+  EXPECT(read.kind == aliquot_LandOrFlag_failed && read.failed.span.start == 23 && read.failed.span.end == 29);
+}
+
 static void test_flags(void) {
   aliquot_LandOrFlag read = aliquot_read_land(bytes("NE/4, of SW/4 Sec 12"), no_home);
   EXPECT(read.kind == aliquot_LandOrFlag_failed && read.failed.problem == aliquot_Problem_unclear_punctuation);
@@ -116,6 +126,8 @@ static void test_doubtful_wordings(void) {
     {"Lots 3 and 4 of the SW/4 Sec 5", 32},
     {"Lots 1, 2, S/2 NE/4, a/k/a N/2, Sec 1", 33},
     {"NE/4 Sec 1 less Lot 1 a/k/a NE NE", 34},
+    {"NE/4 Sec 12 containing 151.99 acres", 35},
+    {"NE/4 Sec 12, containing 160", 36},
   };
 
   aliquot_Holdings holdings;
@@ -151,6 +163,7 @@ int main(void) {
   test_rectangle();
   test_fraction();
   test_lots();
+  test_stated_acreage();
   test_flags();
   test_holdings();
   test_doubtful_wordings();
