@@ -38,7 +38,10 @@ fn Land.of(ground: Ground) -> Land {
 }
 
 fn read_ground(description: [u8], home: Township?) -> Ground fails Flag {
-  claim succeeds == (parser.parse(description, home) returns parsed and clauses.are_clear(parsed))
+  claim succeeds
+    == (parser.parse(description, home) returns parsed
+      and clauses.are_clear(parsed)
+      and stated.check(parsed, clauses.ground_of(parsed)) succeeds)
   claim if succeeds and parser.parse(description, home) returns parsed {
     every spot: Spot { result.holds(spot) == clauses.describe(parsed, spot) }
   }

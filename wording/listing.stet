@@ -24,7 +24,9 @@ pub data Entry {
   acreages: List<Acreage> = [],  // Those that are stated after it, or after its place
 }
 
-pub spec fn Entry.has_no_lots(self) -> Bool { @lots is none and not @must_be_apart }
+pub spec fn Entry.is_plain(self) -> Bool {
+  @lots is none and not @must_be_apart and @acreages.size == 0
+}
 
 // Says whether that's one of the entry's rectangles, if it's placed in the section.
 pub spec fn Entry.names(self, section: SectionNumber, piece: Rect) -> Bool {
@@ -252,10 +254,10 @@ pub fn check_restatements(restatements: [Entry], grants: [Tract]) {
   }
 }
 
-// Says whether each entry is in just one section, names no lot, and isn't too small.
+// Says whether each entry is in just one section, has no lot or acreage, and isn't too small.
 pub spec fn are_single(entries: [Entry]) -> Bool {
   every entry in entries {
-    entry.sections.size == 1 and entry.has_no_lots() and named_by(entry.parts) is not none
+    entry.sections.size == 1 and entry.is_plain() and named_by(entry.parts) is not none
   }
 }
 

@@ -76,6 +76,7 @@ pub fn parse(text: [u8], home: Township?) -> List<Clause> fails Flag {
     result.size == 1
       and list.names(result[0].grants, home)
       and result[0].exceptions.size == 0
+      and result[0].statements.size == 0
       and (result[0].comma_pair is none) == (list.chains.size == 1)
   }
 
@@ -119,7 +120,10 @@ pub fn parse(text: [u8], home: Township?) -> List<Clause> fails Flag {
 // `grants` are those of the whole description, once they're all placed.
 fn clauses_of(drafts: [Draft], grants: [Entry]) -> List<Clause> {
   claim if drafts is [only] and only.is_whole_list(grants) and listing.are_single(grants) {
-    succeeds and result.size == 1 and listing.match_up(grants, result[0].grants)
+    succeeds
+      and result.size == 1
+      and listing.match_up(grants, result[0].grants)
+      and result[0].statements.size == 0
   }
 
   drafts.map(draft => draft.clause(grants))
@@ -135,7 +139,10 @@ fn Draft.clause(self, grants: [Entry]) -> Clause {
   }
 
   claim if @is_whole_list(grants) and listing.are_single(grants) {
-    succeeds and listing.match_up(grants, result.grants) and result.exceptions.size == 0
+    succeeds
+      and listing.match_up(grants, result.grants)
+      and result.exceptions.size == 0
+      and result.statements.size == 0
   }
 
   claim if succeeds and @is_whole_list(grants) {
@@ -165,23 +172,25 @@ fn Draft.clause(self, grants: [Entry]) -> Clause {
 }
 
 fn Draft.statements(self, grants: [Entry]) -> List<Statement> {
+  claim if @is_whole_list(grants) and listing.are_single(grants) { succeeds and result.size == 0 }
+
   if not @states_acreage(grants) { return [] }
 
-  var found = List<Statement>(), count: Size = 0
+  var found = List<Statement>(), passed = List<Tract>()
   for entry in @own(grants) {
     tracts = listing.tracts_of([entry])
-    count += tracts.size
-    found += statements_after(entry, tracts, count)
+    passed.extend(tracts)
+    found += statements_after(entry, tracts, passed.size)
   }
 
   for entry in @restatements(grants) {
-    found += statements_after(entry, listing.tracts_of([entry]), count)
+    found += statements_after(entry, listing.tracts_of([entry]), passed.size)
   }
 
   for entry in @exceptions {
     tracts = listing.exceptions_of([entry], @sources(grants)).map(exception => exception.tract)
-    count += tracts.size
-    found += statements_after(entry, tracts, count)
+    passed.extend(tracts)
+    found += statements_after(entry, tracts, passed.size)
   }
 
   found
@@ -437,6 +446,7 @@ fn Parser.read_list(edit self, role: Role) {
   var previous: Item? = none
   loop {
     invariant if (old @reader).is_clear_or_stuck() { @reader.is_clear_or_stuck() }
+    invariant @section_heading?.numbers == (old @section_heading)?.numbers
     invariant if meant is not none { @continues_plainly(previous) }
     invariant if meant is some(whole) {
       @plain_list_ahead() is some(rest)
@@ -480,6 +490,10 @@ fn Parser.read_list(edit self, role: Role) {
 // Gives the last tract the acreages that were stated up to here, which is the end of its name, its
 // sections or its township. One from the middle of those, or from before the tract, is flagged.
 fn Parser.pass_acreages(edit self, role: Role) {
+  claim if succeeds { identical(@reader, old @reader) }
+  claim @grants.entries.size == old @grants.entries.size
+  claim if old @acreages_ahead.size == 0 { succeeds and identical(self, old self) }
+
   while @acreages_ahead.last() is some(next) and next.at <= @reader.at {
     if next.at < @reader.at and not places.is_only_tail_since(edit @reader, Mark(next.at)) {
       fail next.flag(:misplaced_acreage)

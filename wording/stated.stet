@@ -6,6 +6,8 @@ import ./flag { Flag }
 
 // `whole` is the land that the clauses describe.
 pub fn check(parsed: [Clause], whole: Ground) fails Flag {
+  claim if every clause in parsed { clause.statements.size == 0 } { succeeds }
+
   if parsed.all(clause => clause.statements.is_empty()) { return }
 
   whole_area = whole.area()

@@ -6,8 +6,9 @@ spec fn Parser.has_only_grants(self) -> Bool {
   @section_heading is none
     and @township_heading is none
     and @exceptions.entries.size == 0
+    and @acreages_ahead.size == 0
     and @grants.with_township == 0
-    and every entry in @grants.entries { entry.has_no_lots() }
+    and every entry in @grants.entries { entry.is_plain() }
 }
 
 spec fn Parser.is_in_plain_list(self) -> Bool {
