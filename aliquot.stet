@@ -46,6 +46,8 @@ fn read_ground(description: [u8], home: Township?) -> Ground fails Flag {
     every spot: Spot { result.holds(spot) == clauses.describe(parsed, spot) }
   }
 
+  claim if succeeds and parser.parse(description, home) returns parsed { stated.all_agree(parsed) }
+
   // A comma adds, and "of" takes one part inside another. "Said" may get a list flagged, but never
   // makes it other land than "the" would.
   spec meant = plain.list_in(tokens.split(description))

@@ -43,6 +43,12 @@ fn Ground.add(edit self, tract: Tract) {
 
 // Adds a tract, and keeps the ground's area up to date without visiting its other sections.
 pub fn Ground.add_counting(edit self, tract: Tract, edit area: Int) {
+  claim every spot: Spot {
+    @holds(spot) == ((old self).holds(spot) or tract.holds(spot))
+  }
+
+  claim if old area == (old self).cell_count() { area == @cell_count() }
+
   before = @area_in(tract.section)
   @add(tract)
   area = area.checked_add(@area_in(tract.section) - before) else acres.too_much_land()

@@ -38,6 +38,20 @@ pub spec fn describe(clauses: [Clause], spot: Spot) -> Bool {
   is_granted and not is_excepted(last.exceptions, spot)
 }
 
+// Says whether the spot is in the clause's land, once so many of its grants and exceptions are
+// read.
+pub spec fn Clause.holds_after(self, count: Int, earlier: [Clause], spot: Spot) -> Bool {
+  is_granted = if @grants.size == 0 {
+    describe(earlier, spot)
+  } else {
+    any at, tract in @grants { at < count and tract.holds(spot) }
+  }
+
+  is_granted and not any at, exception in @exceptions {
+    @grants.size + at < count and exception.tract.holds(spot)
+  }
+}
+
 // Excepted land is never held, unless a later clause grants it again.
 pub proof fn excepted_land_stays_out(clauses: [Clause], at: Int, spot: Spot) {
   require 0 <= at < clauses.size, is_excepted(clauses[at].exceptions, spot)
@@ -57,7 +71,7 @@ pub spec fn are_clear(clauses: [Clause]) -> Bool {
   every at, clause in clauses { is_clear_after(clauses[..at], clause) }
 }
 
-spec fn is_clear_after(earlier: [Clause], clause: Clause) -> Bool {
+pub spec fn is_clear_after(earlier: [Clause], clause: Clause) -> Bool {
   follows_exception = earlier.last() is some(last) and last.exceptions.size > 0
   adds_land = any spot: Spot {
     named_in(clause.grants, spot) and not describe(earlier, spot)

@@ -10,6 +10,47 @@ type Digit = Int where 0 <= it <= 9
 // The digits before the decimal point, and after it.
 pub data Figure { whole: List<Digit>, decimals: List<Digit> }
 
+// Says whether the figure differs from the acreage of so many cells by at most 5 percent of that
+// acreage. Both are scaled up to whole numbers.
+pub spec fn Figure.is_near(self, cells: Int) -> Bool {
+  stated = (value(@whole) * denominator(@decimals) + numerator(@decimals)) * acres.cells_per_section
+  nominal = cells * denominator(@decimals) * 640
+  100 * (stated - nominal).abs() <= 5 * nominal
+}
+
+spec fn value(digits: [Digit]) -> Int {
+  claim result >= 0
+
+  last = digits.last() else return 0
+  10 * value(digits[..digits.size - 1]) + last
+}
+
+spec fn numerator(decimals: [Digit]) -> Int {
+  claim result >= 0
+
+  first = decimals.first() else return 0
+  first * denominator(decimals[1..]) + numerator(decimals[1..])
+}
+
+spec fn denominator(decimals: [Digit]) -> Int {
+  claim result >= 1
+
+  if decimals.size == 0 { 1 } else { 10 * denominator(decimals[1..]) }
+}
+
+proof fn more_digits_are_no_less(digits: [Digit], count: Int) {
+  require 0 <= count <= digits.size
+  claim value(digits[..count]) <= value(digits)
+
+  if count < digits.size { more_digits_are_no_less(digits[..digits.size - 1], count) }
+}
+
+// The check would be no use if a half that's typed for a quarter could fit the same figure.
+pub proof fn no_figure_fits_twice_the_land(figure: Figure, cells: Int, more: Int) {
+  require 0 < 2 * cells <= more
+  claim not (figure.is_near(cells) and figure.is_near(more))
+}
+
 pub fn parse(text: [u8]) -> Figure? {
   (whole, decimals) = text.cut('.')
   if whole.has(',') and not is_in_thousands(whole) { return none }
@@ -40,9 +81,14 @@ fn digits_of(text: [u8]) -> List<Digit>? {
 // Says whether the figure is within 5 percent of the acreage of so many cells. Nothing is rounded
 // away, however many digits it has.
 pub fn Figure.agrees_with(self, cells: Int) -> Bool {
+  claim result == @is_near(cells)
+
   (least, most) = (19 * i128(cells), 21 * i128(cells))
   var whole: i128 = 0
-  for digit in @whole {
+  for at, digit in @whole {
+    invariant whole == value(@whole[..at]) * twentieths_per_acre
+
+    proof more_digits_are_no_less(@whole, at + 1)
     whole = 10 * whole + digit * twentieths_per_acre
     if whole > most { return false }
   }
@@ -54,12 +100,21 @@ pub fn Figure.agrees_with(self, cells: Int) -> Bool {
 // Returns the whole twentieths of a cell in a decimal fraction of an acre, and whether that's all
 // of it. This is long multiplication, which keeps only the carry.
 fn twentieths_in(decimals: [Digit]) -> (Int, Bool) {
+  claim is_rounded_down(decimals, result.0, result.1)
+
   var carry = 0, is_exact = true
-  for digit in reverse decimals {
+  for at, digit in reverse decimals {
+    invariant is_rounded_down(decimals[at..], carry, is_exact)
+
     product = digit * twentieths_per_acre + carry
     if product % 10 != 0 { is_exact = false }
     carry = product / 10
   }
 
   (carry, is_exact)
+}
+
+spec fn is_rounded_down(decimals: [Digit], twentieths: Int, is_exact: Bool) -> Bool {
+  left_over = numerator(decimals) * twentieths_per_acre - twentieths * denominator(decimals)
+  0 <= left_over < denominator(decimals) and is_exact == (left_over == 0)
 }

@@ -1,19 +1,75 @@
 // Checks the acreages that a description states against its land.
 
-import /land/ground { Ground }
-import ./clauses { Clause, Statement }
+import /land/ground { Ground, named_in }
+import /land/survey { Spot }
+import ./acreage { Acreage }
+import ./clauses { Clause, Statement, describe }
 import ./flag { Flag }
+
+// Says whether it's the right verdict on a statement of the clause at `at`, that its figure is near
+// the acreage of the tract before it, of its clause's land up to there, or if it's last, of the
+// whole.
+pub spec fn is_verdict(parsed: [Clause], at: Int, statement: Statement, is_near: Bool) -> Bool {
+  0 <= at < parsed.size and any tract: Ground {
+    any so_far: Int {
+      any whole: Ground {
+        (every spot: Spot { tract.holds(spot) == named_in(statement.tracts, spot) })
+          and is_area_after(parsed[..at], parsed[at], statement.count, so_far)
+          and is_land_of(parsed, whole)
+          and is_near
+            == is_near_any(statement.acreage, tract.cell_count(), so_far, whole.cell_count())
+      }
+    }
+  }
+}
+
+spec fn is_near_any(stated: Acreage, tract: Int, so_far: Int, whole: Int) -> Bool {
+  stated.figure.is_near(tract)
+    or stated.figure.is_near(so_far)
+    or (stated.comes_last and stated.figure.is_near(whole))
+}
+
+spec fn is_land_of(parsed: [Clause], land: Ground) -> Bool {
+  every spot: Spot { land.holds(spot) == describe(parsed, spot) }
+}
+
+spec fn is_land_after(earlier: [Clause], clause: Clause, count: Int, land: Ground) -> Bool {
+  every spot: Spot { land.holds(spot) == clause.holds_after(count, earlier, spot) }
+}
+
+spec fn is_area_after(earlier: [Clause], clause: Clause, count: Int, area: Int) -> Bool {
+  any land: Ground {
+    is_land_after(earlier, clause, count, land) and land.cell_count() == area
+  }
+}
+
+pub spec fn all_agree(parsed: [Clause]) -> Bool {
+  every at, clause in parsed {
+    every statement in clause.statements { is_verdict(parsed, at, statement, is_near: true) }
+  }
+}
 
 // `whole` is the land that the clauses describe.
 pub fn check(parsed: [Clause], whole: Ground) fails Flag {
-  claim if every clause in parsed { clause.statements.size == 0 } { succeeds }
+  proved require clauses.are_clear(parsed) and is_land_of(parsed, whole)
+  claim if succeeds { all_agree(parsed) }
+  claim if fails flag {
+    any at, clause in parsed {
+      any statement in clause.statements {
+        is_verdict(parsed, at, statement, is_near: false)
+          and flag == Flag { problem: :acreage_differs, span: statement.acreage.span }
+      }
+    }
+  }
 
   if parsed.all(clause => clause.statements.is_empty()) { return }
 
   whole_area = whole.area()
   var held = Ground()
-  for clause in parsed {
-    areas = add_clause(edit held, clause)
+  for at, clause in parsed {
+    invariant is_land_of(parsed[..at], held)
+
+    areas = add_clause(edit held, clause, parsed[..at])
     for statement in clause.statements {
       so_far = areas.get(statement.count) else panic("a statement counts only its clause's tracts")
       if not agrees(statement, so_far, whole_area) { fail statement.acreage.flag(:acreage_differs) }
@@ -29,25 +85,41 @@ fn agrees(statement: Statement, so_far: Int, whole_area: Int) -> Bool {
 }
 
 // Applies a clause to the land of those before it. Returns the area of the clause's own land before
-// its first tract, and after each one.
-fn add_clause(edit held: Ground, clause: Clause) -> List<Int> {
-  if clause.grants.is_empty() { return apply_tracts(edit held, clause) }
+// its first tract, and after each one. Only the claims use `earlier`.
+fn add_clause(edit held: Ground, clause: Clause, earlier: [Clause]) -> List<Int> {
+  proved require is_land_of(earlier, held) and clauses.is_clear_after(earlier, clause)
+  claim is_land_of(earlier + [clause], held)
+  claim every count, area in result { is_area_after(earlier, clause, count, area) }
+
+  if clause.grants.is_empty() { return apply_tracts(edit held, clause, earlier) }
 
   var own = Ground()
-  areas = apply_tracts(edit own, clause)
+  areas = apply_tracts(edit own, clause, earlier)
   held.add_all(own)
   areas
 }
 
-fn apply_tracts(edit land: Ground, clause: Clause) -> List<Int> {
+fn apply_tracts(edit land: Ground, clause: Clause, earlier: [Clause]) -> List<Int> {
+  proved require is_land_after(earlier, clause, 0, land)
+  claim is_land_after(earlier, clause, clause.grants.size + clause.exceptions.size, land)
+  claim every count, cells in result { is_area_after(earlier, clause, count, cells) }
+
   var area = land.area()
   var areas: List<Int> = [area]
-  for tract in clause.grants {
+  for at, tract in clause.grants {
+    invariant areas.size == at + 1 and is_land_after(earlier, clause, at, land)
+    invariant every count, cells in areas { is_area_after(earlier, clause, count, cells) }
+    invariant area == land.cell_count()
+
     land.add_counting(tract, edit area)
     areas.push(area)
   }
 
-  for exception in clause.exceptions {
+  for at, exception in clause.exceptions {
+    invariant areas.size == clause.grants.size + at + 1
+    invariant is_land_after(earlier, clause, clause.grants.size + at, land)
+    invariant every count, cells in areas { is_area_after(earlier, clause, count, cells) }
+
     land = land.without(Ground.of([exception.tract]))
     areas.push(land.area())
   }
