@@ -35,7 +35,6 @@ pub fn set_aside(text: [u8]) -> Sorted {
 
   var reader = Reader.of(given), acreages = List<Acreage>(), rest = List<Token>()
   loop {
-    invariant every token in rest { token.kind is not :end }
     invariant kind_at(rest, rest.size - 1) == reader.peek(-1)
     invariant if unclear.is_anywhere_in(reader.tokens) {
       unclear.is_anywhere_in(rest + reader.tokens[reader.at..])
@@ -84,8 +83,6 @@ fn read_numerals(edit reader: Reader) -> Span? {
 
   start = reader.mark()
   loop {
-    invariant is_phrasing(reader.tokens, old reader.at, reader.at)
-
     if not reader.next().kind.is_numeral() { return none }
     reader.advance()
     if not reader.eat(:comma) and not reader.eat(:period) { return reader.span_since(start) }

@@ -103,9 +103,7 @@ fn twentieths_in(decimals: [Digit]) -> (Int, Bool) {
   claim is_rounded_down(decimals, result.0, result.1)
 
   var carry = 0, is_exact = true
-  for at, digit in reverse decimals {
-    invariant is_rounded_down(decimals[at..], carry, is_exact)
-
+  for digit in reverse decimals {
     product = digit * twentieths_per_acre + carry
     if product % 10 != 0 { is_exact = false }
     carry = product / 10

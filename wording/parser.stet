@@ -458,7 +458,7 @@ fn Parser.read_list(edit self, role: Role) {
     item = @read_tract(role, previous)
     if item.has_words() { @pass_acreages(role) }
 
-    // In a plain list, a comma leads to more of it, and otherwise only its section is left.
+    // In a plain list, a comma leads to more of it.
     prove if meant is some(whole) and @reader.peek(0) is :comma {
       @sees_comma_and_part()
         and plain.list_at(@reader.tokens, @reader.at + 1) is some(rest)
@@ -466,6 +466,7 @@ fn Parser.read_list(edit self, role: Role) {
         and whole.section == rest.section
     }
 
+    // Otherwise only its section is left.
     prove if meant is some(whole) and @reader.peek(0) is not :comma {
       whole.chains == @chains()
         and plain.last_section_at(@reader.tokens, @reader.at) == whole.section

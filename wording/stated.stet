@@ -67,8 +67,6 @@ pub fn check(parsed: [Clause], whole: Ground) fails Flag {
   whole_area = whole.area()
   var held = Ground()
   for at, clause in parsed {
-    invariant is_land_of(parsed[..at], held)
-
     areas = add_clause(edit held, clause, parsed[..at])
     for statement in clause.statements {
       so_far = areas.get(statement.count) else panic("a statement counts only its clause's tracts")

@@ -22,11 +22,6 @@ proof fn cutting_hides_nothing(given: [Token], start: Int, end: Int) {
   spec cut = given[..start] + given[end..]
   claim if unclear.is_anywhere_in(given) { unclear.is_anywhere_in(cut) }
 
-  prove every at in 0..=start {
-    if unclear.is_just_before(given, at) { unclear.is_just_before(cut, at) }
-  }
-
-  prove every at in start + 1..=end { not unclear.is_just_before(given, at) }
   prove every at in end + 1..given.size {
     if unclear.is_just_before(given, at) { unclear.is_just_before(cut, at - (end - start)) }
   }
@@ -53,7 +48,6 @@ proof fn plain_chains_state_nothing(given: [Token], at: Int) {
   claim if plain.chain_at(given, at) is some(chain) { lacks_containing(given, at, chain.end) }
 
   if plain.part_at(given, at) is some((_, end)) {
-    prove lacks_containing(given, at, end)
     plain_chains_state_nothing(given, end)
     plain_chains_state_nothing(given, end + 1)
     plain_chains_state_nothing(given, end + 2)
