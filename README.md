@@ -73,6 +73,9 @@ A description may be any bytes. A struct that breaks a rule in the header, such 
 | A part of a lot | `N/2 of Lot 1`, `NE Lot 1`, `Lot 2 Sec 7 less the N/2 thereof` |
 | Where lots are, which is checked | `Lots 1 and 2 of the NE/4` |
 | The same land again, which is checked | `Lot 4 (SW/4 SW/4)`, `Lots 1, 2, S/2 NE/4, a/k/a NE/4`, or with `aka` or `also described as` |
+| The acreage, which is checked | `NE/4 Sec 12, containing 160 acres, more or less`, `Lots 1 and 2, containing 79.6 acres, in Sec 3` |
+
+A stated acreage may follow any tract, or the section, township or county after one. It has to be within 5 percent of the nominal acreage of that tract, of its clause's land up to there, or, if it comes last, of the whole description. Otherwise its figure is flagged. It never changes the land, and is never written back.
 
 Each lot counts as a nominal forty on the standard plat. The library writes it back as halves and quarters.
 
@@ -82,7 +85,7 @@ Each lot counts as a nominal forty on the standard plat. The library writes it b
 | 6 | Those four, then SW NW, NW SW, SW SW |
 | 7, 18, 19, 30, 31 | NW NW, SW NW, NW SW, SW SW |
 
-Every tract needs a section. Any other lot, distances in feet, center spots such as `C NE`, stated acreage and mineral fractions are flagged, since they aren't halves and quarters. So are these, which have two meanings. [NOTES.md](NOTES.md) has the exact rules, and says what else is flagged.
+Every tract needs a section. Any other lot, distances in feet, center spots such as `C NE`, acreage in other words and mineral fractions are flagged, since they aren't halves and quarters. So are these, which have two meanings. [NOTES.md](NOTES.md) has the exact rules, and says what else is flagged.
 
 | Flagged | Write | Or |
 |-|-|-|
@@ -107,6 +110,8 @@ These are read with no flag, though a paper may mean other land.
 - **A township beside a line break is the exception's.** With a line break after the comma of `less NE NE, T15S R20W Sec 3: N/2`, or after the township, Sec 3 stays under the earlier heading. To begin a new heading, end the exception with a semicolon.
 - **`County NE`, with no comma, is a quarter.** `Sec 12-1N-20W, Harlan County NE; NW/4` is 320 acres. If it means Nebraska, leave it out.
 - **A lot's surveyed acreage isn't known.** Each counts as 40 acres, though the survey usually gives it more or less.
+- **`N/2 Lot 1 and Lot 2` adds all of Lot 2,** since it has no "of". For the half of each, write `N/2 Lot 1, N/2 Lot 2`.
+- **A stated acreage is only checked to 5 percent.** A smaller slip isn't noticed. A true figure that's further off, as a lot's may be, is flagged, and has to be left out.
 - **A plat that's numbered otherwise, as along a river, isn't noticed.** Its Lot 1 is still read as the standard plat's, if that section has one there.
 
 ## What's proved
@@ -119,13 +124,14 @@ These are read with no flag, though a paper may mean other land.
 - Unclear punctuation is flagged anywhere in any description: a doubled or final comma, a comma before an "of" that nests, an unknown mark, a line break between "All" and a part, and a period, dash, slash, colon or line break between two parts ([unclear.stet](wording/unclear.stet)). That includes a lot in place of the later part. The last of those is only tested after a lot, a part like `S2`, or one that ends in parentheses.
 - A description that's accepted has some land. Either all of it has a township or none does, and with a home township it all does.
 
-**Land.** These start from the tracts that the parser finds. **Outside plain lists, finding those tracts is only tested,** which includes "and", "thereof", what "said" points at, headings, townships, lots' numbers, which section a lot ends up in, and which tracts are exceptions or restatements.
+**Land.** These start from the tracts that the parser finds. **Outside plain lists, finding those tracts is only tested,** which includes "and", "thereof", what "said" points at, headings, townships, lots' numbers, which section a lot ends up in, which tracts are exceptions or restatements, and reading a stated acreage's figure and finding where it stands among them.
 
 - Each half and quarter is exactly that part of what it's taken from, however they're nested. A chain of up to 16 is never too small.
 - A lot, or a part of one, is exactly that ground of the standard plat in each of its sections, whether it's granted or excepted, or else the description is flagged. It's always flagged if one of them has no such lot, if the lot isn't inside the parts that say where it is, or if parts in parentheses after it aren't exactly its ground.
 - A tract after "a/k/a" adds no land, and is flagged unless it's exactly the ground of its clause's grants. That descriptions with lots and restatements are read when they do agree is only tested.
+- A description is only accepted if each stated acreage that the parser finds is within 5 percent of its tract, of its clause's land up to there, or, if it's last, of the whole. The comparison only flags a figure that's near none of them, and is exact however many digits that has. No figure is near both some land and twice as much. That the phrase doesn't change how the rest is read is only tested.
 - A description's land is what it grants, less what it excepts. Excepted land only comes back if a later clause grants it.
-- Once its tracts are placed and their lots and restatements are checked, a description is flagged exactly when an exception isn't inside what's left, takes a whole tract of its clause, leaves nothing, may reach an earlier clause, or is followed by a grant that adds no land.
+- Once its tracts are placed and their lots and restatements are checked, a description is flagged exactly when an exception isn't inside what's left, takes a whole tract of its clause, leaves nothing, may reach an earlier clause, or is followed by a grant that adds no land, or when a stated acreage doesn't agree.
 - The rectangles cover exactly that land, and don't overlap. The whole is exactly the parcels together.
 - Acreage is exact, at 640 to the section and in lowest terms, and counts each bit of ground once.
 - Two parcels are listed as overlapping exactly when they share ground, and with just that ground. Each pair comes once, in order.
@@ -151,4 +157,5 @@ These are read with no flag, though a paper may mean other land.
 | said.tests | Deeds that say "said", compared with the same ones in full |
 | doubts.tests | Wordings with two meanings, and their clear neighbors |
 | lots.tests, restating.tests | Government lots, and "a/k/a" |
+| containing.tests | Stated acreage |
 | hosts/c/ | The small caller, and the tests in C, which test/hosts.sh runs |
