@@ -118,26 +118,26 @@ These are read with no flag, though a paper may mean other land.
 
 **Reading.** These start from the words and numbers that a description is split into. No comma, semicolon, colon, period, hyphen or slash is lost in that split, and no comma is made up. Recognizing words, numbers, line breaks and other marks is only tested.
 
-- In a plain list, a comma adds and "of" takes one part inside another. Such a list has any number of tracts, with no lots, and then one section, as in `NE/4, the north half of the SW/4 of Sec 12` ([plain.stet](wording/plain.stet) defines it). `read_land` always reads it, unless a tract is too small, and it goes in the home township.
+- In a plain list, a comma adds and "of" takes one part inside another. Such a list has any number of halves and quarters, with commas between its tracts, and then one section and nothing else, as in `NE/4, the north half of the SW/4 of Sec 12` ([plain.stet](wording/plain.stet) defines it). `read_land` always reads it, unless a tract is too small, and it goes in the home township.
 - A list that's plain but for "said" is either flagged, or is exactly the land that it would be with "the". Which of those are flagged is only tested.
 - A well that's a plain list is flagged for a comma exactly when it has more than one tract. Finding such commas in other wells is only tested, and so are the other wordings in the table above.
-- Unclear punctuation is flagged anywhere in any description: a doubled or final comma, a comma before an "of" that nests, an unknown mark, a line break between "All" and a part, and a period, dash, slash, colon or line break between two parts ([unclear.stet](wording/unclear.stet)). That includes a lot in place of the later part. The last of those is only tested after a lot, a part like `S2`, or one that ends in parentheses.
+- Unclear punctuation is flagged anywhere in any description: a doubled or final comma, a comma before an "of" that nests, an unknown mark, a line break between "All" and a part, and a period, dash, slash, colon or line break between two parts ([unclear.stet](wording/unclear.stet)). The later of the two parts may be a lot. If the earlier one is a lot, is written like `S2` or ends in parentheses, the flag is only tested.
 - A description that's accepted has some land. Either all of it has a township or none does, and with a home township it all does.
 
-**Land.** These start from the tracts that the parser finds. **Outside plain lists, finding those tracts is only tested,** which includes "and", "thereof", what "said" points at, headings, townships, lots' numbers, which section a lot ends up in, which tracts are exceptions or restatements, and reading a stated acreage's figure and finding where it stands among them.
+**Land.** These start from the tracts that the parser finds. **Outside plain lists, finding those tracts is only tested.** That includes "and", "all", "thereof", "said", lots' numbers, each tract's section and township, which tracts are exceptions or restatements, and which wordings are flagged as having two meanings. Reading a stated acreage, and finding the tract that it follows, are only tested too. [REVIEWS.md](REVIEWS.md) has two wordings with "all" that are misread.
 
 - Each half and quarter is exactly that part of what it's taken from, however they're nested. A chain of up to 16 is never too small.
-- A lot, or a part of one, is exactly that ground of the standard plat in each of its sections, whether it's granted or excepted, or else the description is flagged. It's always flagged if one of them has no such lot, if the lot isn't inside the parts that say where it is, or if parts in parentheses after it aren't exactly its ground.
+- A lot, or a part of one, is exactly that ground of the standard plat in each of its sections, whether it's granted or excepted, or else the description is flagged. It's flagged if a section has no such lot, if the lot isn't inside the parts that say where it is, or if parts in parentheses after it aren't exactly its ground. Those flags are proved for a granted lot, and only tested for one that's excepted or follows "a/k/a".
 - A tract after "a/k/a" adds no land, and is flagged unless it's exactly the ground of its clause's grants. That descriptions with lots and restatements are read when they do agree is only tested.
-- A description is only accepted if each stated acreage that the parser finds is within 5 percent of its tract, of its clause's land up to there, or, if it's last, of the whole. The comparison only flags a figure that's near none of them, and is exact however many digits that has. No figure is near both some land and twice as much. That the phrase doesn't change how the rest is read is only tested.
+- A description is only accepted if each stated acreage that the parser finds is within 5 percent of its tract, of its clause's land up to there, or, if it's last, of the whole. The comparison is exact however many digits a figure has, and only flags one that's near none of the three. Any one is enough, so even a large slip can pass: `NE/4 and S/2 of Sec 12, containing 320 acres` is read as 480 acres. That the phrase doesn't change how the rest is read is only tested.
 - A description's land is what it grants, less what it excepts. Excepted land only comes back if a later clause grants it.
-- Once its tracts are placed and their lots and restatements are checked, a description is flagged exactly when an exception isn't inside what's left, takes a whole tract of its clause, leaves nothing, may reach an earlier clause, or is followed by a grant that adds no land, or when a stated acreage doesn't agree.
+- If its wording, lots and restatements raise no flag, a description is flagged exactly when a stated acreage doesn't agree, or an exception is unclear. An exception is unclear if it isn't inside what's left, takes a whole tract of its clause, leaves nothing, may reach an earlier clause, or is followed by a grant that adds no land.
 - The rectangles cover exactly that land, and don't overlap. The whole is exactly the parcels together.
 - Acreage is exact, at 640 to the section and in lowest terms, and counts each bit of ground once.
 - Two parcels are listed as overlapping exactly when they share ground, and with just that ground. Each pair comes once, in order.
 - A parcel is listed as containing a well exactly when it has all of the well's tract, and as partly containing it exactly when it has only some. Each comes once, in order.
 - A parcel is refused exactly when `read_land` would flag it, or it would mix sections that have townships with ones that don't. A well is refused for those reasons, or for a comma that the parser found between two parts, and otherwise is the same land that a parcel would be. A flagged description leaves the holdings as they were.
-- No number overflows and no index is out of range, apart from counters and the few assumptions that the code states with `panic`.
+- No number overflows and no index is out of range. That leaves out some counters, and the assumptions that the code states with `panic`. Those are checked as it runs, and would abort the call.
 
 **Writing.** The halves, quarters and exceptions that are picked for a section are exactly its ground, and the writer never gets sections both with and without townships. Putting them into words isn't proved.
 
