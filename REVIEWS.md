@@ -54,3 +54,52 @@ Each of these is read with no flag, and could give the family the wrong land. RE
 | `NE/4 12-1N-20E, Beaver County` | Counted from the Sixth Principal Meridian | Land in Oklahoma |
 
 A lot is always the standard plat's forty, so one on a plat that's numbered otherwise is misplaced with no flag. A true figure such as `Lot 1 Sec 3, containing 36.5 acres` is flagged, and has to be left out.
+
+## 2027-01-08, again, at 95ab6f9
+
+The code hasn't changed, so the two bugs above are still there. In the inputs below, ⏎ is a line break.
+
+### What I tried
+I looked at how one layout runs into the next, and at the C interface. All of it went through the library as it's built for C.
+
+- Every sequence of up to five phrases (a quarter, a section, "All", a township or an exception) that has a section, with seven ways of joining each two. Of 5 million, 68,000 were read. I grouped those by their words and answer, and checked about 400 of the 851 groups by eye.
+- 81,000 deeds in mixed layouts, each reworded. A line break in place of any one space, a comma more or less before a place or "less", "said", capitals, and other spellings of the same words never gave other land, though some were flagged. Each deed accepted its own true acreage at its end.
+- 586,000 descriptions without "containing", with and without a home township, against the build from before the ticket. Acreage, wording and flags were all the same.
+- From C: a null description, parcel numbers out of range, the largest township, results used after their holdings were freed, a thread with 1.1 MB of stack, and 200 memory limits under `aliquot_TRY`. Valgrind found no error or leak.
+- The small caller with 20,000 parcels and 2,000 wells, which takes 5 s.
+
+### Bugs
+Both are wordings with two meanings that are read with no flag, against NOTES.md's rule 2. They take less usual typing than the two above.
+
+**3. With a comma missing before a heading, the sections before it are granted whole.**
+
+| Input | Right answer | It gave |
+|-|-|-|
+| `Sec 11 Sec 12: NE/4` | A flag | 800 acres, `Sec 11: All; Sec 12: NE/4` |
+| `Sec 11, Sec 12 Sec 13: NE/4` | A flag | 1,440 acres, `Secs 11, 12: All; Sec 13: NE/4` |
+
+These may be the NE/4 of each section, which is 320 and 480 acres. Nothing in them says "All". With the comma, or with "and" or "&", the library flags just that doubt, and a bare space settles it no better. `Sec 11 Sec 12` is flagged too. With the second input as a parcel, the small caller reports an overlap of 160 acres with `SW/4 Sec 12`, puts the well `SW SW SW Sec 11` in that parcel, and exits with 0.
+
+**4. After an exception, a heading with no colon can be taken for the exception's section, and its tracts stay under the earlier heading.**
+
+| Input | Right answer | It gave |
+|-|-|-|
+| `Secs 11 and 12⏎N/2 less NE NE⏎Sec 12⏎SW/4` | A flag, or 720 acres | 920 acres, `Sec 11: N/2, SW/4; Sec 12: W/2, S/2 NE/4, NW/4 NE/4` |
+
+Each heading is on its own line, with its tract below, so the paper grants the SW/4 only in Sec 12. The library also gives Sec 11's SW/4 and NE NE. It reads `Sec 12⏎SW/4` as a heading elsewhere, and NOTES.md says that a heading ends the exceptions. The same lines are flagged if `Sec 12` has a colon, or if there's no exception. I only saw this where the earlier heading has the later one's section among its own.
+
+### For the owner to decide
+Each of these is read with no flag, and could give the family the wrong land. They follow from rules in NOTES.md, but README.md's limits only warn of the last.
+
+| Input | It's read as | The paper may mean |
+|-|-|-|
+| `Sec 11: NE/4⏎Sec 12: NE/4⏎Less and except the N/2 thereof` | 240 acres, excepting only in Sec 12. With a semicolon before "Less", it's flagged | 160, excepting in both |
+| `Sec 11, N/2⏎Sec 12, S/2⏎Sec 13` | All of Sec 11, the N/2 of 12 and the S/2 of 13. Without the last line, it's flagged | The N/2 of 11, the S/2 of 12 and all of 13. That's 1,280 acres too, so a figure wouldn't catch it |
+| `NE/4 of Section 12⏎12-15S-20W` | 640 acres | 160, with the place given again |
+| `N/2 of Sec 11⏎Sec 12` | 960 acres. With a comma, it's flagged | 640 |
+| `Sec 12: All less N/2 NE/4; E/2 E/2` | 600 acres, since the E/2 E/2 grants a forty back | 440, with two exceptions that share a forty |
+| `NE/4`, a tab, and `SW/4 Sec 12` | 40 acres | 320, pasted from two columns |
+| `Lots 1, 3-4-15S-20W` | Lots 1 and 3 of Sec 4 | Lots 1, 3 and 4, with the section left out |
+| `All of Sec 11 except the NE/4; the SW/4; and the NE/4 of Sec 12` | 800 acres, with the SW/4 granted in Sec 12 | 480, with the SW/4 excepted from Sec 11 |
+
+Written wording never grants land back inside an exception, so it isn't always the shortest. `Sec 12: All less NE NE; NE NE NE NE` has three tracts, and comes back with five. The ground is right.
