@@ -63,15 +63,24 @@ The code hasn't changed, so the two bugs above are still there. In the inputs be
 I looked at how one layout runs into the next, and at the C interface. All of it went through the library as it's built for C.
 
 - Every sequence of up to five phrases (a quarter, a section, "All", a township or an exception) that has a section, with seven ways of joining each two. Of 5 million, 68,000 were read. I grouped those by their words and answer, and checked about 400 of the 851 groups by eye.
-- 81,000 deeds in mixed layouts, each reworded. A line break in place of any one space, a comma more or less before a place or "less", "said", capitals, and other spellings of the same words never gave other land, though some were flagged. Each deed accepted its own true acreage at its end.
+- 81,000 deeds in mixed layouts, each reworded with a line break in place of any one space, a comma more or less before a place or "less", "said", capitals, and other spellings. Some were then flagged, but only writing a place as `13-15S-20W` gave other land, which is bug 3. So I tried 186,000 more in that form, and found only the same bug. Each of the 81,000 accepted its own true acreage at its end.
 - 586,000 descriptions without "containing", with and without a home township, against the build from before the ticket. Acreage, wording and flags were all the same.
 - From C: a null description, parcel numbers out of range, the largest township, results used after their holdings were freed, a thread with 1.1 MB of stack, and 200 memory limits under `aliquot_TRY`. Valgrind found no error or leak.
 - The small caller with 20,000 parcels and 2,000 wells, which takes 5 s.
 
 ### Bugs
-Both are wordings with two meanings that are read with no flag, against NOTES.md's rule 2. They take less usual typing than the two above.
+All three give land that the paper may not grant, with no flag, against NOTES.md's rule 2. They take less usual typing than the two above.
 
-**3. With a comma missing before a heading, the sections before it are granted whole.**
+**3. An exception's own section joins the next heading, if that's written like `13-15S-20W:`.**
+
+| Input | Right answer | It gave |
+|-|-|-|
+| `12-15S-20W: N/2 less NE NE Sec 12, 13-15S-20W: NE/4` | 440 acres, or a flag | 480 acres, `T15S R20W Sec 12: N/2; Sec 13: NE/4`, with the excepted forty among them |
+| `12-15S-20W: N/2 less NE NE Sec 12,⏎1-16S-20W: SW/4` | 440 acres, or a flag | 600 acres, with the SW/4 of Sec 12 in T16S, a section that the paper never names |
+
+"Sec 12" says where the exception is, and the second heading is for one section. Each input is 440 acres with a semicolon for the comma, or with "Sec" before the second heading. With `of Sec 12`, each is flagged. "And" in place of the comma goes wrong too. The first input also breaks rule 3. With it as a parcel, the small caller puts the well `NE NE NE 12-15S-20W` in that parcel, though it's on the excepted forty, and exits with 0.
+
+**4. With a comma missing before a heading, the sections before it are granted whole.**
 
 | Input | Right answer | It gave |
 |-|-|-|
@@ -80,7 +89,7 @@ Both are wordings with two meanings that are read with no flag, against NOTES.md
 
 These may be the NE/4 of each section, which is 320 and 480 acres. Nothing in them says "All". With the comma, or with "and" or "&", the library flags just that doubt, and a bare space settles it no better. `Sec 11 Sec 12` is flagged too. With the second input as a parcel, the small caller reports an overlap of 160 acres with `SW/4 Sec 12`, puts the well `SW SW SW Sec 11` in that parcel, and exits with 0.
 
-**4. After an exception, a heading with no colon can be taken for the exception's section, and its tracts stay under the earlier heading.**
+**5. After an exception, a heading with no colon can be taken for the exception's section, and its tracts stay under the earlier heading.**
 
 | Input | Right answer | It gave |
 |-|-|-|
