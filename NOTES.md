@@ -1,8 +1,7 @@
 # Notes
 
 ## Open questions
-- **Does a stated acreage come last if only a place follows it?** It's taken not to, so `NE/4 Sec 11; S/2 Sec 12, containing 480 acres, all in T15S R20W` is flagged. With the phrase after the township, it's read.
-- **What is the land of a clause that begins with `; less`?** It grants none, so for a stated acreage it's taken to be what's left of everything before. `NE/4 Sec 11; less NE NE, containing 120 acres; S/2 Sec 12` is read.
+None.
 
 ## Rules that must always hold
 1. A comma between two quarters adds them, and "of" takes one inside the other. In a well's description, such a comma is flagged.
@@ -64,7 +63,8 @@
 - One phrase may follow each tract, whether it's granted, excepted or after "a/k/a", and one may follow each of the sections, township, meridian and county after that tract. Anywhere else it's flagged, as after a heading or a semicolon, or inside `Secs 11 and 12`.
 - The rest is read as if the phrase and its lead-in weren't there, so a figure never settles unclear wording. A comma after the phrase stays, so a well at `NE, containing 160 acres, SW Sec 12` is flagged.
 - The figure may be for the tract just before it, for its clause's land up to there, or, if at most a final period or semicolon follows, for the whole description's land. It agrees if it's within 5 percent of the nominal acreage of any of them. Otherwise the flag marks the figure.
-- `Lots 1 and 2` is one tract here, and so is `NE/4 of Secs 11 and 12`, of 320 acres. A clause's land up to there is its grants so far, less its exceptions so far. After `; less`, it's everything before, less those exceptions.
+- `Lots 1 and 2` is one tract here, and so is `NE/4 of Secs 11 and 12`, of 320 acres. A clause's land up to there is its grants so far, less its exceptions so far. After `; less`, it's what's left of everything before, so `NE/4 Sec 11; less NE NE, containing 120 acres; S/2 Sec 12` is read.
+- A figure that a place follows doesn't come last, so `NE/4 Sec 11; S/2 Sec 12, containing 480 acres, all in T15S R20W` is flagged.
 - Figures are only compared once the land is known, so any other flag comes first, apart from those for a well's comma and for mixed townships.
 
 ### "Said"

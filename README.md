@@ -75,7 +75,7 @@ A description may be any bytes. A struct that breaks a rule in the header, such 
 | The same land again, which is checked | `Lot 4 (SW/4 SW/4)`, `Lots 1, 2, S/2 NE/4, a/k/a NE/4`, or with `aka` or `also described as` |
 | The acreage, which is checked | `NE/4 Sec 12, containing 160 acres, more or less`, `Lots 1 and 2, containing 79.6 acres, in Sec 3` |
 
-A stated acreage may follow any tract, or the section, township or county after one. It has to be within 5 percent of the nominal acreage of that tract, of its clause's land up to there, or, if it comes last, of the whole description. Otherwise its figure is flagged. It never changes the land, and is never written back.
+A stated acreage may follow any tract, or the section, township or county after one. It has to be within 5 percent of the nominal acreage of that tract, of its clause's land up to there, or, if it comes last, of the whole description. Otherwise its figure is flagged. It never changes the land, and is never written back. A figure that a place follows doesn't come last, so put a total after the township: `NE/4 Sec 11; S/2 Sec 12, all in T15S R20W, containing 480 acres`.
 
 Each lot counts as a nominal forty on the standard plat. The library writes it back as halves and quarters.
 

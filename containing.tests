@@ -55,6 +55,7 @@ test acreage {
   "NE/4 Sec 11, containing 480 acres; S/2 Sec 12"                       => "acreage_differs [480]"
   "NE/4 Sec 11; S/2 Sec 12, containing 480 acres; Sec 13"               => "acreage_differs [480]"
   "NE/4 Sec 11; S/2 Sec 12, containing 480 acres, all in T15S R20W"     => "acreage_differs [480]"
+  "NE/4 Sec 11; S/2 Sec 12, all in T15S R20W, containing 480 acres"     => "480"
   "NE/4, containing 16 acres, in Sec 12, containing 160 acres"          => "acreage_differs [16]"
 }
 
