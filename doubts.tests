@@ -185,6 +185,27 @@ test "a county changes no land, and is flagged only if its state may follow as N
   expect reading("{start}{county}, Kansas, NE{rest}") == reading("{start}, NE{rest}")
 }
 
+// A closing "all in".
+test reading {
+  "NE/4 of Sec 11 and the NW/4 of Sec 12, all in Secs 11 and 12, T15S R20W" => "unclear_all_in [all in]"
+  "NE/4 Sec 12 less NE NE Sec 12; all in Sec 12, T15S R20W" => "unclear_all_in [all in]"
+  "NE/4 Sec 12, all in said Sec 12"                 => "unclear_all_in [all in]"
+  "NE/4 Sec 12, all in 12-15S-20W"                  => "unclear_all_in [all in]"
+  "NE/4 Sec 11\nNW/4 Sec 12\nAll in Secs 11 and 12" => "unclear_all_in [All in]"
+  "NE/4 Sec 11; all in Sec 12"                      => "unclear_all_in [all in]"
+  "NE/4 Sec 12, all, in Sec 12"                     => "unclear_all_in [all, in]"
+  "NE/4 Sec 12 less NE NE; and all in Sec 12"       => "unclear_all_in [all in]"
+  "Secs 11, 12: All; less NE Sec 11, all in Sec 12" => "unclear_all_in [all in]"
+  "Lot 1 Sec 1, a/k/a NE NE, all in Sec 1"          => "unclear_all_in [all in]"
+  "Lot 1, a/k/a NE NE, all in Sec 1"                => "40"
+  "NE/4 and the SW/4, all in Sec 12"                => "320"
+  "NE/4 of Sec 11 and the NW/4 of Sec 12, all in T15S R20W" => "320"
+  "NE/4 Sec 12 less NE NE; all in Sec 12"           => "120"
+  "All in Sec 12"                                   => "640"
+  "NE/4 Sec 11; all of Sec 12"                      => "800"
+  "Sec 11: NE/4; Sec 12: All in T15S R20W"          => "800"
+}
+
 // README.md's limits.
 test reading {
   "the N/2 and the SE/4 of the SW/4 of Sec 12" => "360"
