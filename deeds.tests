@@ -474,6 +474,39 @@ fn Deed.outcome(self, marked: Str) -> Text {
   "{land.acres.text()}, {land.wording}"
 }
 
+test "a closing 'all in' is flagged, unless it places an exception and keeps the land" (
+  drawn: Deed,
+) {
+  deed = built_up(drawn)
+  if not deed.meaning().doubts.is_empty() { return }
+
+  (body, held) = (deed.text(), deed.meaning().held)
+  for closing in deed.closings() {
+    land = read_land(body + closing, if deed.has_home { home } else { none }) catch _ { continue }
+    if not deed.ends_unplaced() { panic("not flagged: {body}{closing}") }
+    expect_plots(land, held)
+  }
+}
+
+fn Deed.closings(self) -> List<Text> {
+  town = @passages[0].town.text
+  township = if @layout.townships is :after_section | :at_the_end { ", {town}" } else { "" }
+  var closings = List<Text>()
+  for joiner in [" ", ", ", "; ", "\n", " and ", "; and "] {
+    for phrase in ["all in ", "All in said ", "all, in ", "all\nin\n"] {
+      closings += Sections.all.map(sections => "{joiner}{phrase}{sections.text}{township}")
+    }
+  }
+
+  closings
+}
+
+// Says whether the last tract is an exception that names no section.
+fn Deed.ends_unplaced(self) -> Bool {
+  holes = @passages[@passages.size - 1].exceptions + @last_holes()
+  holes.last()?.form is some(:in_full | :thereof | :anywhere)
+}
+
 test "two neighboring tracts add, or are flagged, whatever joins them" {
   lone = Grant { words: [each(Word.n, :ne)], style: each(Style.all), joiner: each(Joiner.all) }
   nested = Grant { ..lone, words: [:se, each(Word.all)] }
