@@ -16,6 +16,7 @@ None.
 10. A lot is exactly the standard plat's forty for the section that it ends up in, however that section is given, or the description is flagged.
 11. A restatement never changes the land. It agrees exactly, or the description is flagged.
 12. A stated acreage is only a check. It agrees, or the description is flagged.
+13. A closing "all in" only says where the tracts are. It never grants a section, or brings back excepted land.
 
 ## Other rules
 
@@ -34,6 +35,7 @@ None.
 ### Sections and townships
 - A description needn't name its township. The caller may give a home township for those that don't.
 - A section or a township that follows tracts is for all the earlier ones that lack one, even across semicolons, and whatever the home township. One that heads them lasts until the next heading. Giving a tract both is flagged.
+- Once a tract has been named, "all in" or "all, in" before sections is flagged, unless it comes straight after a tract and gives them to a grant or an exception that lacks one. It isn't checked against the sections that tracts already have.
 - A township that follows a tract under a section heading is for the rest of that heading too, as in `Sec 12: N/2, T15S R20W; SW/4`.
 - Under a township heading, a different township between an exception and a section heading is flagged, as in `less NE NE, T15S R20W Sec 3: N/2`, unless a semicolon or a line break is on one side of it. With a line break after that comma or after the township, it's the exception's, and Sec 3 stays under the earlier heading.
 - If a description names a township for one granted tract, it has to for all. The home township is only for descriptions that name none.

@@ -98,6 +98,7 @@ Every tract needs a section. Any other lot, distances in feet, center spots such
 | `N/2 of Lots 1 and 2`, `N/2 of Lot 1 and Lot 2` | `N/2 of Lot 1, N/2 of Lot 2` | `N/2 of Lot 1, Lot 2` |
 | `E/2 and Lot 1 of the NW/4` | `E/2 NW/4, Lot 1` | `E/2, Lot 1` |
 | `Lots 1 & 2 NE/4` | `Lots 1 & 2 of the NE/4` | `Lots 1 & 2, NE/4` |
+| `NE/4 Sec 11; all in Sec 12` | `NE/4 Sec 11` | `NE/4 Sec 11; all of Sec 12` |
 
 ## Limits
 

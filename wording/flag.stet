@@ -38,6 +38,7 @@ pub table Problem         | advice: Str {
   misplaced_restatement   | "'a/k/a' takes one tract, and comes after all of its clause's grants and before any exception: put a semicolon before further grants"
   acreage_differs         | "this is more than 5 percent from the land's nominal acreage: check the figure and the tracts against the paper"
   misplaced_acreage       | "an acreage is written as 'containing 160 acres', once, straight after a tract or its section, township or county"
+  unclear_all_in          | "'all in' only says where tracts are, and those before it already have their sections: leave it and its sections out, or write 'all of' for a whole section"
 }
 
 // The bytes of a description from `start` up to `end`.

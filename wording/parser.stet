@@ -292,6 +292,7 @@ fn Parser.read_restatements(edit self) {
     // In "Lot 1 Sec 1, a/k/a NE NE", the restatement needn't repeat the place.
     item = @read_tract(:restatement, none)
     if item.has_words() { @pass_acreages(:restatement) }
+    @check_all_in(item.end, @grants.entries.size - 1)
     @place_by_trailing_sections(:restatement)
     @pass_acreages(:restatement)
     @grants.repeat_sections()
@@ -603,6 +604,7 @@ fn Parser.read_tract(edit self, role: Role, previous: Item?) -> Item {
     // "NE/4, all of Sec 12" and "NE/4 of Sec 11 and Sec 12" may mean just the NE/4 of Sec 12.
     follows_part = previous is some(before) and not before.is_whole()
     if is_waiting or (follows_part and not has_all) { fail @reader.flag(:unclear_whole, start) }
+    @check_all_in(start, @grants.entries.size)
   } else {
     fail @reader.stuck()
   }
@@ -614,6 +616,27 @@ fn Parser.read_tract(edit self, role: Role, previous: Item?) -> Item {
   }
 
   Item { name, has_all, start, end }
+}
+
+// "NE/4 Sec 12, all in Sec 12" grants no section, and has no tract left to place. This flags such a
+// phrase at the mark, which comes after `earlier` of the grants' entries.
+fn Parser.check_all_in(edit self, from: Mark, earlier: Int) {
+  claim if succeeds { identical(self, old self) }
+
+  lacks_section = @section_heading is none and @grants.with_sections < earlier
+  if earlier == 0 or lacks_section { return }
+
+  before = @reader.mark()
+  @reader.rewind(from)
+  @reader.skip([:semicolon, :comma])
+  start = @reader.mark()
+  if @reader.eat_all([:all, :located_in]) or @reader.eat_all([:all, :comma, :located_in]) {
+    flag = @reader.flag(:unclear_all_in, start)
+    @reader.skip([:the])
+    if places.is_section_next(edit @reader) { fail flag }
+  }
+
+  @reader.rewind(before)
 }
 
 // In "NE/4 less the N/2 thereof", the exception is the N/2 of the NE/4.

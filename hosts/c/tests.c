@@ -128,6 +128,7 @@ static void test_doubtful_wordings(void) {
     {"NE/4 Sec 1 less Lot 1 a/k/a NE NE", 34},
     {"NE/4 Sec 12 containing 151.99 acres", 35},
     {"NE/4 Sec 12, containing 160", 36},
+    {"NE/4 Sec 11; all in Sec 12", 37},
   };
 
   aliquot_Holdings holdings;
