@@ -206,6 +206,20 @@ test reading {
   "Sec 11: NE/4; Sec 12: All in T15S R20W"          => "800"
 }
 
+// An "All" that waits for its section.
+test reading {
+  "Sec 11, All; SW/4 Sec 12"                       => "unplaced_all [All]"
+  "Sec 11, all, and the SW/4 of Sec 12"            => "unplaced_all [all]"
+  "Sec 11, All, containing 640 acres; SW/4 Sec 12, containing 160 acres" => "unplaced_all [All]"
+  "Sec 11, T15S R20W, All; SW/4 Sec 12, T15S R20W" => "unplaced_all [All]"
+  "All; SW/4 Sec 12"                               => "unplaced_all [All]"
+  "Sec 11, All less N/2; Lot 1 Sec 2"              => "unplaced_all [All]"
+  "N/2, S/2, a/k/a All; SW/4 Sec 12"               => "unplaced_all [All]"
+  "Sec 11: All; Sec 12: SW/4"                      => "800"
+  "All except the NE/4 of Sec 12"                  => "480"
+  "All; less the NE/4 of Sec 11; SW/4 Sec 12"      => "640"
+}
+
 // README.md's limits.
 test reading {
   "the N/2 and the SE/4 of the SW/4 of Sec 12" => "360"
