@@ -157,6 +157,7 @@ These are read with no flag, though a paper may mean other land.
 | model.tests, deeds.tests, examiner.tests | The plain model, the generated deeds, and a second reader of written wording |
 | said.tests | Deeds that say "said", compared with the same ones in full |
 | doubts.tests | Wordings with two meanings, and their clear neighbors |
+| layouts.tests | One layout running into another, compared with the plain model |
 | lots.tests, restating.tests | Government lots, and "a/k/a" |
 | containing.tests | Stated acreage |
 | hosts/c/ | The small caller, and the tests in C, which test/hosts.sh runs |

@@ -1,0 +1,69 @@
+// Writes two passages in a row, in every pair of layouts, since one may run into the other. However
+// that reads, it has to be flagged or be just the land that the two passages mean.
+
+import ./aliquot { read_land }
+import ./model { Call, Number, Square, Words }
+
+// With no words, it's all of its sections.
+data Passage { words: Words, sections: Sections, layout: Layout }
+
+table Sections | text: Str      | dashed: Str        | numbers: List<Number> {
+  first        | "Sec 1"        | "1-15S-20W"        | [1]
+  second       | "Sec 2"        | "2-15S-20W"        | [2]
+  both         | "Secs 1 and 2" | "Sec 1, 2-15S-20W" | [1, 2]
+}
+
+table Layout | pattern: Str {
+  trailing   | "TRACT of PLACE"
+  colon      | "PLACE: TRACT"
+  comma      | "PLACE, TRACT"
+}
+
+fn Passage.text(self, is_dashed: Bool) -> Text {
+  tract: Text = if @words.is_empty() { "All" } else { model.spell(@words, :short) }
+  place = if is_dashed { @sections.dashed } else { @sections.text }
+  @layout.pattern.replace("TRACT", tract).replace("PLACE", place)
+}
+
+fn Passage.squares(self) -> Set<Square> { squares_of(@words, @sections.numbers) }
+
+fn squares_of(words: Words, sections: [Number]) -> Set<Square> {
+  model.squares_of(sections.map(section => Call { words, section, style: :short }))
+}
+
+fn expect_read_as_meant(first: Passage, joiner: Str, second: Passage, is_dashed: Bool) {
+  text = "{first.text(is_dashed)}{joiner}{second.text(is_dashed)}"
+  land = read_land(text, none) catch flag {
+    if joiner == "; " and are_plain(first, second) { panic("flagged as {flag.problem}: {text}") }
+    return
+  }
+
+  meant = first.squares().union(second.squares())
+  if land.acres.numerator != 10 * meant.size { panic("read as {land.wording}: {text}") }
+  model.expect_tiling(land.tracts, meant)
+}
+
+// Says whether the two have to be read when a semicolon is between them.
+fn are_plain(first: Passage, second: Passage) -> Bool {
+  first.layout == second.layout
+    and first.layout is not :comma
+    and (first.sections, second.sections) is (:first, :second)
+}
+
+test "two passages in any layouts are the land that they mean, or are flagged" {
+  first = Passage {
+    words: if each(true, false) { [] } else { [:n] },
+    sections: each(Sections.all),
+    layout: each(Layout.all),
+  }
+
+  second = Passage {
+    words: if each(true, false) { [] } else { [:e] },
+    sections: each(Sections.all),
+    layout: each(Layout.all),
+  }
+
+  for joiner in ["; ", ", ", " and ", "\n", ",\n"] {
+    for is_dashed in [false, true] { expect_read_as_meant(first, joiner, second, is_dashed) }
+  }
+}
