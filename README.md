@@ -99,6 +99,7 @@ Every tract needs a section. Any other lot, distances in feet, center spots such
 | `E/2 and Lot 1 of the NW/4` | `E/2 NW/4, Lot 1` | `E/2, Lot 1` |
 | `Lots 1 & 2 NE/4` | `Lots 1 & 2 of the NE/4` | `Lots 1 & 2, NE/4` |
 | `NE/4 Sec 11; all in Sec 12` | `NE/4 Sec 11` | `NE/4 Sec 11; all of Sec 12` |
+| `Sec 11, All; SW/4 Sec 12` | `All of Sec 11; SW/4 Sec 12` | `All of Secs 11 and 12` |
 
 ## Limits
 

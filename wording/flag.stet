@@ -39,6 +39,7 @@ pub table Problem         | advice: Str {
   acreage_differs         | "this is more than 5 percent from the land's nominal acreage: check the figure and the tracts against the paper"
   misplaced_acreage       | "an acreage is written as 'containing 160 acres', once, straight after a tract or its section, township or county"
   unclear_all_in          | "'all in' only says where tracts are, and those before it already have their sections: leave it and its sections out, or write 'all of' for a whole section"
+  unplaced_all            | "this 'All' may be for the section before it, or for the next tract's: name its own, as in 'All of Sec 11' or 'Sec 11: All'"
 }
 
 // The bytes of a description from `start` up to `end`.

@@ -24,6 +24,8 @@ pub data Entry {
   acreages: List<Acreage> = [],  // Those that are stated after it, or after its place
 }
 
+pub fn Entry.is_whole(self) -> Bool { @parts.is_empty() and @lots is none }
+
 pub spec fn Entry.is_plain(self) -> Bool {
   @lots is none and not @must_be_apart and @acreages.size == 0
 }
@@ -132,6 +134,13 @@ pub fn Listing.repeat_township(edit self) {
 pub fn Listing.check_sections(self) {
   if @entries.get(@with_sections) is some(entry) {
     fail Flag { problem: :missing_section, span: entry.span }
+  }
+}
+
+// In "Sec 11, All; SW/4 Sec 12", the "All" mustn't wait for the section of the next grant.
+pub fn Listing.check_whole_is_placed(self) {
+  if @awaits_sections() and @entries.last() is some(last) and last.is_whole() {
+    fail Flag { problem: :unplaced_all, span: last.span }
   }
 }
 

@@ -609,6 +609,8 @@ fn Parser.read_tract(edit self, role: Role, previous: Item?) -> Item {
     fail @reader.stuck()
   }
 
+  if role is :grant and @section_heading is none { @grants.check_whole_is_placed() }
+
   end = @reader.mark()
   match role {
     :grant | :restatement => @grants.push(name, @reader.span_since(start), must_be_apart)

@@ -129,6 +129,7 @@ static void test_doubtful_wordings(void) {
     {"NE/4 Sec 12 containing 151.99 acres", 35},
     {"NE/4 Sec 12, containing 160", 36},
     {"NE/4 Sec 11; all in Sec 12", 37},
+    {"Sec 11, All; SW/4 Sec 12", 38},
   };
 
   aliquot_Holdings holdings;
