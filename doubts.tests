@@ -220,6 +220,28 @@ test reading {
   "All; less the NE/4 of Sec 11; SW/4 Sec 12"      => "640"
 }
 
+// A heading of several sections after an exception.
+test reading {
+  "12-15S-20W: N/2 less NE NE Sec 12, 13-15S-20W: NE/4"       => "unclear_first_section [Sec 12, 13-15S-20W:]"
+  "12-15S-20W: N/2 less NE NE Sec 12 and 13-15S-20W: NE/4"    => "unclear_first_section [Sec 12 and 13-15S-20W:]"
+  "12-15S-20W: N/2 less NE NE, Sec 12, 13-15S-20W: NE/4"      => "unclear_first_section [Sec 12, 13-15S-20W:]"
+  "12-15S-20W: N/2 less NE NE Sec 12,\n1-16S-20W: SW/4"       => "unclear_first_section [Sec 12,\n1-16S-20W:]"
+  "N/2 Sec 12; less NE NE\nSecs 12, 13: SE/4"                 => "unclear_first_section [Secs 12, 13:]"
+  "Sec 1: NE less N/2 thereof and Secs 1, 2: SE"              => "unclear_first_section [Secs 1, 2:]"
+  "1-1S-2W: N/2 less NE T1S R2W Sec 1, 2-1S-2W: NE"           => "unclear_first_section [Sec 1, 2-1S-2W:]"
+  "Secs 11, 12: N/2 less NE NE Sec 12, 13: NE/4"              => "missing_section [NE NE]"
+  "12-15S-20W: N/2 less NE NE Sec 12; 13-15S-20W: NE/4"       => "440"
+  "12-15S-20W: N/2 less NE NE Sec 12, Sec 13-15S-20W: NE/4"   => "440"
+  "Sec 12: N/2 less NE NE, Secs 13 and 14: NE/4"              => "600"
+  "12-15S-20W: N/2 less NE NE; Secs 12, 13-15S-20W: SE/4"     => "600"
+  "Sec 12: N/2 less NE NE, Secs 13 and 12: SE/4"              => "600"
+  "Sec 12: N/2 less NE NE of said section, Secs 12, 13: SE/4" => "600"
+  "T1S R2W Sec 1: N/2 less NE, T1S R2W Secs 1, 2: SE"         => "480"
+  "Sec 1: N/2 less NE; all in T1S R2W, Secs 1, 2-2S-2W: SE"   => "480"
+  "Sec 11: N/2; Sec 12: N/2 less NE NE, Secs 11, 13: SE/4"    => "920"
+  "Sec 12: N/2 less NE NE, Sec 12: SE/4"                      => "440"
+}
+
 // README.md's limits.
 test reading {
   "the N/2 and the SE/4 of the SW/4 of Sec 12" => "360"
