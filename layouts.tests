@@ -5,7 +5,7 @@ import ./aliquot { read_land }
 import ./model { Call, Number, Square, Words }
 
 // With no words, it's all of its sections.
-data Passage { words: Words, sections: Sections, layout: Layout }
+data Passage { words: Words, sections: Sections, layout: Layout, exception: Exception = :absent }
 
 table Sections | text: Str      | dashed: Str        | numbers: List<Number> {
   first        | "Sec 1"        | "1-15S-20W"        | [1]
@@ -19,13 +19,33 @@ table Layout | pattern: Str {
   comma      | "PLACE, TRACT"
 }
 
+// One that's placed is in the passage's last section, and one that isn't is in all of them.
+table Exception   | pattern: Str {
+  absent          | ""
+  unplaced        | " less NE NE"
+  placed          | " less NE NE Sec #"
+  placed_by_comma | " less NE NE, Sec #"
+  placed_below    | " less NE NE\nSec #"
+}
+
+fn Passage.last_section(self) -> Number { @sections.numbers[@sections.numbers.size - 1] }
+
 fn Passage.text(self, is_dashed: Bool) -> Text {
   tract: Text = if @words.is_empty() { "All" } else { model.spell(@words, :short) }
   place = if is_dashed { @sections.dashed } else { @sections.text }
   @layout.pattern.replace("TRACT", tract).replace("PLACE", place)
+    + @exception.pattern.replace("#", "{@last_section()}")
 }
 
-fn Passage.squares(self) -> Set<Square> { squares_of(@words, @sections.numbers) }
+fn Passage.squares(self) -> Set<Square> {
+  excepted_from: List<Number> = match @exception {
+    :absent => []
+    :unplaced => @sections.numbers
+    :placed | :placed_by_comma | :placed_below => [@last_section()]
+  }
+
+  squares_of(@words, @sections.numbers).difference(squares_of([:ne, :ne], excepted_from))
+}
 
 fn squares_of(words: Words, sections: [Number]) -> Set<Square> {
   model.squares_of(sections.map(section => Call { words, section, style: :short }))
@@ -50,11 +70,18 @@ fn are_plain(first: Passage, second: Passage) -> Bool {
     and (first.sections, second.sections) is (:first, :second)
 }
 
+// After an exception, a comma or an "and" leads to more exceptions, unless a heading ends them.
+fn joiners(first: Passage, second: Passage) -> List<Text> {
+  if first.exception is not :absent and second.layout is :trailing { return ["; ", "\n"] }
+  ["; ", "\n", ", ", " and ", ",\n"]
+}
+
 test "two passages in any layouts are the land that they mean, or are flagged" {
   first = Passage {
     words: if each(true, false) { [] } else { [:n] },
     sections: each(Sections.all),
     layout: each(Layout.all),
+    exception: each(Exception.all),
   }
 
   second = Passage {
@@ -63,7 +90,7 @@ test "two passages in any layouts are the land that they mean, or are flagged" {
     layout: each(Layout.all),
   }
 
-  for joiner in ["; ", ", ", " and ", "\n", ",\n"] {
+  for joiner in joiners(first, second) {
     for is_dashed in [false, true] { expect_read_as_meant(first, joiner, second, is_dashed) }
   }
 }
