@@ -40,6 +40,7 @@ pub table Problem         | advice: Str {
   misplaced_acreage       | "an acreage is written as 'containing 160 acres', once, straight after a tract or its section, township or county"
   unclear_all_in          | "'all in' only says where tracts are, and those before it already have their sections: leave it and its sections out, or write 'all of' for a whole section"
   unplaced_all            | "this 'All' may be for the section before it, or for the next tract's: name its own, as in 'All of Sec 11' or 'Sec 11: All'"
+  unclear_first_section   | "this heading's first section may be that of the exception before it: end the exception with a semicolon, after any section of its own"
 }
 
 // The bytes of a description from `start` up to `end`.

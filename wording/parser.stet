@@ -27,9 +27,10 @@ type Parser {
   reader: Reader,
   acreages_ahead: List<Acreage>,  // The next one is last
   grants: Listing = Listing(),
-  exceptions: Listing = Listing(),      // Only those of the clause that's being read
-  has_exception_in_full: Bool = false,  // Whether one of those has no "thereof"
-  comma_pair: Span? = none,             // That of the clause that's being read
+  exceptions: Listing = Listing(),       // Only those of the clause that's being read
+  has_exception_in_full: Bool = false,   // Whether one of those has no "thereof"
+  comma_pair: Span? = none,              // That of the clause that's being read
+  run_on_heading: RunOnHeading? = none,  // That after the clause that's being read
   section_heading: SectionHeading? = none,
   township_heading: Township? = none,
 }
@@ -38,6 +39,10 @@ type Parser {
 
 // "Sec 12:", or with a township of its own, "Sec 12-15S-20W:".
 data SectionHeading { numbers: List<SectionNumber>, township: Township? }
+
+// A heading of several sections, straight after an exception that names none. In "less NE NE
+// Sec 12, 13-15S-20W: NE/4", its first section may be the exception's.
+data RunOnHeading { first: SectionNumber, span: Span }
 
 // What a list of tracts does. Exceptions from just one tract have that tract, for "thereof".
 type Role = grant | restatement | exception(Entry?)
@@ -59,6 +64,7 @@ data Draft {
   exceptions: List<Entry>,
   span: Span,
   comma_pair: Span?,
+  run_on_heading: RunOnHeading?,
 } where first_grant <= end_grant <= end_restatement
 
 // `home` is the township of a description that names none.
@@ -165,6 +171,10 @@ fn Draft.clause(self, grants: [Entry]) -> Clause {
 
   listing.check_apart(@own(grants))
   exceptions = listing.exceptions_of(@exceptions, @sources(grants))
+  if @run_on_heading is some(heading) and exceptions.last()?.tract.section.number == heading.first {
+    fail Flag { problem: :unclear_first_section, span: heading.span }
+  }
+
   granted = listing.tracts_of(@own(grants))
   listing.check_restatements(@restatements(grants), granted)
   statements = @statements(grants)
@@ -270,8 +280,9 @@ fn Parser.read_clause(edit self) -> Draft {
   @has_exception_in_full = false
   exceptions = replace(edit @exceptions, Listing()).entries
   comma_pair = @comma_pair.take()
+  run_on_heading = @run_on_heading.take()
   span = @reader.span_since(start)
-  Draft { first_grant, end_grant, end_restatement, exceptions, span, comma_pair }
+  Draft { first_grant, end_grant, end_restatement, exceptions, span, comma_pair, run_on_heading }
 }
 
 fn Parser.read_restatements(edit self) {
@@ -483,6 +494,7 @@ fn Parser.read_list(edit self, role: Role) {
     if role is :exception(_) { @check_township_after_exception() }
     @place_by_trailing_township(role)
     @pass_acreages(role)
+    if role is :exception(_) { @run_on_heading = @run_on_heading_after(item) }
 
     if not @has_another_tract(item) { return }
     previous = item
@@ -749,6 +761,26 @@ fn Parser.check_township_after_exception(edit self) {
   }
 
   @reader.rewind(before)
+}
+
+// Looks past the last exception, once its place has been read.
+fn Parser.run_on_heading_after(edit self, exception: Item) -> RunOnHeading? {
+  claim if succeeds { identical(self, old self) }
+
+  if not @exceptions.awaits_sections() or @reader.has_semicolon_since(exception.end) { return none }
+
+  before = @reader.mark()
+  _ = @reader.eat_separator()
+  start = @reader.mark()
+  next = @read_section_heading(needs_colon: true)
+  span = @reader.span_since(start)
+  @reader.rewind(before)
+
+  // In "less NE NE, T15S R20W Secs 12, 13: NE/4", the township sets the heading off.
+  heading = try next
+  if not @exceptions.awaits_township() and heading.township is none { return none }
+  [first, _, ..] = heading.numbers else return none
+  RunOnHeading { first, span }
 }
 
 fn Parser.place_by_trailing_township(edit self, role: Role) {

@@ -105,8 +105,16 @@ pub fn Reader.count_since(self, mark: Mark) -> Int { @at - mark.at }
 
 // Says whether there's a semicolon or a line break from the mark through the next token.
 pub fn Reader.has_break_since(self, mark: Mark) -> Bool {
+  @through_next(mark).any(token => token.starts_line or token.kind is :semicolon)
+}
+
+pub fn Reader.has_semicolon_since(self, mark: Mark) -> Bool {
+  @through_next(mark).any(token => token.kind is :semicolon)
+}
+
+fn Reader.through_next(self, mark: Mark) -> [Token] {
   if mark.at > @at { panic("the mark is ahead of the reader") }
-  @tokens[mark.at..=@at].any(token => token.starts_line or token.kind is :semicolon)
+  @tokens[mark.at..=@at]
 }
 
 // Returns the bytes of the tokens read since the mark, or of the next one if there are none.

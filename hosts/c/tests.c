@@ -130,6 +130,7 @@ static void test_doubtful_wordings(void) {
     {"NE/4 Sec 12, containing 160", 36},
     {"NE/4 Sec 11; all in Sec 12", 37},
     {"Sec 11, All; SW/4 Sec 12", 38},
+    {"12-15S-20W: N/2 less NE NE Sec 12, 13-15S-20W: NE/4", 39},
   };
 
   aliquot_Holdings holdings;
