@@ -242,6 +242,20 @@ test reading {
   "Sec 12: N/2 less NE NE, Sec 12: SE/4"                      => "440"
 }
 
+// A section straight before a heading.
+test reading {
+  "Sec 11 Sec 12: NE/4"                   => "unclear_whole [Sec 11]"
+  "Sec 11, Sec 12 Sec 13: NE/4"           => "unclear_whole [Sec 12]"
+  "11-15S-20W 12-15S-20W: NE/4"           => "unclear_whole [11-15S-20W]"
+  "All of Sec 10, Sec 11 Sec 12: NE/4"    => "unclear_whole [Sec 11]"
+  "Secs 10, 11; less Sec 11 Sec 12: NE/4" => "unclear_whole [Sec 11]"
+  "N/2, S/2, a/k/a Sec 11 Sec 12: NE/4"   => "unclear_whole [Sec 11]"
+  "All of Sec 11, Sec 12: NE/4"           => "unclear_whole [All of Sec 11]"
+  "All of Sec 11 Sec 12: NE/4"            => "800"
+  "Sec 11; Sec 12: NE/4"                  => "800"
+  "Sec 11\nSec 12: NE/4"                  => "800"
+}
+
 // README.md's limits.
 test reading {
   "the N/2 and the SE/4 of the SW/4 of Sec 12" => "360"
