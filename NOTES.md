@@ -30,6 +30,7 @@ None.
 - `NE/4, all of Sec 12` and `NE/4 of Sec 11 and Sec 12` are flagged, since they may or may not add a whole section. So is `Sec 12: NE/4; All`.
 - A section that would be whole without saying "All", with or without its township, is flagged if only a comma is between it and a half or quarter tract that has no section straight after it, as in `Sec 11, NE/4; SW/4 Sec 12`. The tract may begin with "the" or "all of the". A section is straight after it however it's led in, as in `NE/4, Sec 12` or `NE/4; all in Sec 12`.
 - An "All" that stands for a whole section, with no section heading over it, is flagged if another tract is granted before its section is named, as in `All; SW/4 Sec 12`. An exception may come between, as in `All except the NE/4 of Sec 12`.
+- A whole section with no section heading over it is flagged if only a comma or "and" is between it and a heading with a colon, as in `Sec 11, Sec 12: NE/4`. A bare space there is flagged too, unless the section says "All".
 - Words and the parentheses that restate them have to agree.
 - A side may be halved 16 times, to about an inch, and a smaller tract is flagged.
 

@@ -101,6 +101,7 @@ Every tract needs a section. Any other lot, distances in feet, center spots such
 | `NE/4 Sec 11; all in Sec 12` | `NE/4 Sec 11` | `NE/4 Sec 11; all of Sec 12` |
 | `Sec 11, All; SW/4 Sec 12` | `All of Sec 11; SW/4 Sec 12` | `All of Secs 11 and 12` |
 | `12-15S-20W: N/2 less NE NE Sec 12, 13-15S-20W: NE/4` | `… less NE NE Sec 12; 13-15S-20W: NE/4` | `… less NE NE; Secs 12, 13-15S-20W: NE/4` |
+| `Sec 11, Sec 12: NE/4`, `Sec 11 Sec 12: NE/4` | `Secs 11 and 12: NE/4` | `Sec 11; Sec 12: NE/4` |
 
 ## Limits
 

@@ -521,13 +521,16 @@ fn Parser.pass_acreages(edit self, role: Role) {
 // Moves past the comma or "and" after a tract, if its list goes on.
 fn Parser.has_another_tract(edit self, last: Item) -> Bool {
   end = @reader.mark()
-  if not @reader.eat_separator() { return false }
+  is_listed = @reader.eat_separator()
+
+  // After a section that doesn't say "All", a bare space may be a comma that was left out.
+  if not is_listed and (last.has_words() or @reader.next().starts_line) { return false }
   if @reader.sees(:less) or @reader.eat_aka() {
     @reader.rewind(end)
     return false
   }
 
-  if not @is_heading_next() { return true }
+  if not @is_heading_next() { return is_listed }
 
   // "Sec 11, Sec 12: NE/4" may be one heading for both sections.
   @reader.rewind(end)
