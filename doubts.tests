@@ -256,6 +256,28 @@ test reading {
   "Sec 11\nSec 12: NE/4"                  => "800"
 }
 
+// A line of sections between an exception and a grant.
+test reading {
+  "Secs 11 and 12\nN/2 less NE NE\nSec 12\nSW/4"           => "unclear_section_line [Sec 12]"
+  "Secs 11 and 12: N/2 less NE NE\nSec 12\nSW/4"           => "unclear_section_line [Sec 12]"
+  "Secs 1, 2: N/2 less NE NE,\nSecs 1 and 2\nthe SW/4"     => "unclear_section_line [Secs 1 and 2]"
+  "Secs 1, 2: N/2; less NE NE\n2-15S-20W\nall of the SW"   => "unclear_section_line [2-15S-20W]"
+  "Secs 1, 2: SE less N/2 thereof\nsaid Sec 2\nLot 1"      => "unclear_section_line [said Sec 2]"
+  "Secs 1, 2: N/2 less NE\nSec 2 containing 160 acres\nSW" => "unclear_section_line [Sec 2]"
+  "Secs 1, 2: N/2 less NE NE Sec 1\nSec 2\nSW/4"           => "unclear_section_line [Sec 2]"
+  "T1S R2W Secs 1, 2: N/2 less NE\nT1S R2W Sec 2\nSW"      => "unclear_section_line [T1S R2W Sec 2]"
+  "Secs 11 and 12\nN/2 less NE NE Sec 12\nSW/4"            => "920"
+  "Secs 11 and 12\nN/2 less NE NE\nSec 12"                 => "600"
+  "N/2 less NE NE\nSec 12\nSW/4\nSec 13"                   => "440"
+  "Sec 12\nN/2 less NE NE\nSec 12\nSW/4"                   => "440"
+  "Secs 1, 2\nN/2 less NE NE\nof Sec 2\nSW/4"              => "920"
+  "Secs 1, 2\nN/2 less NE NE\nSec 2;\nSW/4"                => "920"
+  "Secs 1, 2\nN/2 less NE NE Sec 1;\nSec 2\nSW/4"          => "760"
+  "Secs 1, 2\nN/2 less NE NE Secs 1, 2\nSec 2:\nSW/4"      => "720"
+  "Secs 1, 2\nN/2 less NE NE\nSec 2\nSec 3: SW/4"          => "760"
+  "Secs 1, 2\nN/2 less NE NE\nSec 2\nAll in T15S R20W"     => "600"
+}
+
 // README.md's limits.
 test reading {
   "the N/2 and the SE/4 of the SW/4 of Sec 12" => "360"
