@@ -17,6 +17,7 @@ table Layout | pattern: Str {
   trailing   | "TRACT of PLACE"
   colon      | "PLACE: TRACT"
   comma      | "PLACE, TRACT"
+  own_line   | "PLACE\nTRACT"
 }
 
 // One that's placed is in the passage's last section, and one that isn't is in all of them.
@@ -70,8 +71,10 @@ fn are_plain(first: Passage, second: Passage) -> Bool {
     and (first.sections, second.sections) is (:first, :second)
 }
 
-// After an exception, a comma or an "and" leads to more exceptions, unless a heading ends them.
 fn joiners(first: Passage, second: Passage) -> List<Text> {
+  if second.layout is :own_line { return ["; ", ";\n", "\n", ",\n", " and\n"] }
+
+  // After an exception, a comma or an "and" leads to more exceptions, unless a heading ends them.
   if first.exception is not :absent and second.layout is :trailing { return ["; ", "\n"] }
   ["; ", "\n", ", ", " and ", ",\n"]
 }
