@@ -81,6 +81,7 @@ None.
 - An exception is a part of the section, unless it says "thereof", which makes it a part of the clause's only tract. It may leave out its section or township if only one would fit. One that says "thereof" or "of said section" never takes its section from a later exception, and "said section" is flagged if the land that it comes out of is in more than one.
 - It's flagged if it isn't wholly inside what's left, takes all of a tract in its own clause, or leaves nothing. Each lot is a tract, so `Lots 1-4 Sec 1 less Lot 2` is flagged. With `; less`, it's read.
 - A heading of several sections straight after an exception that names none, with no semicolon between, is flagged if its first number is that of a section which the exception could come out of. "Of said section" names one. After a township, the heading is only straight after the exception if it has a township of its own.
+- Under a heading of several sections, a line that only names a section or sections, with or without their township, is flagged if it's between an exception and a granted tract. It isn't if it begins with "of" or "in", ends with a colon, or has a semicolon on either side.
 - A further excepting phrase in a clause, even on a new line, is flagged if it begins with a different word from the clause's first, unless "and" or "&" is just before it. "Less and except" and "save and except" are each one phrase, and "except" and "excepting" are different words.
 - A clause that follows an exception and adds no land is flagged, since it may be another exception.
 

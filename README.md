@@ -85,7 +85,7 @@ Each lot counts as a nominal forty on the standard plat. The library writes it b
 | 6 | Those four, then SW NW, NW SW, SW SW |
 | 7, 18, 19, 30, 31 | NW NW, SW NW, NW SW, SW SW |
 
-Every tract needs a section. Any other lot, distances in feet, center spots such as `C NE`, acreage in other words and mineral fractions are flagged, since they aren't halves and quarters. So are these, which have two meanings. [NOTES.md](NOTES.md) has the exact rules, and says what else is flagged.
+Every tract needs a section. Any other lot, distances in feet, center spots such as `C NE`, acreage in other words and mineral fractions are flagged, since they aren't halves and quarters. So are these, which have two meanings. [NOTES.md](NOTES.md) has the exact rules, and says what else is flagged. Here and below, ⏎ is a line break.
 
 | Flagged | Write | Or |
 |-|-|-|
@@ -102,6 +102,7 @@ Every tract needs a section. Any other lot, distances in feet, center spots such
 | `Sec 11, All; SW/4 Sec 12` | `All of Sec 11; SW/4 Sec 12` | `All of Secs 11 and 12` |
 | `12-15S-20W: N/2 less NE NE Sec 12, 13-15S-20W: NE/4` | `… less NE NE Sec 12; 13-15S-20W: NE/4` | `… less NE NE; Secs 12, 13-15S-20W: NE/4` |
 | `Sec 11, Sec 12: NE/4`, `Sec 11 Sec 12: NE/4` | `Secs 11 and 12: NE/4` | `Sec 11; Sec 12: NE/4` |
+| `Secs 11 and 12⏎N/2 less NE NE⏎Sec 12⏎SW/4` | `… less NE NE Sec 12⏎SW/4` | `… less NE NE Secs 11 and 12⏎Sec 12: SW/4` |
 
 ## Limits
 

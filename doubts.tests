@@ -266,6 +266,8 @@ test reading {
   "Secs 1, 2: N/2 less NE\nSec 2 containing 160 acres\nSW" => "unclear_section_line [Sec 2]"
   "Secs 1, 2: N/2 less NE NE Sec 1\nSec 2\nSW/4"           => "unclear_section_line [Sec 2]"
   "T1S R2W Secs 1, 2: N/2 less NE\nT1S R2W Sec 2\nSW"      => "unclear_section_line [T1S R2W Sec 2]"
+  "Secs 1, 2: N/2 less NE NE of said\nSec 2\nSW/4"         => "unclear_section_line [Sec 2]"
+  "Secs 1, 2: N/2 less NE NE Sec 2,\n1-15S-20W\nSW/4"      => "unclear_section_line [1-15S-20W]"
   "Secs 11 and 12\nN/2 less NE NE Sec 12\nSW/4"            => "920"
   "Secs 11 and 12\nN/2 less NE NE\nSec 12"                 => "600"
   "N/2 less NE NE\nSec 12\nSW/4\nSec 13"                   => "440"

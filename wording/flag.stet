@@ -41,6 +41,7 @@ pub table Problem         | advice: Str {
   unclear_all_in          | "'all in' only says where tracts are, and those before it already have their sections: leave it and its sections out, or write 'all of' for a whole section"
   unplaced_all            | "this 'All' may be for the section before it, or for the next tract's: name its own, as in 'All of Sec 11' or 'Sec 11: All'"
   unclear_first_section   | "this heading's first section may be that of the exception before it: end the exception with a semicolon, after any section of its own"
+  unclear_section_line    | "this line may say where the exception above it is, or head the tract below: put an exception's sections on the same line as it, and a colon after a heading"
 }
 
 // The bytes of a description from `start` up to `end`.

@@ -399,13 +399,16 @@ fn Parser.read_section_heading(edit self, needs_colon: Bool) -> SectionHeading? 
   start = @reader.mark()
   numbers = try places.read_sections(edit @reader)
   township = @read_trailing_township()
-  is_tract_next = parts.is_next(@reader) or @reader.sees(:all) or @reader.sees(:the)
-  if @reader.eat(:colon) or (is_tract_next and not needs_colon) {
+  if @reader.eat(:colon) or (@is_tract_next() and not needs_colon) {
     return SectionHeading { numbers, township }
   }
 
   @reader.rewind(start)
   none
+}
+
+fn Parser.is_tract_next(self) -> Bool {
+  parts.is_next(@reader) or @reader.sees(:all) or @reader.sees(:the)
 }
 
 fn Parser.is_heading_next(edit self) -> Bool {
@@ -494,7 +497,10 @@ fn Parser.read_list(edit self, role: Role) {
     if role is :exception(_) { @check_township_after_exception() }
     @place_by_trailing_township(role)
     @pass_acreages(role)
-    if role is :exception(_) { @run_on_heading = @run_on_heading_after(item) }
+    if role is :exception(_) {
+      @check_lines_after(item)
+      @run_on_heading = @run_on_heading_after(item)
+    }
 
     if not @has_another_tract(item) { return }
     previous = item
@@ -764,6 +770,40 @@ fn Parser.check_township_after_exception(edit self) {
   }
 
   @reader.rewind(before)
+}
+
+// Under "Secs 11 and 12", a line of just "Sec 12" between an exception and a grant may say where
+// the exception is, or head the grant. This tries each line that starts in the exception's place,
+// which has been read, or straight after it.
+fn Parser.check_lines_after(edit self, exception: Item) {
+  claim if succeeds { identical(self, old self) }
+
+  if @section_heading?.numbers is not some([_, _, ..]) { return }
+
+  before = @reader.mark()
+  _ = @reader.eat_separator()
+  for start in @reader.line_starts_since(exception.end) {
+    @reader.rewind(start)
+    if @eat_line_of_sections() and @is_tract_next() {
+      fail @reader.flag(:unclear_section_line, start)
+    }
+  }
+
+  @reader.rewind(before)
+}
+
+// Moves past a line that only names sections, with any township before or after them. In any other
+// line, this may stop anywhere.
+fn Parser.eat_line_of_sections(edit self) -> Bool {
+  if places.read_township(edit @reader) is not none {
+    @reader.skip([:comma])
+    if @reader.next().starts_line { return false }
+  }
+
+  @reader.skip([:the])
+  if places.read_sections(edit @reader) is none { return false }
+  _ = @read_trailing_township()
+  @reader.next().starts_line
 }
 
 // Looks past the last exception, once its place has been read.

@@ -112,6 +112,15 @@ pub fn Reader.has_semicolon_since(self, mark: Mark) -> Bool {
   @through_next(mark).any(token => token.kind is :semicolon)
 }
 
+pub fn Reader.line_starts_since(self, mark: Mark) -> List<Mark> {
+  var starts = List<Mark>()
+  for at in mark.at..=@at {
+    if @tokens[at].starts_line { starts.push(Mark { at }) }
+  }
+
+  starts
+}
+
 fn Reader.through_next(self, mark: Mark) -> [Token] {
   if mark.at > @at { panic("the mark is ahead of the reader") }
   @tokens[mark.at..=@at]

@@ -132,6 +132,7 @@ static void test_doubtful_wordings(void) {
     {"Sec 11, All; SW/4 Sec 12", 38},
     {"12-15S-20W: N/2 less NE NE Sec 12, 13-15S-20W: NE/4", 39},
     {"Sec 11 Sec 12: NE/4", 17},
+    {"Secs 11 and 12\nN/2 less NE NE\nSec 12\nSW/4", 40},
   };
 
   aliquot_Holdings holdings;
