@@ -22,7 +22,8 @@ spec fn Parser.chains(self) -> List<List<Part>> { @grants.entries.map(entry => e
 // Says whether the next tract is the first, or follows a part and just a comma.
 spec fn Parser.continues_plainly(self, previous: Item?) -> Bool {
   before = previous else return @grants.entries.size == 0
-  @grants.entries.size > 0
+  @grants.entries.last() is some(last)
+    and not last.is_whole()
     and not before.is_whole()
     and @reader.count_since(before.end) == 1
     and @reader.peek(-1) is :comma
