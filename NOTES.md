@@ -1,7 +1,13 @@
 # Notes
 
 ## Open questions
-None.
+- **Should three more wordings be flagged?** They can give land that the paper doesn't grant, against rule 2, but the last ticket kept every answer outside its five. README.md's limits say how they're read.
+  - `Lot 1 1-15S-20W a/k/a NE NE Sec 1, 2-15S-20W: SW/4`
+  - `Sec 11: N/2; Sec 12: N/2; less NE NE⏎Sec 11⏎SW/4`, where ⏎ is a line break
+  - `Sec 11, Sec 12⏎N/2; E/2 of Sec 13`
+- **Is a line of sections flagged after an exception that already has its own?** It is, as in `Secs 11 and 12⏎N/2 less NE NE Sec 11⏎Sec 13⏎SW/4`, though it's very likely a heading. With a semicolon before it or a colon after, it's read.
+- **Is "all in" flagged when only a tract after "a/k/a" names no section?** It is, as in `Lot 1 Sec 1, a/k/a NE NE, all in Sec 1`, since no grant or exception lacks one.
+- **Is `Sec 11: NE/4; Sec 12: All in T15S R20W` a closing "all in"?** It's taken not to be, since the "All" is its heading's only tract, so it's 800 acres.
 
 ## Rules that must always hold
 1. A comma between two quarters adds them, and "of" takes one inside the other. In a well's description, such a comma is flagged.

@@ -108,11 +108,23 @@ Every tract needs a section. Any other lot, distances in feet, center spots such
 
 These are read with no flag, though a paper may mean other land.
 
+- **A closing "Less and except" on its own line only comes out of the clause above it.** `Sec 11: NE/4⏎Sec 12: NE/4⏎Less and except the N/2 thereof` is 240 acres. To except from both, end with `; less N/2 NE/4 of Secs 11 and 12`.
+- **A semicolon ends the exceptions.** `Sec 12: All less N/2 NE/4; E/2 E/2` grants the E/2 E/2, and is 600 acres. To except both, use a comma and name no ground twice: `less NW/4 NE/4, E/2 E/2`.
+- **A second "less" takes out more.** `Sec 12 less the NE/4 less the SW/4` is 320 acres. To keep the NE/4's own SW/4, write `Sec 12 less N/2 NE/4, SE/4 NE/4`.
+- **A section that stands alone is granted whole.** `N/2 of Sec 11⏎Sec 12` is 960 acres, so for the half of each, write `N/2 of Secs 11 and 12`. `NE/4 of Section 12⏎12-15S-20W` and `Sec 12, the NE/4 of said Sec 12` are 640, so for the quarter, name its section once.
+- **A comma doesn't make a heading.** `Sec 11, N/2⏎Sec 12, S/2⏎Sec 13` is all of Sec 11, the N/2 of 12 and the S/2 of 13. Use colons: `Sec 11: N/2⏎Sec 12: S/2⏎Sec 13: All`.
+- **Bare numbers after a section are more sections.** `NE/4 Sec 12, 15, 20` is 480 acres. For a township and range, write `NE/4 12-15S-20W`.
+- **The number before a dashed township is the section.** `Lots 1, 3-4-15S-20W` is Lots 1 and 3 of Sec 4. If the 4 is a lot, name the section too: `Lots 1, 3-4 of 5-15S-20W`.
+- **A tab is a space.** `NE/4`, a tab and `SW/4 Sec 12` are 40 acres. To add two columns, put a comma between them.
+- **Semicolons add, even in a well.** `NE; NE; SW Sec 12` is 320 acres. For the ten, write `NE NE SW Sec 12`.
+- **A total passes if it fits the last tract alone.** `NE/4 and S/2 of Sec 12, containing 320 acres` is 480 acres. To catch an S/2 that's typed for SE/4, give each tract its own figure.
 - **In other lists, "and" adds, and an "of" doesn't reach across it.** `the N/2 and the SE/4 of the SW/4 of Sec 12` is read as 360 acres. For the 120 that are all in the SW/4, write `N/2 SW/4, SE/4 SW/4 of Sec 12`.
 - **Sections and townships reach back across semicolons, whatever the home township.** `NE/4; SW/4 Sec 12` is all in Sec 12, and `NE/4 Sec 1; SW/4 2-16S-20W` is all in T16S, even if home is T15S. To keep tracts apart, give each its own.
 - **Counties aren't checked, and all land is counted from the Sixth Principal Meridian.** `NE/4 12-1N-20E, Beaver County` is counted from it too, though that county is in Oklahoma, which has other meridians.
 - **"Plus" adds tracts that share ground.** `N/2 plus the SE/4 of the NE/4` is 320 acres, though with "and" it's flagged.
 - **A township beside a line break is the exception's.** With a line break after the comma of `less NE NE, T15S R20W Sec 3: N/2`, or after the township, Sec 3 stays under the earlier heading. To begin a new heading, end the exception with a semicolon.
+- **After "a/k/a", a section can join a heading that's written without "Sec".** `Lot 1 1-15S-20W a/k/a NE NE Sec 1, 2-15S-20W: SW/4` has the SW/4 of both sections. Put a semicolon before the heading.
+- **A heading with no colon can be missed.** `Sec 11: N/2; Sec 12: N/2; less NE NE⏎Sec 11⏎SW/4` has the SW/4 of Sec 12, and `Sec 11, Sec 12⏎N/2; E/2 of Sec 13` has all of Secs 11 and 12. Write each heading like `Secs 11 and 12:`.
 - **`County NE`, with no comma, is a quarter.** `Sec 12-1N-20W, Harlan County NE; NW/4` is 320 acres. If it means Nebraska, leave it out.
 - **A lot's surveyed acreage isn't known.** Each counts as 40 acres, though the survey usually gives it more or less.
 - **`N/2 Lot 1 and Lot 2` adds all of Lot 2,** since it has no "of". For the half of each, write `N/2 Lot 1, N/2 Lot 2`.
@@ -129,7 +141,7 @@ These are read with no flag, though a paper may mean other land.
 - Unclear punctuation is flagged anywhere in any description: a doubled or final comma, a comma before an "of" that nests, an unknown mark, a line break between "All" and a part, and a period, dash, slash, colon or line break between two parts ([unclear.stet](wording/unclear.stet)). The later of the two parts may be a lot. If the earlier one is a lot, is written like `S2` or ends in parentheses, the flag is only tested.
 - A description that's accepted has some land. Either all of it has a township or none does, and with a home township it all does.
 
-**Land.** These start from the tracts that the parser finds. **Outside plain lists, finding those tracts is only tested.** That includes "and", "all", "thereof", "said", lots' numbers, each tract's section and township, which tracts are exceptions or restatements, and which wordings are flagged as having two meanings. Reading a stated acreage, and finding the tract that it follows, are only tested too. [REVIEWS.md](REVIEWS.md) has two wordings with "all" that are misread.
+**Land.** These start from the tracts that the parser finds. **Outside plain lists, finding those tracts is only tested.** That includes "and", "all", "thereof", "said", lots' numbers, each tract's section and township, which tracts are exceptions or restatements, and which wordings are flagged as having two meanings. Reading a stated acreage, and finding the tract that it follows, are only tested too.
 
 - Each half and quarter is exactly that part of what it's taken from, however they're nested. A chain of up to 16 is never too small.
 - A lot, or a part of one, is exactly that ground of the standard plat in each of its sections, whether it's granted or excepted, or else the description is flagged. It's flagged if a section has no such lot, if the lot isn't inside the parts that say where it is, or if parts in parentheses after it aren't exactly its ground. Those flags are proved for a granted lot, and only tested for one that's excepted or follows "a/k/a".
@@ -148,7 +160,7 @@ These are read with no flag, though a paper may mean other land.
 
 **Checked on every call:** each description that the library writes is read back, and has to cover exactly the same ground. If it didn't, the call would abort. That it always does is tested, by two readers that share no code with the library's. One of them reads the wording of all 65,535 sets of a section's forties.
 
-**Also only tested:** which reason and bytes a flag gives, that the wording is compact, the text of `Acres_text`, that every call ends, and the C interface. The tests compare generated deeds, in each usual layout, with a plain model of ten-acre squares that also says which to flag. They compare the wording's length with a search of all tilings by forties. One runs 85,680 sections, which takes about a second and 400 MB.
+**Also only tested:** which reason and bytes a flag gives, that the wording is compact, the text of `Acres_text`, that every call ends, and the C interface. The tests compare generated deeds, in each usual layout, with a plain model of ten-acre squares that also says which to flag. Two passages in different layouts have to be flagged, or be that model's land. They compare the wording's length with a search of all tilings by forties. One runs 85,680 sections, which takes about a second and 400 MB.
 
 ## Where things are
 
