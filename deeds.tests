@@ -249,6 +249,8 @@ fn Deed.meaning(self) -> Meaning {
       meaning.doubts.add(:unclear_whole)
     }
 
+    if @has_run_on_heading(at) { meaning.doubts.add(:unclear_first_section) }
+
     follows_exception = at > 0 and not @passages[at - 1].exceptions.is_empty()
     meaning.add(passage, @township_of(passage), follows_exception)
   }
@@ -324,6 +326,23 @@ fn Passage.section_of_exception(self, at: Size) -> Int? {
   }
 
   if @sections.numbers.size > 1 { none } else { @sections.numbers[0] }
+}
+
+// A heading of several sections may begin with that of the exception on the line above, unless a
+// township heading comes between them.
+fn Deed.has_run_on_heading(self, at: Size) -> Bool {
+  earlier = @passages.get(at - 1) else return false
+  numbers = @passages[at].sections.numbers
+  @layout.sections is :heading_on_each_line
+    and @layout.townships is not :heading
+    and numbers.size > 1
+    and end_unplaced(earlier.exceptions)
+    and earlier.sections.numbers.has(numbers[0])
+}
+
+// Says whether there's a last exception, and it names no section.
+fn end_unplaced(holes: [Hole]) -> Bool {
+  holes.last()?.form is some(:in_full | :thereof | :anywhere)
 }
 
 // A bare "and" is unclear with an "of" on one side of it, and a lone part on the other. Beside
@@ -481,9 +500,10 @@ test "a closing 'all in' is flagged, unless it places an exception and keeps the
   if not deed.meaning().doubts.is_empty() { return }
 
   (body, held) = (deed.text(), deed.meaning().held)
+  last_holes = deed.passages[deed.passages.size - 1].exceptions + deed.last_holes()
   for closing in deed.closings() {
     land = read_land(body + closing, if deed.has_home { home } else { none }) catch _ { continue }
-    if not deed.ends_unplaced() { panic("not flagged: {body}{closing}") }
+    if not end_unplaced(last_holes) { panic("not flagged: {body}{closing}") }
     expect_plots(land, held)
   }
 }
@@ -499,12 +519,6 @@ fn Deed.closings(self) -> List<Text> {
   }
 
   closings
-}
-
-// Says whether the last tract is an exception that names no section.
-fn Deed.ends_unplaced(self) -> Bool {
-  holes = @passages[@passages.size - 1].exceptions + @last_holes()
-  holes.last()?.form is some(:in_full | :thereof | :anywhere)
 }
 
 test "two neighboring tracts add, or are flagged, whatever joins them" {
