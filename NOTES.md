@@ -1,17 +1,8 @@
 # Notes
 
-## Open questions
-- **Should three more wordings be flagged?** They can give land that the paper doesn't grant, against rule 2, but the last ticket kept every answer outside its five. README.md's limits say how they're read.
-  - `Lot 1 1-15S-20W a/k/a NE NE Sec 1, 2-15S-20W: SW/4`
-  - `Sec 11: N/2; Sec 12: N/2; less NE NE⏎Sec 11⏎SW/4`, where ⏎ is a line break
-  - `Sec 11, Sec 12⏎N/2; E/2 of Sec 13`
-- **Is a line of sections flagged after an exception that already has its own?** It is, as in `Secs 11 and 12⏎N/2 less NE NE Sec 11⏎Sec 13⏎SW/4`, though it's very likely a heading. With a semicolon before it or a colon after, it's read.
-- **Is "all in" flagged when only a tract after "a/k/a" names no section?** It is, as in `Lot 1 Sec 1, a/k/a NE NE, all in Sec 1`, since no grant or exception lacks one.
-- **Is `Sec 11: NE/4; Sec 12: All in T15S R20W` a closing "all in"?** It's taken not to be, since the "All" is its heading's only tract, so it's 800 acres.
-
 ## Rules that must always hold
 1. A comma between two quarters adds them, and "of" takes one inside the other. In a well's description, such a comma is flagged.
-2. Wording that could mean two different pieces of land is flagged, and never guessed at, unless a rule below settles how it's read. Flagged means refused: it gives only the reason and the bytes at fault, and leaves the holdings as they were.
+2. Wording that could mean two different pieces of land is flagged, and never guessed at, unless a rule below or one of README.md's limits settles how it's read. Flagged means refused: it gives only the reason and the bytes at fault, and leaves the holdings as they were.
 3. Land that a description excepts isn't counted as part of it.
 4. Acreage is exact, and no ground is counted twice, however many papers name it.
 5. Two parcels are said to overlap exactly when they share ground. Sharing a fence line isn't enough.
@@ -43,7 +34,7 @@
 ### Sections and townships
 - A description needn't name its township. The caller may give a home township for those that don't.
 - A section or a township that follows tracts is for all the earlier ones that lack one, even across semicolons, and whatever the home township. One that heads them lasts until the next heading. Giving a tract both is flagged.
-- Once a tract has been named, "all in" or "all, in" before sections is flagged, unless it comes straight after a tract and gives them to a grant or an exception that lacks one. It isn't checked against the sections that tracts already have.
+- Once a tract has been named, "all in" or "all, in" before sections is flagged, unless it comes straight after a tract and gives them to a grant or an exception that lacks one. A restatement doesn't count, so `Lot 1 Sec 1, a/k/a NE NE, all in Sec 1` is flagged. It isn't checked against the sections that tracts already have. In `Sec 11: NE/4; Sec 12: All in T15S R20W`, the "All" is its heading's tract, so that's 800 acres.
 - A township that follows a tract under a section heading is for the rest of that heading too, as in `Sec 12: N/2, T15S R20W; SW/4`.
 - Under a township heading, a different township between an exception and a section heading is flagged, as in `less NE NE, T15S R20W Sec 3: N/2`, unless a semicolon or a line break is on one side of it. With a line break after that comma or after the township, it's the exception's, and Sec 3 stays under the earlier heading.
 - If a description names a township for one granted tract, it has to for all. The home township is only for descriptions that name none.
@@ -87,7 +78,7 @@
 - An exception is a part of the section, unless it says "thereof", which makes it a part of the clause's only tract. It may leave out its section or township if only one would fit. One that says "thereof" or "of said section" never takes its section from a later exception, and "said section" is flagged if the land that it comes out of is in more than one.
 - It's flagged if it isn't wholly inside what's left, takes all of a tract in its own clause, or leaves nothing. Each lot is a tract, so `Lots 1-4 Sec 1 less Lot 2` is flagged. With `; less`, it's read.
 - A heading of several sections straight after an exception that names none, with no semicolon between, is flagged if its first number is that of a section which the exception could come out of. "Of said section" names one. After a township, the heading is only straight after the exception if it has a township of its own.
-- Under a heading of several sections, a line that only names a section or sections, with or without their township, is flagged if it's between an exception and a granted tract. It isn't if it begins with "of" or "in", ends with a colon, or has a semicolon on either side.
+- Under a heading of several sections, a line that only names a section or sections, with or without their township, is flagged if it's between an exception and a granted tract, even if the exception already has its own section. It isn't if it begins with "of" or "in", ends with a colon, or has a semicolon on either side.
 - A further excepting phrase in a clause, even on a new line, is flagged if it begins with a different word from the clause's first, unless "and" or "&" is just before it. "Less and except" and "save and except" are each one phrase, and "except" and "excepting" are different words.
 - A clause that follows an exception and adds no land is flagged, since it may be another exception.
 
