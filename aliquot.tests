@@ -52,6 +52,13 @@ test rewritten {
   "N/2 1-16S-20W; 2-15S-20W; S/2 1-15S-20W"               => "T15S R20W Sec 1: S/2; Sec 2: All; T16S R20W Sec 1: N/2"
 }
 
+test "townships are written north before south, then by number, then east before west" {
+  land = read_land("NE/4 1-2S-3W; NE/4 1-2S-3E; NE/4 1-10N-3W; NE/4 1-2N-3W", none)
+  expect land.acres.text() == "640"
+  expect land.wording
+    == "T2N R3W Sec 1: NE/4; T10N R3W Sec 1: NE/4; T2S R3E Sec 1: NE/4; T2S R3W Sec 1: NE/4"
+}
+
 fn expect_land(land: Land, squares: Set<Square>) {
   model.expect_tiling(land.tracts, squares)
   expect land.acres == Acres { numerator: 10 * squares.size, denominator: 1 }

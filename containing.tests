@@ -72,6 +72,8 @@ test reading {
   "NE/4 Sec 12, containing acres"                   => "misplaced_acreage [containing]"
   "NE/4 Sec 12, 160 acres"                          => "no_such_section [160]"
   "NE/4 Sec 12, containing 156,32 acres"            => "misplaced_acreage [containing]"
+  "NE NE Sec 12, containing forty acres"            => "misplaced_acreage [containing]"
+  "NE NE NE NE Sec 12, containing 2 1/2 acres"      => "misplaced_acreage [containing]"
   "NE/4 Sec 12, containing 160 acres, more"         => "unknown_word [more]"
   "NE/4 Sec 12; containing 160 acres"               => "misplaced_acreage [160]"
   "containing 640 acres Sec 12"                     => "misplaced_acreage [640]"

@@ -1,6 +1,7 @@
 // Descriptions that name government lots.
 
 import ./aliquot { Holdings, read_land }
+import ./land/survey { Township }
 import ./model
 import ./wording/flag { Flag }
 
@@ -182,6 +183,8 @@ test reading {
   "Lot 2 Sec 6, said Lot 1 Sec 7"                   => "80, Sec 6: NW/4 NE/4; Sec 7: NW/4 NW/4"
   "Lots 1, 2 of the NE/4, S/2 of said NE/4 Sec 1"   => "160, Sec 1: NE/4"
   "Lot 1 Sec 1, said NE/4 Sec 2"                    => "200, Sec 1: NE/4 NE/4; Sec 2: NE/4"
+  "Lot 1 Sec 1, SE/4 Sec 7, Lot 1 of said Sec 7"    => "240, Sec 1: NE/4 NE/4; Sec 7: SE/4, NW/4 NW/4"
+  "Lot 1 Sec 1, SE/4 Sec 7, said Lot 1 of Sec 7"    => "unclear_said [said Lot 1]"
   "N/2 Lot 1 Sec 6, S/2 of said Lot 1, SE/4 Sec 7"  => "unclear_said [S/2 of said Lot 1]"
   "Lots 1-3 Sec 1; said Government Lots 4, 2 Sec 2" => "unclear_said [said Government Lots 4, 2]"
   "N/2 Lot 1 Sec 6, said N/2 Lot 1 Sec 7"           => "unclear_said [said N/2 Lot 1]"
@@ -241,4 +244,20 @@ test well {
   "SW, Lot 1 Sec 2"                   => "unclear_well_comma [SW, Lot 1]"
   "Lot 1, Lot 2 Sec 2"                => "unclear_well_comma [Lot 1, Lot 2]"
   "Lots 1, 2, NE Sec 2"               => "unclear_well_comma [Lots 1, 2, NE]"
+}
+
+test "parcels and wells that name lots are in the home township" {
+  var holdings = Holdings(Township { number: 15, north_south: :south, range: 20, east_west: :west })
+  _ = holdings.add("Lots 3 and 4 and the E/2 SW/4 Sec 30, containing 156.32 acres")
+  _ = holdings.add("W/2 30-15S-20W less Lot 4")
+  expect holdings.overlaps().map(overlap => overlap.land.acres.text()) == ["120"]
+
+  whole = holdings.whole()
+  expect whole.acres.text() == "320" and whole.wording == "T15S R20W Sec 30: W/2"
+
+  inside = holdings.locate_well("SE Lot 4 Sec 30")
+  expect inside.containing == [0] and inside.partly == []
+
+  across = holdings.locate_well("Lot 4 Sec 30 and Lot 1 Sec 31")
+  expect across.containing == [] and across.partly == [0] and across.acres_outside.text() == "40"
 }

@@ -101,6 +101,16 @@ test parsed {
   "NE/4 Sec 12 lying along the river"    => "unknown_word [lying]"
 }
 
+// Center spots, mineral fractions, distances and areas aren't halves and quarters.
+test parsed {
+  "C NE NE Sec 12"                        => "unknown_word [C]"
+  "1/2 of the NE/4 Sec 12"                => "misplaced_word [1]"
+  "the north 330 feet of the NE/4 Sec 12" => "wrong_fraction [north]"
+  "the north 40 acres of the NE/4 Sec 12" => "wrong_fraction [north]"
+}
+
+expect parse("1/2 of the NE/4 Sec 12", none) fails Flag { span: Span { start: 0, end: 1 }, .. }
+
 // Exceptions.
 test parsed {
   "All less NE/4 of Sec 12"                            => "All 12 - NE/4 12"
