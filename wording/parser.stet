@@ -9,9 +9,10 @@
 part proofs/parser
 
 import /land/rect { Part }
-import /land/survey { SectionNumber, Township, Tract }
+import /land/survey { SectionNumber, Township }
 import ./acreage { Acreage, Sorted }
-import ./clauses { Clause, Statement, townships_agree }
+import ./clauses { Clause, townships_agree }
+import ./draft { Draft, RunOnHeading }
 import ./flag { Flag, Span }
 import ./listing { Entry, Listing }
 import ./lots { Lots, TractName }
@@ -19,7 +20,6 @@ import ./parts { Chain }
 import ./places
 import ./plain { PlainList }
 import ./reader { Mark, Reader }
-import ./said { Mention }
 import ./tokens { Synonym }
 import ./unclear
 
@@ -40,10 +40,6 @@ type Parser {
 // "Sec 12:", or with a township of its own, "Sec 12-15S-20W:".
 data SectionHeading { numbers: List<SectionNumber>, township: Township? }
 
-// A heading of several sections, straight after an exception that names none. In "less NE NE
-// Sec 12, 13-15S-20W: NE/4", its first section may be the exception's.
-data RunOnHeading { first: SectionNumber, span: Span }
-
 // What a list of tracts does. Exceptions from just one tract have that tract, for "thereof".
 type Role = grant | restatement | exception(Entry?)
 
@@ -54,18 +50,6 @@ fn Item.is_whole(self) -> Bool { @name.chain.parts.is_empty() and @name.lots is 
 
 // A whole section that doesn't say "All" has no words but its place.
 fn Item.has_words(self) -> Bool { @start != @end }
-
-// A clause whose grants, given as a range of the parser's, may not be placed yet. Its
-// restatements come straight after them.
-data Draft {
-  first_grant: Size,
-  end_grant: Size,
-  end_restatement: Size,
-  exceptions: List<Entry>,
-  span: Span,
-  comma_pair: Span?,
-  run_on_heading: RunOnHeading?,
-} where first_grant <= end_grant <= end_restatement
 
 // `home` is the township of a description that names none.
 pub fn parse(text: [u8], home: Township?) -> List<Clause> fails Flag {
@@ -114,129 +98,13 @@ pub fn parse(text: [u8], home: Township?) -> List<Clause> fails Flag {
   if parser.acreages_ahead.last() is some(stray) { fail stray.flag(:misplaced_acreage) }
   parser.close_headings()
   parser.grants.finish(home)
-  parsed = clauses_of(drafts, parser.grants.entries)
+  parsed = draft.clauses_of(drafts, parser.grants.entries)
   prove if meant is not none { listing.are_single(parser.grants.entries) }
   if parser.reader.tokens.any(token => token.is_said()) {
-    said.check(drafts.flat_map(draft => draft.mentions(parser.grants.entries)))
+    draft.check_said(drafts, parser.grants.entries)
   }
 
   parsed
-}
-
-// `grants` are those of the whole description, once they're all placed.
-fn clauses_of(drafts: [Draft], grants: [Entry]) -> List<Clause> {
-  claim if drafts is [only] and only.is_whole_list(grants) and listing.are_single(grants) {
-    succeeds
-      and result.size == 1
-      and listing.match_up(grants, result[0].grants)
-      and result[0].statements.size == 0
-  }
-
-  drafts.map(draft => draft.clause(grants))
-}
-
-fn Draft.clause(self, grants: [Entry]) -> Clause {
-  // A lot is the plat's forty in the section that it ends up in. A restatement adds no tract, and
-  // is exactly the ground of those that are granted.
-  claim if succeeds {
-    listing.are_tracts_of(@own(grants), result.grants)
-      and listing.are_exceptions_of(@exceptions, result.exceptions)
-      and every entry in @restatements(grants) { entry.restates(result.grants) }
-  }
-
-  claim if @is_whole_list(grants) and listing.are_single(grants) {
-    succeeds
-      and listing.match_up(grants, result.grants)
-      and result.exceptions.size == 0
-      and result.statements.size == 0
-  }
-
-  claim if succeeds and @is_whole_list(grants) {
-    every entry in grants { rect.named_by(entry.parts) is not none }
-  }
-
-  claim if succeeds {
-    every tract in result.grants {
-      any entry in grants { tract.section.township == entry.township }
-    }
-  }
-
-  claim if succeeds
-      and @first_grant < @end_grant
-      and every entry in grants { entry.sections.size > 0 } {
-    result.grants.size > 0
-  }
-
-  claim if succeeds { result.comma_pair == @comma_pair }
-
-  listing.check_apart(@own(grants))
-  exceptions = listing.exceptions_of(@exceptions, @sources(grants))
-  if @run_on_heading is some(heading) and exceptions.last()?.tract.section.number == heading.first {
-    fail Flag { problem: :unclear_first_section, span: heading.span }
-  }
-
-  granted = listing.tracts_of(@own(grants))
-  listing.check_restatements(@restatements(grants), granted)
-  statements = @statements(grants)
-  Clause { grants: granted, exceptions, span: @span, comma_pair: @comma_pair, statements }
-}
-
-fn Draft.statements(self, grants: [Entry]) -> List<Statement> {
-  claim if @is_whole_list(grants) and listing.are_single(grants) { succeeds and result.size == 0 }
-
-  if not @states_acreage(grants) { return [] }
-
-  var found = List<Statement>(), passed = List<Tract>()
-  for entry in @own(grants) {
-    tracts = listing.tracts_of([entry])
-    passed.extend(tracts)
-    found += statements_after(entry, tracts, passed.size)
-  }
-
-  for entry in @restatements(grants) {
-    found += statements_after(entry, listing.tracts_of([entry]), passed.size)
-  }
-
-  for entry in @exceptions {
-    tracts = listing.exceptions_of([entry], @sources(grants)).map(exception => exception.tract)
-    passed.extend(tracts)
-    found += statements_after(entry, tracts, passed.size)
-  }
-
-  found
-}
-
-fn Draft.states_acreage(self, grants: [Entry]) -> Bool {
-  have_acreage(@own(grants)) or have_acreage(@restatements(grants)) or have_acreage(@exceptions)
-}
-
-fn have_acreage(entries: [Entry]) -> Bool { entries.any(entry => not entry.acreages.is_empty()) }
-
-fn statements_after(entry: Entry, tracts: [Tract], count: Size) -> List<Statement> {
-  entry.acreages.map(stated => Statement { acreage: stated, tracts, count })
-}
-
-fn Draft.own(self, grants: [Entry]) -> [Entry] { @so_far(grants)[@first_grant..] }
-
-fn Draft.restatements(self, grants: [Entry]) -> [Entry] {
-  if @end_restatement > grants.size { panic("grants are never removed") }
-  grants[@end_grant..@end_restatement]
-}
-
-// Returns the grants that the clause's exceptions come out of.
-fn Draft.sources(self, grants: [Entry]) -> [Entry] {
-  if @first_grant == @end_grant { @so_far(grants) } else { @own(grants) }
-}
-
-fn Draft.so_far(self, grants: [Entry]) -> [Entry] {
-  if @end_grant > grants.size { panic("grants are never removed") }
-  grants[..@end_grant]
-}
-
-fn Draft.mentions(self, grants: [Entry]) -> List<Mention> {
-  @own(grants).map(entry => Mention(entry, entry.given_sections()))
-    + @restatements(grants).map(entry => Mention(entry, entry.given_sections()))
-    + @exceptions.map(entry => Mention(entry, entry.sections_among(@sources(grants))))
 }
 
 fn Parser.read_clause(edit self) -> Draft {

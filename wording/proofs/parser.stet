@@ -55,11 +55,3 @@ spec fn Parser.has_read(self, list: PlainList) -> Bool {
         and entry.sections[0] == list.section
     }
 }
-
-// Says whether the clause has all of the description's grants, and no exception.
-spec fn Draft.is_whole_list(self, grants: [Entry]) -> Bool {
-  @first_grant == 0
-    and @end_grant == grants.size
-    and @end_restatement == grants.size
-    and @exceptions.size == 0
-}
