@@ -8,17 +8,17 @@ import ./flag { Flag, Span }
 import ./listing { Entry }
 import ./said { Mention }
 
-// A clause whose grants, given as a range of the parser's, may not be placed yet. Its
-// restatements come straight after them.
+// A clause as the parser leaves it. Its grants are a range of the whole description's, since a
+// later clause may still give them their place.
 pub data Draft {
   first_grant: Size,
   end_grant: Size,
-  end_restatement: Size,
+  restatements: List<Entry>,
   exceptions: List<Entry>,
   span: Span,
   comma_pair: Span?,
   run_on_heading: RunOnHeading?,
-} where first_grant <= end_grant <= end_restatement
+} where first_grant <= end_grant
 
 // A heading of several sections, straight after an exception that names none. In "less NE NE
 // Sec 12, 13-15S-20W: NE/4", its first section may be the exception's.
@@ -42,7 +42,7 @@ fn Draft.clause(self, grants: [Entry]) -> Clause {
   claim if succeeds {
     listing.are_tracts_of(@own(grants), result.grants)
       and listing.are_exceptions_of(@exceptions, result.exceptions)
-      and every entry in @restatements(grants) { entry.restates(result.grants) }
+      and every entry in @placed_restatements(grants) { entry.restates(result.grants) }
   }
 
   claim if @is_whole_list(grants) and listing.are_single(grants) {
@@ -77,7 +77,7 @@ fn Draft.clause(self, grants: [Entry]) -> Clause {
   }
 
   granted = listing.tracts_of(@own(grants))
-  listing.check_restatements(@restatements(grants), granted)
+  listing.check_restatements(@placed_restatements(grants), granted)
   statements = @statements(grants)
   Clause { grants: granted, exceptions, span: @span, comma_pair: @comma_pair, statements }
 }
@@ -94,7 +94,7 @@ fn Draft.statements(self, grants: [Entry]) -> List<Statement> {
     found += statements_after(entry, tracts, passed.size)
   }
 
-  for entry in @restatements(grants) {
+  for entry in @placed_restatements(grants) {
     found += statements_after(entry, listing.tracts_of([entry]), passed.size)
   }
 
@@ -108,7 +108,7 @@ fn Draft.statements(self, grants: [Entry]) -> List<Statement> {
 }
 
 fn Draft.states_acreage(self, grants: [Entry]) -> Bool {
-  have_acreage(@own(grants)) or have_acreage(@restatements(grants)) or have_acreage(@exceptions)
+  have_acreage(@own(grants)) or have_acreage(@restatements) or have_acreage(@exceptions)
 }
 
 fn have_acreage(entries: [Entry]) -> Bool { entries.any(entry => not entry.acreages.is_empty()) }
@@ -123,15 +123,30 @@ pub fn check_said(drafts: [Draft], grants: [Entry]) {
 
 fn Draft.mentions(self, grants: [Entry]) -> List<Mention> {
   @own(grants).map(entry => Mention(entry, entry.given_sections()))
-    + @restatements(grants).map(entry => Mention(entry, entry.given_sections()))
+    + @placed_restatements(grants).map(entry => Mention(entry, entry.given_sections()))
     + @exceptions.map(entry => Mention(entry, entry.sections_among(@sources(grants))))
 }
 
 fn Draft.own(self, grants: [Entry]) -> [Entry] { @so_far(grants)[@first_grant..] }
 
-fn Draft.restatements(self, grants: [Entry]) -> [Entry] {
-  if @end_restatement > grants.size { panic("grants are never removed") }
-  grants[@end_grant..@end_restatement]
+// In "Lot 1 Sec 1, a/k/a NE NE", the restatement needn't repeat the place. One that names no
+// section, or no township, has that of the tract before it.
+fn Draft.placed_restatements(self, grants: [Entry]) -> List<Entry> {
+  claim result.size == @restatements.size
+  claim every at, entry in result {
+    entry.parts == @restatements[at].parts and entry.lots == @restatements[at].lots
+  }
+
+  var placed = List<Entry>()
+  for restatement in @restatements {
+    before = placed.last() else @own(grants).last() else panic("a restatement follows a grant")
+    var entry = copy restatement
+    if entry.sections.is_empty() { entry.sections = before.sections }
+    if entry.township is none { entry.township = before.township }
+    placed.push(entry)
+  }
+
+  placed
 }
 
 // Returns the grants that the clause's exceptions come out of.
@@ -148,6 +163,6 @@ fn Draft.so_far(self, grants: [Entry]) -> [Entry] {
 pub spec fn Draft.is_whole_list(self, grants: [Entry]) -> Bool {
   @first_grant == 0
     and @end_grant == grants.size
-    and @end_restatement == grants.size
+    and @restatements.size == 0
     and @exceptions.size == 0
 }

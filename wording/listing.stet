@@ -24,6 +24,21 @@ pub data Entry {
   acreages: List<Acreage> = [],  // Those that are stated after it, or after its place
 }
 
+pub fn Entry.new(name: TractName, span: Span, must_be_apart: Bool = false) -> Entry {
+  Entry {
+    parts: name.chain.parts,
+    said: name.chain.said,
+    lots: name.lots.map(named => Frozen.of(named)),
+    span,
+    must_be_apart,
+  }
+}
+
+pub fn Entry.set_sections(edit self, numbers: [SectionNumber], is_said: Bool) {
+  @sections = copy numbers
+  if is_said { @said.push(@parts.size) }
+}
+
 pub fn Entry.is_whole(self) -> Bool { @parts.is_empty() and @lots is none }
 
 pub spec fn Entry.is_plain(self) -> Bool {
@@ -71,14 +86,7 @@ pub type Listing {
 pub fn Listing.new() -> Listing { Listing {} }
 
 pub fn Listing.push(edit self, name: TractName, span: Span, must_be_apart: Bool = false) {
-  chain = name.chain
-  @entries.push(Entry {
-    parts: chain.parts,
-    said: chain.said,
-    lots: name.lots.map(named => Frozen.of(named)),
-    span,
-    must_be_apart,
-  })
+  @entries.push(Entry(name, span, must_be_apart))
 }
 
 // Notes an acreage that's stated after the last entry.
@@ -116,31 +124,9 @@ pub fn Listing.give_township(edit self, township: Township) {
   @with_township = @entries.size
 }
 
-// If only the last entry has no sections, gives it those of the one before it.
-pub fn Listing.repeat_sections(edit self) {
-  if @with_sections > 0 and @with_sections == @entries.size - 1 {
-    @give_sections(@entries[@with_sections - 1].sections)
-  }
-}
-
-// Does the same with the township.
-pub fn Listing.repeat_township(edit self) {
-  if @with_township == @entries.size - 1
-      and @entries.get(@with_township - 1)?.township is some(township) {
-    @give_township(township)
-  }
-}
-
 pub fn Listing.check_sections(self) {
   if @entries.get(@with_sections) is some(entry) {
     fail Flag { problem: :missing_section, span: entry.span }
-  }
-}
-
-// In "Sec 11, All; SW/4 Sec 12", the "All" mustn't wait for the section of the next grant.
-pub fn Listing.check_whole_is_placed(self) {
-  if @awaits_sections() and @entries.last() is some(last) and last.is_whole() {
-    fail Flag { problem: :unplaced_all, span: last.span }
   }
 }
 

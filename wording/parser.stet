@@ -3,7 +3,7 @@
 // A section or a township either follows the tracts that are in it, as in "NE/4, SW/4 of Sec 12",
 // or heads them, as in "Sec 12: NE/4, SW/4". A heading lasts until the next one. After "less",
 // the tracts up to the end of the clause are exceptions. One after "a/k/a" restates the clause's
-// grants. It's listed and placed with them, but adds no land. Stated acreages are set aside first,
+// grants, and adds no land. Stated acreages are set aside first,
 // and each is given to its tract as the parser passes the spot where it stood.
 
 part proofs/parser
@@ -26,22 +26,35 @@ import ./unclear
 type Parser {
   reader: Reader,
   acreages_ahead: List<Acreage>,  // The next one is last
-  grants: Listing = Listing(),
-  exceptions: Listing = Listing(),       // Only those of the clause that's being read
-  has_exception_in_full: Bool = false,   // Whether one of those has no "thereof"
-  comma_pair: Span? = none,              // That of the clause that's being read
-  run_on_heading: RunOnHeading? = none,  // That after the clause that's being read
+  grants: Listing = Listing(),  // Those of every clause so far, since a place reaches back to them
+  clause: OpenClause = OpenClause { first_grant: 0 },
   section_heading: SectionHeading? = none,
   township_heading: Township? = none,
-}
+  last_whole: Span? = none,  // The last grant or restatement, if that's a whole section
+} where clause.first_grant <= grants.entries.size
   claim @grants.loses_no_entry()
   claim if @section_heading is some(heading) { heading.numbers.size > 0 }
+
+// What's known of the clause that's being read. Each clause starts with a new one.
+data OpenClause {
+  first_grant: Size,  // Where its own grants begin among the parser's
+  restatements: List<Entry> = [],
+  exceptions: Listing = Listing(),
+  excepting_word: Synonym? = none,      // The "less" or "except" before its first exception
+  has_exception_in_full: Bool = false,  // Whether it has an exception with no "thereof"
+  comma_pair: Span? = none,
+  run_on_heading: RunOnHeading? = none,
+}
+
+fn OpenClause.last_restatement(self) -> edit Entry {
+  @restatements.last() else panic("a restatement is listed before its place is read")
+}
 
 // "Sec 12:", or with a township of its own, "Sec 12-15S-20W:".
 data SectionHeading { numbers: List<SectionNumber>, township: Township? }
 
-// What a list of tracts does. Exceptions from just one tract have that tract, for "thereof".
-type Role = grant | restatement | exception(Entry?)
+// What a tract does in its clause.
+type Role = grant | restatement | exception
 
 // One tract of a list, without its section or township.
 data Item { name: TractName, has_all: Bool, start: Mark, end: Mark }
@@ -115,7 +128,7 @@ fn Parser.read_clause(edit self) -> Draft {
       and @has_read(list)
       and result.first_grant == 0
       and result.end_grant == list.chains.size
-      and result.end_restatement == result.end_grant
+      and result.restatements.size == 0
       and result.exceptions.size == 0
       and (result.comma_pair is none) == (list.chains.size == 1)
   }
@@ -126,31 +139,36 @@ fn Parser.read_clause(edit self) -> Draft {
   only_excepts = @reader.sees(:less) and not @grants.entries.is_empty()
   if not only_excepts { @read_headings() }
 
-  (start, first_grant) = (@reader.mark(), @grants.entries.size)
-  if not only_excepts { @read_list(:grant) }
+  start = @reader.mark()
+  if not only_excepts {
+    @read_list(:grant)
+    @read_restatements()
+  }
 
-  end_grant = @grants.entries.size
-  sole_grant = if end_grant == first_grant + 1 { copy @grants.entries[first_grant] } else { none }
-
-  if not only_excepts { @read_restatements() }
-  end_restatement = @grants.entries.size
-
-  role = Role.exception(sole_grant)
-  var first_less: Synonym? = none
   spec after_grants = self
-  while @eat_less(edit first_less) {
+  while @eat_less() {
     invariant if (old @reader).is_clear_or_stuck() { @reader.is_clear() }
     invariant if after_grants.reader.peek(0) is :end { identical(self, after_grants) }
 
-    @read_list(role)
+    @read_list(:exception)
   }
 
-  @has_exception_in_full = false
-  exceptions = replace(edit @exceptions, Listing()).entries
-  comma_pair = @comma_pair.take()
-  run_on_heading = @run_on_heading.take()
-  span = @reader.span_since(start)
-  Draft { first_grant, end_grant, end_restatement, exceptions, span, comma_pair, run_on_heading }
+  @close_clause(start)
+}
+
+// Returns the clause that has been read since the mark, and opens the next.
+fn Parser.close_clause(edit self, start: Mark) -> Draft {
+  end_grant = @grants.entries.size
+  closed = replace(edit @clause, OpenClause { first_grant: end_grant })
+  Draft {
+    first_grant: closed.first_grant,
+    end_grant,
+    restatements: closed.restatements,
+    exceptions: closed.exceptions.entries,
+    span: @reader.span_since(start),
+    comma_pair: closed.comma_pair,
+    run_on_heading: closed.run_on_heading,
+  }
 }
 
 fn Parser.read_restatements(edit self) {
@@ -171,22 +189,19 @@ fn Parser.read_restatements(edit self) {
     // In "Lot 1 Sec 1, a/k/a NE NE", the restatement needn't repeat the place.
     item = @read_tract(:restatement, none)
     if item.has_words() { @pass_acreages(:restatement) }
-    @check_all_in(item.end, @grants.entries.size - 1)
+    @check_all_in(item.end)
     @place_by_trailing_sections(:restatement)
     @pass_acreages(:restatement)
-    @grants.repeat_sections()
     @place_by_trailing_township(:restatement)
     @pass_acreages(:restatement)
-    @grants.repeat_township()
 
     // A further tract may be a grant, or more of the restatement.
     if @has_another_tract(item) { fail @reader.flag(:misplaced_restatement, start) }
   }
 }
 
-// Moves past "less", ", except" or "and less and except:". `first` keeps the word that began the
-// clause's first such phrase.
-fn Parser.eat_less(edit self, edit first: Synonym?) -> Bool {
+// Moves past "less", ", except" or "and less and except:".
+fn Parser.eat_less(edit self) -> Bool {
   claim if succeeds and (old @reader).is_clear() { @reader.is_clear() }
 
   claim if succeeds and not result { identical(self, old self) }
@@ -203,8 +218,10 @@ fn Parser.eat_less(edit self, edit first: Synonym?) -> Bool {
   _ = @reader.eat_all([:plus, :less])
 
   // "Less the NE/4 except the SW/4" may keep the NE/4's own SW/4.
-  if first is none { first = word }
-  if word != first and not follows_and { fail @reader.flag(:unclear_exception, start) }
+  if @clause.excepting_word is none { @clause.excepting_word = word }
+  if word != @clause.excepting_word and not follows_and {
+    fail @reader.flag(:unclear_exception, start)
+  }
 
   @reader.skip([:colon])
   true
@@ -318,7 +335,7 @@ fn Parser.read_list(edit self, role: Role) {
   }
 
   claim if meant is some(list) { succeeds and @has_read(list) }
-  claim if meant is some(list) { (@comma_pair is none) == (list.chains.size == 1) }
+  claim if meant is some(list) { (@clause.comma_pair is none) == (list.chains.size == 1) }
 
   claim if succeeds and role is :grant { @grants.entries.size > old @grants.entries.size }
 
@@ -362,12 +379,12 @@ fn Parser.read_list(edit self, role: Role) {
       fail @reader.flag(:unclear_heading, before.start)
     }
 
-    if role is :exception(_) { @check_township_after_exception() }
+    if role is :exception { @check_township_after_exception() }
     @place_by_trailing_township(role)
     @pass_acreages(role)
-    if role is :exception(_) {
+    if role is :exception {
       @check_lines_after(item)
-      @run_on_heading = @run_on_heading_after(item)
+      @clause.run_on_heading = @run_on_heading_after(item)
     }
 
     if not @has_another_tract(item) { return }
@@ -387,7 +404,12 @@ fn Parser.pass_acreages(edit self, role: Role) {
       fail next.flag(:misplaced_acreage)
     }
 
-    if role is :exception(_) { @exceptions.give_acreage(next) } else { @grants.give_acreage(next) }
+    match role {
+      :grant => @grants.give_acreage(next)
+      :restatement => @clause.last_restatement().acreages.push(next)
+      :exception => @clause.exceptions.give_acreage(next)
+    }
+
     _ = @acreages_ahead.pop()
   }
 }
@@ -442,7 +464,7 @@ fn Parser.read_tract(edit self, role: Role, previous: Item?) -> Item {
   is_waiting = match role {
     :grant => @grants.awaits_sections()
     :restatement => false
-    :exception(_) => previous is not none and @exceptions.awaits_sections()
+    :exception => previous is not none and @clause.exceptions.awaits_sections()
   }
 
   has_all = @reader.eat(:all)
@@ -476,46 +498,58 @@ fn Parser.read_tract(edit self, role: Role, previous: Item?) -> Item {
         }
       }
 
-      if follows_only_comma and not before.is_whole() and @comma_pair is none {
-        @comma_pair = @reader.span_since(before.start)
+      if follows_only_comma and not before.is_whole() and @clause.comma_pair is none {
+        @clause.comma_pair = @reader.span_since(before.start)
       }
     }
 
-    if @comma_pair is none { @comma_pair = name.lots?.restated?.comma_pair }
+    if @clause.comma_pair is none { @clause.comma_pair = name.lots?.restated?.comma_pair }
   } else if has_all or places.is_section_next(edit @reader) {
     @reader.rewind(before_filler)
 
     // A heading starts a clause of grants, which would turn "less Sec 12: NE/4" inside out. But
     // "Sec 11: All" is finished, so the next heading may follow it.
-    is_finished = has_all and role is not :exception(_) and @section_heading is not none
+    is_finished = has_all and role is not :exception and @section_heading is not none
     if not is_finished and @is_heading_next() { fail @reader.flag(:misplaced_word, @reader.mark()) }
 
     // "NE/4, all of Sec 12" and "NE/4 of Sec 11 and Sec 12" may mean just the NE/4 of Sec 12.
     follows_part = previous is some(before) and not before.is_whole()
     if is_waiting or (follows_part and not has_all) { fail @reader.flag(:unclear_whole, start) }
-    @check_all_in(start, @grants.entries.size)
+    @check_all_in(start)
   } else {
     fail @reader.stuck()
   }
 
-  if role is :grant and @section_heading is none { @grants.check_whole_is_placed() }
-
-  end = @reader.mark()
-  match role {
-    :grant | :restatement => @grants.push(name, @reader.span_since(start), must_be_apart)
-    :exception(sole_grant) => @push_exception(name, sole_grant, start)
+  // In "Sec 11, All; SW/4 Sec 12", the "All" mustn't wait for the section of the next grant.
+  if role is :grant
+      and @section_heading is none
+      and @grants.awaits_sections()
+      and @last_whole is some(whole) {
+    fail Flag { problem: :unplaced_all, span: whole }
   }
 
-  Item { name, has_all, start, end }
+  (end, span) = (@reader.mark(), @reader.span_since(start))
+  match role {
+    :grant => @grants.push(name, span, must_be_apart)
+    :restatement => @clause.restatements.push(Entry(name, span))
+    :exception => @push_exception(name, start)
+  }
+
+  item = Item { name, has_all, start, end }
+  if role is not :exception {
+    @last_whole = if item.is_whole() { span } else { none }
+  }
+
+  item
 }
 
 // "NE/4 Sec 12, all in Sec 12" grants no section, and has no tract left to place. This flags such a
-// phrase at the mark, which comes after `earlier` of the grants' entries.
-fn Parser.check_all_in(edit self, from: Mark, earlier: Int) {
+// phrase at the mark.
+fn Parser.check_all_in(edit self, from: Mark) {
   claim if succeeds { identical(self, old self) }
 
-  lacks_section = @section_heading is none and @grants.with_sections < earlier
-  if earlier == 0 or lacks_section { return }
+  lacks_section = @section_heading is none and @grants.awaits_sections()
+  if @grants.entries.is_empty() or lacks_section { return }
 
   before = @reader.mark()
   @reader.rewind(from)
@@ -531,30 +565,30 @@ fn Parser.check_all_in(edit self, from: Mark, earlier: Int) {
 }
 
 // In "NE/4 less the N/2 thereof", the exception is the N/2 of the NE/4.
-fn Parser.push_exception(edit self, name: TractName, sole_grant: Entry?, start: Mark) {
+fn Parser.push_exception(edit self, name: TractName, start: Mark) {
   // In "NE/4 of Secs 1 and 2 less the N/2 thereof and the SE/4 NE/4 of Sec 1", the "thereof" may be
   // for both sections, so it mustn't take the one that follows this exception.
-  if not @has_exception_in_full { @exceptions.give_sections([]) }
+  if not @clause.has_exception_in_full { @clause.exceptions.give_sections([]) }
 
   if not @reader.eat(:thereof) {
-    @has_exception_in_full = true
-    return @exceptions.push(name, @reader.span_since(start))
+    @clause.has_exception_in_full = true
+    return @clause.exceptions.push(name, @reader.span_since(start))
   }
 
   // In "less the N/2 and the SE/4 thereof", the "thereof" may be for both.
-  if @has_exception_in_full { fail @reader.flag(:unclear_thereof, start) }
-  outer = sole_grant else fail @reader.flag(:unclear_thereof, start)
+  if @clause.has_exception_in_full { fail @reader.flag(:unclear_thereof, start) }
+  [outer] = @grants.entries[@clause.first_grant..] else fail @reader.flag(:unclear_thereof, start)
   if outer.lots is some(granted) and granted.numbers.size > 1 {
     fail @reader.flag(:unclear_thereof, start)
   }
 
   // A lot never moves, so "Lot 1 thereof" is just Lot 1.
   span = @reader.span_since(start)
-  if name.lots is not none { return @exceptions.push(name, span) }
+  if name.lots is not none { return @clause.exceptions.push(name, span) }
 
   chain = Chain { ..name.chain, parts: name.chain.parts + outer.parts }
   lot = outer.lots.map(granted => Lots { numbers: granted.numbers, span: granted.span })
-  @exceptions.push(TractName { chain, lots: lot }, span)
+  @clause.exceptions.push(TractName { chain, lots: lot }, span)
 }
 
 // In "NE/4 and NW/4 of SW/4" or "N/2 of NE/4 and SE/4", the "of" may reach across the "and".
@@ -597,25 +631,24 @@ fn Parser.place_by_trailing_sections(edit self, role: Role) {
   (start, is_said) = (@reader.mark(), @reader.follows_said())
 
   // "Of said section" leaves the exceptions to take their section from the grants.
-  if role is :exception(_)
-      and @reader.follows(:the)
-      and places.eat_unnumbered_section(edit @reader) {
-    @exceptions.point_back()
-    return @exceptions.give_sections([])
+  if role is :exception and @reader.follows(:the) and places.eat_unnumbered_section(edit @reader) {
+    @clause.exceptions.point_back()
+    return @clause.exceptions.give_sections([])
   }
 
   if @is_heading_next() { return @reader.rewind(before) }
   numbers = places.read_sections(edit @reader) else return @reader.rewind(before)
 
   if is_said {
-    @exceptions.point_back()
+    @clause.exceptions.point_back()
     if @section_heading is none { @grants.point_back() }
   }
 
-  @exceptions.give_sections(numbers)
+  if role is :restatement { @clause.last_restatement().set_sections(numbers, is_said) }
+  @clause.exceptions.give_sections(numbers)
   if @section_heading is none {
     @grants.give_sections(numbers)
-  } else if role is not :exception(_) {
+  } else if role is not :exception {
     fail @reader.flag(:mixed_order, start)
   }
 }
@@ -678,7 +711,9 @@ fn Parser.eat_line_of_sections(edit self) -> Bool {
 fn Parser.run_on_heading_after(edit self, exception: Item) -> RunOnHeading? {
   claim if succeeds { identical(self, old self) }
 
-  if not @exceptions.awaits_sections() or @reader.has_semicolon_since(exception.end) { return none }
+  if not @clause.exceptions.awaits_sections() or @reader.has_semicolon_since(exception.end) {
+    return none
+  }
 
   before = @reader.mark()
   _ = @reader.eat_separator()
@@ -689,7 +724,7 @@ fn Parser.run_on_heading_after(edit self, exception: Item) -> RunOnHeading? {
 
   // In "less NE NE, T15S R20W Secs 12, 13: NE/4", the township sets the heading off.
   heading = try next
-  if not @exceptions.awaits_township() and heading.township is none { return none }
+  if not @clause.exceptions.awaits_township() and heading.township is none { return none }
   [first, _, ..] = heading.numbers else return none
   RunOnHeading { first, span }
 }
@@ -705,15 +740,16 @@ fn Parser.place_by_trailing_township(edit self, role: Role) {
   township = @read_trailing_township() else return
 
   if @section_heading is none { @grants.check_sections() }
-  @exceptions.give_township(township)
+  if role is :restatement { @clause.last_restatement().township = township }
+  @clause.exceptions.give_township(township)
 
   is_headed = @township_heading is not none or @section_heading?.township is not none
-  if not is_headed and @grants.awaits_township() {
+  if not is_headed and (role is :restatement or @grants.awaits_township()) {
     @grants.give_township(township)
 
     // In "Sec 12: N/2, T15S R20W; SW/4", both tracts are in the same Sec 12.
     if edit @section_heading is some(heading) { heading.township = township }
-  } else if role is not :exception(_) {
+  } else if role is not :exception {
     fail @reader.flag(:mixed_order, start)
   }
 }

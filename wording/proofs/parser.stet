@@ -5,7 +5,8 @@ part of parser
 spec fn Parser.has_only_grants(self) -> Bool {
   @section_heading is none
     and @township_heading is none
-    and @exceptions.entries.size == 0
+    and @clause.restatements.size == 0
+    and @clause.exceptions.entries.size == 0
     and @acreages_ahead.size == 0
     and @grants.with_township == 0
     and every entry in @grants.entries { entry.is_plain() }
@@ -14,7 +15,7 @@ spec fn Parser.has_only_grants(self) -> Bool {
 spec fn Parser.is_in_plain_list(self) -> Bool {
   @has_only_grants()
     and @grants.with_sections == 0
-    and (@comma_pair is none) == (@grants.entries.size <= 1)
+    and (@clause.comma_pair is none) == (@grants.entries.size <= 1)
 }
 
 spec fn Parser.chains(self) -> List<List<Part>> { @grants.entries.map(entry => entry.parts) }
