@@ -64,7 +64,7 @@ fn Draft.clause(self, grants: [Entry]) -> Clause {
 
   claim if succeeds
       and @first_grant < @end_grant
-      and every entry in grants { entry.sections.size > 0 } {
+      and every entry in grants { entry.sections.numbers().size > 0 } {
     result.grants.size > 0
   }
 
@@ -141,7 +141,7 @@ fn Draft.placed_restatements(self, grants: [Entry]) -> List<Entry> {
   for restatement in @restatements {
     before = placed.last() else @own(grants).last() else panic("a restatement follows a grant")
     var entry = copy restatement
-    if entry.sections.is_empty() { entry.sections = before.sections }
+    if entry.sections is :unnamed { entry.sections = before.sections }
     if entry.township is none { entry.township = before.township }
     placed.push(entry)
   }

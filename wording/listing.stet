@@ -10,33 +10,45 @@ import ./flag { Flag, Span }
 import ./lots { Lots, TractName }
 import ./parts { rect_of }
 
-// `parts` is empty for a whole section or whole lots, and `sections` is empty until they're given.
-// `said` has the positions of the parts that follow "said", in which the section counts as one past
-// the last.
+// One tract as it's written. `parts` is empty for a whole section or whole lots.
 pub data Entry {
   parts: List<Part>,
-  said: List<Size>,
-  lots: Frozen<Lots>?,  // Kept apart, so that entries without lots stay small
+  said_parts: List<Size>,  // The positions of those that follow "said"
+  lots: Frozen<Lots>?,     // Kept apart, so that entries without lots stay small
   span: Span,
   must_be_apart: Bool,  // Whether it's flagged if it shares ground with the one before it
-  sections: List<SectionNumber> = [],
+  sections: Sections = :unnamed,
+  has_said_section: Bool = false,  // Whether they point back, as in "of said Sec 12"
   township: Township? = none,
   acreages: List<Acreage> = [],  // Those that are stated after it, or after its place
+}
+
+// What the wording has said of a tract's sections.
+pub type Sections =
+  | unnamed  // Nothing so far
+  | numbered(List<SectionNumber>)
+  | of_grants  // It's an exception that's in its grants' section, whatever is named after it
+
+pub fn Sections.numbers(self) -> [SectionNumber] {
+  match self {
+    :numbered(numbers) => numbers
+    :unnamed | :of_grants => []
+  }
 }
 
 pub fn Entry.new(name: TractName, span: Span, must_be_apart: Bool = false) -> Entry {
   Entry {
     parts: name.chain.parts,
-    said: name.chain.said,
+    said_parts: name.chain.said_parts,
     lots: name.lots.map(named => Frozen.of(named)),
     span,
     must_be_apart,
   }
 }
 
-pub fn Entry.set_sections(edit self, numbers: [SectionNumber], is_said: Bool) {
-  @sections = copy numbers
-  if is_said { @said.push(@parts.size) }
+pub fn Entry.set_sections(edit self, take sections: Sections, is_said: Bool) {
+  @sections = sections
+  @has_said_section = is_said
 }
 
 pub fn Entry.is_whole(self) -> Bool { @parts.is_empty() and @lots is none }
@@ -56,7 +68,7 @@ pub spec fn Entry.fits(self, section: SectionNumber) -> Bool {
 }
 
 pub fn Entry.given_sections(self) -> List<Section> {
-  @sections.map(number => Section { township: @township, number })
+  @sections.numbers().map(number => Section { township: @township, number })
 }
 
 // Parts that are too small for a whole section are flagged for that, wherever they are.
@@ -100,23 +112,23 @@ pub fn Listing.awaits_township(self) -> Bool { @with_township < @entries.size }
 
 // Says whether each entry that has been given its sections got at least one.
 pub spec fn Listing.loses_no_entry(self) -> Bool {
-  every at in 0..@with_sections { @entries[at].sections.size > 0 }
+  every at in 0..@with_sections { @entries[at].sections.numbers().size > 0 }
 }
 
-pub fn Listing.give_sections(edit self, numbers: [SectionNumber]) {
+// Gives them to each entry that's still waiting for its own.
+pub fn Listing.give_sections(edit self, sections: Sections, is_said: Bool = false) {
   claim @entries.size == old @entries.size
   claim every at, entry in old @entries {
     @entries[at]
-      == if at < old @with_sections { entry } else { Entry { ..entry, sections: numbers } }
+      == if at < old @with_sections {
+        entry
+      } else {
+        Entry { ..entry, sections, has_said_section: is_said }
+      }
   }
 
-  for at in @with_sections..@entries.size { @entries[at].sections = copy numbers }
+  for at in @with_sections..@entries.size { @entries[at].set_sections(sections, is_said) }
   @with_sections = @entries.size
-}
-
-// Notes that the sections which are about to be given follow "said".
-pub fn Listing.point_back(edit self) {
-  for at in @with_sections..@entries.size { @entries[at].said.push(@entries[at].parts.size) }
 }
 
 pub fn Listing.give_township(edit self, township: Township) {
@@ -145,7 +157,7 @@ pub fn Listing.finish(edit self, home: Township?) {
   }
 
   claim if succeeds and (old self).loses_no_entry() {
-    every entry in @entries { entry.sections.size > 0 }
+    every entry in @entries { entry.sections.numbers().size > 0 }
   }
 
   claim if succeeds {
@@ -168,7 +180,8 @@ pub fn check_apart(entries: [Entry]) {
   for at in 1..entries.size {
     first = entries[at - 1]
     second = entries[at]
-    if second.must_be_apart and second.sections.any(section => first.overlaps_in(section, second)) {
+    if second.must_be_apart
+        and second.sections.numbers().any(section => first.overlaps_in(section, second)) {
       fail Flag { problem: :unclear_overlap, span: first.span.through(second.span) }
     }
   }
@@ -188,7 +201,9 @@ pub fn tracts_of(entries: [Entry]) -> List<Tract> {
     }
   }
 
-  claim if succeeds and any entry in entries { entry.sections.size > 0 } { result.size > 0 }
+  claim if succeeds and any entry in entries { entry.sections.numbers().size > 0 } {
+    result.size > 0
+  }
 
   claim if succeeds {
     every entry in entries { named_by(entry.parts) is not none }
@@ -199,7 +214,7 @@ pub fn tracts_of(entries: [Entry]) -> List<Tract> {
   var tracts = List<Tract>()
   for entry in entries {
     entry.check_size()
-    for number in entry.sections {
+    for number in entry.sections.numbers() {
       section = Section { township: entry.township, number }
       for rect in entry.rects_in(number) { tracts.push(Tract { section, rect }) }
     }
@@ -211,7 +226,7 @@ pub fn tracts_of(entries: [Entry]) -> List<Tract> {
 // Says whether the tracts are just what each entry names in each of its sections, where it fits.
 pub spec fn are_tracts_of(entries: [Entry], tracts: [Tract]) -> Bool {
   (every entry in entries {
-    every section in entry.sections { entry.fits(section) }
+    every section in entry.sections.numbers() { entry.fits(section) }
   })
     and every tract: Tract {
       tracts.has(tract) == any entry in entries { entry.has_tract(tract) }
@@ -220,7 +235,7 @@ pub spec fn are_tracts_of(entries: [Entry], tracts: [Tract]) -> Bool {
 
 spec fn Entry.has_tract(self, tract: Tract) -> Bool {
   tract.section.township == @township
-    and @sections.has(tract.section.number)
+    and @sections.numbers().has(tract.section.number)
     and @names(tract.section.number, tract.rect)
 }
 
@@ -252,7 +267,7 @@ pub fn check_restatements(restatements: [Entry], grants: [Tract]) {
 // Says whether each entry is in just one section, has no lot or acreage, and isn't too small.
 pub spec fn are_single(entries: [Entry]) -> Bool {
   every entry in entries {
-    entry.sections.size == 1 and entry.is_plain() and named_by(entry.parts) is not none
+    entry.sections.numbers().size == 1 and entry.is_plain() and named_by(entry.parts) is not none
   }
 }
 
@@ -260,7 +275,7 @@ pub spec fn match_up(entries: [Entry], tracts: [Tract]) -> Bool {
   tracts.size == entries.size and every at, tract in tracts {
     tract.rect == named_by(entries[at].parts)
       and tract.section.township == entries[at].township
-      and tract.section.number == entries[at].sections.first()
+      and tract.section.number == entries[at].sections.numbers().first()
   }
 }
 
@@ -312,13 +327,13 @@ spec fn Entry.is_all_excepted(self, section: Section, exceptions: [Exception]) -
 
 // Returns the sections of the grants that an exception comes out of.
 pub fn Entry.sections_among(self, grants: [Entry]) -> List<Section> {
-  if not @sections.is_empty() {
-    return @sections.map(number => only_section(grants, self, number))
+  if @sections is :numbered(numbers) {
+    return numbers.map(number => only_section(grants, self, number))
   }
 
   // "Said section" has to be the only one in any township, since the township that this was given
   // may be a later exception's.
-  if @said.has(@parts.size) {
+  if @has_said_section {
     _ = only_section(grants, Entry { ..self, township: none }, none)
   }
 
@@ -329,7 +344,7 @@ fn only_section(grants: [Entry], exception: Entry, wanted: SectionNumber?) -> Se
   var found: Section? = none
   for grant in grants {
     if exception.township is not none and exception.township != grant.township { continue }
-    for number in grant.sections {
+    for number in grant.sections.numbers() {
       if wanted is not none and wanted != number { continue }
       section = Section { township: grant.township, number }
       if found is some(other) and other != section {

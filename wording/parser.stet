@@ -14,7 +14,7 @@ import ./acreage { Acreage, Sorted }
 import ./clauses { Clause, townships_agree }
 import ./draft { Draft, RunOnHeading }
 import ./flag { Flag, Span }
-import ./listing { Entry, Listing }
+import ./listing { Entry, Listing, Sections }
 import ./lots { Lots, TractName }
 import ./parts { Chain }
 import ./places
@@ -308,7 +308,7 @@ fn Parser.is_heading_next(edit self) -> Bool {
 
 fn Parser.close_section_heading(edit self) {
   if @section_heading.take() is some(heading) {
-    @grants.give_sections(heading.numbers)
+    @grants.give_sections(:numbered(heading.numbers))
     if heading.township is some(township) { @grants.give_township(township) }
   }
 
@@ -568,7 +568,7 @@ fn Parser.check_all_in(edit self, from: Mark) {
 fn Parser.push_exception(edit self, name: TractName, start: Mark) {
   // In "NE/4 of Secs 1 and 2 less the N/2 thereof and the SE/4 NE/4 of Sec 1", the "thereof" may be
   // for both sections, so it mustn't take the one that follows this exception.
-  if not @clause.has_exception_in_full { @clause.exceptions.give_sections([]) }
+  if not @clause.has_exception_in_full { @clause.exceptions.give_sections(:of_grants) }
 
   if not @reader.eat(:thereof) {
     @clause.has_exception_in_full = true
@@ -632,22 +632,19 @@ fn Parser.place_by_trailing_sections(edit self, role: Role) {
 
   // "Of said section" leaves the exceptions to take their section from the grants.
   if role is :exception and @reader.follows(:the) and places.eat_unnumbered_section(edit @reader) {
-    @clause.exceptions.point_back()
-    return @clause.exceptions.give_sections([])
+    return @clause.exceptions.give_sections(:of_grants, is_said: true)
   }
 
   if @is_heading_next() { return @reader.rewind(before) }
   numbers = places.read_sections(edit @reader) else return @reader.rewind(before)
 
-  if is_said {
-    @clause.exceptions.point_back()
-    if @section_heading is none { @grants.point_back() }
-  }
+  sections = Sections.numbered(numbers)
+  if role is :restatement { @clause.last_restatement().set_sections(sections, is_said) }
+  if role is :exception { @clause.exceptions.give_sections(sections, is_said) }
 
-  if role is :restatement { @clause.last_restatement().set_sections(numbers, is_said) }
-  @clause.exceptions.give_sections(numbers)
+  // Whatever they follow, they're also for the grants that lack their own.
   if @section_heading is none {
-    @grants.give_sections(numbers)
+    @grants.give_sections(sections, is_said)
   } else if role is not :exception {
     fail @reader.flag(:mixed_order, start)
   }
@@ -741,7 +738,7 @@ fn Parser.place_by_trailing_township(edit self, role: Role) {
 
   if @section_heading is none { @grants.check_sections() }
   if role is :restatement { @clause.last_restatement().township = township }
-  @clause.exceptions.give_township(township)
+  if role is :exception { @clause.exceptions.give_township(township) }
 
   is_headed = @township_heading is not none or @section_heading?.township is not none
   if not is_headed and (role is :restatement or @grants.awaits_township()) {

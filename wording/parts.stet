@@ -7,8 +7,8 @@ import ./reader { Reader }
 import ./tokens { starts_lot }
 
 // Parts that are each inside the next. `spells_of` is whether an "of" is written between any two,
-// and `said` has the positions of those that follow "said".
-pub data Chain { parts: List<Part>, spells_of: Bool = false, said: List<Size> = [] }
+// and `said_parts` has the positions of those that follow "said".
+pub data Chain { parts: List<Part>, spells_of: Bool = false, said_parts: List<Size> = [] }
 
 pub fn rect_of(chain: [Part], span: Span) -> Rect fails Flag {
   rect.of_parts(chain) else fail Flag { problem: :too_small, span }
@@ -58,7 +58,7 @@ pub fn read_chain(edit reader: Reader) -> Chain {
         and whole.end == rest.end
     }
 
-    if reader.follows_said() { chain.said.push(chain.parts.size) }
+    if reader.follows_said() { chain.said_parts.push(chain.parts.size) }
     chain.parts.push(read_part(edit reader))
     check_restatement(edit reader, chain.parts)
     link = read_link(edit reader) else return chain

@@ -6,45 +6,55 @@ import /land/rect { Part }
 import /land/survey { Section }
 import ./flag { Flag, Span }
 import ./listing { Entry }
-import ./parts { Chain }
+import ./lots { Lots }
 
-// A tract's phrases, and the sections that it was placed in.
+// What a tract names, the sections that it was placed in, and what each of its "said"s comes
+// before.
 pub type Mention {
-  phrases: List<Phrase>,
+  phrases: List<Phrase> = [],
   sections: List<Section>,
-  has_said_section: Bool,
+  pointers: List<Pointer> = [],
   span: Span,
 }
 
-// Parts that are each inside the next, and the last inside any lot. `said` has the positions of
-// those that follow "said", in which the lot counts as one past the last.
-data Phrase { parts: List<Part>, said: List<Size>, lot: LotNumber? = none }
+// Parts that are each inside the next, and the last inside any lot.
+data Phrase { parts: List<Part>, lot: LotNumber? }
 
-fn Phrase.of(chain: Chain) -> Phrase { Phrase { parts: chain.parts, said: chain.said } }
+// "Said N/2 of Lot 1" has a phrase, and "said Sec 12" stands for the mention's own sections.
+type Pointer = phrase(Phrase) | sections
 
 pub fn Mention.new(entry: Entry, take sections: List<Section>) -> Mention {
-  has_said_section = entry.said.has(entry.parts.size)
-  Mention { phrases: phrases_of(entry), sections, has_said_section, span: entry.span }
+  var mention = Mention { sections, span: entry.span }
+  if entry.lots is some(lots) {
+    mention.add_lots(entry, lots)
+  } else {
+    mention.add_phrase(entry.parts, entry.said_parts)
+  }
+
+  if entry.has_said_section { mention.pointers.push(:sections) }
+  mention
 }
 
 // "Lots 1 and 2 (N/2 NE/4) of the NE/4" has a phrase for each lot, and two more after them.
-fn phrases_of(entry: Entry) -> List<Phrase> {
-  inner = Phrase { parts: entry.parts, said: entry.said.filter(at => at != entry.parts.size) }
-  lots = entry.lots else return [inner]
-
-  var phrases = List<Phrase>()
+fn Mention.add_lots(edit self, entry: Entry, lots: Lots) {
   for lot in Set.of(lots.numbers) {
-    var phrase = Phrase { ..copy inner, lot }
-    if lots.is_said { phrase.said.push(phrase.parts.size) }
-    phrases.push(phrase)
+    @add_phrase(entry.parts, entry.said_parts, lot)
+    if lots.is_said { @pointers.push(:phrase(Phrase { parts: [], lot })) }
   }
 
   if lots.restated is some(restated) {
-    for chain in restated.chains { phrases.push(Phrase.of(chain)) }
+    for chain in restated.chains { @add_phrase(chain.parts, chain.said_parts) }
   }
 
-  if lots.location?.chain is some(chain) { phrases.push(Phrase.of(chain)) }
-  phrases
+  if lots.location?.chain is some(chain) { @add_phrase(chain.parts, chain.said_parts) }
+}
+
+fn Mention.add_phrase(edit self, parts: [Part], said_parts: [Size], lot: LotNumber? = none) {
+  @phrases.push(Phrase { parts, lot })
+  for start in said_parts {
+    if start >= parts.size { panic("each position is that of a part") }
+    @pointers.push(:phrase(Phrase { parts: parts[start..], lot }))
+  }
 }
 
 // The mentions are in the order that they're written. A "said" with nothing to point at is a "the".
@@ -57,26 +67,22 @@ pub fn check(mentions: [Mention]) fails Flag {
 }
 
 fn Mention.agrees_with(self, earlier: [Mention]) -> Bool {
-  for phrase in @phrases {
-    for start in phrase.said {
-      if start > phrase.parts.size { panic("'said' comes before a part or a lot") }
-      if not is_same_land(phrase.parts[start..], phrase.lot, @sections, earlier) { return false }
-    }
-  }
-
-  not @has_said_section or @sections.all(section => is_last_named(section, earlier))
+  @pointers.all(pointer => match pointer {
+    :phrase(said) => is_same_land(said, @sections, earlier)
+    :sections => @sections.all(section => is_last_named(section, earlier))
+  })
 }
 
-fn is_same_land(named: [Part], lot: LotNumber?, sections: [Section], earlier: [Mention]) -> Bool {
-  last = earlier.last_where(other => other.phrases.any(phrase => phrase.names(named, lot)))
-    else return true
-  is_inner = lot is none and last.phrases.any(phrase => phrase.nests(named))
+fn is_same_land(said: Phrase, sections: [Section], earlier: [Mention]) -> Bool {
+  last =
+    earlier.last_where(other => other.phrases.any(phrase => phrase.names(said))) else return true
+  is_inner = said.lot is none and last.phrases.any(phrase => phrase.nests(said.parts))
   not is_inner and last.sections == sections
 }
 
-fn Phrase.names(self, run: [Part], lot: LotNumber?) -> Bool {
-  if lot is none { return find_run(@parts, run) is not none }
-  @lot == lot and @parts.last_items(run.size) == run
+fn Phrase.names(self, said: Phrase) -> Bool {
+  if said.lot is none { return find_run(@parts, said.parts) is not none }
+  @lot == said.lot and @parts.last_items(said.parts.size) == said.parts
 }
 
 // After "NE/4 of the SW/4" or "NE/4 of Lot 4", "said NE/4" isn't the section's own.

@@ -52,7 +52,7 @@ spec fn Parser.has_read(self, list: PlainList) -> Bool {
     and @grants.with_sections == list.chains.size
     and every at, entry in @grants.entries {
       entry.parts == list.chains[at]
-        and entry.sections.size == 1
-        and entry.sections[0] == list.section
+        and entry.sections.numbers().size == 1
+        and entry.sections.numbers()[0] == list.section
     }
 }
