@@ -10,17 +10,17 @@ import ./reader { Reader }
 import ./tokens { Token, kind_at }
 import ./unclear
 
-// A stated acreage. `span` is its figure's, and `at` is how many of the remaining tokens come
+// One such phrase. `span` is its figure's, and `at` is how many of the remaining tokens come
 // before it.
-pub data Acreage { figure: Figure, span: Span, at: Size, comes_last: Bool }
+pub data AcreagePhrase { figure: Figure, span: Span, at: Size, comes_last: Bool }
 
-pub fn Acreage.flag(self, problem: Problem) -> Flag { Flag { problem, span: @span } }
+pub fn AcreagePhrase.flag(self, problem: Problem) -> Flag { Flag { problem, span: @span } }
 
 // A description's stated acreages in order, and its remaining tokens.
-pub data Sorted { acreages: List<Acreage>, rest: List<Token> }
+pub data Separated { acreages: List<AcreagePhrase>, rest: List<Token> }
 
 // A phrase that's malformed, or comes straight after another, is left for the parser to flag.
-pub fn set_aside(text: [u8]) -> Sorted {
+pub fn set_aside(text: [u8]) -> Separated {
   claim result.rest.size > 0 and tokens.end_once(result.rest)
   claim if unclear.is_anywhere_in(tokens.split(text)) { unclear.is_anywhere_in(result.rest) }
   claim if plain.list_in(tokens.split(text)) is not none {
@@ -30,10 +30,10 @@ pub fn set_aside(text: [u8]) -> Sorted {
   given = tokens.split(text)
   proof plain_lists_state_nothing(given, 0)
   if not given.any(token => token.kind.is_containing()) {
-    return Sorted { acreages: [], rest: given }
+    return Separated { acreages: [], rest: given }
   }
 
-  var reader = Reader.of(given), acreages = List<Acreage>(), rest = List<Token>()
+  var reader = Reader.of(given), acreages = List<AcreagePhrase>(), rest = List<Token>()
   loop {
     invariant kind_at(rest, rest.size - 1) == reader.peek(-1)
     invariant if unclear.is_anywhere_in(reader.tokens) {
@@ -47,13 +47,18 @@ pub fn set_aside(text: [u8]) -> Sorted {
       spec end = rest.size + reader.at - from
       proof cutting_hides_nothing(uncut, rest.size, end)
       prove uncut[..rest.size] + uncut[end..] == rest + reader.tokens[reader.at..]
-      acreages.push(Acreage { figure, span, at: rest.size, comes_last: is_end_next(edit reader) })
+      acreages.push(AcreagePhrase {
+        figure,
+        span,
+        at: rest.size,
+        comes_last: is_end_next(edit reader),
+      })
     } else {
       reader.rewind(start)
     }
 
     rest.push(reader.next())
-    if reader.sees(:end) { return Sorted { acreages, rest } }
+    if reader.sees(:end) { return Separated { acreages, rest } }
     reader.advance()
   }
 }

@@ -1,5 +1,5 @@
 // Returns the remaining tokens, with each figure in brackets where its phrase was.
-fn sorted(text: Str) -> Text {
+fn separated(text: Str) -> Text {
   found = set_aside(text)
   var words = found.rest.map(token => copy text[token.span.start..token.span.end])
   for acreage in reverse found.acreages {
@@ -10,7 +10,7 @@ fn sorted(text: Str) -> Text {
   words.join(" ").trim()
 }
 
-test sorted {
+test separated {
   "NE containing 160 acres"                               => "NE [160 last]"
   "NE, AND CONTAINING 1,280.5 ACRES, MORE OR LESS."       => "NE [1,280.5 last] ."
   "NE & containing\n160 acres more\nor less;"             => "NE [160 last] ;"
@@ -22,7 +22,7 @@ test sorted {
 }
 
 // What's left for the parser.
-test sorted {
+test separated {
   "NE,, containing 160 acres"                => "NE , , [160 last]"
   "NE plus containing 160 acres"             => "NE plus [160 last]"
   "NE, containing 160"                       => "NE , containing 160"

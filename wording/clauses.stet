@@ -2,18 +2,19 @@
 
 import /land/ground { Ground, named_in }
 import /land/survey { Spot, Tract }
-import ./acreage { Acreage }
+import ./acreage { AcreagePhrase }
 import ./flag { Flag, Span }
 
-// What stands between two semicolons. Its exceptions come out of its own grants, or if it has
-// none, out of all the clauses before it.
+// A list of grants, and the exceptions after them. It ends at a semicolon, at a heading, or at a
+// line break after a finished tract. Its exceptions come out of its own grants, or if it has none,
+// out of all the clauses before it.
 pub data Clause {
   grants: List<Tract>,
   exceptions: List<Exception>,
   span: Span,
   // The first two of its tracts that have only a comma between their parts, as in "NE, SW".
   comma_pair: Span? = none,
-  statements: List<Statement> = [],
+  acreages: List<StatedAcreage> = [],
 }
 
 pub data Exception { tract: Tract, span: Span }
@@ -21,7 +22,7 @@ pub data Exception { tract: Tract, span: Span }
 // An acreage that a clause states. `tracts` has the tract just before it, which may be several lots
 // or be in several sections. `count` is how many of the clause's grants and exceptions come before
 // it.
-pub data Statement { acreage: Acreage, tracts: List<Tract>, count: Size }
+pub data StatedAcreage { phrase: AcreagePhrase, tracts: List<Tract>, count: Size }
 
 spec fn is_excepted(exceptions: [Exception], spot: Spot) -> Bool {
   any exception in exceptions { exception.tract.holds(spot) }

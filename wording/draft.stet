@@ -3,7 +3,7 @@
 
 import /land/rect
 import /land/survey { SectionNumber, Tract }
-import ./clauses { Clause, Statement }
+import ./clauses { Clause, StatedAcreage }
 import ./flag { Flag, Span }
 import ./listing { Entry }
 import ./said { Mention }
@@ -30,7 +30,7 @@ pub fn clauses_of(drafts: [Draft], grants: [Entry]) -> List<Clause> {
     succeeds
       and result.size == 1
       and listing.match_up(grants, result[0].grants)
-      and result[0].statements.size == 0
+      and result[0].acreages.size == 0
   }
 
   drafts.map(draft => draft.clause(grants))
@@ -49,7 +49,7 @@ fn Draft.clause(self, grants: [Entry]) -> Clause {
     succeeds
       and listing.match_up(grants, result.grants)
       and result.exceptions.size == 0
-      and result.statements.size == 0
+      and result.acreages.size == 0
   }
 
   claim if succeeds and @is_whole_list(grants) {
@@ -78,30 +78,30 @@ fn Draft.clause(self, grants: [Entry]) -> Clause {
 
   granted = listing.tracts_of(@own(grants))
   listing.check_restatements(@placed_restatements(grants), granted)
-  statements = @statements(grants)
-  Clause { grants: granted, exceptions, span: @span, comma_pair: @comma_pair, statements }
+  acreages = @acreages(grants)
+  Clause { grants: granted, exceptions, span: @span, comma_pair: @comma_pair, acreages }
 }
 
-fn Draft.statements(self, grants: [Entry]) -> List<Statement> {
+fn Draft.acreages(self, grants: [Entry]) -> List<StatedAcreage> {
   claim if @is_whole_list(grants) and listing.are_single(grants) { succeeds and result.size == 0 }
 
   if not @states_acreage(grants) { return [] }
 
-  var found = List<Statement>(), passed = List<Tract>()
+  var found = List<StatedAcreage>(), passed = List<Tract>()
   for entry in @own(grants) {
     tracts = listing.tracts_of([entry])
     passed.extend(tracts)
-    found += statements_after(entry, tracts, passed.size)
+    found += acreages_after(entry, tracts, passed.size)
   }
 
   for entry in @placed_restatements(grants) {
-    found += statements_after(entry, listing.tracts_of([entry]), passed.size)
+    found += acreages_after(entry, listing.tracts_of([entry]), passed.size)
   }
 
   for entry in @exceptions {
     tracts = listing.exceptions_of([entry], @sources(grants)).map(exception => exception.tract)
     passed.extend(tracts)
-    found += statements_after(entry, tracts, passed.size)
+    found += acreages_after(entry, tracts, passed.size)
   }
 
   found
@@ -113,8 +113,8 @@ fn Draft.states_acreage(self, grants: [Entry]) -> Bool {
 
 fn have_acreage(entries: [Entry]) -> Bool { entries.any(entry => not entry.acreages.is_empty()) }
 
-fn statements_after(entry: Entry, tracts: [Tract], count: Size) -> List<Statement> {
-  entry.acreages.map(stated => Statement { acreage: stated, tracts, count })
+fn acreages_after(entry: Entry, tracts: [Tract], count: Size) -> List<StatedAcreage> {
+  entry.acreages.map(phrase => StatedAcreage { phrase, tracts, count })
 }
 
 pub fn check_said(drafts: [Draft], grants: [Entry]) {

@@ -49,7 +49,9 @@ pub data Span { start: Size, end: Size }
 
 pub fn Span.through(self, last: Span) -> Span { Span { start: @start, end: last.end } }
 
-// The first thing in a description that's wrong or unclear.
+// One thing in a description that's wrong or unclear. If there are several, it needn't be the first
+// in the text, since the wording is checked before the land, and the land before any stated
+// acreage.
 pub data Flag { problem: Problem, span: Span }
 
 // Returns a message for whoever typed the description. It lasts as long as the program does.

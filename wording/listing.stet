@@ -4,7 +4,7 @@
 import /land/ground { Ground, named_in }
 import /land/rect { Part, Rect, named_by }
 import /land/survey { Section, SectionNumber, Spot, Township, Tract }
-import ./acreage { Acreage }
+import ./acreage { AcreagePhrase }
 import ./clauses { Exception }
 import ./flag { Flag, Span }
 import ./lots { Lots, TractName }
@@ -20,7 +20,7 @@ pub data Entry {
   sections: Sections = :unnamed,
   has_said_section: Bool = false,  // Whether they point back, as in "of said Sec 12"
   township: Township? = none,
-  acreages: List<Acreage> = [],  // Those that are stated after it, or after its place
+  acreages: List<AcreagePhrase> = [],  // Those that are stated after it, or after its place
 }
 
 // What the wording has said of a tract's sections.
@@ -102,9 +102,9 @@ pub fn Listing.push(edit self, name: TractName, span: Span, must_be_apart: Bool 
 }
 
 // Notes an acreage that's stated after the last entry.
-pub fn Listing.give_acreage(edit self, take stated: Acreage) {
+pub fn Listing.give_acreage(edit self, take phrase: AcreagePhrase) {
   if @entries.is_empty() { panic("an acreage follows a tract") }
-  @entries[@entries.size - 1].acreages.push(stated)
+  @entries[@entries.size - 1].acreages.push(phrase)
 }
 
 pub fn Listing.awaits_sections(self) -> Bool { @with_sections < @entries.size }
@@ -246,6 +246,7 @@ pub spec fn Entry.restates(self, tracts: [Tract]) -> Bool {
   }
 }
 
+// Flags a tract after "a/k/a" unless it's exactly the ground of the grants.
 pub fn check_restatements(restatements: [Entry], grants: [Tract]) {
   claim if succeeds {
     every entry in restatements { entry.restates(grants) }

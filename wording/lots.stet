@@ -15,7 +15,7 @@ pub data Lots {
   numbers: List<LotNumber>,
   span: Span,
   is_said: Bool = false,
-  restated: Parentheses? = none,
+  parentheses: Parentheses? = none,
   location: Location? = none,
 } where numbers.size > 0
 
@@ -36,7 +36,7 @@ pub spec fn Lots.have_part(self, section: SectionNumber, inner: [Part], piece: R
 pub spec fn Lots.fit(self, section: SectionNumber) -> Bool {
   (every number in @numbers {
     plat.forty(section, number) is some(forty) and @may_be_at(forty)
-  }) and @are_restated_exactly(section)
+  }) and @match_parentheses(section)
 }
 
 spec fn Lots.may_be_at(self, forty: [Part]) -> Bool {
@@ -46,11 +46,11 @@ spec fn Lots.may_be_at(self, forty: [Part]) -> Bool {
     and lot.is_inside(outer)
 }
 
-spec fn Lots.are_restated_exactly(self, section: SectionNumber) -> Bool {
-  restated = @restated else return true
+spec fn Lots.match_parentheses(self, section: SectionNumber) -> Bool {
+  parentheses = @parentheses else return true
   every x: Int {
     every y: Int {
-      (any chain in restated.chains { has_cell(chain.parts, x, y) }) == any number in @numbers {
+      (any chain in parentheses.chains { has_cell(chain.parts, x, y) }) == any number in @numbers {
         plat.forty(section, number) is some(forty) and has_cell(forty, x, y)
       }
     }
@@ -72,7 +72,7 @@ pub fn Lots.forties_in(self, section: SectionNumber) -> List<List<Part>> fails F
 
   claim if any number in @numbers { plat.forty(section, number) is none } {
     fails flag and flag == Flag { problem: :no_such_lot, span: @span }
-  } else if @restated is none and @location is none {
+  } else if @parentheses is none and @location is none {
     succeeds
   }
 
@@ -82,10 +82,10 @@ pub fn Lots.forties_in(self, section: SectionNumber) -> List<List<Part>> fails F
   }
 
   rects = forties.map(forty => rect_of(forty, @span))
-  if @restated is some(restated) {
-    named = restated.chains.map(chain => rect_of(chain.parts, restated.span))
+  if @parentheses is some(parentheses) {
+    named = parentheses.chains.map(chain => rect_of(chain.parts, parentheses.span))
     if not region.cover_the_same(rects, named) {
-      fail Flag { problem: :restated_differently, span: restated.span }
+      fail Flag { problem: :restated_differently, span: parentheses.span }
     }
   }
 
@@ -138,7 +138,7 @@ pub fn read_name(edit reader: Reader) -> TractName {
     fail reader.flag(:unclear_part_of_lots, start)
   }
 
-  lots.restated = read_parentheses(edit reader)
+  lots.parentheses = read_parentheses(edit reader)
   lots.location = read_location(edit reader)
   TractName { chain, lots }
 }

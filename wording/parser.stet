@@ -10,7 +10,7 @@ part proofs/parser
 
 import /land/rect { Part }
 import /land/survey { SectionNumber, Township }
-import ./acreage { Acreage, Sorted }
+import ./acreage { AcreagePhrase, Separated }
 import ./clauses { Clause, townships_agree }
 import ./draft { Draft, RunOnHeading }
 import ./flag { Flag, Span }
@@ -25,7 +25,7 @@ import ./unclear
 
 type Parser {
   reader: Reader,
-  acreages_ahead: List<Acreage>,  // The next one is last
+  acreages_ahead: List<AcreagePhrase>,  // The next one is last
   grants: Listing = Listing(),  // Those of every clause so far, since a place reaches back to them
   clause: OpenClause = OpenClause { first_grant: 0 },
   section_heading: SectionHeading? = none,
@@ -79,7 +79,7 @@ pub fn parse(text: [u8], home: Township?) -> List<Clause> fails Flag {
     result.size == 1
       and list.names(result[0].grants, home)
       and result[0].exceptions.size == 0
-      and result[0].statements.size == 0
+      and result[0].acreages.size == 0
       and (result[0].comma_pair is none) == (list.chains.size == 1)
   }
 
@@ -91,7 +91,7 @@ pub fn parse(text: [u8], home: Township?) -> List<Clause> fails Flag {
       or (home is none and townships_agree(result, are_named: false))
   }
 
-  Sorted { acreages, rest } = acreage.set_aside(text)
+  Separated { acreages, rest } = acreage.set_aside(text)
   var parser = Parser { reader: Reader.of(rest), acreages_ahead: acreages.reversed() }
   var drafts = List<Draft>()
   loop {
@@ -215,7 +215,7 @@ fn Parser.eat_less(edit self) -> Bool {
     return false
   }
 
-  _ = @reader.eat_all([:plus, :less])
+  _ = @reader.eat_all([:conjunction, :less])
 
   // "Less the NE/4 except the SW/4" may keep the NE/4's own SW/4.
   if @clause.excepting_word is none { @clause.excepting_word = word }
@@ -244,7 +244,7 @@ fn Parser.has_another_clause(edit self) -> Bool {
   }
 
   if @reader.eat(:semicolon) {
-    @reader.skip([:plus])
+    @reader.skip([:conjunction])
     return true
   }
 
@@ -446,7 +446,7 @@ fn Parser.read_tract(edit self, role: Role, previous: Item?) -> Item {
   claim if role is :grant
       and (old self).is_in_plain_list()
       and (old self).continues_plainly(previous)
-      and (old @reader).peek(-1) is not :plus
+      and (old @reader).peek(-1) is not :conjunction
       and plain.tract_at(old @reader.tokens, old @reader.at) is some(meant) {
     succeeds
       and @reader.at == meant.end
@@ -457,7 +457,7 @@ fn Parser.read_tract(edit self, role: Role, previous: Item?) -> Item {
   }
 
   start = @reader.mark()
-  follows_plus = @reader.follows(:plus)
+  follows_conjunction = @reader.follows(:conjunction)
   has_one_joiner = previous is some(before) and @reader.count_since(before.end) == 1
   follows_only_and = has_one_joiner and @reader.follows_and()
   follows_only_comma = has_one_joiner and @reader.follows(:comma)
@@ -483,10 +483,12 @@ fn Parser.read_tract(edit self, role: Role, previous: Item?) -> Item {
     name = lots.read_name(edit @reader)
 
     // "NE/4, NW/4, all of the SW/4" may add the SW/4, or say where the others are.
-    if has_all and is_waiting and not follows_plus { fail @reader.flag(:unclear_whole, start) }
+    if has_all and is_waiting and not follows_conjunction {
+      fail @reader.flag(:unclear_whole, start)
+    }
 
     if previous is some(before) and not has_all {
-      if follows_plus and not has_the and is_waiting and may_share_an_of(before.name, name) {
+      if follows_conjunction and not has_the and is_waiting and may_share_an_of(before.name, name) {
         fail @reader.flag(:unclear_and, start)
       }
 
@@ -503,7 +505,7 @@ fn Parser.read_tract(edit self, role: Role, previous: Item?) -> Item {
       }
     }
 
-    if @clause.comma_pair is none { @clause.comma_pair = name.lots?.restated?.comma_pair }
+    if @clause.comma_pair is none { @clause.comma_pair = name.lots?.parentheses?.comma_pair }
   } else if has_all or places.is_section_next(edit @reader) {
     @reader.rewind(before_filler)
 

@@ -60,7 +60,7 @@ pub fn read_chain(edit reader: Reader) -> Chain {
 
     if reader.follows_said() { chain.said_parts.push(chain.parts.size) }
     chain.parts.push(read_part(edit reader))
-    check_restatement(edit reader, chain.parts)
+    read_parentheses(edit reader, chain.parts)
     link = read_link(edit reader) else return chain
     if link == :of { chain.spells_of = true }
     if is_lot_next(reader) { return chain }
@@ -89,22 +89,23 @@ pub fn read_link(edit reader: Reader) -> Link? {
   none
 }
 
-// Deeds say things twice, as in "the North Half of the Southwest Quarter (N/2 SW/4)".
-fn check_restatement(edit reader: Reader, parts: [Part]) {
+// Deeds say things twice, as in "the North Half of the Southwest Quarter (N/2 SW/4)". This moves
+// past any such parentheses, and flags them unless they repeat the last of the parts.
+fn read_parentheses(edit reader: Reader, parts: [Part]) {
   claim if succeeds and (old reader).is_after_part() { reader.is_after_part() }
 
   start = reader.mark()
   if not reader.eat(:open) { return }
 
-  var restated: List<Part> = [read_part(edit reader)]
+  var repeated: List<Part> = [read_part(edit reader)]
   while read_link(edit reader) is not none {
     invariant if (old reader).is_after_part() { reader.is_after_part() }
 
-    restated.push(read_part(edit reader))
+    repeated.push(read_part(edit reader))
   }
 
   if not reader.eat(:close) { fail reader.stuck() }
-  if restated != parts.last_items(restated.size) { fail reader.flag(:restated_differently, start) }
+  if repeated != parts.last_items(repeated.size) { fail reader.flag(:restated_differently, start) }
 }
 
 fn read_part(edit reader: Reader) -> Part {

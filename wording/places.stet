@@ -227,8 +227,8 @@ pub fn read_number(edit reader: Reader) -> Int? {
   start = reader.mark()
   number = try read_plain_number(edit reader)
   after_number = reader.mark()
-  if reader.eat(:open) and read_plain_number(edit reader) is some(restated) and reader.eat(:close) {
-    if restated != number { fail reader.flag(:restated_differently, start) }
+  if reader.eat(:open) and read_plain_number(edit reader) is some(repeated) and reader.eat(:close) {
+    if repeated != number { fail reader.flag(:restated_differently, start) }
   } else {
     reader.rewind(after_number)
   }

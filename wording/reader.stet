@@ -80,7 +80,7 @@ pub fn Reader.eat_all(edit self, kinds: [Kind]) -> Bool {
 pub fn Reader.eat_separator(edit self) -> Bool {
   claim if (old self).is_clear() { @is_clear_or_stuck() }
 
-  @eat_all([:comma, :plus]) or @eat(:comma) or @eat(:plus)
+  @eat_all([:comma, :conjunction]) or @eat(:comma) or @eat(:conjunction)
 }
 
 // Moves past "a/k/a", "aka" or "also described as".

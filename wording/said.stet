@@ -42,8 +42,8 @@ fn Mention.add_lots(edit self, entry: Entry, lots: Lots) {
     if lots.is_said { @pointers.push(:phrase(Phrase { parts: [], lot })) }
   }
 
-  if lots.restated is some(restated) {
-    for chain in restated.chains { @add_phrase(chain.parts, chain.said_parts) }
+  if lots.parentheses is some(parentheses) {
+    for chain in parentheses.chains { @add_phrase(chain.parts, chain.said_parts) }
   }
 
   if lots.location?.chain is some(chain) { @add_phrase(chain.parts, chain.said_parts) }

@@ -2,31 +2,30 @@
 
 import /land/ground { Ground, named_in }
 import /land/survey { Spot }
-import ./acreage { Acreage }
-import ./clauses { Clause, Statement, describe }
+import ./acreage { AcreagePhrase }
+import ./clauses { Clause, StatedAcreage, describe }
 import ./flag { Flag }
 
-// Says whether it's the right verdict on a statement of the clause at `at`, that its figure is near
-// the acreage of the tract before it, of its clause's land up to there, or if it's last, of the
-// whole.
-pub spec fn is_verdict(parsed: [Clause], at: Int, statement: Statement, is_near: Bool) -> Bool {
+// Says whether it's the right verdict on a stated acreage of the clause at `at`, that its figure is
+// near the acreage of the tract before it, of its clause's land up to there, or if it's last, of
+// the whole.
+pub spec fn is_verdict(parsed: [Clause], at: Int, stated: StatedAcreage, is_near: Bool) -> Bool {
   0 <= at < parsed.size and any tract: Ground {
     any so_far: Int {
       any whole: Ground {
-        (every spot: Spot { tract.holds(spot) == named_in(statement.tracts, spot) })
-          and is_area_after(parsed[..at], parsed[at], statement.count, so_far)
+        (every spot: Spot { tract.holds(spot) == named_in(stated.tracts, spot) })
+          and is_area_after(parsed[..at], parsed[at], stated.count, so_far)
           and is_land_of(parsed, whole)
-          and is_near
-            == is_near_any(statement.acreage, tract.cell_count(), so_far, whole.cell_count())
+          and is_near == is_near_any(stated.phrase, tract.cell_count(), so_far, whole.cell_count())
       }
     }
   }
 }
 
-spec fn is_near_any(stated: Acreage, tract: Int, so_far: Int, whole: Int) -> Bool {
-  stated.figure.is_near(tract)
-    or stated.figure.is_near(so_far)
-    or (stated.comes_last and stated.figure.is_near(whole))
+spec fn is_near_any(phrase: AcreagePhrase, tract: Int, so_far: Int, whole: Int) -> Bool {
+  phrase.figure.is_near(tract)
+    or phrase.figure.is_near(so_far)
+    or (phrase.comes_last and phrase.figure.is_near(whole))
 }
 
 spec fn is_land_of(parsed: [Clause], land: Ground) -> Bool {
@@ -45,7 +44,7 @@ spec fn is_area_after(earlier: [Clause], clause: Clause, count: Int, area: Int) 
 
 pub spec fn all_agree(parsed: [Clause]) -> Bool {
   every at, clause in parsed {
-    every statement in clause.statements { is_verdict(parsed, at, statement, is_near: true) }
+    every stated in clause.acreages { is_verdict(parsed, at, stated, is_near: true) }
   }
 }
 
@@ -55,31 +54,31 @@ pub fn check(parsed: [Clause], whole: Ground) fails Flag {
   claim if succeeds { all_agree(parsed) }
   claim if fails flag {
     any at, clause in parsed {
-      any statement in clause.statements {
-        is_verdict(parsed, at, statement, is_near: false)
-          and flag == Flag { problem: :acreage_differs, span: statement.acreage.span }
+      any stated in clause.acreages {
+        is_verdict(parsed, at, stated, is_near: false)
+          and flag == Flag { problem: :acreage_differs, span: stated.phrase.span }
       }
     }
   }
 
-  if parsed.all(clause => clause.statements.is_empty()) { return }
+  if parsed.all(clause => clause.acreages.is_empty()) { return }
 
   whole_area = whole.area()
   var held = Ground()
   for at, clause in parsed {
     areas = add_clause(edit held, clause, parsed[..at])
-    for statement in clause.statements {
-      so_far = areas.get(statement.count) else panic("a statement counts only its clause's tracts")
-      if not agrees(statement, so_far, whole_area) { fail statement.acreage.flag(:acreage_differs) }
+    for stated in clause.acreages {
+      so_far = areas.get(stated.count) else panic("an acreage counts only its clause's tracts")
+      if not agrees(stated, so_far, whole_area) { fail stated.phrase.flag(:acreage_differs) }
     }
   }
 }
 
-fn agrees(statement: Statement, so_far: Int, whole_area: Int) -> Bool {
-  figure = statement.acreage.figure
-  figure.agrees_with(Ground.of(statement.tracts).area())
+fn agrees(stated: StatedAcreage, so_far: Int, whole_area: Int) -> Bool {
+  figure = stated.phrase.figure
+  figure.agrees_with(Ground.of(stated.tracts).area())
     or figure.agrees_with(so_far)
-    or (statement.acreage.comes_last and figure.agrees_with(whole_area))
+    or (stated.phrase.comes_last and figure.agrees_with(whole_area))
 }
 
 // Applies a clause to the land of those before it. Returns the area of the clause's own land before

@@ -19,7 +19,7 @@ pub type Kind =
   | of
   | located_in
   | the
-  | plus
+  | conjunction  // "And", "&" or "plus"
   | all
   | less
   | thereof
@@ -59,7 +59,7 @@ pub data Token { kind: Kind, span: Span, starts_line: Bool, synonym: Synonym? = 
 pub fn Token.is_said(self) -> Bool { @synonym == :said }
 
 // Says whether this is "and" or "&".
-pub fn Token.is_and(self) -> Bool { @kind is :plus and @synonym != :plus }
+pub fn Token.is_and(self) -> Bool { @kind is :conjunction and @synonym != :plus }
 
 // For claims, a position outside the description counts as its end.
 pub spec fn kind_at(tokens: [Token], at: Int) -> Kind {
@@ -176,7 +176,7 @@ table kind_of_mark(mark: Char) -> Kind {
   '½'               => :half
   '¼'               => :quarter
   '§'               => :section
-  '&'               => :plus
+  '&'               => :conjunction
   ','               => :comma
   ';'               => :semicolon
   ':'               => :colon
@@ -220,7 +220,7 @@ table kind_of_keyword(word: Str) -> Kind? {
   "of"                                     => :of
   "in"                                     => :located_in
   "the" or "said"                          => :the
-  "and" or "plus"                          => :plus
+  "and" or "plus"                          => :conjunction
   "all"                                    => :all
   "less" or "except" or "excepting" or "excluding" or "save" => :less
   "thereof"                                => :thereof

@@ -5,7 +5,7 @@ part of acreage
 // Says whether these tokens are of the kinds that a phrase has, with no doubled comma.
 spec fn is_phrasing(given: [Token], start: Int, end: Int) -> Bool {
   start <= end and every at in start..end {
-    kind_at(given, at) is :plus | :word(_) | :digits(_) | :period | :less
+    kind_at(given, at) is :conjunction | :word(_) | :digits(_) | :period | :less
       or (kind_at(given, at) is :comma and kind_at(given, at - 1) is not :comma)
   }
 }

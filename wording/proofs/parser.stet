@@ -41,7 +41,7 @@ spec fn Parser.sees_no_heading(self) -> Bool {
 
 // The rest of the description, if it's a plain list and nothing so far alters its meaning.
 spec fn Parser.plain_list_ahead(self) -> PlainList? {
-  if not @is_in_plain_list() or @reader.peek(-1) is :plus { return none }
+  if not @is_in_plain_list() or @reader.peek(-1) is :conjunction { return none }
   plain.list_at(@reader.tokens, @reader.at)
 }
 
