@@ -9,7 +9,7 @@
 // Stated acreages are set aside first, and each is given to its tract as the parser passes the spot
 // where it stood. Each clause is left as a draft until all of the description has been read.
 
-part parser/placing, proofs/parser
+part parser/doubts, parser/placing, proofs/parser
 
 import /land/rect { Part }
 import /land/survey { SectionNumber, Township }
@@ -57,12 +57,26 @@ fn OpenClause.last_restatement(self) -> edit Entry {
 type Role = grant | restatement | exception
 
 // One tract of a list, without its section or township.
-data Item { name: TractName, has_all: Bool, start: Mark, end: Mark }
+data Item {
+  role: Role,
+  joiner: Joiner,
+  has_all: Bool,
+  has_the: Bool,
+  name: TractName,
+  start: Mark,
+  end: Mark,
+}
+
+// What comes straight before a tract. "&" counts as "and".
+type Joiner = comma | word_and | word_plus | other
 
 fn Item.is_whole(self) -> Bool { @name.chain.parts.is_empty() and @name.lots is none }
 
 // A whole section that doesn't say "All" has no words but its place.
 fn Item.has_words(self) -> Bool { @start != @end }
+
+// Says whether its joiner is all that's between it and the earlier tract.
+fn Item.adjoins(self, earlier: Item) -> Bool { @start.count_since(earlier.end) == 1 }
 
 // `home` is the township of a description that names none.
 pub fn parse(text: [u8], home: Township?) -> List<Clause> fails Flag {
@@ -372,7 +386,7 @@ fn may_head(first: Item, second: Item) -> Bool {
   first.is_whole() and not first.has_all and not second.is_whole()
 }
 
-// Reads parts, lots or a whole section. `previous` is the one before it in the same list.
+// Reads a tract up to its place, and lists it. `previous` is the one before it in the same list.
 fn Parser.read_tract(edit self, role: Role, previous: Item?) -> Item {
   claim if succeeds and (old @reader).is_clear_or_stuck() { @reader.is_clear() }
 
@@ -389,114 +403,48 @@ fn Parser.read_tract(edit self, role: Role, previous: Item?) -> Item {
       and @reader.count_since(result.end) == 0
   }
 
-  start = @reader.mark()
-  follows_conjunction = @reader.follows(:conjunction)
-  has_one_joiner = previous is some(before) and @reader.count_since(before.end) == 1
-  follows_only_and = has_one_joiner and @reader.follows_and()
-  follows_only_comma = has_one_joiner and @reader.follows(:comma)
-  is_waiting = match role {
-    :grant => @grants.awaits_sections()
-    :restatement => false
-    :exception => previous is not none and @clause.exceptions.awaits_sections()
-  }
+  item = @read_item(role)
+  @check_tract(item, previous)
+  @note_comma_pair(item, previous)
+  @note_whole(item)
 
-  has_all = @reader.eat(:all)
-  before_filler = @reader.mark()
-  starts_line = @reader.next().starts_line
-  has_of = has_all and @reader.eat(:of)
-  has_the = @reader.eat(:the)
-
-  var name = TractName {}, must_be_apart = false
-  if parts.is_next(@reader) {
-    // "All" and "NE/4" on separate lines may be a list, or "all the NE/4" that was wrapped.
-    if has_all and starts_line and not has_of {
-      fail @reader.flag(:unclear_line_break, before_filler)
-    }
-
-    name = lots.read_name(edit @reader)
-
-    // "NE/4, NW/4, all of the SW/4" may add the SW/4, or say where the others are.
-    if has_all and is_waiting and not follows_conjunction {
-      fail @reader.flag(:unclear_whole, start)
-    }
-
-    if previous is some(before) and not has_all {
-      if follows_conjunction and not has_the and is_waiting and may_share_an_of(before.name, name) {
-        fail @reader.flag(:unclear_and, start)
-      }
-
-      if follows_only_and and role is :grant and may_be_cut_short(before.name, name) {
-        // A lot's ground isn't known until it has its section.
-        must_be_apart = before.name.lots is not none or name.lots is not none
-        if not must_be_apart and share_ground(before.name.chain, name.chain) {
-          fail @reader.flag(:unclear_overlap, before.start)
-        }
-      }
-
-      if follows_only_comma and not before.is_whole() and @clause.comma_pair is none {
-        @clause.comma_pair = @reader.span_since(before.start)
-      }
-    }
-
-    if @clause.comma_pair is none { @clause.comma_pair = name.lots?.parentheses?.comma_pair }
-  } else if has_all or places.is_section_next(edit @reader) {
-    @reader.rewind(before_filler)
-
-    // A heading starts a clause of grants, which would turn "less Sec 12: NE/4" inside out. But
-    // "Sec 11: All" is finished, so the next heading may follow it.
-    is_finished = has_all and role is not :exception and @section_heading is not none
-    if not is_finished and @is_heading_next() { fail @reader.flag(:misplaced_word, @reader.mark()) }
-
-    // "NE/4, all of Sec 12" and "NE/4 of Sec 11 and Sec 12" may mean just the NE/4 of Sec 12.
-    follows_part = previous is some(before) and not before.is_whole()
-    if is_waiting or (follows_part and not has_all) { fail @reader.flag(:unclear_whole, start) }
-    @check_all_in(start)
-  } else {
-    fail @reader.stuck()
-  }
-
-  // In "Sec 11, All; SW/4 Sec 12", the "All" mustn't wait for the section of the next grant.
-  if role is :grant
-      and @section_heading is none
-      and @grants.awaits_sections()
-      and @last_whole is some(whole) {
-    fail Flag { problem: :unplaced_all, span: whole }
-  }
-
-  (end, span) = (@reader.mark(), @reader.span_since(start))
+  span = @reader.span_since(item.start)
   match role {
-    :grant => @grants.push(name, span, must_be_apart)
-    :restatement => @clause.restatements.push(Entry(name, span))
-    :exception => @push_exception(name, start)
-  }
-
-  item = Item { name, has_all, start, end }
-  if role is not :exception {
-    @last_whole = if item.is_whole() { span } else { none }
+    :grant => @grants.push(item.name, span, must_be_apart(item, previous))
+    :restatement => @clause.restatements.push(Entry(item.name, span))
+    :exception => @push_exception(item.name, item.start)
   }
 
   item
 }
 
-// "NE/4 Sec 12, all in Sec 12" grants no section, and has no tract left to place. This flags such a
-// phrase at the mark.
-fn Parser.check_all_in(edit self, from: Mark) {
-  claim if succeeds { identical(self, old self) }
-
-  lacks_section = @section_heading is none and @grants.awaits_sections()
-  if @grants.entries.is_empty() or lacks_section { return }
-
-  before = @reader.mark()
-  @reader.rewind(from)
-  @reader.skip([:semicolon, :comma])
-  start = @reader.mark()
-  if @reader.eat_all([:all, :located_in]) or @reader.eat_all([:all, :comma, :located_in]) {
-    flag = @reader.flag(:unclear_all_in, start)
-    @reader.skip([:the])
-    if places.is_section_next(edit @reader) { fail flag }
+// Reads parts or lots. For a whole section, this only reads any "All", and stops at its place.
+fn Parser.read_item(edit self, role: Role) -> Item {
+  (start, joiner) = (@reader.mark(), @last_joiner())
+  has_all = @reader.eat(:all)
+  after_all = @reader.mark()
+  if has_all {
+    @check_line_break_after_all()
+    @reader.skip([:of])
   }
 
-  @reader.rewind(before)
+  has_the = @reader.eat(:the)
+  var name = TractName {}
+  if parts.is_next(@reader) {
+    name = lots.read_name(edit @reader)
+  } else if has_all or places.is_section_next(edit @reader) {
+    @reader.rewind(after_all)
+  } else {
+    fail @reader.stuck()
+  }
+
+  Item { role, joiner, has_all, has_the, name, start, end: @reader.mark() }
+}
+
+fn Parser.last_joiner(self) -> Joiner {
+  if @reader.follows(:comma) { return :comma }
+  if @reader.follows_and() { return :word_and }
+  if @reader.follows(:conjunction) { :word_plus } else { :other }
 }
 
 // In "NE/4 less the N/2 thereof", the exception is the N/2 of the NE/4.
@@ -524,31 +472,6 @@ fn Parser.push_exception(edit self, name: TractName, start: Mark) {
   chain = Chain { ..name.chain, parts: name.chain.parts + outer.parts }
   lot = outer.lots.map(granted => Lots { numbers: granted.numbers, span: granted.span })
   @clause.exceptions.push(TractName { chain, lots: lot }, span)
-}
-
-// In "NE/4 and NW/4 of SW/4" or "N/2 of NE/4 and SE/4", the "of" may reach across the "and".
-fn may_share_an_of(first: TractName, second: TractName) -> Bool {
-  if first.is_whole_lots() { return false }
-  if first.part_count() == 1 and second.spells_of() { return true }
-
-  // "S/2 of the NE/4 and Lot 2" adds, but "N/2 of Lot 1 and Lot 2" may be the half of both.
-  if second.is_whole_lots() { return first.lots is not none and first.chain.spells_of }
-  first.spells_of() and second.part_count() == 1
-}
-
-// A deed seldom grants ground twice, so if the two share any, as in "N/2 and the SE/4 of the NE/4",
-// the N/2 may be the NE/4's.
-fn may_be_cut_short(first: TractName, second: TractName) -> Bool {
-  not first.is_whole_lots()
-    and not second.is_whole_lots()
-    and second.part_count() > first.part_count()
-}
-
-// The chains are in the same section. One that's too small is flagged later.
-fn share_ground(first: Chain, second: Chain) -> Bool {
-  rect.of_parts(first.parts) is some(first_rect)
-    and rect.of_parts(second.parts) is some(second_rect)
-    and first_rect.overlaps(second_rect)
 }
 
 // Under another township's heading, "less NE NE, T15S R20W Sec 3: N/2" may give the exception's

@@ -14,6 +14,7 @@ pub type Reader { pub readonly tokens: List<Token>, pub readonly at: Size } wher
 pub type Mark { at: Size }
 
 pub fn Mark.new(at: Size) -> Mark { Mark { at } }
+pub fn Mark.count_since(self, earlier: Mark) -> Int { @at - earlier.at }
 
 pub fn Reader.new(text: [u8]) -> Reader { Reader.of(tokens.split(text)) }
 
