@@ -67,7 +67,7 @@ data Item {
   end: Mark,
 }
 
-// What comes straight before a tract. "&" counts as "and".
+// What comes straight before a tract, or before "less". "&" counts as "and".
 type Joiner = comma | word_and | word_plus | other
 
 fn Item.is_whole(self) -> Bool { @name.chain.parts.is_empty() and @name.lots is none }
@@ -119,7 +119,7 @@ pub fn parse(text: [u8], home: Township?) -> List<Clause> fails Flag {
     invariant if meant is some(list) { drafts.size == 0 and parser.plain_list_ahead() == list }
 
     drafts.push(parser.read_clause())
-    if not parser.has_another_clause() { break }
+    if not parser.eat_clause_separator() { break }
   }
 
   if parser.acreages_ahead.last() is some(stray) { fail stray.flag(:misplaced_acreage) }
@@ -200,17 +200,10 @@ fn Parser.read_restatements(edit self) {
     start = @reader.mark()
     if not @reader.eat_aka() { return @reader.rewind(end) }
 
-    // In "Lot 1 Sec 1, a/k/a NE NE", the restatement needn't repeat the place.
-    item = @read_tract(:restatement, none)
-    if item.has_words() { @pass_acreages(:restatement) }
-    @check_all_in(item.end)
-    @place_by_trailing_sections(:restatement)
-    @pass_acreages(:restatement)
-    @place_by_trailing_township(:restatement)
-    @pass_acreages(:restatement)
+    _ = @read_placed_tract(:restatement, none)
 
     // A further tract may be a grant, or more of the restatement.
-    if @has_another_tract(item) { fail @reader.flag(:misplaced_restatement, start) }
+    if @eat_tract_separator() { fail @reader.flag(:misplaced_restatement, start) }
   }
 }
 
@@ -223,26 +216,23 @@ fn Parser.eat_less(edit self) -> Bool {
 
   before = @reader.mark()
   _ = @reader.eat_separator()
-  (start, word, follows_and) = (@reader.mark(), @reader.next().synonym, @reader.follows_and())
+  (start, word, joiner) = (@reader.mark(), @reader.next().synonym, @last_joiner())
   if not @reader.eat(:less) {
     @reader.rewind(before)
     return false
   }
 
   _ = @reader.eat_all([:conjunction, :less])
-
-  // "Less the NE/4 except the SW/4" may keep the NE/4's own SW/4.
   if @clause.excepting_word is none { @clause.excepting_word = word }
-  if word != @clause.excepting_word and not follows_and {
-    fail @reader.flag(:unclear_exception, start)
-  }
+  @check_excepting_word(word, joiner, start)
 
   @reader.skip([:colon])
   true
 }
 
-// Moves past whatever ends a clause.
-fn Parser.has_another_clause(edit self) -> Bool {
+// Moves past whatever ends a clause, and returns false if that ends the description too. Anything
+// else here is flagged.
+fn Parser.eat_clause_separator(edit self) -> Bool {
   claim if succeeds and (old @reader).is_clear() {
     if result {
       @reader.is_clear_or_stuck()
@@ -265,10 +255,6 @@ fn Parser.has_another_clause(edit self) -> Bool {
   // A list only stops at a comma or an "and" if a heading comes next.
   if @reader.eat_separator() or @reader.next().starts_line or @is_heading_next() { return true }
   fail @reader.stuck()
-}
-
-fn Parser.is_tract_next(self) -> Bool {
-  parts.is_next(@reader) or @reader.sees(:all) or @reader.sees(:the)
 }
 
 // Reads tracts that are added together by commas or "and".
@@ -301,92 +287,41 @@ fn Parser.read_list(edit self, role: Role) {
         and whole.section == rest.section
     }
 
-    follows_comma = @reader.follows(:comma)
-    item = @read_tract(role, previous)
-    if item.has_words() { @pass_acreages(role) }
-
-    // In a plain list, a comma leads to more of it.
-    prove if meant is some(whole) and @reader.peek(0) is :comma {
-      @sees_comma_and_part()
-        and plain.list_at(@reader.tokens, @reader.at + 1) is some(rest)
-        and whole.chains == @chains() + rest.chains
-        and whole.section == rest.section
-    }
-
-    // Otherwise only its section is left.
-    prove if meant is some(whole) and @reader.peek(0) is not :comma {
-      whole.chains == @chains()
-        and plain.last_section_at(@reader.tokens, @reader.at) == whole.section
-    }
-
-    @place_by_trailing_sections(role)
-    @pass_acreages(role)
-    has_section = @reader.count_since(item.end) > 0
-    if follows_comma and not has_section and previous is some(before) and may_head(before, item) {
-      fail @reader.flag(:unclear_heading, before.start)
-    }
-
-    if role is :exception { @check_township_after_exception() }
-    @place_by_trailing_township(role)
-    @pass_acreages(role)
-    if role is :exception {
-      @check_lines_after(item)
-      @clause.run_on_heading = @run_on_heading_after(item)
-    }
-
-    if not @has_another_tract(item) { return }
-    previous = item
-  }
-}
-
-// Gives the last tract the acreages that were stated up to here, which is the end of its name, its
-// sections or its township. One from the middle of those, or from before the tract, is flagged.
-fn Parser.pass_acreages(edit self, role: Role) {
-  claim if succeeds { identical(@reader, old @reader) }
-  claim @grants.entries.size == old @grants.entries.size
-  claim if old @acreages_ahead.size == 0 { succeeds and identical(self, old self) }
-
-  while @acreages_ahead.last() is some(next) and next.at <= @reader.at {
-    if next.at < @reader.at and not places.is_only_tail_since(edit @reader, Mark(next.at)) {
-      fail next.flag(:misplaced_acreage)
-    }
-
-    match role {
-      :grant => @grants.give_acreage(next)
-      :restatement => @clause.last_restatement().acreages.push(next)
-      :exception => @clause.exceptions.give_acreage(next)
-    }
-
-    _ = @acreages_ahead.pop()
+    previous = @read_placed_tract(role, previous)
+    if not @eat_tract_separator() { return }
   }
 }
 
 // Moves past the comma or "and" after a tract, if its list goes on.
-fn Parser.has_another_tract(edit self, last: Item) -> Bool {
+fn Parser.eat_tract_separator(edit self) -> Bool {
   end = @reader.mark()
-  is_listed = @reader.eat_separator()
+  if not @reader.eat_separator() { return false }
 
-  // After a section that doesn't say "All", a bare space may be a comma that was left out.
-  if not is_listed and (last.has_words() or @reader.next().starts_line) { return false }
-  if @reader.sees(:less) or @reader.eat_aka() {
-    @reader.rewind(end)
-    return false
-  }
-
-  if not @is_heading_next() { return is_listed }
-
-  // "Sec 11, Sec 12: NE/4" may be one heading for both sections.
-  @reader.rewind(end)
-  if last.is_whole() and @section_heading is none { fail @reader.flag(:unclear_whole, last.start) }
-  false
+  ends_list = @reader.sees(:less) or @reader.eat_aka() or @is_heading_next()
+  if ends_list { @reader.rewind(end) }
+  not ends_list
 }
 
-// In "Sec 11, NE/4; SW/4 Sec 12", the Sec 11 may only be a heading for the NE/4.
-fn may_head(first: Item, second: Item) -> Bool {
-  first.is_whole() and not first.has_all and not second.is_whole()
+// Reads a tract, with any sections, township and acreages that follow it. `previous` is the one
+// before it in the same list.
+fn Parser.read_placed_tract(edit self, role: Role, previous: Item?) -> Item {
+  item = @read_tract(role, previous)
+  if item.has_words() { @pass_acreages(role) }
+
+  @check_before_sections(item)
+  @place_by_trailing_sections(role)
+  @pass_acreages(role)
+
+  @check_before_township(item, previous)
+  @place_by_trailing_township(role)
+  @pass_acreages(role)
+
+  @check_after_place(item)
+  @note_run_on_heading(item)
+  item
 }
 
-// Reads a tract up to its place, and lists it. `previous` is the one before it in the same list.
+// Reads a tract up to its place, and lists it.
 fn Parser.read_tract(edit self, role: Role, previous: Item?) -> Item {
   claim if succeeds and (old @reader).is_clear_or_stuck() { @reader.is_clear() }
 
@@ -441,6 +376,10 @@ fn Parser.read_item(edit self, role: Role) -> Item {
   Item { role, joiner, has_all, has_the, name, start, end: @reader.mark() }
 }
 
+fn Parser.is_tract_next(self) -> Bool {
+  parts.is_next(@reader) or @reader.sees(:all) or @reader.sees(:the)
+}
+
 fn Parser.last_joiner(self) -> Joiner {
   if @reader.follows(:comma) { return :comma }
   if @reader.follows_and() { return :word_and }
@@ -458,94 +397,36 @@ fn Parser.push_exception(edit self, name: TractName, start: Mark) {
     return @clause.exceptions.push(name, @reader.span_since(start))
   }
 
-  // In "less the N/2 and the SE/4 thereof", the "thereof" may be for both.
-  if @clause.has_exception_in_full { fail @reader.flag(:unclear_thereof, start) }
-  [outer] = @grants.entries[@clause.first_grant..] else fail @reader.flag(:unclear_thereof, start)
-  if outer.lots is some(granted) and granted.numbers.size > 1 {
-    fail @reader.flag(:unclear_thereof, start)
-  }
+  @check_thereof(start)
 
   // A lot never moves, so "Lot 1 thereof" is just Lot 1.
   span = @reader.span_since(start)
   if name.lots is not none { return @clause.exceptions.push(name, span) }
 
+  outer = @grants.entries[@clause.first_grant]
   chain = Chain { ..name.chain, parts: name.chain.parts + outer.parts }
   lot = outer.lots.map(granted => Lots { numbers: granted.numbers, span: granted.span })
   @clause.exceptions.push(TractName { chain, lots: lot }, span)
 }
 
-// Under another township's heading, "less NE NE, T15S R20W Sec 3: N/2" may give the exception's
-// township, or begin the next heading.
-fn Parser.check_township_after_exception(edit self) {
-  claim if succeeds { identical(self, old self) }
+// Gives the last tract the acreages that were stated up to here, which is the end of its name, its
+// sections or its township. One from the middle of those, or from before the tract, is flagged.
+fn Parser.pass_acreages(edit self, role: Role) {
+  claim if succeeds { identical(@reader, old @reader) }
+  claim @grants.entries.size == old @grants.entries.size
+  claim if old @acreages_ahead.size == 0 { succeeds and identical(self, old self) }
 
-  heading = @township_heading else return
-  before = @reader.mark()
-  @skip_lead_in()
-  start = @reader.mark()
-  if not @reader.has_break_since(before)
-      and places.read_township(edit @reader) is some(township)
-      and township != heading {
-    (end, flag) = (@reader.mark(), @reader.flag(:unclear_township, start))
-    _ = @reader.eat_separator()
-    if not @reader.has_break_since(end) and @is_heading_next() { fail flag }
-  }
-
-  @reader.rewind(before)
-}
-
-// Under "Secs 11 and 12", a line of just "Sec 12" between an exception and a grant may say where
-// the exception is, or head the grant. This tries each line that starts in the exception's place,
-// which has been read, or straight after it.
-fn Parser.check_lines_after(edit self, exception: Item) {
-  claim if succeeds { identical(self, old self) }
-
-  if @section_heading?.numbers is not some([_, _, ..]) { return }
-
-  before = @reader.mark()
-  _ = @reader.eat_separator()
-  for start in @reader.line_starts_since(exception.end) {
-    @reader.rewind(start)
-    if @eat_line_of_sections() and @is_tract_next() {
-      fail @reader.flag(:unclear_section_line, start)
+  while @acreages_ahead.last() is some(next) and next.at <= @reader.at {
+    if next.at < @reader.at and not places.is_only_tail_since(edit @reader, Mark(next.at)) {
+      fail next.flag(:misplaced_acreage)
     }
+
+    match role {
+      :grant => @grants.give_acreage(next)
+      :restatement => @clause.last_restatement().acreages.push(next)
+      :exception => @clause.exceptions.give_acreage(next)
+    }
+
+    _ = @acreages_ahead.pop()
   }
-
-  @reader.rewind(before)
-}
-
-// Moves past a line that only names sections, with any township before or after them. In any other
-// line, this may stop anywhere.
-fn Parser.eat_line_of_sections(edit self) -> Bool {
-  if places.read_township(edit @reader) is not none {
-    @reader.skip([:comma])
-    if @reader.next().starts_line { return false }
-  }
-
-  @reader.skip([:the])
-  if places.read_sections(edit @reader) is none { return false }
-  _ = @read_trailing_township()
-  @reader.next().starts_line
-}
-
-// Looks past the last exception, once its place has been read.
-fn Parser.run_on_heading_after(edit self, exception: Item) -> RunOnHeading? {
-  claim if succeeds { identical(self, old self) }
-
-  if not @clause.exceptions.awaits_sections() or @reader.has_semicolon_since(exception.end) {
-    return none
-  }
-
-  before = @reader.mark()
-  _ = @reader.eat_separator()
-  start = @reader.mark()
-  next = @read_section_heading(needs_colon: true)
-  span = @reader.span_since(start)
-  @reader.rewind(before)
-
-  // In "less NE NE, T15S R20W Secs 12, 13: NE/4", the township sets the heading off.
-  heading = try next
-  if not @clause.exceptions.awaits_township() and heading.township is none { return none }
-  [first, _, ..] = heading.numbers else return none
-  RunOnHeading { first, span }
 }

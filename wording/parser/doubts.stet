@@ -24,6 +24,29 @@ fn Parser.check_tract(edit self, item: Item, previous: Item?) {
   if item.role is :grant { @check_unplaced_all() }
 }
 
+// Judges what follows a tract, before any sections there are read.
+fn Parser.check_before_sections(edit self, item: Item) {
+  claim if succeeds { identical(self, old self) }
+
+  if item.role is :restatement { @check_all_in(item.end) }
+}
+
+// Judges a tract once any sections after it have been read, and before any township is.
+fn Parser.check_before_township(edit self, item: Item, previous: Item?) {
+  claim if succeeds { identical(self, old self) }
+
+  @check_section_before_comma(item, previous)
+  if item.role is :exception { @check_township_after_exception() }
+}
+
+// Judges a tract once all of its place has been read.
+fn Parser.check_after_place(edit self, item: Item) {
+  claim if succeeds { identical(self, old self) }
+
+  if item.role is :exception { @check_lines_of_sections(item) }
+  if item.is_whole() { @check_whole_before_heading(item) }
+}
+
 // Whole sections, and "All"
 
 // "All" and "NE/4" on separate lines may be a list, or "all the NE/4" that was wrapped.
@@ -184,4 +207,129 @@ fn Parser.check_heading_as_tract(edit self, whole: Item) {
 
   is_finished = whole.has_all and whole.role is not :exception and @section_heading is not none
   if not is_finished and @is_heading_next() { fail @reader.flag(:misplaced_word, @reader.mark()) }
+}
+
+// In "Sec 11, NE/4; SW/4 Sec 12", the Sec 11 may only be a heading for the NE/4.
+fn Parser.check_section_before_comma(self, item: Item, previous: Item?) {
+  before = previous else return
+  may_be_heading = before.is_whole() and not before.has_all
+  has_own_section = @reader.count_since(item.end) > 0
+  if may_be_heading and item.joiner is :comma and not item.is_whole() and not has_own_section {
+    fail @reader.flag(:unclear_heading, before.start)
+  }
+}
+
+// "Sec 11, Sec 12: NE/4" may be one heading for both sections.
+fn Parser.check_whole_before_heading(edit self, whole: Item) {
+  claim if succeeds { identical(self, old self) }
+
+  if @section_heading is not none { return }
+
+  // After a section that doesn't say "All", a bare space may be a comma that was left out.
+  may_lack_comma = not whole.has_words() and not @reader.next().starts_line
+  end = @reader.mark()
+  runs_into_heading = (@reader.eat_separator() or may_lack_comma) and @is_heading_next()
+  @reader.rewind(end)
+  if runs_into_heading { fail @reader.flag(:unclear_whole, whole.start) }
+}
+
+// Under another township's heading, "less NE NE, T15S R20W Sec 3: N/2" may give the exception's
+// township, or begin the next heading.
+fn Parser.check_township_after_exception(edit self) {
+  claim if succeeds { identical(self, old self) }
+
+  heading = @township_heading else return
+  before = @reader.mark()
+  @skip_lead_in()
+  start = @reader.mark()
+  if not @reader.has_break_since(before)
+      and places.read_township(edit @reader) is some(township)
+      and township != heading {
+    (end, flag) = (@reader.mark(), @reader.flag(:unclear_township, start))
+    _ = @reader.eat_separator()
+    if not @reader.has_break_since(end) and @is_heading_next() { fail flag }
+  }
+
+  @reader.rewind(before)
+}
+
+// Under "Secs 11 and 12", a line of just "Sec 12" between an exception and a grant may say where
+// the exception is, or head the grant. This tries each line that starts in the exception's place,
+// which has been read, or straight after it.
+fn Parser.check_lines_of_sections(edit self, exception: Item) {
+  claim if succeeds { identical(self, old self) }
+
+  if @section_heading?.numbers is not some([_, _, ..]) { return }
+
+  before = @reader.mark()
+  _ = @reader.eat_separator()
+  for start in @reader.line_starts_since(exception.end) {
+    @reader.rewind(start)
+    if @eat_line_of_sections() and @is_tract_next() {
+      fail @reader.flag(:unclear_section_line, start)
+    }
+  }
+
+  @reader.rewind(before)
+}
+
+// Moves past a line that only names sections, with any township before or after them. In any other
+// line, this may stop anywhere.
+fn Parser.eat_line_of_sections(edit self) -> Bool {
+  if places.read_township(edit @reader) is not none {
+    @reader.skip([:comma])
+    if @reader.next().starts_line { return false }
+  }
+
+  @reader.skip([:the])
+  if places.read_sections(edit @reader) is none { return false }
+  _ = @read_trailing_township()
+  @reader.next().starts_line
+}
+
+// In "less NE NE Sec 12, 13-15S-20W: NE/4", the heading's first section may be the exception's. The
+// draft judges that, once it knows which section the exception would come out of.
+fn Parser.note_run_on_heading(edit self, item: Item) {
+  claim if succeeds {
+    identical(self, Parser {
+      ..old self,
+      clause: OpenClause { ..old @clause, run_on_heading: @clause.run_on_heading },
+    })
+  }
+
+  lacks_section = item.role is :exception and @clause.exceptions.awaits_sections()
+  if not lacks_section or @reader.has_semicolon_since(item.end) { return }
+
+  before = @reader.mark()
+  _ = @reader.eat_separator()
+  start = @reader.mark()
+  next = @read_section_heading(needs_colon: true)
+  span = @reader.span_since(start)
+  @reader.rewind(before)
+
+  // In "less NE NE, T15S R20W Secs 12, 13: NE/4", the township sets the heading off.
+  heading = next else return
+  is_set_off = not @clause.exceptions.awaits_township() and heading.township is none
+  if not is_set_off and heading.numbers is [first, _, ..] {
+    @clause.run_on_heading = RunOnHeading { first, span }
+  }
+}
+
+// Exceptions
+
+// "Less the NE/4 except the SW/4" may keep the NE/4's own SW/4.
+fn Parser.check_excepting_word(self, word: Synonym?, joiner: Joiner, start: Mark) {
+  if word != @clause.excepting_word and joiner is not :word_and {
+    fail @reader.flag(:unclear_exception, start)
+  }
+}
+
+// "Thereof" needs just one tract to refer to. And in "less the N/2 and the SE/4 thereof", it may be
+// for both exceptions.
+fn Parser.check_thereof(self, start: Mark) {
+  has_one_tract =
+    @grants.entries[@clause.first_grant..] is [only] and only.lots?.numbers is not some([_, _, ..])
+  if not has_one_tract or @clause.has_exception_in_full {
+    fail @reader.flag(:unclear_thereof, start)
+  }
 }
