@@ -1,5 +1,7 @@
 // The second stage of parsing, which reads no tokens. Once every grant has its section and
 // township, this finds each tract's ground, and flags what couldn't be judged without that.
+//
+// Throughout, `grants` are those of the whole description.
 
 import /land/rect
 import /land/survey { SectionNumber, Tract }
@@ -24,7 +26,23 @@ pub data Draft {
 // Sec 12, 13-15S-20W: NE/4", its first section may be the exception's.
 pub data RunOnHeading { first: SectionNumber, span: Span }
 
-// `grants` are those of the whole description, once they're all placed.
+// In "Lot 1 Sec 1, a/k/a NE NE", the restatement needn't repeat the place. One that names no
+// section, or no township, has that of the tract before it.
+pub fn Draft.place_restatements(edit self, grants: [Entry]) {
+  claim identical(self, Draft { ..old self, restatements: @restatements })
+  claim @restatements.size == old @restatements.size
+
+  for at in 0..@restatements.size {
+    before = @restatements[..at].last()
+      else @own(grants).last()
+      else panic("a restatement follows a grant")
+    (sections, township) = (before.sections, before.township)
+    edit entry = @restatements[at]
+    if entry.sections is :unnamed { entry.sections = sections }
+    if entry.township is none { entry.township = township }
+  }
+}
+
 pub fn clauses_of(drafts: [Draft], grants: [Entry]) -> List<Clause> {
   claim if drafts is [only] and only.is_whole_list(grants) and listing.are_single(grants) {
     succeeds
@@ -42,7 +60,7 @@ fn Draft.clause(self, grants: [Entry]) -> Clause {
   claim if succeeds {
     listing.are_tracts_of(@own(grants), result.grants)
       and listing.are_exceptions_of(@exceptions, result.exceptions)
-      and every entry in @placed_restatements(grants) { entry.restates(result.grants) }
+      and every entry in @restatements { entry.restates(result.grants) }
   }
 
   claim if @is_whole_list(grants) and listing.are_single(grants) {
@@ -77,7 +95,7 @@ fn Draft.clause(self, grants: [Entry]) -> Clause {
   }
 
   granted = listing.tracts_of(@own(grants))
-  listing.check_restatements(@placed_restatements(grants), granted)
+  listing.check_restatements(@restatements, granted)
   acreages = @acreages(grants)
   Clause { grants: granted, exceptions, span: @span, comma_pair: @comma_pair, acreages }
 }
@@ -94,7 +112,7 @@ fn Draft.acreages(self, grants: [Entry]) -> List<StatedAcreage> {
     found += acreages_after(entry, tracts, passed.size)
   }
 
-  for entry in @placed_restatements(grants) {
+  for entry in @restatements {
     found += acreages_after(entry, listing.tracts_of([entry]), passed.size)
   }
 
@@ -123,31 +141,11 @@ pub fn check_said(drafts: [Draft], grants: [Entry]) {
 
 fn Draft.mentions(self, grants: [Entry]) -> List<Mention> {
   @own(grants).map(entry => Mention(entry, entry.given_sections()))
-    + @placed_restatements(grants).map(entry => Mention(entry, entry.given_sections()))
+    + @restatements.map(entry => Mention(entry, entry.given_sections()))
     + @exceptions.map(entry => Mention(entry, entry.sections_among(@sources(grants))))
 }
 
 fn Draft.own(self, grants: [Entry]) -> [Entry] { @so_far(grants)[@first_grant..] }
-
-// In "Lot 1 Sec 1, a/k/a NE NE", the restatement needn't repeat the place. One that names no
-// section, or no township, has that of the tract before it.
-fn Draft.placed_restatements(self, grants: [Entry]) -> List<Entry> {
-  claim result.size == @restatements.size
-  claim every at, entry in result {
-    entry.parts == @restatements[at].parts and entry.lots == @restatements[at].lots
-  }
-
-  var placed = List<Entry>()
-  for restatement in @restatements {
-    before = placed.last() else @own(grants).last() else panic("a restatement follows a grant")
-    var entry = copy restatement
-    if entry.sections is :unnamed { entry.sections = before.sections }
-    if entry.township is none { entry.township = before.township }
-    placed.push(entry)
-  }
-
-  placed
-}
 
 // Returns the grants that the clause's exceptions come out of.
 fn Draft.sources(self, grants: [Entry]) -> [Entry] {

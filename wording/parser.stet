@@ -125,6 +125,8 @@ pub fn parse(text: [u8], home: Township?) -> List<Clause> fails Flag {
   if parser.acreages_ahead.last() is some(stray) { fail stray.flag(:misplaced_acreage) }
   parser.close_headings()
   parser.grants.finish(home)
+
+  for edit clause in drafts { clause.place_restatements(parser.grants.entries) }
   parsed = draft.clauses_of(drafts, parser.grants.entries)
   prove if meant is not none { listing.are_single(parser.grants.entries) }
   if parser.reader.tokens.any(token => token.is_said()) {
@@ -200,10 +202,11 @@ fn Parser.read_restatements(edit self) {
     start = @reader.mark()
     if not @reader.eat_aka() { return @reader.rewind(end) }
 
-    _ = @read_placed_tract(:restatement, none)
+    item = @read_placed_tract(:restatement, none)
 
     // A further tract may be a grant, or more of the restatement.
     if @eat_tract_separator() { fail @reader.flag(:misplaced_restatement, start) }
+    @check_end_of_list(item)
   }
 }
 
@@ -287,8 +290,9 @@ fn Parser.read_list(edit self, role: Role) {
         and whole.section == rest.section
     }
 
-    previous = @read_placed_tract(role, previous)
-    if not @eat_tract_separator() { return }
+    item = @read_placed_tract(role, previous)
+    if not @eat_tract_separator() { return @check_end_of_list(item) }
+    previous = item
   }
 }
 

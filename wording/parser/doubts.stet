@@ -44,7 +44,13 @@ fn Parser.check_after_place(edit self, item: Item) {
   claim if succeeds { identical(self, old self) }
 
   if item.role is :exception { @check_lines_of_sections(item) }
-  if item.is_whole() { @check_whole_before_heading(item) }
+}
+
+// Judges a tract that no other is added to.
+fn Parser.check_end_of_list(edit self, last: Item) {
+  claim if succeeds { identical(self, old self) }
+
+  if last.is_whole() { @check_whole_before_heading(last) }
 }
 
 // Whole sections, and "All"
