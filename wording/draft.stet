@@ -31,6 +31,9 @@ pub data RunOnHeading { first: SectionNumber, span: Span }
 pub fn Draft.place_restatements(edit self, grants: [Entry]) {
   claim identical(self, Draft { ..old self, restatements: @restatements })
   claim @restatements.size == old @restatements.size
+  claim every at, entry in old @restatements {
+    @restatements[at].parts == entry.parts and @restatements[at].lots == entry.lots
+  }
 
   for at in 0..@restatements.size {
     before = @restatements[..at].last()

@@ -214,13 +214,34 @@ pub fn tracts_of(entries: [Entry]) -> List<Tract> {
   var tracts = List<Tract>()
   for entry in entries {
     entry.check_size()
-    for number in entry.sections.numbers() {
-      section = Section { township: entry.township, number }
-      for rect in entry.rects_in(number) { tracts.push(Tract { section, rect }) }
-    }
+    entry.add_tracts(edit tracts)
   }
 
   tracts
+}
+
+fn Entry.add_tracts(self, edit tracts: List<Tract>) {
+  claim if succeeds {
+    every section in @sections.numbers() { @fits(section) }
+  }
+
+  claim if succeeds {
+    every tract: Tract {
+      tracts.has(tract) == ((old tracts).has(tract) or @has_tract(tract))
+    }
+  }
+
+  claim if succeeds { tracts.size >= old tracts.size + @sections.numbers().size }
+  claim if @sections.numbers() is [number] and @lots is none and named_by(@parts) is some(only) {
+    succeeds
+      and tracts
+        == old tracts + [Tract { section: Section { township: @township, number }, rect: only }]
+  }
+
+  for number in @sections.numbers() {
+    section = Section { township: @township, number }
+    for rect in @rects_in(number) { tracts.push(Tract { section, rect }) }
+  }
 }
 
 // Says whether the tracts are just what each entry names in each of its sections, where it fits.
@@ -298,14 +319,37 @@ pub fn exceptions_of(entries: [Entry], grants: [Entry]) -> List<Exception> {
   var exceptions = List<Exception>()
   for entry in entries {
     entry.check_size()
-    for section in entry.sections_among(grants) {
-      for rect in entry.rects_in(section.number) {
-        exceptions.push(Exception { tract: Tract { section, rect }, span: entry.span })
-      }
-    }
+    entry.add_exceptions(entry.sections_among(grants), edit exceptions)
   }
 
   exceptions
+}
+
+fn Entry.add_exceptions(self, sections: [Section], edit exceptions: List<Exception>) {
+  claim if succeeds {
+    every exception: Exception {
+      exceptions.has(exception)
+        == ((old exceptions).has(exception) or @has_exception(sections, exception))
+    }
+  }
+
+  claim if succeeds {
+    every section in sections {
+      @fits(section.number) and @is_all_excepted(section, exceptions)
+    }
+  }
+
+  for section in sections {
+    for rect in @rects_in(section.number) {
+      exceptions.push(Exception { tract: Tract { section, rect }, span: @span })
+    }
+  }
+}
+
+spec fn Entry.has_exception(self, sections: [Section], exception: Exception) -> Bool {
+  exception.span == @span
+    and sections.has(exception.tract.section)
+    and @names(exception.tract.section.number, exception.tract.rect)
 }
 
 // Says whether each exception is what an entry names in the section that it was placed in.

@@ -309,6 +309,17 @@ fn Parser.eat_tract_separator(edit self) -> Bool {
 // Reads a tract, with any sections, township and acreages that follow it. `previous` is the one
 // before it in the same list.
 fn Parser.read_placed_tract(edit self, role: Role, previous: Item?) -> Item {
+  claim if succeeds and (old @reader).is_clear_or_stuck() { @reader.is_clear() }
+
+  claim if role is :grant
+      and (old self).continues_plainly(previous)
+      and (old self).plain_list_ahead() is some(ahead) {
+    succeeds
+      and @ends_tract_of(PlainList { ..ahead, chains: (old self).chains() + ahead.chains }, result)
+  }
+
+  claim if succeeds and role is :grant { @grants.entries.size > old @grants.entries.size }
+
   item = @read_tract(role, previous)
   if item.has_words() { @pass_acreages(role) }
 
@@ -329,6 +340,7 @@ fn Parser.read_placed_tract(edit self, role: Role, previous: Item?) -> Item {
 fn Parser.read_tract(edit self, role: Role, previous: Item?) -> Item {
   claim if succeeds and (old @reader).is_clear_or_stuck() { @reader.is_clear() }
 
+  claim if succeeds { result.role == role }
   claim if role is :grant
       and (old self).is_in_plain_list()
       and (old self).continues_plainly(previous)
@@ -359,6 +371,20 @@ fn Parser.read_tract(edit self, role: Role, previous: Item?) -> Item {
 
 // Reads parts or lots. For a whole section, this only reads any "All", and stops at its place.
 fn Parser.read_item(edit self, role: Role) -> Item {
+  claim if succeeds and (old @reader).is_clear_or_stuck() { @reader.is_clear() }
+
+  claim if succeeds { result.role == role }
+  claim if plain.tract_at(old @reader.tokens, old @reader.at) is some(meant) {
+    succeeds
+      and @reader.at == meant.end
+      and result.name.chain.parts == meant.parts
+      and result.name.lots is none
+      and not result.has_all
+      and result.joiner == (old self).last_joiner()
+      and result.start == (old @reader).mark()
+      and result.end == @reader.mark()
+  }
+
   (start, joiner) = (@reader.mark(), @last_joiner())
   has_all = @reader.eat(:all)
   after_all = @reader.mark()

@@ -303,6 +303,8 @@ fn Parser.note_run_on_heading(edit self, item: Item) {
     })
   }
 
+  claim if item.role is not :exception { succeeds }
+
   lacks_section = item.role is :exception and @clause.exceptions.awaits_sections()
   if not lacks_section or @reader.has_semicolon_since(item.end) { return }
 

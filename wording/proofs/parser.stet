@@ -15,6 +15,7 @@ spec fn Parser.has_only_grants(self) -> Bool {
 spec fn Parser.is_in_plain_list(self) -> Bool {
   @has_only_grants()
     and @grants.with_sections == 0
+    and @last_whole is none
     and (@clause.comma_pair is none) == (@grants.entries.size <= 1)
 }
 
@@ -23,8 +24,7 @@ spec fn Parser.chains(self) -> List<List<Part>> { @grants.entries.map(entry => e
 // Says whether the next tract is the first, or follows a part and just a comma.
 spec fn Parser.continues_plainly(self, previous: Item?) -> Bool {
   before = previous else return @grants.entries.size == 0
-  @grants.entries.last() is some(last)
-    and not last.is_whole()
+  @grants.entries.size > 0
     and not before.is_whole()
     and @reader.count_since(before.end) == 1
     and @reader.peek(-1) is :comma
@@ -55,4 +55,19 @@ spec fn Parser.has_read(self, list: PlainList) -> Bool {
         and entry.sections.numbers().size == 1
         and entry.sections.numbers()[0] == list.section
     }
+}
+
+// After a tract of a plain list, a comma leads to more of it. Otherwise all of it has been read.
+spec fn Parser.ends_tract_of(self, list: PlainList, last: Item) -> Bool {
+  if last.is_whole() { return false }
+  if @reader.peek(0) is not :comma {
+    return @has_read(list) and (@clause.comma_pair is none) == (list.chains.size == 1)
+  }
+
+  @is_in_plain_list()
+    and @sees_comma_and_part()
+    and @reader.count_since(last.end) == 0
+    and plain.list_at(@reader.tokens, @reader.at + 1) is some(rest)
+    and list.chains == @chains() + rest.chains
+    and list.section == rest.section
 }
