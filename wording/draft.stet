@@ -110,14 +110,12 @@ fn Draft.acreages(self, grants: [Entry]) -> List<StatedAcreage> {
 
   var found = List<StatedAcreage>(), passed = List<Tract>()
   for entry in @own(grants) {
-    tracts = listing.tracts_of([entry])
+    tracts = entry.tracts()
     passed.extend(tracts)
     found += acreages_after(entry, tracts, passed.size)
   }
 
-  for entry in @restatements {
-    found += acreages_after(entry, listing.tracts_of([entry]), passed.size)
-  }
+  for entry in @restatements { found += acreages_after(entry, entry.tracts(), passed.size) }
 
   for entry in @exceptions {
     tracts = listing.exceptions_of([entry], @sources(grants)).map(exception => exception.tract)

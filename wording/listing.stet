@@ -212,11 +212,14 @@ pub fn tracts_of(entries: [Entry]) -> List<Tract> {
   claim if are_single(entries) { succeeds and match_up(entries, result) }
 
   var tracts = List<Tract>()
-  for entry in entries {
-    entry.check_size()
-    entry.add_tracts(edit tracts)
-  }
+  for entry in entries { entry.add_tracts(edit tracts) }
 
+  tracts
+}
+
+pub fn Entry.tracts(self) -> List<Tract> {
+  var tracts = List<Tract>()
+  @add_tracts(edit tracts)
   tracts
 }
 
@@ -238,6 +241,7 @@ fn Entry.add_tracts(self, edit tracts: List<Tract>) {
         == old tracts + [Tract { section: Section { township: @township, number }, rect: only }]
   }
 
+  @check_size()
   for number in @sections.numbers() {
     section = Section { township: @township, number }
     for rect in @rects_in(number) { tracts.push(Tract { section, rect }) }
@@ -279,7 +283,7 @@ pub fn check_restatements(restatements: [Entry], grants: [Tract]) {
 
   granted = Ground.of(grants)
   for entry in restatements {
-    restated = Ground.of(tracts_of([entry]))
+    restated = Ground.of(entry.tracts())
     if not restated.is_inside(granted) or not granted.is_inside(restated) {
       fail Flag { problem: :described_differently, span: entry.span }
     }
