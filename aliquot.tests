@@ -1,42 +1,37 @@
 import ./examiner
 import ./land/survey { SectionNumber }
 import ./model { Call, Calls, Square, Style, Word }
-
-fn acreage(description: Str) -> Text {
-  read_land(description, none).acres.text() catch flag { flag.problem.name }
-}
+import ./outcomes { acreage, holdings_of, rewritten, well_site }
 
 test acreage {
   "the north half of the southwest quarter of section 12" => "80"
   "NE/4, SW/4 Sec 12"                                     => "320"
   "NE/4 of SW/4 Sec 12"                                   => "40"
-  "NE/4, of SW/4 Sec 12"                                  => "unclear_punctuation"
+  "NE/4, of SW/4 Sec 12"                                  => "unclear_punctuation [,]"
   "NE/4, NE/4 Sec 12"                                     => "160"
   "N/2, E/2 Sec 12"                                       => "480"
   "NE NE NE NE Sec 12"                                    => "2 1/2"
   "Sec 12 less NE NE NE NE NE"                            => "639 3/8"
   "NE/4 Sec 12 less the N/2 thereof"                      => "80"
-  "NE/4 Sec 12 less the N/2"                              => "nothing_left"
-  "SE/4 Sec 12 less the N/2"                              => "exception_outside"
+  "NE/4 Sec 12 less the N/2"                              => "nothing_left [the N/2]"
+  "SE/4 Sec 12 less the N/2"                              => "exception_outside [the N/2]"
   "N/2 12-15S-20W; N/2 12-15S-20E"                        => "640"
 }
 
 // "Said" points back at an earlier tract.
 test acreage {
-  "the N/2 of the NE/4 of the SW/4 and the SE/4 of said NE/4, Sec 12" => "unclear_said"
-  "the NE/4 SW/4 of Sec 11, the W/2 of said SW/4, and the NW/4 of Sec 12" => "unclear_said"
-  "NE/4 11-15S-20W; SW/4 of said Sec 11; NW/4 2-16S-20W"              => "unclear_said"
-  "NE/4, NE/4 SW/4 Sec 12 less the N/2 of said NE/4"                  => "unclear_said"
-  "Sec 12 less N/2 NE/4 SW/4 and the SE/4 of said NE/4"               => "unclear_said"
+  "the N/2 of the NE/4 of the SW/4 and the SE/4 of said NE/4, Sec 12" => "unclear_said [the SE/4 of said NE/4]"
+  "the NE/4 SW/4 of Sec 11, the W/2 of said SW/4, and the NW/4 of Sec 12" => "unclear_said [the W/2 of said SW/4]"
+  "NE/4 11-15S-20W; SW/4 of said Sec 11; NW/4 2-16S-20W"              => "unclear_said [SW/4]"
+  "NE/4, NE/4 SW/4 Sec 12 less the N/2 of said NE/4"                  => "unclear_said [the N/2 of said NE/4]"
+  "Sec 12 less N/2 NE/4 SW/4 and the SE/4 of said NE/4"               => "unclear_said [the SE/4 of said NE/4]"
   "the N/2 of the NE/4 and the SE/4 of said NE/4, Sec 12"             => "120"
   "NE/4 Sec 11 and the SW/4 of said Sec 11, T15S R20W"                => "320"
   "Sec 11: NE/4 less N/2 of said NE/4; Sec 12: NE/4 less N/2 of SAID NE/4" => "160"
   "NE/4, said SW/4 of Sec 12"                                         => "320"
-  "NE/4 of the SW/4, N/2 of said NE/4 of Sec 12"                      => "unclear_said"
+  "NE/4 of the SW/4, N/2 of said NE/4 of Sec 12"                      => "unclear_said [N/2 of said NE/4]"
   "the N/2 of said NE/4 of said Sec 12"                               => "80"
 }
-
-fn rewritten(description: Str) -> Text { read_land(description, none).wording }
 
 test rewritten {
   "the north half of the southwest quarter of section 12" => "Sec 12: N/2 SW/4"
@@ -103,7 +98,7 @@ test "an unclear mark between any two parts is flagged, however they're spelled"
 
 test "a word processor's line break, or a new page, doesn't put one part inside another" {
   line_break = each("\u{b}", "\u{c}", "\u{85}", "\u{2028}", "\u{2029}")
-  expect acreage("Sec 12: NE/4{line_break}SW/4") == "unclear_line_break"
+  expect acreage("Sec 12: NE/4{line_break}SW/4") == "unclear_line_break [SW]"
   expect acreage("NE/4 Sec 11{line_break}SW/4 Sec 12") == "320"
 }
 
@@ -223,12 +218,6 @@ test "tracts of any size are rewritten as the same ground" (
   examiner.expect_same_ground(land.wording, land.tracts)
 }
 
-fn holdings_of(descriptions: [Str], home: Township? = none) -> Holdings {
-  var holdings = Holdings(home)
-  for description in descriptions { _ = holdings.add(description) }
-  holdings
-}
-
 test "holdings with no parcels have no land" {
   holdings = Holdings(none)
   expect holdings.whole()
@@ -306,21 +295,17 @@ test "each pair that shares ground is listed once, with that ground" (papers: Pa
   expect overlaps.is_empty()
 }
 
-fn site(well: Str) -> Text {
-  holdings = holdings_of(["NE/4 Sec 12 less NE NE NE", "NW/4 Sec 12", "W/2 W/2 Sec 12"])
-  found = holdings.locate_well(well) catch flag { return flag.problem.name }
-  "in {found.containing}, partly {found.partly}, {found.acres_outside.text()} outside"
-}
+const parcels: List<Text> = ["NE/4 Sec 12 less NE NE NE", "NW/4 Sec 12", "W/2 W/2 Sec 12"]
 
-test site {
-  "SW SW NE Sec 12"     => "in [0], partly [], 0 outside"
-  "NW NW Sec 12"        => "in [1, 2], partly [], 0 outside"
-  "S/2 N/2 Sec 12"      => "in [], partly [0, 1, 2], 0 outside"
-  "NE NE Sec 12"        => "in [], partly [0], 10 outside"
-  "NE NE NE Sec 12"     => "in [], partly [], 10 outside"
-  "SW SW NE Sec 13"     => "in [], partly [], 10 outside"
-  "SW-SW-NE Sec 12"     => "unclear_punctuation"
-  "SW SW NE 12-15S-20W" => "mixed_townships"
+test well_site {
+  parcels, "SW SW NE Sec 12"     => "in [0], partly [], 0 outside"
+  parcels, "NW NW Sec 12"        => "in [1, 2], partly [], 0 outside"
+  parcels, "S/2 N/2 Sec 12"      => "in [], partly [0, 1, 2], 0 outside"
+  parcels, "NE NE Sec 12"        => "in [], partly [0], 10 outside"
+  parcels, "NE NE NE Sec 12"     => "in [], partly [], 10 outside"
+  parcels, "SW SW NE Sec 13"     => "in [], partly [], 10 outside"
+  parcels, "SW-SW-NE Sec 12"     => "unclear_punctuation [-]"
+  parcels, "SW SW NE 12-15S-20W" => "mixed_townships [SW SW NE 12-15S-20W]"
 }
 
 test "a well is in just the parcels that have all its squares" (papers: Papers, well: Call) {

@@ -1,6 +1,6 @@
 // Descriptions that state an acreage, as in "containing 160 acres, more or less".
 
-import ./lots { reading, well }
+import ./outcomes { acreage, reading, well_site }
 
 // A figure for the tract just before it.
 test reading {
@@ -22,9 +22,6 @@ test reading {
   "Lot 1 aka NE NE, containing 41 acres, in Sec 1"     => "40, Sec 1: NE/4 NE/4"
   "Lot 1 aka NE NE Sec 1, containing 80 acres"         => "acreage_differs [80]"
 }
-
-// Returns just the acreage, or else the problem and the text that's flagged.
-fn acreage(text: Str) -> Text { reading(text).cut_text(", ").0 }
 
 // A figure for its clause's land up to there.
 test acreage {
@@ -115,8 +112,10 @@ test reading {
   "Sec 1 less NE and containing 160 acres except SW"  => "unclear_exception [except]"
 }
 
-test well {
-  "NE NE, containing 40 acres, Sec 2" => "in [0, 1], partly []"
-  "NE NE Sec 2, containing 10 acres"  => "acreage_differs [10]"
-  "NE containing 160 acres, SW Sec 2" => "unclear_well_comma [NE containing 160 acres, SW]"
+const parcels: List<Text> = ["Lots 1 and 2 Sec 2", "E/2 NE/4 Sec 2"]
+
+test well_site {
+  parcels, "NE NE, containing 40 acres, Sec 2" => "in [0, 1], partly [], 0 outside"
+  parcels, "NE NE Sec 2, containing 10 acres"  => "acreage_differs [10]"
+  parcels, "NE containing 160 acres, SW Sec 2" => "unclear_well_comma [NE containing 160 acres, SW]"
 }

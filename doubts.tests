@@ -1,20 +1,11 @@
 // Wordings that fit the grammar but have a second meaning, and their clear neighbors.
 
-import ./aliquot { Holdings, read_land }
+import ./aliquot { read_land }
 import ./land/survey { Township }
-import ./wording/flag { Flag }
-
-fn shown(flag: Flag, text: Str) -> Text {
-  "{flag.problem.name} [{text[flag.span.start..flag.span.end]}]"
-}
-
-// Returns the acreage, or else the problem and the text that's flagged.
-fn reading(text: Str) -> Text {
-  read_land(text, none).acres.text() catch flag { shown(flag, text) }
-}
+import ./outcomes { acreage, rewritten, well_site }
 
 // "And" between tracts that share ground.
-test reading {
+test acreage {
   "N/2 and the SE/4 of the NE/4 Sec 12"             => "unclear_overlap [N/2 and the SE/4 of the NE/4]"
   "N/2 and S/2 NE/4 Sec 12"                         => "unclear_overlap [N/2 and S/2 NE/4]"
   "Sec 12: N/2 & E/2 W/2"                           => "unclear_overlap [N/2 & E/2 W/2]"
@@ -31,31 +22,25 @@ test reading {
   "NE/4 and the N/2 of the SE/4 Sec 12"             => "240"
 }
 
-// Returns the parcels that contain a well, or else the problem and the text that's flagged.
-fn well(text: Str) -> Text {
-  var holdings = Holdings(none)
-  for parcel in ["NE/4 Sec 12", "SW/4 Sec 12"] { _ = holdings.add(parcel) }
-  site = holdings.locate_well(text) catch flag { return shown(flag, text) }
-  "in {site.containing}"
-}
+const quarters: List<Text> = ["NE/4 Sec 12", "SW/4 Sec 12"]
 
 // Commas in a well's description.
-test well {
-  "NE, NE, SW Sec 12"                        => "unclear_well_comma [NE, NE]"
-  "N/2, NE, SW Sec 12"                       => "unclear_well_comma [N/2, NE]"
-  "NE NE SW Sec 12"                          => "in [1]"
-  "NE SW, Sec 12"                            => "in [1]"
-  "NE SW and NW SW Sec 12"                   => "in [1]"
-  "NE SW; NW SW Sec 12"                      => "in [1]"
-  "NE SW Section Twelve (12), NW SW Sec 12"  => "in [1]"
-  "SW Sec 12 less N/2 thereof, SE/4 thereof" => "in [1]"
-  "Sec 12: All, NE/4"                        => "in []"
+test well_site {
+  quarters, "NE, NE, SW Sec 12"                        => "unclear_well_comma [NE, NE]"
+  quarters, "N/2, NE, SW Sec 12"                       => "unclear_well_comma [N/2, NE]"
+  quarters, "NE NE SW Sec 12"                          => "in [1], partly [], 0 outside"
+  quarters, "NE SW, Sec 12"                            => "in [1], partly [], 0 outside"
+  quarters, "NE SW and NW SW Sec 12"                   => "in [1], partly [], 0 outside"
+  quarters, "NE SW; NW SW Sec 12"                      => "in [1], partly [], 0 outside"
+  quarters, "NE SW Section Twelve (12), NW SW Sec 12"  => "in [1], partly [], 0 outside"
+  quarters, "SW Sec 12 less N/2 thereof, SE/4 thereof" => "in [1], partly [], 0 outside"
+  quarters, "Sec 12: All, NE/4"                        => "in [], partly [0, 1], 320 outside"
 }
 
-expect reading("NE, NE, SW Sec 12") == "320"
+expect acreage("NE, NE, SW Sec 12") == "320"
 
 // A comma after a section that stands alone.
-test reading {
+test acreage {
   "Sec 11, NE/4; SW/4 Sec 12"                   => "unclear_heading [Sec 11, NE/4]"
   "Sec 11, NE/4, SW/4 Sec 12"                   => "unclear_heading [Sec 11, NE/4]"
   "Secs 11, 12; less Sec 11, NE/4, SW/4 Sec 12" => "unclear_heading [Sec 11, NE/4]"
@@ -76,7 +61,7 @@ test "a section before a tract is whole only if it can't be that tract's heading
 
   for joiner in ["; ", ", ", " and the "] {
     rest = "{tract}{joiner}{last}"
-    expect reading("{before}{section}{comma}{rest}") == "unclear_heading [{section}{comma}{tract}]"
+    expect acreage("{before}{section}{comma}{rest}") == "unclear_heading [{section}{comma}{tract}]"
     expect read_land("{before}all of {section}{comma}{rest}", none) == added
     expect read_land("{before}{section}{comma}and {rest}", none) == added
   }
@@ -88,7 +73,7 @@ test "a section before a tract is whole only if it can't be that tract's heading
 }
 
 // A second word for excepting.
-test reading {
+test acreage {
   "Sec 12 less the NE/4 except the SW/4"                      => "unclear_exception [except]"
   "Sec 12 except NE/4, less SW/4"                             => "unclear_exception [less]"
   "Sec 12 less NE/4 and except SW/4, save and except NW/4"    => "unclear_exception [save and except]"
@@ -110,12 +95,12 @@ test "a second exception is taken out only if it can't be an exception from the 
   both_out = read_land("{grant} less NE/4, SW/4", none).acres.text()
 
   for joiner in [" and ", ", and ", " & ", "; "] {
-    expect reading("{start}{joiner}{second} the SW/4 of Sec 12") == both_out
+    expect acreage("{start}{joiner}{second} the SW/4 of Sec 12") == both_out
   }
 
   begins_alike = first.cut(' ').0.equals_no_case_ascii(second.cut(' ').0)
   for joiner in [" ", ", ", "\n", " plus "] {
-    expect reading("{start}{joiner}{second} the SW/4 of Sec 12")
+    expect acreage("{start}{joiner}{second} the SW/4 of Sec 12")
       == if begins_alike { both_out } else { "unclear_exception [{second}]" }
   }
 }
@@ -123,7 +108,7 @@ test "a second exception is taken out only if it can't be an exception from the 
 const two_townships: Text = "T15S R20W Sec 1: N/2; T16S R20W Sec 2: S/2"
 
 test "a township between an exception and a section heading is flagged" {
-  expect reading("{two_townships}; less NE NE, T15S R20W Sec 3: N/2")
+  expect acreage("{two_townships}; less NE NE, T15S R20W Sec 3: N/2")
     == "unclear_township [T15S R20W]"
 
   land = read_land("{two_townships}; less NE NE 1-15S-20W; T15S R20W Sec 3: N/2", none)
@@ -139,7 +124,7 @@ test "an exception's township is read only if it can't move the next section hea
   apart = read_land("{two_townships}; {heading}; less NE NE 1-15S-20W", none)
 
   for joiner in [" ", ", ", " and ", ", and "] {
-    expect reading("{start}{township}{joiner}{heading}") == "unclear_township [{township}]"
+    expect acreage("{start}{township}{joiner}{heading}") == "unclear_township [{township}]"
   }
 
   for joiner in ["; ", "\n", ",\n"] {
@@ -156,7 +141,7 @@ test "an exception's township is read only if it can't move the next section hea
 }
 
 // Nebraska's abbreviation.
-test reading {
+test acreage {
   "NE/4 12-1N-20W, Harlan County, NE; NW/4 13-1N-20W" => "unclear_state [NE]"
   "NE/4 12-15S-20W, Ellis County, NE/4 13-15S-20W"    => "320"
   "NE/4 12-15S-20W, Ellis County; NE 13-15S-20W"      => "320"
@@ -175,18 +160,18 @@ test "a county changes no land, and is flagged only if its state may follow as N
   county = each(", Harlan County", " in HARLAN COUNTY")
   comma = each(",", ", ", ",\n")
   for state in ["NE", "Ne"] {
-    expect reading("{start}{county}{comma}{state}{rest}") == "unclear_state [{state}]"
+    expect acreage("{start}{county}{comma}{state}{rest}") == "unclear_state [{state}]"
   }
 
   for tract in ["NE/4", "NE4", "NE¼", "NE 1/4", "NE quarter", "NENE", "the NE", "and NE", "NW"] {
-    expect reading("{start}{county}{comma}{tract}{rest}") == reading("{start}, {tract}{rest}")
+    expect acreage("{start}{county}{comma}{tract}{rest}") == acreage("{start}, {tract}{rest}")
   }
 
-  expect reading("{start}{county}, Kansas, NE{rest}") == reading("{start}, NE{rest}")
+  expect acreage("{start}{county}, Kansas, NE{rest}") == acreage("{start}, NE{rest}")
 }
 
 // A closing "all in".
-test reading {
+test acreage {
   "NE/4 of Sec 11 and the NW/4 of Sec 12, all in Secs 11 and 12, T15S R20W" => "unclear_all_in [all in]"
   "NE/4 Sec 12 less NE NE Sec 12; all in Sec 12, T15S R20W" => "unclear_all_in [all in]"
   "NE/4 Sec 12, all in said Sec 12"                 => "unclear_all_in [all in]"
@@ -207,7 +192,7 @@ test reading {
 }
 
 // An "All" that waits for its section.
-test reading {
+test acreage {
   "Sec 11, All; SW/4 Sec 12"                       => "unplaced_all [All]"
   "Sec 11, all, and the SW/4 of Sec 12"            => "unplaced_all [all]"
   "Sec 11, All, containing 640 acres; SW/4 Sec 12, containing 160 acres" => "unplaced_all [All]"
@@ -221,7 +206,7 @@ test reading {
 }
 
 // A heading of several sections after an exception.
-test reading {
+test acreage {
   "12-15S-20W: N/2 less NE NE Sec 12, 13-15S-20W: NE/4"       => "unclear_first_section [Sec 12, 13-15S-20W:]"
   "12-15S-20W: N/2 less NE NE Sec 12 and 13-15S-20W: NE/4"    => "unclear_first_section [Sec 12 and 13-15S-20W:]"
   "12-15S-20W: N/2 less NE NE, Sec 12, 13-15S-20W: NE/4"      => "unclear_first_section [Sec 12, 13-15S-20W:]"
@@ -243,7 +228,7 @@ test reading {
 }
 
 // A section straight before a heading.
-test reading {
+test acreage {
   "Sec 11 Sec 12: NE/4"                   => "unclear_whole [Sec 11]"
   "Sec 11, Sec 12 Sec 13: NE/4"           => "unclear_whole [Sec 12]"
   "11-15S-20W 12-15S-20W: NE/4"           => "unclear_whole [11-15S-20W]"
@@ -257,7 +242,7 @@ test reading {
 }
 
 // A line of sections between an exception and a grant.
-test reading {
+test acreage {
   "Secs 11 and 12\nN/2 less NE NE\nSec 12\nSW/4"           => "unclear_section_line [Sec 12]"
   "Secs 11 and 12: N/2 less NE NE\nSec 12\nSW/4"           => "unclear_section_line [Sec 12]"
   "Secs 1, 2: N/2 less NE NE,\nSecs 1 and 2\nthe SW/4"     => "unclear_section_line [Secs 1 and 2]"
@@ -281,7 +266,7 @@ test reading {
 }
 
 // README.md's limits.
-test reading {
+test acreage {
   "the N/2 and the SE/4 of the SW/4 of Sec 12"         => "360"
   "N/2 SW/4, SE/4 SW/4 of Sec 12"                      => "120"
   "N/2 plus the SE/4 of the NE/4 Sec 12"               => "320"
@@ -293,10 +278,8 @@ test reading {
   "Sec 11, Sec 12\nN/2; E/2 of Sec 13"                 => "1760"
 }
 
-fn wording(text: Str) -> Text { read_land(text, none).wording }
-
 // More of those limits, each followed by what to write instead.
-test wording {
+test rewritten {
   "Sec 11: NE/4\nSec 12: NE/4\nLess and except the N/2 thereof" => "Sec 11: NE/4; Sec 12: S/2 NE/4"
   "Sec 11: NE/4\nSec 12: NE/4; less N/2 NE/4 of Secs 11 and 12" => "Secs 11, 12: S/2 NE/4"
   "Sec 12: All less N/2 NE/4; E/2 E/2"                 => "Sec 12: All less NW/4 NE/4"

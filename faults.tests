@@ -1,7 +1,7 @@
 // Which flag a description gets when it has more than one fault.
 
 import ./aliquot { Holdings }
-import ./lots { reading }
+import ./outcomes { reading }
 import ./wording/flag { Flag }
 
 // Ground that a lot shares is only found once all of the wording has been read.

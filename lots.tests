@@ -3,17 +3,8 @@
 import ./aliquot { Holdings, read_land }
 import ./land/survey { Township }
 import ./model
+import ./outcomes { holdings_of, reading, well_site }
 import ./wording/flag { Flag }
-
-fn shown(flag: Flag, text: Str) -> Text {
-  "{flag.problem.name} [{text[flag.span.start..flag.span.end]}]"
-}
-
-// Returns the acreage and the wording, or else the problem and the text that's flagged.
-pub fn reading(text: Str) -> Text {
-  land = read_land(text, none) catch flag { return shown(flag, text) }
-  "{land.acres.text()}, {land.wording}"
-}
 
 // Grants and exceptions.
 test reading {
@@ -218,32 +209,23 @@ test "an unclear mark beside a lot is flagged as it is between two parts" {
   }
 }
 
-fn two_parcels() -> Holdings {
-  var holdings = Holdings(none)
-  for parcel in ["Lots 1 and 2 Sec 2", "E/2 NE/4 Sec 2"] { _ = holdings.add(parcel) }
-  holdings
-}
+const parcels: List<Text> = ["Lots 1 and 2 Sec 2", "E/2 NE/4 Sec 2"]
 
 test "a lot overlaps the quarters that name the same ground" {
-  holdings = two_parcels()
+  holdings = holdings_of(parcels)
   expect holdings.overlaps().map(overlap => overlap.land.acres.text()) == ["40"]
   expect holdings.whole().acres.text() == "120"
 }
 
-pub fn well(text: Str) -> Text {
-  site = two_parcels().locate_well(text) catch flag { return shown(flag, text) }
-  "in {site.containing}, partly {site.partly}"
-}
-
-test well {
-  "SW Lot 1 Sec 2"                    => "in [0, 1], partly []"
-  "Lots 1, 2 Sec 2"                   => "in [0], partly [1]"
-  "Lot 1 and Lot 2 Sec 2"             => "in [0], partly [1]"
-  "Lots 1, 2 (NE NE and NW NE) Sec 2" => "in [0], partly [1]"
-  "Lots 1, 2 (NE NE, NW NE) Sec 2"    => "unclear_well_comma [NE NE, NW NE]"
-  "SW, Lot 1 Sec 2"                   => "unclear_well_comma [SW, Lot 1]"
-  "Lot 1, Lot 2 Sec 2"                => "unclear_well_comma [Lot 1, Lot 2]"
-  "Lots 1, 2, NE Sec 2"               => "unclear_well_comma [Lots 1, 2, NE]"
+test well_site {
+  parcels, "SW Lot 1 Sec 2"                    => "in [0, 1], partly [], 0 outside"
+  parcels, "Lots 1, 2 Sec 2"                   => "in [0], partly [1], 0 outside"
+  parcels, "Lot 1 and Lot 2 Sec 2"             => "in [0], partly [1], 0 outside"
+  parcels, "Lots 1, 2 (NE NE and NW NE) Sec 2" => "in [0], partly [1], 0 outside"
+  parcels, "Lots 1, 2 (NE NE, NW NE) Sec 2"    => "unclear_well_comma [NE NE, NW NE]"
+  parcels, "SW, Lot 1 Sec 2"                   => "unclear_well_comma [SW, Lot 1]"
+  parcels, "Lot 1, Lot 2 Sec 2"                => "unclear_well_comma [Lot 1, Lot 2]"
+  parcels, "Lots 1, 2, NE Sec 2"               => "unclear_well_comma [Lots 1, 2, NE]"
 }
 
 test "parcels and wells that name lots are in the home township" {

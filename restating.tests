@@ -1,6 +1,6 @@
 // Descriptions that name the same land twice, with "a/k/a".
 
-import ./lots { reading, well }
+import ./outcomes { reading, well_site }
 import ./model { Calls, Call }
 
 test reading {
@@ -53,9 +53,11 @@ test reading {
   "Lot 1 Sec 1 aka"                                => "incomplete []"
 }
 
-test well {
-  "Lot 1, a/k/a NE NE Sec 2"         => "in [0, 1], partly []"
-  "NE NE, NW NE, a/k/a N/2 NE Sec 2" => "unclear_well_comma [NE NE, NW NE]"
+const parcels: List<Text> = ["Lots 1 and 2 Sec 2", "E/2 NE/4 Sec 2"]
+
+test well_site {
+  parcels, "Lot 1, a/k/a NE NE Sec 2"         => "in [0, 1], partly [], 0 outside"
+  parcels, "NE NE, NW NE, a/k/a N/2 NE Sec 2" => "unclear_well_comma [NE NE, NW NE]"
 }
 
 fn expect_restated(calls: [Call], again: Call, lead: Str) {

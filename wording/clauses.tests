@@ -18,25 +18,25 @@ fn clause(grants: [Part], exceptions: [Part] = []) -> Clause {
   }
 }
 
-fn acreage(clauses: [Clause]) -> Text {
+fn acres_left(clauses: [Clause]) -> Text {
   ground_of(clauses).acres().text() catch flag { flag.problem.name }
 }
 
 test "an exception that stands alone comes out of every clause before it" {
-  expect acreage([clause([:north]), clause([:east], [:northeast])]) == "unclear_reach"
-  expect acreage([clause([:north]), clause([:east]), clause([], [:northeast])]) == "320"
+  expect acres_left([clause([:north]), clause([:east], [:northeast])]) == "unclear_reach"
+  expect acres_left([clause([:north]), clause([:east]), clause([], [:northeast])]) == "320"
 }
 
 test "a later clause may grant what an earlier one excepted" {
-  expect acreage([clause([:north], [:northeast]), clause([:east])]) == "480"
+  expect acres_left([clause([:north], [:northeast]), clause([:east])]) == "480"
 }
 
 test "exceptions that may mean something else are flagged" {
-  expect acreage([clause([:east], [:north])]) == "exception_outside"
-  expect acreage([clause([:northeast, :southwest], [:northeast])]) == "nothing_left"
-  expect acreage([clause([:north], [:northeast, :southwest])]) == "exception_outside"
-  expect acreage([clause([:north], [:northeast, :northeast])]) == "exception_outside"
-  expect acreage([clause([:north], [:northeast, :northwest])]) == "nothing_left"
-  expect acreage([clause([:north], [:northeast]), clause([:northwest])])
+  expect acres_left([clause([:east], [:north])]) == "exception_outside"
+  expect acres_left([clause([:northeast, :southwest], [:northeast])]) == "nothing_left"
+  expect acres_left([clause([:north], [:northeast, :southwest])]) == "exception_outside"
+  expect acres_left([clause([:north], [:northeast, :northeast])]) == "exception_outside"
+  expect acres_left([clause([:north], [:northeast, :northwest])]) == "nothing_left"
+  expect acres_left([clause([:north], [:northeast]), clause([:northwest])])
     == "unclear_after_exception"
 }

@@ -1,10 +1,9 @@
+import /outcomes { flagged }
+
 // Returns the lots and the text that's left, or else the problem and the text that's flagged.
 fn numbers(text: Str) -> Text {
   var reader = Reader(text)
-  lots = read_lots(edit reader) catch flag {
-    return "{flag.problem.name} [{text[flag.span.start..flag.span.end]}]"
-  }
-
+  lots = read_lots(edit reader) catch flag { return flagged(flag, text) }
   "{lots.numbers}{text[lots.span.end..]}"
 }
 

@@ -1,5 +1,6 @@
 import /land/rect { Part }
 import /land/survey { Tract }
+import /outcomes { flagged }
 
 // Names a tract of up to two parts, which is all that these tests need.
 fn name(tract: Tract) -> Text {
@@ -22,9 +23,7 @@ fn shown(clause: Clause) -> Text {
 
 // Returns each tract with its section, or else the problem and the text that's flagged.
 fn parsed(text: Str) -> Text {
-  parse(text, none).map(shown).join("; ") catch flag {
-    "{flag.problem.name} [{text[flag.span.start..flag.span.end]}]"
-  }
+  parse(text, none).map(shown).join("; ") catch flag { flagged(flag, text) }
 }
 
 // Commas and "of".

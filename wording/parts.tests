@@ -1,3 +1,5 @@
+import /outcomes { flagged }
+
 // Returns the chain in shorthand, or else the problem and the text that's flagged.
 fn chain(text: Str) -> Text {
   var reader = Reader(text)
@@ -6,7 +8,7 @@ fn chain(text: Str) -> Text {
     if not reader.sees(:end) { fail reader.stuck() }
     parts.map(part => part.abbreviation).join(" ")
   } catch flag {
-    "{flag.problem.name} [{text[flag.span.start..flag.span.end]}]"
+    flagged(flag, text)
   }
 }
 

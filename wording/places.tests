@@ -1,3 +1,5 @@
+import /outcomes { flagged }
+
 // Returns the sections and the township, or else the problem and the text that's flagged.
 fn place(text: Str) -> Text {
   var reader = Reader(text)
@@ -8,7 +10,7 @@ fn place(text: Str) -> Text {
     if not reader.sees(:end) { fail reader.stuck() }
     "{numbers} {township?.abbreviation() else "alone"}"
   } catch flag {
-    "{flag.problem.name} [{text[flag.span.start..flag.span.end]}]"
+    flagged(flag, text)
   }
 }
 
