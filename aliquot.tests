@@ -18,21 +18,6 @@ test acreage {
   "N/2 12-15S-20W; N/2 12-15S-20E"                        => "640"
 }
 
-// "Said" points back at an earlier tract.
-test acreage {
-  "the N/2 of the NE/4 of the SW/4 and the SE/4 of said NE/4, Sec 12" => "unclear_said [the SE/4 of said NE/4]"
-  "the NE/4 SW/4 of Sec 11, the W/2 of said SW/4, and the NW/4 of Sec 12" => "unclear_said [the W/2 of said SW/4]"
-  "NE/4 11-15S-20W; SW/4 of said Sec 11; NW/4 2-16S-20W"              => "unclear_said [SW/4]"
-  "NE/4, NE/4 SW/4 Sec 12 less the N/2 of said NE/4"                  => "unclear_said [the N/2 of said NE/4]"
-  "Sec 12 less N/2 NE/4 SW/4 and the SE/4 of said NE/4"               => "unclear_said [the SE/4 of said NE/4]"
-  "the N/2 of the NE/4 and the SE/4 of said NE/4, Sec 12"             => "120"
-  "NE/4 Sec 11 and the SW/4 of said Sec 11, T15S R20W"                => "320"
-  "Sec 11: NE/4 less N/2 of said NE/4; Sec 12: NE/4 less N/2 of SAID NE/4" => "160"
-  "NE/4, said SW/4 of Sec 12"                                         => "320"
-  "NE/4 of the SW/4, N/2 of said NE/4 of Sec 12"                      => "unclear_said [N/2 of said NE/4]"
-  "the N/2 of said NE/4 of said Sec 12"                               => "80"
-}
-
 test rewritten {
   "the north half of the southwest quarter of section 12" => "Sec 12: N/2 SW/4"
   "NE/4, NW/4 Sec 12"                                     => "Sec 12: N/2"
@@ -326,6 +311,23 @@ test "a well is in just the parcels that have all its squares" (papers: Papers, 
   acres_outside = Acres { numerator: 10 * outside.size, denominator: 1 }
   expect found == WellSite { containing, partly, acres_outside }
 }
+
+const quarters: List<Text> = ["NE/4 Sec 12", "SW/4 Sec 12"]
+
+// Commas in a well's description.
+test well_site {
+  quarters, "NE, NE, SW Sec 12"                        => "unclear_well_comma [NE, NE]"
+  quarters, "N/2, NE, SW Sec 12"                       => "unclear_well_comma [N/2, NE]"
+  quarters, "NE NE SW Sec 12"                          => "in [1], partly [], 0 outside"
+  quarters, "NE SW, Sec 12"                            => "in [1], partly [], 0 outside"
+  quarters, "NE SW and NW SW Sec 12"                   => "in [1], partly [], 0 outside"
+  quarters, "NE SW; NW SW Sec 12"                      => "in [1], partly [], 0 outside"
+  quarters, "NE SW Section Twelve (12), NW SW Sec 12"  => "in [1], partly [], 0 outside"
+  quarters, "SW Sec 12 less N/2 thereof, SE/4 thereof" => "in [1], partly [], 0 outside"
+  quarters, "Sec 12: All, NE/4"                        => "in [], partly [0, 1], 320 outside"
+}
+
+expect acreage("NE, NE, SW Sec 12") == "320"
 
 test "a well is the land that a parcel would be, unless only a comma is between two parts" {
   holdings = holdings_of(["NE/4 Sec 1", "W/2 Sec 1", "Sec 1"])

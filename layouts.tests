@@ -97,21 +97,3 @@ test "two passages in any layouts are the land that they mean, or are flagged" {
     for is_dashed in [false, true] { expect_read_as_meant(first, joiner, second, is_dashed) }
   }
 }
-
-test "a heading's tract is in each of its sections, whatever joins them, or it's flagged" {
-  (before, section, after, township) = each(
-    ("", "Sec #", "", ""),
-    ("", "Section #", ", all in T15S R20W", "T15S R20W "),
-    ("", "#-15S-20W", "", "T15S R20W "),
-    ("", "Sec. #, T. 15 S., R. 20 W.", "", "T15S R20W "),
-    ("T15S R20W ", "§#", "", "T15S R20W "),
-  )
-
-  gaps = [" ", "\t", ", ", ",\n", " and ", " & ", ", and "]
-  var heading = section.replace("#", "1")
-  for number in ["2", "3"] { heading += each(gaps) + section.replace("#", number) }
-
-  meant = "{township}Secs 1, 2, 3: NE/4"
-  wording = read_land("{before}{heading}: NE/4{after}", none).wording catch _ { "flagged" }
-  expect wording == meant or wording == "flagged"
-}

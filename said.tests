@@ -1,7 +1,24 @@
-// Writes deeds whose third tract points back at their second with "said", and compares each with
-// the same deed written out in full.
+// Descriptions in which "said" points back at an earlier tract.
 
 import ./aliquot { read_land }
+import ./outcomes { acreage }
+
+test acreage {
+  "the N/2 of the NE/4 of the SW/4 and the SE/4 of said NE/4, Sec 12" => "unclear_said [the SE/4 of said NE/4]"
+  "the NE/4 SW/4 of Sec 11, the W/2 of said SW/4, and the NW/4 of Sec 12" => "unclear_said [the W/2 of said SW/4]"
+  "NE/4 11-15S-20W; SW/4 of said Sec 11; NW/4 2-16S-20W"              => "unclear_said [SW/4]"
+  "NE/4, NE/4 SW/4 Sec 12 less the N/2 of said NE/4"                  => "unclear_said [the N/2 of said NE/4]"
+  "Sec 12 less N/2 NE/4 SW/4 and the SE/4 of said NE/4"               => "unclear_said [the SE/4 of said NE/4]"
+  "the N/2 of the NE/4 and the SE/4 of said NE/4, Sec 12"             => "120"
+  "NE/4 Sec 11 and the SW/4 of said Sec 11, T15S R20W"                => "320"
+  "Sec 11: NE/4 less N/2 of said NE/4; Sec 12: NE/4 less N/2 of SAID NE/4" => "160"
+  "NE/4, said SW/4 of Sec 12"                                         => "320"
+  "NE/4 of the SW/4, N/2 of said NE/4 of Sec 12"                      => "unclear_said [N/2 of said NE/4]"
+  "the N/2 of said NE/4 of said Sec 12"                               => "80"
+}
+
+// The rest writes deeds whose third tract points back at their second, and compares each with the
+// same deed written out in full.
 
 data Place { section: Int, township: Int }
 

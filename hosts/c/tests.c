@@ -111,9 +111,10 @@ static void test_holdings(void) {
 }
 
 // A caller may store a reason by its number, so new ones come last.
-static void test_doubtful_wordings(void) {
+static void test_reason_numbers(void) {
   EXPECT(aliquot_Problem_incomplete == 0 && aliquot_Problem_unclear_said == 21);
-  static const struct { const char *text; int reason; } doubts[] = {
+  static const struct { const char *text; int reason; } flagged[] = {
+    {"Sec 11 Sec 12: NE/4", 17},
     {"N/2 and the SE/4 of the NE/4 Sec 12", 22},
     {"Sec 11, NE/4; SW/4 Sec 12", 24},
     {"Sec 12 less the NE/4 except the SW/4", 25},
@@ -131,7 +132,6 @@ static void test_doubtful_wordings(void) {
     {"NE/4 Sec 11; all in Sec 12", 37},
     {"Sec 11, All; SW/4 Sec 12", 38},
     {"12-15S-20W: N/2 less NE NE Sec 12, 13-15S-20W: NE/4", 39},
-    {"Sec 11 Sec 12: NE/4", 17},
     {"Secs 11 and 12\nN/2 less NE NE\nSec 12\nSW/4", 40},
   };
 
@@ -141,11 +141,11 @@ static void test_doubtful_wordings(void) {
   aliquot_WellSiteOrFlag well = aliquot_Holdings_locate_well(&holdings, bytes("NE, NE, SW Sec 12"));
   EXPECT(well.kind == aliquot_WellSiteOrFlag_failed && well.failed.problem == 23);
 
-  for (size_t i = 0; i < sizeof doubts / sizeof doubts[0]; i++) {
-    aliquot_IntOrFlag added = aliquot_Holdings_add(&holdings, bytes(doubts[i].text));
-    EXPECT(added.kind == aliquot_IntOrFlag_failed && (int)added.failed.problem == doubts[i].reason);
-    well = aliquot_Holdings_locate_well(&holdings, bytes(doubts[i].text));
-    EXPECT(well.kind == aliquot_WellSiteOrFlag_failed && (int)well.failed.problem == doubts[i].reason);
+  for (size_t i = 0; i < sizeof flagged / sizeof flagged[0]; i++) {
+    aliquot_IntOrFlag added = aliquot_Holdings_add(&holdings, bytes(flagged[i].text));
+    EXPECT(added.kind == aliquot_IntOrFlag_failed && (int)added.failed.problem == flagged[i].reason);
+    well = aliquot_Holdings_locate_well(&holdings, bytes(flagged[i].text));
+    EXPECT(well.kind == aliquot_WellSiteOrFlag_failed && (int)well.failed.problem == flagged[i].reason);
   }
 
   aliquot_Land whole = aliquot_Holdings_whole(&holdings);
@@ -171,6 +171,6 @@ int main(void) {
   test_stated_acreage();
   test_flags();
   test_holdings();
-  test_doubtful_wordings();
+  test_reason_numbers();
   test_surviving_a_stop();
 }
