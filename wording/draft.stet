@@ -137,13 +137,16 @@ fn acreages_after(entry: Entry, tracts: [Tract], count: Size) -> List<StatedAcre
 }
 
 pub fn check_said(drafts: [Draft], grants: [Entry]) {
-  said.check(drafts.flat_map(draft => draft.mentions(grants)))
-}
+  var mentions = List<Mention>()
+  for draft in drafts {
+    for entry in draft.own(grants) { mentions.push(Mention(entry, entry.given_sections())) }
+    for entry in draft.restatements { mentions.push(Mention(entry, entry.given_sections())) }
+    for entry in draft.exceptions {
+      mentions.push(Mention(entry, entry.sections_among(draft.sources(grants))))
+    }
+  }
 
-fn Draft.mentions(self, grants: [Entry]) -> List<Mention> {
-  @own(grants).map(entry => Mention(entry, entry.given_sections()))
-    + @restatements.map(entry => Mention(entry, entry.given_sections()))
-    + @exceptions.map(entry => Mention(entry, entry.sections_among(@sources(grants))))
+  said.check(mentions)
 }
 
 fn Draft.own(self, grants: [Entry]) -> [Entry] { @so_far(grants)[@first_grant..] }
