@@ -1,4 +1,4 @@
-// README.md's limits, in its order. These are read with no flag, though a paper may mean other
+// Cases from README.md's limits. These are read with no flag, though a paper may mean other
 // land. Most are followed by what to write instead.
 
 import ./aliquot { read_land }

@@ -4,21 +4,30 @@ set -eu
 
 stet build --lib c aliquot.stet -o dist/c
 compile() {
-  cc -O1 -Wall -Wextra -Werror -iquote dist/c "hosts/c/$1.c" dist/c/libaliquot.a -pthread -o "dist/$1"
+  cc -O1 -Wall -Wextra -Werror -iquote dist/c "$1" dist/c/libaliquot.a -pthread -o "dist/$(basename "$1" .c)"
 }
 
-compile tests
+compile hosts/c/tests.c
 dist/tests
 
 # One of the sample papers is unclear, so the caller exits with 1.
-compile leases
+compile hosts/c/leases.c
 status=0
 dist/leases < hosts/c/papers.txt > dist/report.txt || status=$?
 test "$status" -eq 1
 diff hosts/c/report.txt dist/report.txt
 
-compile forties
+# README.md's example prints what it shows.
+readme_block() {
+  sed -n '/^```'"$1"'$/,/^```$/p' README.md | grep -v '^```'
+}
+readme_block c > dist/example.c
+compile dist/example.c
+dist/example > dist/example.txt
+readme_block text | diff - dist/example.txt
+
+compile hosts/c/forties.c
 dist/forties
 
-compile large
+compile hosts/c/large.c
 dist/large
