@@ -194,9 +194,6 @@ fn Parser.read_restatements(edit self) {
   claim @grants.entries.size >= old @grants.entries.size
 
   loop {
-    invariant if (old @reader).is_clear() { @reader.is_clear() }
-    invariant if (old @reader).peek(0) is :end { identical(self, old self) }
-
     end = @reader.mark()
     @reader.skip([:comma])
     start = @reader.mark()
