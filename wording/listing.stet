@@ -30,6 +30,9 @@ pub type Sections =
   | of_grants  // It's an exception that's in its grants' section, whatever is named after it
 
 pub fn Sections.numbers(self) -> [SectionNumber] {
+  // Other claims call this too, so they wouldn't notice if it lost a section.
+  claim if self is :numbered(given) { result == given }
+
   match self {
     :numbered(numbers) => numbers
     :unnamed | :of_grants => []
